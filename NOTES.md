@@ -1,0 +1,18 @@
+# Notes
+
+## Open questions about the spec
+- **Does an unmuted alert that clears and fires again before its resolution has gone out get that resolution?** The spec only says so for a muted one. Here it doesn't: an episode ends when its resolution is handed over, so nobody is told "resolved" of something that is firing. It can happen during a group's wait, or between two calls of `advance`.
+- **What is a caller who calls late owed?** Here, what is true at the time of the call. An alert that fired and cleared between two calls of `advance` is never announced, and an overdue escalation moves up one step, not several.
+- **Which state is a flapping alert held in?** Here, always firing, since holding it clear could hide a fault for as long as it flaps.
+- **Does an alert that is itself muted still inhibit others?** Here it does, so that silencing a known outage doesn't set off everything behind it.
+
+## Rules that must always hold
+1. I never hear of an alert while it's silenced or inhibited, even as part of a group.
+2. If I was told of an alert, I get exactly one resolution, once it has cleared and isn't muted. If I wasn't told, I get none.
+3. An alert that clears while muted and fires again is the same episode: I get no resolution and no second announcement.
+4. I'm not woken by an alert that hasn't waited out its pending period, or told that a flapping one is over.
+5. An alert escalates until someone acknowledges it, and never after.
+6. Advancing twice to the same time tells me nothing new, and if I call when I'm told to, nothing is late.
+7. Alerts that inhibit each other in a circle never hide a fault from me.
+
+## Other rules
