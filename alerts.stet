@@ -3,10 +3,93 @@
 
 pub module
 
+import ./src/alert { Alert }
 import ./src/labels
+import ./src/notification
+import ./src/rules
 
 pub type Label = labels.Label
 pub type Labels = labels.Labels
 pub type ConflictingLabel = labels.ConflictingLabel
 pub type Matcher = labels.Matcher
 pub type Condition = labels.Condition
+pub type Delay = rules.Delay
+pub type Rule<R: Owned> = rules.Rule<R>
+pub type EpisodeId = alert.EpisodeId
+pub type Event = alert.Event
+pub type Notice = alert.Notice
+pub type Notification<R: Owned> = notification.Notification<R>
+
+pub type Report = firing | clear
+
+// A call's time was before one that the manager had already been given.
+pub data TimeWentBack { latest: Moment }
+
+// No rule matches these labels, so nobody would ever hear of the alert.
+pub data NoRule { labels: Labels }
+
+TimeWentBack is Shown {
+  fn text(self) -> Text { "the time went back from {@latest}" }
+}
+
+NoRule is Shown {
+  fn text(self) -> Text { "no rule matches the alert {@labels}" }
+}
+
+// `R` is the caller's type for a recipient. A call that fails changes nothing.
+pub type Manager<R: Owned + Copy + Equal> {
+  rules: List<Rule<R>>,
+  alerts: Map<Labels, Alert> = Map(),
+  episode_count: Int = 0,
+  // The latest time that the manager has been given.
+  pub readonly now: Moment,
+  // When to call `advance` next, or none if time alone will bring nothing. Nothing is due before
+  // it, though that call may return nothing. Any other call may bring it forward, as far as `now`.
+  pub readonly next_due: Moment? = none,
+}
+
+// An alert follows the first of the rules that matches it.
+pub fn Manager.new(take rules: List<Rule<R>>, now: Moment) -> Manager<R> { Manager { rules, now } }
+
+// Records that an alert is firing or clear. It stays so until the opposite is reported, and saying
+// the same again is harmless.
+pub fn Manager.report(edit self, labels: Labels, report: Report, now: Moment)
+    fails TimeWentBack | NoRule {
+  if now < @now { fail TimeWentBack { latest: @now } }
+  if not @alerts.has(labels) {
+    rule = @rules.find_where(each => labels.matches(each.matchers)) else fail NoRule { labels }
+    if report is :firing { @alerts[labels] = Alert.new(labels, @rules, rule, now) }
+  }
+
+  @now = now
+  edit alert = @alerts.get(labels) else return
+  phase = alert.signal.phase
+  match report {
+    :firing => alert.fire(now)
+    :clear => alert.clear(now)
+  }
+
+  if alert.signal.phase != phase { @next_due = now }
+}
+
+// Returns the notifications that are due, and counts them as delivered.
+pub fn Manager.advance(edit self, now: Moment) -> List<Notification<R>> fails TimeWentBack {
+  if now < @now { fail TimeWentBack { latest: @now } }
+  @now = now
+
+  var notifications = List<Notification<R>>()
+  for _, edit alert in @alerts {
+    alert.catch_up(now)
+    notice = alert.tell(EpisodeId(@episode_count + 1)) else continue
+    if notice.event is :announced { @episode_count += 1 }
+    rule = @rules[alert.rule]
+    for recipient in rule.notify {
+      notifications.push(Notification { recipient, rule: rule.name, notices: [notice] })
+    }
+  }
+
+  @alerts.retain((_, alert) => not alert.is_idle())
+  @next_due =
+    @alerts.filter_map((_, alert) => alert.signal.next_change()).filter(at => at > now).min()
+  notifications
+}

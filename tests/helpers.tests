@@ -1,0 +1,48 @@
+// Lets a test write times as the time since the start, and labels and notifications as text.
+
+import alerts { Labels, Manager, Matcher, Notification, Rule }
+
+pub fn at(elapsed: Duration) -> Moment { Moment.epoch() + elapsed }
+
+// Reads labels such as "host=a site=oslo". A word by itself is the label "name".
+pub fn labels(text: Str) -> Labels {
+  pairs = text.words().map(word => match word.cut('=') {
+    (name, some(value)) => (name, value)
+    (value, none) => ("name", value)
+  })
+
+  Labels.of(pairs) catch e { panic("{e}") }
+}
+
+pub fn matching(text: Str) -> List<Matcher> {
+  labels(text).all.map(label => Matcher.equals(label.name, label.value))
+}
+
+pub type Desk { pub manager: Manager<Text> }
+
+pub fn Desk.new(take rules: List<Rule<Text>>) -> Desk {
+  Desk { manager: Manager.new(rules, at(0s)) }
+}
+
+pub fn Desk.fire(edit self, alert: Str, time: Duration) {
+  @manager.report(labels(alert), :firing, at(time))
+}
+
+pub fn Desk.clear(edit self, alert: Str, time: Duration) {
+  @manager.report(labels(alert), :clear, at(time))
+}
+
+// Returns a line for each notification, such as "ann: announced disk #1".
+pub fn Desk.advance(edit self, time: Duration) -> List<Text> {
+  @manager.advance(at(time)).map(describe)
+}
+
+pub fn Desk.next_due(self) -> Duration? { (try @manager.next_due) - at(0s) }
+
+fn describe(notification: Notification<Text>) -> Text {
+  notices = notification.notices.map(notice => {
+    "{notice.event.name} {notice.labels.get("name") else "?"} #{Int(notice.episode)}"
+  })
+
+  "{notification.recipient}: {notices.join(", ")}"
+}
