@@ -16,3 +16,4 @@
 7. Alerts that inhibit each other in a circle never hide a fault from me.
 
 ## Other rules
+- Only the clears of an alert that counts as firing count toward a flap. Blips that are shorter than the pending period never do.

@@ -14,6 +14,7 @@ pub type ConflictingLabel = labels.ConflictingLabel
 pub type Matcher = labels.Matcher
 pub type Condition = labels.Condition
 pub type Delay = rules.Delay
+pub type Flap = rules.Flap
 pub type Rule<R: Owned> = rules.Rule<R>
 pub type EpisodeId = alert.EpisodeId
 pub type Event = alert.Event
@@ -88,7 +89,7 @@ pub fn Manager.advance(edit self, now: Moment) -> List<Notification<R>> fails Ti
     }
   }
 
-  @alerts.retain((_, alert) => not alert.is_idle())
+  @alerts.retain((_, alert) => not alert.is_idle(now))
   @next_due =
     @alerts.filter_map((_, alert) => alert.signal.next_change()).filter(at => at > now).min()
   notifications

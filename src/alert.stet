@@ -16,6 +16,7 @@ pub data Notice {
   event: Event,
   // When the alert began to count as firing or, for a resolution, as clear.
   since: Moment,
+  is_flapping: Bool,
 }
 
 pub type Alert {
@@ -27,7 +28,7 @@ pub type Alert {
 }
 
 pub fn Alert.new<R: Owned>(labels: Labels, rules: [Rule<R>], rule: Size, now: Moment) -> Alert {
-  Alert { labels, rule, signal: Signal.new(rules[rule].pending, now) }
+  Alert { labels, rule, signal: Signal.new(rules[rule].pending, rules[rule].flap, now) }
 }
 
 pub fn Alert.fire(edit self, now: Moment) { @signal.fire(@episode is not none, now) }
@@ -54,8 +55,9 @@ pub fn Alert.tell(edit self, unused_id: EpisodeId) -> Notice? {
     :resolved => none
   }
 
-  Notice { labels: @labels, episode, event, since: @signal.since }
+  is_flapping = @signal.phase is :flapping(_)
+  Notice { labels: @labels, episode, event, since: @signal.since, is_flapping }
 }
 
 // Whether forgetting this alert would make no difference.
-pub fn Alert.is_idle(self) -> Bool { @episode is none and @signal.phase is :clear }
+pub fn Alert.is_idle(self, now: Moment) -> Bool { @episode is none and @signal.is_at_rest(now) }

@@ -4,12 +4,17 @@ import ./labels { Matcher }
 
 pub type Delay = Duration where it >= 0s
 
+// An alert starts to flap when it has cleared `clears` times in less than `window`. It's then held
+// as firing until its reports have gone unchanged for `calm`.
+pub data Flap { clears: Int, window: Delay, calm: Delay } where clears >= 1
+
 // How to treat the alerts that `matchers` accept.
 pub data Rule<R: Owned> {
   name: Text,
   matchers: List<Matcher> = [],
   // How long an alert has to fire without a break before it counts.
   pending: Delay = 0s,
+  flap: Flap? = none,
   // Who is told first.
   notify: List<R>,
 } where not notify.is_empty()

@@ -1,43 +1,100 @@
 // Steadies one alert's reports. Whether an alert counts as firing depends on its reports and the
 // time, and not on how often anyone looks.
 
-import ./rules { Delay }
+import ./rules { Delay, Flap }
 
-pub type Phase = clear | pending | firing
+// A flapping alert counts as firing, whatever was last reported.
+pub type Phase = clear | pending | firing | flapping(Hold)
+
+// What a flapping alert last reported, and when it will be believed if nothing changes first.
+pub data Hold { is_reported_firing: Bool, changed_at: Moment, calm: Delay }
 
 pub type Signal {
   pub readonly pending: Delay,
+  pub readonly flap: Flap?,
   pub readonly phase: Phase = :clear,
   // When the alert began its pending period, began to count as firing, or cleared.
   pub readonly since: Moment,
+  // The latest times, oldest first, at which it was reported clear while it counted as firing.
+  clears: List<Moment> = [],
 }
 
-pub fn Signal.new(pending: Delay, now: Moment) -> Signal { Signal { pending, since: now } }
+pub fn Signal.new(pending: Delay, flap: Flap?, now: Moment) -> Signal {
+  Signal { pending, flap, since: now }
+}
 
-pub fn Signal.is_firing(self) -> Bool { @phase is :firing }
+pub fn Signal.is_firing(self) -> Bool { @phase is :firing | :flapping(_) }
+
+// Whether the alert is clear, and has no clears that could still count toward a flap.
+pub fn Signal.is_at_rest(self, now: Moment) -> Bool {
+  if @phase is not :clear { return false }
+  flap = @flap else return true
+  @clears.all(at => now - at >= flap.window)
+}
 
 // Returns when the phase will change if nothing more is reported.
 pub fn Signal.next_change(self) -> Moment? {
   match @phase {
     :pending => @since + @pending
+    :flapping(hold) => hold.changed_at + hold.calm
     :clear | :firing => none
   }
 }
 
 // Makes the change that time alone brings. `since` gets the time when it fell due, and not `now`.
 pub fn Signal.catch_up(edit self, now: Moment) {
-  if @phase is :pending and now - @since >= @pending { @enter(:firing, @since + @pending) }
+  match @phase {
+    :pending if now - @since >= @pending => @enter(:firing, @since + @pending)
+    :flapping(hold) if now - hold.changed_at >= hold.calm => {
+      if hold.is_reported_firing {
+        @phase = :firing
+      } else {
+        @enter(:clear, hold.changed_at + hold.calm)
+      }
+    }
+    :clear | :pending | :firing | :flapping(_) => {}
+  }
 }
 
 // An alert that people already know of has no pending period to wait out.
 pub fn Signal.fire(edit self, is_announced: Bool, now: Moment) {
-  if @phase is :clear {
-    @enter(if is_announced { :firing } else { :pending }, now)
+  @catch_up(now)
+  match @phase {
+    :clear => @enter(if is_announced { :firing } else { :pending }, now)
+    :flapping(hold) if not hold.is_reported_firing => {
+      @phase = :flapping(Hold { ..hold, is_reported_firing: true, changed_at: now })
+    }
+    :pending | :firing | :flapping(_) => {}
   }
 }
 
 pub fn Signal.clear(edit self, now: Moment) {
-  if @phase is not :clear { @enter(:clear, now) }
+  @catch_up(now)
+  match @phase {
+    // This doesn't count toward a flap, or blips could add up to an announcement.
+    :pending => @enter(:clear, now)
+    :firing => {
+      @count_clear(now)
+      if @flap is some(flap) and @clears.size >= flap.clears {
+        @phase = :flapping(Hold { is_reported_firing: false, changed_at: now, calm: flap.calm })
+      } else {
+        @enter(:clear, now)
+      }
+    }
+    :flapping(hold) if hold.is_reported_firing => {
+      @count_clear(now)
+      @phase = :flapping(Hold { ..hold, is_reported_firing: false, changed_at: now })
+    }
+    :clear | :flapping(_) => {}
+  }
+}
+
+// Keeps the clears that are in the flap window, but no more of them than it takes to flap.
+fn Signal.count_clear(edit self, now: Moment) {
+  flap = @flap else return
+  @clears.retain(at => now - at < flap.window)
+  if @clears.size >= flap.clears { _ = @clears.remove(0) }
+  @clears.push(now)
 }
 
 fn Signal.enter(edit self, phase: Phase, at: Moment) {

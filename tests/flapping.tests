@@ -1,0 +1,71 @@
+import alerts { Delay, Flap, Rule }
+import ./helpers { Desk, at }
+
+fn flap_desk(pending: Delay = 0s) -> Desk {
+  flap = Flap { clears: 2, window: 10m, calm: 5m }
+  Desk([Rule { name: "all", pending, flap, notify: ["ann"] }])
+}
+
+// Returns a desk whose alert has cleared once, at 1m, and has been announced again.
+fn after_one_clear() -> Desk {
+  var desk = flap_desk()
+  desk.fire("link", 0m)
+  expect desk.advance(0m) == ["ann: announced link #1"]
+  desk.clear("link", 1m)
+  expect desk.advance(1m) == ["ann: resolved link #1"]
+  desk.fire("link", 2m)
+  expect desk.advance(2m) == ["ann: announced link #2"]
+  desk
+}
+
+test "a flapping alert is resolved only once it has stayed clear" {
+  var desk = after_one_clear()
+  for minute in 3..=101 {
+    if minute % 2 == 1 { desk.clear("link", minute * 1m) } else { desk.fire("link", minute * 1m) }
+    expect desk.advance(minute * 1m) == []
+  }
+
+  desk.clear("link", 104m)  // This is no change, so the calm goes on.
+  expect desk.advance(106m - 1us) == [] and desk.next_due() == 106m
+  expect desk.advance(106m) == ["ann: resolved link #2"]
+}
+
+test "a clear counts for less than the window" {
+  var inside = after_one_clear(), outside = after_one_clear()
+  inside.clear("link", 11m - 1us)
+  outside.clear("link", 11m)
+  expect inside.advance(11m) == []
+  expect outside.advance(11m) == ["ann: resolved link #2"]
+}
+
+test "an alert that settles as firing isn't announced again, and then resolves at once" {
+  var desk = after_one_clear()
+  desk.clear("link", 3m)
+  desk.fire("link", 4m)
+  expect desk.advance(9m) == []
+  desk.clear("link", 20m)
+  expect desk.advance(20m) == ["ann: resolved link #2"]
+}
+
+test "an alert that began to flap before anyone was told is still announced" {
+  var desk = flap_desk()
+  for time in [0m, 1m] {
+    desk.fire("link", time)
+    desk.clear("link", time + 30s)
+  }
+
+  [notification] = desk.manager.advance(at(2m)) else panic("expected one notification")
+  expect notification.notices.map(notice => (notice.event, notice.is_flapping))
+    == [(:announced, true)]
+}
+
+test "blips that are shorter than the pending period never add up to an alert" {
+  var desk = flap_desk(pending: 1m)
+  for minute in 0..60 {
+    desk.fire("link", minute * 1m)
+    desk.clear("link", minute * 1m + 59s)
+    expect desk.advance(minute * 1m + 59s) == []
+  }
+
+  expect desk.advance(2h) == []
+}
