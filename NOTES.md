@@ -17,3 +17,6 @@
 
 ## Other rules
 - Only the clears of an alert that counts as firing count toward a flap. Blips that are shorter than the pending period never do.
+- An alert that lacks a `group_by` label is grouped with the others that lack it. Alerts of different rules never share a group.
+- An alert that clears during its group's wait is never announced.
+- A notification holds a group's news, and not the alerts of which there's nothing new to say. The order of notifications, and of their notices, is the same on every run but means nothing.

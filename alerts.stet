@@ -3,9 +3,9 @@
 
 pub module
 
-import ./src/alert { Alert }
+import ./src/alert { Alert, Group, upcoming }
 import ./src/labels
-import ./src/notification
+import ./src/notification { Outbox }
 import ./src/rules
 
 pub type Label = labels.Label
@@ -59,7 +59,7 @@ pub fn Manager.report(edit self, labels: Labels, report: Report, now: Moment)
   if now < @now { fail TimeWentBack { latest: @now } }
   if not @alerts.has(labels) {
     rule = @rules.find_where(each => labels.matches(each.matchers)) else fail NoRule { labels }
-    if report is :firing { @alerts[labels] = Alert.new(labels, @rules, rule, now) }
+    if report is :firing { @alerts[labels] = Alert.new(labels, @rules[rule], rule, now) }
   }
 
   @now = now
@@ -78,19 +78,41 @@ pub fn Manager.advance(edit self, now: Moment) -> List<Notification<R>> fails Ti
   if now < @now { fail TimeWentBack { latest: @now } }
   @now = now
 
-  var notifications = List<Notification<R>>()
-  for _, edit alert in @alerts {
-    alert.catch_up(now)
-    notice = alert.tell(EpisodeId(@episode_count + 1)) else continue
-    if notice.event is :announced { @episode_count += 1 }
-    rule = @rules[alert.rule]
-    for recipient in rule.notify {
-      notifications.push(Notification { recipient, rule: rule.name, notices: [notice] })
-    }
+  for _, edit alert in @alerts { alert.catch_up(now) }
+  notifications = @tell(@overdue_groups())
+  @alerts.retain((_, alert) => not alert.is_idle(now))
+  @next_due = @find_next_due()
+  notifications
+}
+
+fn Manager.overdue_groups(self) -> Set<Group> {
+  var groups = Set<Group>()
+  for _, alert in @alerts {
+    if alert.is_overdue(@rules[alert.group.rule], @now) { groups.add(alert.group) }
   }
 
-  @alerts.retain((_, alert) => not alert.is_idle(now))
-  @next_due =
-    @alerts.filter_map((_, alert) => alert.signal.next_change()).filter(at => at > now).min()
-  notifications
+  groups
+}
+
+// Tells all the news of these groups, including what could have waited longer.
+fn Manager.tell(edit self, groups: Set<Group>) -> List<Notification<R>> {
+  var outbox = Outbox<R>.new()
+  for _, edit alert in @alerts {
+    if alert.news() is none or not groups.has(alert.group) { continue }
+    notice = alert.tell(EpisodeId(@episode_count + 1)) else continue
+    if notice.event is :announced { @episode_count += 1 }
+    rule = @rules[alert.group.rule]
+    for recipient in rule.audience() { outbox.add(recipient, rule.name, alert.group, notice) }
+  }
+
+  outbox.notifications
+}
+
+fn Manager.find_next_due(self) -> Moment? {
+  var due: Moment? = none
+  for _, alert in @alerts {
+    due = upcoming(due, alert.next_due(@rules[alert.group.rule], @now), @now)
+  }
+
+  due
 }

@@ -19,16 +19,24 @@ pub data Notice {
   is_flapping: Bool,
 }
 
+// The alerts that share notifications. `rule` is a position in the manager's list.
+pub data Group { rule: Size, labels: Labels }
+
 pub type Alert {
   pub readonly labels: Labels,
-  // The position of its rule in the manager's list.
-  pub readonly rule: Size,
+  pub readonly group: Group,
   pub readonly signal: Signal,
   pub readonly episode: EpisodeId? = none,
 }
 
-pub fn Alert.new<R: Owned>(labels: Labels, rules: [Rule<R>], rule: Size, now: Moment) -> Alert {
-  Alert { labels, rule, signal: Signal.new(rules[rule].pending, rules[rule].flap, now) }
+pub fn Alert.new<R: Owned>(
+  labels: Labels,
+  rule: Rule<R>,
+  rule_position: Size,
+  now: Moment,
+) -> Alert {
+  group = Group { rule: rule_position, labels: labels.only(rule.group_by) }
+  Alert { labels, group, signal: Signal.new(rule.pending, rule.flap, now) }
 }
 
 pub fn Alert.fire(edit self, now: Moment) { @signal.fire(@episode is not none, now) }
@@ -44,6 +52,24 @@ pub fn Alert.news(self) -> Event? {
   } else {
     if @signal.is_firing() { none } else { :resolved }
   }
+}
+
+// Whether there's news that can't wait any longer for the rest of its group.
+pub fn Alert.is_overdue<R: Owned>(self, rule: Rule<R>, now: Moment) -> Bool {
+  @news() is not none and now - @signal.since >= rule.group_wait
+}
+
+// Returns the first time after `now` at which this alert may need attention.
+pub fn Alert.next_due<R: Owned>(self, rule: Rule<R>, now: Moment) -> Moment? {
+  var due = upcoming(none, @signal.next_change(), now)
+  if @news() is not none { due = upcoming(due, @signal.since + rule.group_wait, now) }
+  due
+}
+
+// Returns `candidate` if it's after `now` and before `due`, and otherwise `due`.
+pub fn upcoming(due: Moment?, candidate: Moment?, now: Moment) -> Moment? {
+  at = candidate else return due
+  if at <= now { due } else { min(at, due else at) }
 }
 
 // Returns the news, and records that it was told. A new episode takes `unused_id`.

@@ -33,6 +33,11 @@ pub fn Labels.get(self, name: Str) -> Str? {
   (try @all.first_where(label => label.name == name)).value
 }
 
+// Returns just the labels that have these names.
+pub fn Labels.only(self, names: [Text]) -> Labels {
+  Labels { all: @all.filter(label => names.has(label.name)) }
+}
+
 pub Labels is Shown {
   fn text(self) -> Text { @all.map(label => "{label.name}={label.value}").join(" ") }
 }
