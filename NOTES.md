@@ -20,3 +20,6 @@
 - An alert that lacks a `group_by` label is grouped with the others that lack it. Alerts of different rules never share a group.
 - An alert that clears during its group's wait is never announced.
 - A notification holds a group's news, and not the alerts of which there's nothing new to say. The order of notifications, and of their notices, is the same on every run but means nothing.
+- An escalation or a reminder doesn't wait for its group, and takes the group's waiting news with it.
+- An acknowledgement lasts for its whole episode, and doesn't touch a later one of the same alert.
+- A flapping alert goes on escalating.

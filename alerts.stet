@@ -14,6 +14,8 @@ pub type ConflictingLabel = labels.ConflictingLabel
 pub type Matcher = labels.Matcher
 pub type Condition = labels.Condition
 pub type Delay = rules.Delay
+pub type Interval = rules.Interval
+pub type Escalation<R: Owned> = rules.Escalation<R>
 pub type Flap = rules.Flap
 pub type Rule<R: Owned> = rules.Rule<R>
 pub type EpisodeId = alert.EpisodeId
@@ -73,6 +75,21 @@ pub fn Manager.report(edit self, labels: Labels, report: Report, now: Moment)
   if alert.signal.phase != phase { @next_due = now }
 }
 
+// Stops these episodes from escalating. Their resolutions still go out. Returns how many of them
+// are open, since an acknowledgement can arrive after the resolution.
+pub fn Manager.acknowledge(edit self, episodes: [EpisodeId]) -> Int {
+  ids = Set.of(episodes)
+  var open = 0
+  for _, edit alert in @alerts {
+    if alert.episode is some(episode) and ids.has(episode.id) {
+      alert.acknowledge()
+      open += 1
+    }
+  }
+
+  open
+}
+
 // Returns the notifications that are due, and counts them as delivered.
 pub fn Manager.advance(edit self, now: Moment) -> List<Notification<R>> fails TimeWentBack {
   if now < @now { fail TimeWentBack { latest: @now } }
@@ -98,11 +115,13 @@ fn Manager.overdue_groups(self) -> Set<Group> {
 fn Manager.tell(edit self, groups: Set<Group>) -> List<Notification<R>> {
   var outbox = Outbox<R>.new()
   for _, edit alert in @alerts {
-    if alert.news() is none or not groups.has(alert.group) { continue }
-    notice = alert.tell(EpisodeId(@episode_count + 1)) else continue
-    if notice.event is :announced { @episode_count += 1 }
     rule = @rules[alert.group.rule]
-    for recipient in rule.audience() { outbox.add(recipient, rule.name, alert.group, notice) }
+    if alert.news(rule, @now) is none or not groups.has(alert.group) { continue }
+    notice = alert.tell(rule, EpisodeId(@episode_count + 1), @now) else continue
+    if notice.event is :announced { @episode_count += 1 }
+    for recipient in notice.recipients(rule) {
+      outbox.add(recipient, rule.name, alert.group, notice)
+    }
   }
 
   outbox.notifications

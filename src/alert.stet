@@ -7,17 +7,26 @@ import ./signal { Signal }
 // An episode runs from an alert's announcement to its resolution. A manager never reuses an id.
 pub type EpisodeId = distinct Int
 
-pub type Event = announced | resolved
+pub type Event = announced | escalated | reminded | resolved
 
 // What a notification says of one alert.
 pub data Notice {
   labels: Labels,
   episode: EpisodeId,
   event: Event,
+  // How many escalations the episode has been through.
+  level: Size,
   // When the alert began to count as firing or, for a resolution, as clear.
   since: Moment,
   is_flapping: Bool,
 }
+
+// An escalation goes to its own step's people, and anything else to all who know of the alert.
+pub fn Notice.recipients<R: Owned + Copy + Equal>(self, rule: Rule<R>) -> List<R> {
+  rule.audience(if @event is :escalated { @level } else { 0 }, @level)
+}
+
+pub data Episode { id: EpisodeId, level: Size = 0, told_at: Moment, is_acknowledged: Bool = false }
 
 // The alerts that share notifications. `rule` is a position in the manager's list.
 pub data Group { rule: Size, labels: Labels }
@@ -26,7 +35,7 @@ pub type Alert {
   pub readonly labels: Labels,
   pub readonly group: Group,
   pub readonly signal: Signal,
-  pub readonly episode: EpisodeId? = none,
+  pub readonly episode: Episode? = none,
 }
 
 pub fn Alert.new<R: Owned>(
@@ -45,25 +54,37 @@ pub fn Alert.clear(edit self, now: Moment) { @signal.clear(now) }
 
 pub fn Alert.catch_up(edit self, now: Moment) { @signal.catch_up(now) }
 
+pub fn Alert.acknowledge(edit self) {
+  if edit @episode is some(episode) { episode.is_acknowledged = true }
+}
+
 // Returns what people are owed. This isn't queued, so it can't be out of date when it's sent.
-pub fn Alert.news(self) -> Event? {
-  if @episode is none {
-    if @signal.is_firing() { :announced } else { none }
-  } else {
-    if @signal.is_firing() { none } else { :resolved }
+pub fn Alert.news<R: Owned>(self, rule: Rule<R>, now: Moment) -> Event? {
+  episode = @episode else return if @signal.is_firing() { :announced } else { none }
+  if not @signal.is_firing() { return :resolved }
+  if episode.is_acknowledged or now - episode.told_at < try rule.patience(episode.level) {
+    return none
   }
+
+  if episode.level < rule.escalations.size { :escalated } else { :reminded }
 }
 
 // Whether there's news that can't wait any longer for the rest of its group.
 pub fn Alert.is_overdue<R: Owned>(self, rule: Rule<R>, now: Moment) -> Bool {
-  @news() is not none and now - @signal.since >= rule.group_wait
+  event = @news(rule, now) else return false
+  match event {
+    :announced | :resolved => now - @signal.since >= rule.group_wait
+    :escalated | :reminded => true
+  }
 }
 
 // Returns the first time after `now` at which this alert may need attention.
 pub fn Alert.next_due<R: Owned>(self, rule: Rule<R>, now: Moment) -> Moment? {
-  var due = upcoming(none, @signal.next_change(), now)
-  if @news() is not none { due = upcoming(due, @signal.since + rule.group_wait, now) }
-  due
+  due = upcoming(none, @signal.next_change(), now)
+  if @news(rule, now) is not none { return upcoming(due, @signal.since + rule.group_wait, now) }
+  episode = @episode else return due
+  if episode.is_acknowledged { return due }
+  upcoming(due, rule.patience(episode.level).map(patience => episode.told_at + patience), now)
 }
 
 // Returns `candidate` if it's after `now` and before `due`, and otherwise `due`.
@@ -73,16 +94,26 @@ pub fn upcoming(due: Moment?, candidate: Moment?, now: Moment) -> Moment? {
 }
 
 // Returns the news, and records that it was told. A new episode takes `unused_id`.
-pub fn Alert.tell(edit self, unused_id: EpisodeId) -> Notice? {
-  event = try @news()
-  episode = @episode else unused_id
-  @episode = match event {
-    :announced => episode
-    :resolved => none
-  }
+pub fn Alert.tell<R: Owned>(
+  edit self,
+  rule: Rule<R>,
+  unused_id: EpisodeId,
+  now: Moment,
+) -> Notice? {
+  event = try @news(rule, now)
+  var episode = @episode else Episode { id: unused_id, told_at: now }
+  episode.told_at = now
+  if event is :escalated { episode.level += 1 }
+  @episode = if event is :resolved { none } else { episode }
 
-  is_flapping = @signal.phase is :flapping(_)
-  Notice { labels: @labels, episode, event, since: @signal.since, is_flapping }
+  Notice {
+    labels: @labels,
+    episode: episode.id,
+    event,
+    level: episode.level,
+    since: @signal.since,
+    is_flapping: @signal.phase is :flapping(_),
+  }
 }
 
 // Whether forgetting this alert would make no difference.

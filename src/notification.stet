@@ -1,6 +1,6 @@
 // Puts notices into messages, one for each group and recipient.
 
-import ./alert { Group, Notice }
+import ./alert { EpisodeId, Group, Notice }
 import ./labels { Labels }
 
 // One message for the caller to deliver.
@@ -11,6 +11,9 @@ pub data Notification<R: Owned> {
   group: Labels,
   notices: List<Notice>,
 }
+
+// Returns what to acknowledge when the recipient acknowledges the whole message.
+pub fn Notification.episodes(self) -> List<EpisodeId> { @notices.map(notice => notice.episode) }
 
 pub type Outbox<R: Owned + Copy + Equal> {
   pub readonly notifications: List<Notification<R>> = [],

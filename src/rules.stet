@@ -4,9 +4,15 @@ import ./labels { Matcher }
 
 pub type Delay = Duration where it >= 0s
 
+// This can't be 0, or a second call at the same time would escalate again.
+pub type Interval = Duration where it > 0s
+
 // An alert starts to flap when it has cleared `clears` times in less than `window`. It's then held
 // as firing until its reports have gone unchanged for `calm`.
 pub data Flap { clears: Int, window: Delay, calm: Delay } where clears >= 1
+
+// Who is told if there's still no acknowledgement, `after` the step before this one went out.
+pub data Escalation<R: Owned> { after: Interval, notify: List<R> } where not notify.is_empty()
 
 // How to treat the alerts that `matchers` accept.
 pub data Rule<R: Owned> {
@@ -21,11 +27,26 @@ pub data Rule<R: Owned> {
   group_wait: Delay = 0s,
   // Who is told first.
   notify: List<R>,
+  escalations: List<Escalation<R>> = [],
+  // After the last escalation, how often to remind everyone until someone acknowledges.
+  remind_every: Interval? = none,
 } where not notify.is_empty()
 
-// Returns who is told, each of them once.
-pub fn Rule.audience<R: Owned + Copy + Equal>(self) -> List<R> {
+// Returns how long an alert stays at a level before it escalates or people are reminded. Its level
+// is the number of escalations that it has been through.
+pub fn Rule.patience(self, level: Size) -> Interval? {
+  if @escalations.get(level) is some(next) { next.after } else { @remind_every }
+}
+
+// Returns everyone who is told at the levels from `first` to `last`, each of them once.
+pub fn Rule.audience<R: Owned + Copy + Equal>(self, first: Size, last: Size) -> List<R> {
+  require last <= @escalations.size
+
   var audience = List<R>()
-  for recipient in @notify { audience.push_unique(recipient) }
+  for level in first..last + 1 {
+    recipients = if level == 0 { @notify[..] } else { @escalations[level - 1].notify[..] }
+    for recipient in recipients { audience.push_unique(recipient) }
+  }
+
   audience
 }

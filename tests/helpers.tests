@@ -1,6 +1,6 @@
 // Lets a test write times as the time since the start, and labels and notifications as text.
 
-import alerts { Labels, Manager, Matcher, Notification, Rule }
+import alerts { EpisodeId, Labels, Manager, Matcher, Notification, Rule }
 
 pub fn at(elapsed: Duration) -> Moment { Moment.epoch() + elapsed }
 
@@ -30,6 +30,10 @@ pub fn Desk.fire(edit self, alert: Str, time: Duration) {
 
 pub fn Desk.clear(edit self, alert: Str, time: Duration) {
   @manager.report(labels(alert), :clear, at(time))
+}
+
+pub fn Desk.acknowledge(edit self, episode: Int) -> Bool {
+  @manager.acknowledge([EpisodeId(episode)]) == 1
 }
 
 // Returns a line for each notification, such as "ann: announced disk #1".
