@@ -23,3 +23,5 @@
 - An escalation or a reminder doesn't wait for its group, and takes the group's waiting news with it.
 - An acknowledgement lasts for its whole episode, and doesn't touch a later one of the same alert.
 - A flapping alert goes on escalating.
+- Pending periods, flaps and escalation times all run on under a mute. When it lifts, whatever is overdue goes out at once.
+- A resolution waits for any mute that covers its alert, even one that began after the alert cleared.

@@ -7,6 +7,7 @@ import ./src/alert { Alert, Group, upcoming }
 import ./src/labels
 import ./src/notification { Outbox }
 import ./src/rules
+import ./src/silence
 
 pub type Label = labels.Label
 pub type Labels = labels.Labels
@@ -22,6 +23,8 @@ pub type EpisodeId = alert.EpisodeId
 pub type Event = alert.Event
 pub type Notice = alert.Notice
 pub type Notification<R: Owned> = notification.Notification<R>
+pub type SilenceId = silence.SilenceId
+pub type Silence = silence.Silence
 
 pub type Report = firing | clear
 
@@ -31,6 +34,9 @@ pub data TimeWentBack { latest: Moment }
 // No rule matches these labels, so nobody would ever hear of the alert.
 pub data NoRule { labels: Labels }
 
+// A silence would have ended before it began, or has ended already.
+pub data EmptySilence {}
+
 TimeWentBack is Shown {
   fn text(self) -> Text { "the time went back from {@latest}" }
 }
@@ -39,11 +45,18 @@ NoRule is Shown {
   fn text(self) -> Text { "no rule matches the alert {@labels}" }
 }
 
+EmptySilence is Shown {
+  fn text(self) -> Text { "a silence has to end after it starts, and in the future" }
+}
+
 // `R` is the caller's type for a recipient. A call that fails changes nothing.
 pub type Manager<R: Owned + Copy + Equal> {
   rules: List<Rule<R>>,
   alerts: Map<Labels, Alert> = Map(),
   episode_count: Int = 0,
+  silence_count: Int = 0,
+  // The silences that hadn't ended at the last `advance`.
+  pub readonly silences: List<Silence> = [],
   // The latest time that the manager has been given.
   pub readonly now: Moment,
   // When to call `advance` next, or none if time alone will bring nothing. Nothing is due before
@@ -90,33 +103,67 @@ pub fn Manager.acknowledge(edit self, episodes: [EpisodeId]) -> Int {
   open
 }
 
+// Mutes the alerts that `matchers` accept, including later ones, from `starts` until just before
+// `ends`. With no matchers, it mutes every alert.
+pub fn Manager.silence(
+  edit self,
+  take matchers: List<Matcher>,
+  starts: Moment,
+  ends: Moment,
+) -> SilenceId fails EmptySilence {
+  if ends <= max(starts, @now) { fail EmptySilence {} }
+  @silence_count += 1
+  id = SilenceId(@silence_count)
+  @silences.push(Silence { id, matchers, starts, ends })
+  id
+}
+
+// Ends a silence early. Returns false if it had already ended or been lifted.
+pub fn Manager.lift(edit self, id: SilenceId) -> Bool {
+  position = @silences.find_where(each => each.id == id and @now < each.ends) else return false
+  _ = @silences.remove(position)
+  @next_due = @now
+  true
+}
+
 // Returns the notifications that are due, and counts them as delivered.
 pub fn Manager.advance(edit self, now: Moment) -> List<Notification<R>> fails TimeWentBack {
   if now < @now { fail TimeWentBack { latest: @now } }
   @now = now
 
   for _, edit alert in @alerts { alert.catch_up(now) }
-  notifications = @tell(@overdue_groups())
+  @silences.retain(each => now < each.ends)
+  notifications = @tell(@ready_alerts())
   @alerts.retain((_, alert) => not alert.is_idle(now))
   @next_due = @find_next_due()
   notifications
 }
 
-fn Manager.overdue_groups(self) -> Set<Group> {
-  var groups = Set<Group>()
-  for _, alert in @alerts {
-    if alert.is_overdue(@rules[alert.group.rule], @now) { groups.add(alert.group) }
+// Returns the positions of the alerts whose news goes out now. Once one alert of a group is
+// overdue, that's all of the group's that aren't muted. A muted alert doesn't hurry its group
+// either.
+fn Manager.ready_alerts(self) -> List<Int> {
+  var audible = List<Int>(), overdue = Set<Group>()
+  for position in 0..@alerts.size {
+    alert = @alerts.value_at(position)
+    rule = @rules[alert.group.rule]
+    if alert.news(rule, @now) is none or @is_silenced(alert.labels) { continue }
+    audible.push(position)
+    if alert.is_overdue(rule, @now) { overdue.add(alert.group) }
   }
 
-  groups
+  audible.filter(position => overdue.has(@alerts.value_at(position).group))
 }
 
-// Tells all the news of these groups, including what could have waited longer.
-fn Manager.tell(edit self, groups: Set<Group>) -> List<Notification<R>> {
+fn Manager.is_silenced(self, labels: Labels) -> Bool {
+  @silences.any(each => each.mutes(labels, @now))
+}
+
+fn Manager.tell(edit self, positions: [Int]) -> List<Notification<R>> {
   var outbox = Outbox<R>.new()
-  for _, edit alert in @alerts {
+  for position in positions {
+    edit alert = @alerts.value_at(position)
     rule = @rules[alert.group.rule]
-    if alert.news(rule, @now) is none or not groups.has(alert.group) { continue }
     notice = alert.tell(rule, EpisodeId(@episode_count + 1), @now) else continue
     if notice.event is :announced { @episode_count += 1 }
     for recipient in notice.recipients(rule) {
@@ -129,6 +176,7 @@ fn Manager.tell(edit self, groups: Set<Group>) -> List<Notification<R>> {
 
 fn Manager.find_next_due(self) -> Moment? {
   var due: Moment? = none
+  for each in @silences { due = upcoming(due, each.ends, @now) }
   for _, alert in @alerts {
     due = upcoming(due, alert.next_due(@rules[alert.group.rule], @now), @now)
   }

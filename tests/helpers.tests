@@ -1,6 +1,6 @@
 // Lets a test write times as the time since the start, and labels and notifications as text.
 
-import alerts { EpisodeId, Labels, Manager, Matcher, Notification, Rule }
+import alerts { EpisodeId, Labels, Manager, Matcher, Notification, Rule, SilenceId }
 
 pub fn at(elapsed: Duration) -> Moment { Moment.epoch() + elapsed }
 
@@ -34,6 +34,15 @@ pub fn Desk.clear(edit self, alert: Str, time: Duration) {
 
 pub fn Desk.acknowledge(edit self, episode: Int) -> Bool {
   @manager.acknowledge([EpisodeId(episode)]) == 1
+}
+
+pub fn Desk.silence(
+  edit self,
+  alerts: Str,
+  starts: Duration,
+  ends: Duration,
+) -> ignorable SilenceId {
+  @manager.silence(matching(alerts), at(starts), at(ends))
 }
 
 // Returns a line for each notification, such as "ann: announced disk #1".

@@ -1,0 +1,88 @@
+import alerts { EmptySilence, Escalation, Rule }
+import ./helpers { Desk }
+
+fn plain_desk() -> Desk { Desk([Rule { name: "all", notify: ["ann"] }]) }
+
+// Returns a desk that announced "disk" at 10m, and then silenced it until 1h.
+fn announced_then_silenced() -> Desk {
+  escalations: List<Escalation<Text>> = [Escalation { after: 20m, notify: ["bo"] }]
+  var desk = Desk([Rule { name: "all", pending: 10m, notify: ["ann"], escalations }])
+  desk.fire("disk", 0m)
+  expect desk.advance(10m) == ["ann: announced disk #1"]
+  desk.silence("disk", 10m, 1h)
+  desk
+}
+
+test "a silence covers its start, and not its end" {
+  var desk = plain_desk()
+  desk.silence("site=oslo", 10m, 20m)
+  desk.fire("disk site=oslo", 10m - 1us)
+  expect desk.advance(10m - 1us) == ["ann: announced disk #1"]
+  desk.fire("fan site=oslo", 10m)
+  expect desk.advance(10m) == [] and desk.next_due() == 20m
+  expect desk.advance(20m - 1us) == []
+  expect desk.advance(20m) == ["ann: announced fan #2"]
+  expect desk.manager.silences.is_empty()
+}
+
+test "a silenced alert is left out of its group, and doesn't hurry it" {
+  var desk = Desk([Rule { name: "all", group_wait: 1m, notify: ["ann"] }])
+  desk.silence("disk", 0m, 1h)
+  desk.fire("disk", 0m)
+  desk.fire("fan", 5m)
+  expect desk.advance(5m) == []
+  expect desk.advance(6m) == ["ann: announced fan #1"]
+}
+
+test "an alert that comes and goes under a silence is never mentioned" {
+  var desk = plain_desk()
+  desk.silence("", 0m, 1h)
+  desk.fire("disk", 1m)
+  expect desk.advance(1m) == []
+  desk.clear("disk", 2m)
+  expect desk.advance(1h) == []
+}
+
+test "a resolution waits for every silence to end" {
+  var desk = announced_then_silenced()
+  desk.silence("", 1h, 2h)
+  desk.clear("disk", 15m)
+  expect desk.advance(15m) == [] and desk.advance(1h) == []
+  expect desk.next_due() == 2h
+  expect desk.advance(2h) == ["ann: resolved disk #1"]
+}
+
+test "firing again under a silence continues the episode, even at the last moment" {
+  var desk = announced_then_silenced()
+  expect desk.acknowledge(1)
+  desk.clear("disk", 15m)
+  expect desk.advance(15m) == []
+  desk.fire("disk", 59m)
+  expect desk.advance(1h) == [] and desk.advance(2h) == []
+  desk.clear("disk", 2h)
+  expect desk.advance(2h) == ["ann: resolved disk #1"]
+}
+
+test "an escalation waits for the silence to end" {
+  var desk = announced_then_silenced()
+  expect desk.advance(30m) == [] and desk.next_due() == 1h
+  expect desk.advance(1h) == ["bo: escalated disk #1"]
+}
+
+test "a silence can be lifted early, once" {
+  var desk = plain_desk()
+  disks = desk.silence("disk", 0m, 1h)
+  desk.silence("fan", 0m, 1h)
+  for alert in ["disk", "fan"] { desk.fire(alert, 5m) }
+  expect desk.advance(5m) == []
+  expect desk.manager.lift(disks) and not desk.manager.lift(disks)
+  expect desk.next_due() == 5m
+  expect desk.advance(5m) == ["ann: announced disk #1"]
+}
+
+test "a silence that could mute nothing is refused" {
+  var desk = plain_desk()
+  _ = desk.advance(10m)
+  expect desk.silence("disk", 20m, 20m) fails EmptySilence {}
+  expect desk.silence("disk", 0m, 10m) fails EmptySilence {}
+}
