@@ -25,3 +25,4 @@
 - A flapping alert goes on escalating.
 - Pending periods, flaps and escalation times all run on under a mute. When it lifts, whatever is overdue goes out at once.
 - A resolution waits for any mute that covers its alert, even one that began after the alert cleared.
+- An alert that has cleared inhibits nothing, but counts as part of its circle until its resolution has gone out.

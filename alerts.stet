@@ -4,6 +4,7 @@
 pub module
 
 import ./src/alert { Alert, Group, upcoming }
+import ./src/inhibition { Member, Role, find_inhibited }
 import ./src/labels
 import ./src/notification { Outbox }
 import ./src/rules
@@ -19,6 +20,7 @@ pub type Interval = rules.Interval
 pub type Escalation<R: Owned> = rules.Escalation<R>
 pub type Flap = rules.Flap
 pub type Rule<R: Owned> = rules.Rule<R>
+pub type Inhibition = inhibition.Inhibition
 pub type EpisodeId = alert.EpisodeId
 pub type Event = alert.Event
 pub type Notice = alert.Notice
@@ -52,6 +54,7 @@ EmptySilence is Shown {
 // `R` is the caller's type for a recipient. A call that fails changes nothing.
 pub type Manager<R: Owned + Copy + Equal> {
   rules: List<Rule<R>>,
+  inhibitions: List<Inhibition>,
   alerts: Map<Labels, Alert> = Map(),
   episode_count: Int = 0,
   silence_count: Int = 0,
@@ -65,7 +68,13 @@ pub type Manager<R: Owned + Copy + Equal> {
 }
 
 // An alert follows the first of the rules that matches it.
-pub fn Manager.new(take rules: List<Rule<R>>, now: Moment) -> Manager<R> { Manager { rules, now } }
+pub fn Manager.new(
+  take rules: List<Rule<R>>,
+  now: Moment,
+  take inhibitions: List<Inhibition> = [],
+) -> Manager<R> {
+  Manager { rules, inhibitions, now }
+}
 
 // Records that an alert is firing or clear. It stays so until the opposite is reported, and saying
 // the same again is harmless.
@@ -74,7 +83,9 @@ pub fn Manager.report(edit self, labels: Labels, report: Report, now: Moment)
   if now < @now { fail TimeWentBack { latest: @now } }
   if not @alerts.has(labels) {
     rule = @rules.find_where(each => labels.matches(each.matchers)) else fail NoRule { labels }
-    if report is :firing { @alerts[labels] = Alert.new(labels, @rules[rule], rule, now) }
+    if report is :firing {
+      @alerts[labels] = Alert.new(labels, @rules[rule], rule, Role.new(labels, @inhibitions), now)
+    }
   }
 
   @now = now
@@ -143,13 +154,22 @@ pub fn Manager.advance(edit self, now: Moment) -> List<Notification<R>> fails Ti
 // overdue, that's all of the group's that aren't muted. A muted alert doesn't hurry its group
 // either.
 fn Manager.ready_alerts(self) -> List<Int> {
-  var audible = List<Int>(), overdue = Set<Group>()
+  var audible = List<Int>()
   for position in 0..@alerts.size {
     alert = @alerts.value_at(position)
-    rule = @rules[alert.group.rule]
-    if alert.news(rule, @now) is none or @is_silenced(alert.labels) { continue }
-    audible.push(position)
-    if alert.is_overdue(rule, @now) { overdue.add(alert.group) }
+    has_news = alert.news(@rules[alert.group.rule], @now) is not none
+    if has_news and not @is_silenced(alert.labels) { audible.push(position) }
+  }
+
+  if not audible.is_empty() and not @inhibitions.is_empty() {
+    is_inhibited = @inhibited()
+    audible.retain(position => not is_inhibited[position])
+  }
+
+  var overdue = Set<Group>()
+  for position in audible {
+    alert = @alerts.value_at(position)
+    if alert.is_overdue(@rules[alert.group.rule], @now) { overdue.add(alert.group) }
   }
 
   audible.filter(position => overdue.has(@alerts.value_at(position).group))
@@ -157,6 +177,17 @@ fn Manager.ready_alerts(self) -> List<Int> {
 
 fn Manager.is_silenced(self, labels: Labels) -> Bool {
   @silences.any(each => each.mutes(labels, @now))
+}
+
+// Returns whether each alert is inhibited, by its position.
+fn Manager.inhibited(self) -> List<Bool> {
+  var members = List<Member>()
+  for _, alert in @alerts {
+    is_announced = alert.episode is not none
+    members.push(Member { role: alert.role, is_firing: alert.signal.is_firing(), is_announced })
+  }
+
+  find_inhibited(members)
 }
 
 fn Manager.tell(edit self, positions: [Int]) -> List<Notification<R>> {

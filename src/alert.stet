@@ -1,5 +1,6 @@
 // One alert, and what people have been told of it.
 
+import ./inhibition { Role }
 import ./labels { Labels }
 import ./rules { Rule }
 import ./signal { Signal }
@@ -34,6 +35,7 @@ pub data Group { rule: Size, labels: Labels }
 pub type Alert {
   pub readonly labels: Labels,
   pub readonly group: Group,
+  pub readonly role: Role,
   pub readonly signal: Signal,
   pub readonly episode: Episode? = none,
 }
@@ -42,10 +44,11 @@ pub fn Alert.new<R: Owned>(
   labels: Labels,
   rule: Rule<R>,
   rule_position: Size,
+  take role: Role,
   now: Moment,
 ) -> Alert {
   group = Group { rule: rule_position, labels: labels.only(rule.group_by) }
-  Alert { labels, group, signal: Signal.new(rule.pending, rule.flap, now) }
+  Alert { labels, group, role, signal: Signal.new(rule.pending, rule.flap, now) }
 }
 
 pub fn Alert.fire(edit self, now: Moment) { @signal.fire(@episode is not none, now) }

@@ -1,6 +1,6 @@
 // Lets a test write times as the time since the start, and labels and notifications as text.
 
-import alerts { EpisodeId, Labels, Manager, Matcher, Notification, Rule, SilenceId }
+import alerts { EpisodeId, Inhibition, Labels, Manager, Matcher, Notification, Rule, SilenceId }
 
 pub fn at(elapsed: Duration) -> Moment { Moment.epoch() + elapsed }
 
@@ -20,8 +20,8 @@ pub fn matching(text: Str) -> List<Matcher> {
 
 pub type Desk { pub manager: Manager<Text> }
 
-pub fn Desk.new(take rules: List<Rule<Text>>) -> Desk {
-  Desk { manager: Manager.new(rules, at(0s)) }
+pub fn Desk.new(take rules: List<Rule<Text>>, take inhibitions: List<Inhibition> = []) -> Desk {
+  Desk { manager: Manager.new(rules, at(0s), inhibitions) }
 }
 
 pub fn Desk.fire(edit self, alert: Str, time: Duration) {

@@ -1,0 +1,83 @@
+import alerts { Flap, Inhibition, Rule }
+import ./helpers { Desk, matching }
+
+fn mutes(source: Str, target: Str, take equal: List<Text> = []) -> Inhibition {
+  Inhibition { source: matching(source), target: matching(target), equal }
+}
+
+fn desk_with(take inhibitions: List<Inhibition>, firing: [Str]) -> Desk {
+  var desk = Desk([Rule { name: "all", notify: ["ann"] }], inhibitions)
+  for alert in firing { desk.fire(alert, 0m) }
+  desk
+}
+
+test "a source mutes the targets that agree with it, until it clears" {
+  firing = ["door site=oslo", "power site=oslo", "fan site=rome"]
+  var desk = desk_with([mutes("power", "", ["site"])], firing)
+  expect desk.advance(0m) == ["ann: announced power #1, announced fan #2"]
+  desk.clear("power site=oslo", 5m)
+  expect desk.advance(5m) == ["ann: announced door #3, resolved power #1"]
+}
+
+test "lacking the same label isn't agreeing on it" {
+  var desk = desk_with([mutes("power", "fan", ["site"])], ["power", "fan"])
+  expect desk.advance(0m) == ["ann: announced power #1, announced fan #2"]
+}
+
+test "a source inhibits after its pending period, and all through a flap" {
+  flap = Flap { clears: 1, window: 1h, calm: 10m }
+  rules: List<Rule<Text>> = [
+    Rule { name: "power", matchers: matching("power"), pending: 5m, flap, notify: ["bo"] },
+    Rule { name: "rest", notify: ["ann"] },
+  ]
+
+  var desk = Desk(rules, [mutes("power", "fan")])
+  for alert in ["power", "fan"] { desk.fire(alert, 0m) }
+  expect desk.advance(0m) == ["ann: announced fan #1"]
+  desk.clear("fan", 5m)
+  expect desk.advance(5m) == ["bo: announced power #2"]
+  desk.clear("power", 6m)
+  expect desk.advance(6m) == [] and desk.next_due() == 16m
+  expect desk.advance(16m) == ["bo: resolved power #2", "ann: resolved fan #1"]
+}
+
+test "firing again while inhibited continues the episode" {
+  var desk = desk_with([mutes("power", "fan")], ["fan"])
+  expect desk.advance(0m) == ["ann: announced fan #1"]
+  desk.fire("power", 1m)
+  desk.clear("fan", 2m)
+  expect desk.advance(2m) == ["ann: announced power #2"]
+  desk.fire("fan", 3m)
+  desk.clear("power", 4m)
+  expect desk.advance(4m) == ["ann: resolved power #2"]
+}
+
+test "a source that is itself muted still inhibits" {
+  var desk = desk_with([mutes("a", "b"), mutes("b", "c")], ["a", "b", "c"])
+  desk.silence("a", 0m, 1h)
+  expect desk.advance(0m) == []
+  expect desk.advance(1h) == ["ann: announced a #1"]
+}
+
+test "a circle is heard, and still mutes what is outside it" {
+  circle = [mutes("a", "b"), mutes("b", "c"), mutes("c", "a"), mutes("c", "d")]
+  var desk = desk_with(circle.list(), ["a", "b", "c", "d"])
+  expect desk.advance(0m) == ["ann: announced a #1, announced b #2, announced c #3"]
+}
+
+test "a circle in the rules is no circle until all of it fires" {
+  var desk = desk_with([mutes("a", "b"), mutes("b", "c"), mutes("c", "a")], ["a", "b"])
+  expect desk.advance(0m) == ["ann: announced a #1"]
+}
+
+test "a circle can be muted from outside" {
+  var desk = desk_with([mutes("a", "b"), mutes("b", "a"), mutes("c", "a")], ["a", "b", "c"])
+  expect desk.advance(0m) == ["ann: announced b #1, announced c #2"]
+}
+
+test "a circle doesn't hold back the resolution of one of its own" {
+  var desk = desk_with([mutes("a", "b"), mutes("b", "a")], ["a", "b"])
+  expect desk.advance(0m) == ["ann: announced a #1, announced b #2"]
+  desk.clear("b", 1m)
+  expect desk.advance(1m) == ["ann: resolved b #2"]
+}
