@@ -103,6 +103,28 @@ pub fn Alert.tell<R: Owned>(
   unused_id: EpisodeId,
   now: Moment,
 ) -> Notice? {
+  // An episode opens exactly when a firing alert has none, and closes exactly when it isn't firing.
+  claim (@episode is not none) == @signal.is_firing()
+  claim (result?.event == :announced) == (old @episode is none and @episode is not none)
+  claim (result?.event == :resolved) == (old @episode is not none and @episode is none)
+  claim if result is some(notice) {
+    notice.labels == @labels and notice.episode == ((old @episode)?.id else unused_id)
+  }
+
+  // An open episode is spoken of again exactly when it has gone unacknowledged for too long.
+  claim if old @episode is some(was) and @episode is some(episode) {
+    (result is not none)
+        == (not was.is_acknowledged
+          and rule.patience(was.level) is some(wait)
+          and now - was.told_at >= wait)
+      and episode.id == was.id
+      and episode.is_acknowledged == was.is_acknowledged
+  }
+
+  // Asking again at the same time brings nothing.
+  claim @news(rule, now) is none
+  claim identical(self, Alert { ..old self, episode: @episode })
+
   event = try @news(rule, now)
   var episode = @episode else Episode { id: unused_id, told_at: now }
   episode.told_at = now

@@ -25,6 +25,32 @@ pub fn Signal.new(pending: Delay, flap: Flap?, now: Moment) -> Signal {
 
 pub fn Signal.is_firing(self) -> Bool { @phase is :firing | :flapping(_) }
 
+// Whether the alert is flapping, and hasn't been calm for long enough by `now`.
+pub spec fn Signal.is_held(self, now: Moment) -> Bool {
+  @phase is :flapping(hold) and now - hold.changed_at < hold.calm
+}
+
+// Whether the alert is still flapping after a report, with its calm begun again if that was a
+// change.
+spec fn Signal.continues_flap(self, was: Signal, is_reported_firing: Bool, now: Moment) -> Bool {
+  was.phase is :flapping(before)
+    and @phase is :flapping(after)
+    and after.is_reported_firing == is_reported_firing
+    and after.calm == before.calm
+    and after.changed_at
+      == if before.is_reported_firing == is_reported_firing { before.changed_at } else { now }
+}
+
+// Whether the alert counts as firing at `now`, if nothing more is reported.
+pub spec fn Signal.will_fire(self, now: Moment) -> Bool {
+  match @phase {
+    :clear => false
+    :pending => now - @since >= @pending
+    :firing => true
+    :flapping(hold) => hold.is_reported_firing or @is_held(now)
+  }
+}
+
 // Whether the alert is clear, and has no clears that could still count toward a flap.
 pub fn Signal.is_at_rest(self, now: Moment) -> Bool {
   if @phase is not :clear { return false }
@@ -43,6 +69,10 @@ pub fn Signal.next_change(self) -> Moment? {
 
 // Makes the change that time alone brings. `since` gets the time when it fell due, and not `now`.
 pub fn Signal.catch_up(edit self, now: Moment) {
+  claim @is_firing() == (old self).will_fire(now)
+  claim if not (old self).is_firing() and not @is_firing() { identical(self, old self) }
+  claim if (old self).is_held(now) { identical(self, old self) }
+
   match @phase {
     :pending if now - @since >= @pending => @enter(:firing, @since + @pending)
     :flapping(hold) if now - hold.changed_at >= hold.calm => {
@@ -58,6 +88,16 @@ pub fn Signal.catch_up(edit self, now: Moment) {
 
 // An alert that people already know of has no pending period to wait out.
 pub fn Signal.fire(edit self, is_announced: Bool, now: Moment) {
+  spec was = old self
+  spec is_waiting = was.phase is :pending and not was.will_fire(now)
+
+  claim @is_firing() == (was.will_fire(now) or (is_announced and not is_waiting))
+  claim if not @is_firing() {
+    @phase is :pending and @since == if is_waiting { was.since } else { now }
+  }
+
+  claim if was.is_held(now) { @continues_flap(was, true, now) }
+
   @catch_up(now)
   match @phase {
     :clear => @enter(if is_announced { :firing } else { :pending }, now)
@@ -69,6 +109,10 @@ pub fn Signal.fire(edit self, is_announced: Bool, now: Moment) {
 }
 
 pub fn Signal.clear(edit self, now: Moment) {
+  // Only a flap keeps an alert firing, and a flap never raises one that wasn't.
+  claim @phase is :clear or (@phase is :flapping(_) and (old self).will_fire(now))
+  claim if (old self).is_held(now) { @continues_flap(old self, false, now) }
+
   @catch_up(now)
   match @phase {
     // This doesn't count toward a flap, or blips could add up to an announcement.
