@@ -6,7 +6,7 @@ pub module
 import ./src/alert { Alert, Group, upcoming }
 import ./src/inhibition { Member, Role, find_inhibited }
 import ./src/labels
-import ./src/notification { Outbox }
+import ./src/notification { Bulletin, address, mentions }
 import ./src/rules
 import ./src/silence
 
@@ -66,6 +66,18 @@ pub type Manager<R: Owned + Copy + Equal> {
   // it, though that call may return nothing. Any other call may bring it forward, as far as `now`.
   pub readonly next_due: Moment? = none,
 }
+  claim every key, alert in @alerts { alert.labels == key }
+  claim every pub method {
+    if fails { identical(self, old self) }
+  }
+  claim every pub method except [advance] {
+    every key: Labels { @open_episode(key) == (old self).open_episode(key) }
+  }
+
+// Returns the episode that has been announced for these labels and not yet resolved.
+pub fn Manager.open_episode(self, labels: Labels) -> EpisodeId? {
+  (try (try @alerts.get(labels)).episode).id
+}
 
 // An alert follows the first of the rules that matches it.
 pub fn Manager.new(
@@ -80,6 +92,8 @@ pub fn Manager.new(
 // the same again is harmless.
 pub fn Manager.report(edit self, labels: Labels, report: Report, now: Moment)
     fails TimeWentBack | NoRule {
+  claim if now >= old @now and @rules.any(rule => labels.matches(rule.matchers)) { succeeds }
+
   if now < @now { fail TimeWentBack { latest: @now } }
   if not @alerts.has(labels) {
     rule = @rules.find_where(each => labels.matches(each.matchers)) else fail NoRule { labels }
@@ -139,40 +153,96 @@ pub fn Manager.lift(edit self, id: SilenceId) -> Bool {
 
 // Returns the notifications that are due, and counts them as delivered.
 pub fn Manager.advance(edit self, now: Moment) -> List<Notification<R>> fails TimeWentBack {
+  claim fails == (now < old @now)
+  claim if succeeds and @next_due is some(due) { due > now }
+
+  // A silenced alert is in no notification.
+  claim if succeeds {
+    every notice: Notice {
+      if mentions(result, notice) {
+        every each in old @silences {
+          not (each.starts <= now < each.ends and notice.labels.matches(each.matchers))
+        }
+      }
+    }
+  }
+
+  // Only an alert with no open episode is announced, and only one that has one is resolved.
+  claim if succeeds {
+    every notice: Notice {
+      if mentions(result, notice) { @bears_out(old self, notice) }
+    }
+  }
+
+  // No episode opens or closes without a notice.
+  claim if succeeds {
+    every key: Labels {
+      @open_episode(key) == (old self).open_episode(key)
+        or any notice: Notice { notice.labels == key and mentions(result, notice) }
+    }
+  }
+
   if now < @now { fail TimeWentBack { latest: @now } }
   @now = now
 
   for _, edit alert in @alerts { alert.catch_up(now) }
   @silences.retain(each => now < each.ends)
-  notifications = @tell(@ready_alerts())
+  notifications = address(@tell(@find_ready()), @rules)
   @alerts.retain((_, alert) => not alert.is_idle(now))
   @next_due = @find_next_due()
   notifications
 }
 
-// Returns the positions of the alerts whose news goes out now. Once one alert of a group is
+// Whether a notice says truly how its alert's episode has changed since `was`.
+spec fn Manager.bears_out(self, was: Manager<R>, notice: Notice) -> Bool {
+  before = was.open_episode(notice.labels)
+  after = @open_episode(notice.labels)
+  match notice.event {
+    :announced => before is none and after == notice.episode
+    :escalated | :reminded => before == notice.episode and after == before
+    :resolved => before == notice.episode and after is none
+  }
+}
+
+// Returns whether each alert's news goes out now, by its position. Once one alert of a group is
 // overdue, that's all of the group's that aren't muted. A muted alert doesn't hurry its group
 // either.
-fn Manager.ready_alerts(self) -> List<Int> {
-  var audible = List<Int>()
+fn Manager.find_ready(self) -> List<Bool> {
+  claim result.size == @alerts.size
+  claim every position, is_ready in result {
+    if is_ready { not @is_silenced(@alerts.key_at(position)) }
+  }
+
+  is_audible = @find_audible()
+  var overdue = Set<Group>()
   for position in 0..@alerts.size {
     alert = @alerts.value_at(position)
-    has_news = alert.news(@rules[alert.group.rule], @now) is not none
-    if has_news and not @is_silenced(alert.labels) { audible.push(position) }
+    if is_audible[position] and alert.is_overdue(@rules[alert.group.rule], @now) {
+      overdue.add(alert.group)
+    }
   }
 
-  if not audible.is_empty() and not @inhibitions.is_empty() {
-    is_inhibited = @inhibited()
-    audible.retain(position => not is_inhibited[position])
+  List.filled_by(
+    @alerts.size,
+    position => is_audible[position] and overdue.has(@alerts.value_at(position).group),
+  )
+}
+
+// Returns whether each alert has news and isn't muted, by its position.
+fn Manager.find_audible(self) -> List<Bool> {
+  claim result.size == @alerts.size
+  claim every position, is_audible in result {
+    if is_audible { not @is_silenced(@alerts.key_at(position)) }
   }
 
-  var overdue = Set<Group>()
-  for position in audible {
+  has_news = List.filled_by(@alerts.size, position => {
     alert = @alerts.value_at(position)
-    if alert.is_overdue(@rules[alert.group.rule], @now) { overdue.add(alert.group) }
-  }
+    alert.news(@rules[alert.group.rule], @now) is not none and not @is_silenced(alert.labels)
+  })
 
-  audible.filter(position => overdue.has(@alerts.value_at(position).group))
+  if @inhibitions.is_empty() or not has_news.has(true) { return has_news }
+  is_inhibited = @inhibited()
+  List.filled_by(@alerts.size, position => has_news[position] and not is_inhibited[position])
 }
 
 fn Manager.is_silenced(self, labels: Labels) -> Bool {
@@ -190,19 +260,46 @@ fn Manager.inhibited(self) -> List<Bool> {
   find_inhibited(members)
 }
 
-fn Manager.tell(edit self, positions: [Int]) -> List<Notification<R>> {
-  var outbox = Outbox<R>.new()
-  for position in positions {
-    edit alert = @alerts.value_at(position)
-    rule = @rules[alert.group.rule]
-    notice = alert.tell(rule, EpisodeId(@episode_count + 1), @now) else continue
-    if notice.event is :announced { @episode_count += 1 }
-    for recipient in notice.recipients(rule) {
-      outbox.add(recipient, rule.name, alert.group, notice)
-    }
+fn Manager.tell(edit self, is_ready: [Bool]) -> List<Bulletin> {
+  require is_ready.size == @alerts.size
+
+  claim every each in result { @bears_out(old self, each.notice) }
+  claim every each in result {
+    (old @alerts).position(each.notice.labels) is some(at) and is_ready[at]
   }
 
-  outbox.notifications
+  claim every key: Labels {
+    @open_episode(key) == (old self).open_episode(key)
+      or result.any(each => each.notice.labels == key)
+  }
+
+  var bulletins = List<Bulletin>()
+  for position in 0..@alerts.size {
+    invariant @alerts.keys() == (old @alerts).keys()
+    invariant every key, alert in @alerts { alert.labels == key }
+    invariant every at in position..@alerts.size {
+      identical(@alerts.value_at(at), (old @alerts).value_at(at))
+    }
+
+    invariant every each in bulletins { @bears_out(old self, each.notice) }
+    invariant every each in bulletins {
+      (old @alerts).position(each.notice.labels) is some(at) and at < position and is_ready[at]
+    }
+
+    invariant every key: Labels {
+      @open_episode(key) == (old self).open_episode(key)
+        or bulletins.any(each => each.notice.labels == key)
+    }
+
+    if not is_ready[position] { continue }
+    edit alert = @alerts.value_at(position)
+    notice = alert.tell(@rules[alert.group.rule], EpisodeId(@episode_count + 1), @now)
+      else panic("an alert that is ready has news")
+    if notice.event is :announced { @episode_count += 1 }
+    bulletins.push(Bulletin { group: alert.group, notice })
+  }
+
+  bulletins
 }
 
 fn Manager.find_next_due(self) -> Moment? {

@@ -2,6 +2,7 @@
 
 import ./alert { EpisodeId, Group, Notice }
 import ./labels { Labels }
+import ./rules { Rule }
 
 // One message for the caller to deliver.
 pub data Notification<R: Owned> {
@@ -15,15 +16,54 @@ pub data Notification<R: Owned> {
 // Returns what to acknowledge when the recipient acknowledges the whole message.
 pub fn Notification.episodes(self) -> List<EpisodeId> { @notices.map(notice => notice.episode) }
 
-pub type Outbox<R: Owned + Copy + Equal> {
-  pub readonly notifications: List<Notification<R>> = [],
+// A notice that has yet to be addressed.
+pub data Bulletin { group: Group, notice: Notice }
+
+pub spec fn mentions<R: Owned>(notifications: [Notification<R>], notice: Notice) -> Bool {
+  any each in notifications { each.notices.has(notice) }
+}
+
+pub fn address<R: Owned + Copy + Equal>(
+  bulletins: [Bulletin],
+  rules: [Rule<R>],
+) -> List<Notification<R>> {
+  // No notice is lost, and none is made up.
+  claim every notice: Notice {
+    mentions(result, notice) == bulletins.any(each => each.notice == notice)
+  }
+
+  var outbox = Outbox<R> {}
+  for done, Bulletin { group, notice } in bulletins {
+    invariant every other: Notice {
+      mentions(outbox.notifications, other) == bulletins[..done].any(each => each.notice == other)
+    }
+
+    rule = rules[group.rule]
+    spec before = outbox.notifications
+    for count, recipient in notice.recipients(rule) {
+      invariant every other: Notice {
+        mentions(outbox.notifications, other)
+          == (mentions(before, other) or (count > 0 and other == notice))
+      }
+
+      outbox.add(recipient, rule.name, group, notice)
+    }
+  }
+
+  outbox.notifications
+}
+
+type Outbox<R: Owned + Copy + Equal> {
+  notifications: List<Notification<R>> = [],
   // Where each group's notifications are.
   positions: Map<Group, List<Size>> = Map(),
 }
 
-pub fn Outbox.new() -> Outbox<R> { Outbox {} }
+fn Outbox.add(edit self, recipient: R, rule: Str, group: Group, notice: Notice) {
+  claim every other: Notice {
+    mentions(@notifications, other) == (other == notice or mentions(old @notifications, other))
+  }
 
-pub fn Outbox.add(edit self, recipient: R, rule: Str, group: Group, notice: Notice) {
   edit positions = @positions.get_or_insert(group, [])
   if positions.first_where(at => @notifications[at].recipient == recipient) is some(position) {
     @notifications[position].notices.push(notice)

@@ -40,10 +40,14 @@ pub fn Rule.patience(self, level: Size) -> Interval? {
 
 // Returns everyone who is told at the levels from `first` to `last`, each of them once.
 pub fn Rule.audience<R: Owned + Copy + Equal>(self, first: Size, last: Size) -> List<R> {
-  require last <= @escalations.size
+  require first <= last <= @escalations.size
+
+  claim not result.is_empty()
 
   var audience = List<R>()
   for level in first..last + 1 {
+    invariant level == first or not audience.is_empty()
+
     recipients = if level == 0 { @notify[..] } else { @escalations[level - 1].notify[..] }
     for recipient in recipients { audience.push_unique(recipient) }
   }
