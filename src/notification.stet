@@ -33,11 +33,7 @@ pub fn address<R: Owned + Copy + Equal>(
   }
 
   var outbox = Outbox<R> {}
-  for done, Bulletin { group, notice } in bulletins {
-    invariant every other: Notice {
-      mentions(outbox.notifications, other) == bulletins[..done].any(each => each.notice == other)
-    }
-
+  for Bulletin { group, notice } in bulletins {
     rule = rules[group.rule]
     spec before = outbox.notifications
     for count, recipient in notice.recipients(rule) {

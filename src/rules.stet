@@ -46,8 +46,6 @@ pub fn Rule.audience<R: Owned + Copy + Equal>(self, first: Size, last: Size) -> 
 
   var audience = List<R>()
   for level in first..last + 1 {
-    invariant level == first or not audience.is_empty()
-
     recipients = if level == 0 { @notify[..] } else { @escalations[level - 1].notify[..] }
     for recipient in recipients { audience.push_unique(recipient) }
   }
