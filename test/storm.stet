@@ -1,0 +1,72 @@
+// Runs storms of 100,000 alerts through the built package, checks the counts and prints the times.
+import alerts { Escalation, Flap, Inhibition, Labels, Manager, Matcher, Rule }
+
+const size = 100_000
+const start = Moment.epoch()
+
+fn timed<E>(what: Str, expected: Int, work: fn() -> Int fails E) fails E {
+  began = Clock.monotonic()
+  count = work()
+  Console.print("  {what}: {(Clock.monotonic() - began).ms()} ms")
+  if count != expected { panic("{what} gave {count}, and not {expected}") }
+}
+
+fn count_notices(edit manager: Manager<Text>, time: Duration) -> Int {
+  manager.advance(start + time).sum(notification => notification.notices.size)
+}
+
+// `heard` is how many of the alerts aren't inhibited.
+fn storm(title: Str, group_by: Str, take inhibitions: List<Inhibition>, heard: Int) {
+  Console.print(title)
+  rule = Rule<Text> {
+    name: "all",
+    pending: 1m,
+    flap: Flap { clears: 3, window: 1h, calm: 10m },
+    group_by: [group_by],
+    notify: ["ann"],
+    escalations: [Escalation { after: 10m, notify: ["bo"] }],
+  }
+
+  var manager = Manager.new([rule], start, inhibitions)
+  for n in 0..100 {
+    _ = manager.silence([Matcher.equals("host", "spare{n}")], start, start + 9h)
+  }
+
+  all = List.filled_by(size, n => {
+    Labels.of([("host", "host{n / 2}"), ("kind", if n % 2 == 0 { "down" } else { "slow" })])
+  })
+
+  timed("report", 0, () => {
+    for labels in all { manager.report(labels, :firing, start) }
+
+    0
+  })
+
+  timed("announce", heard, () => count_notices(edit manager, 1m))
+  timed("advance with nothing due", 0, () => count_notices(edit manager, 2m) catch e {
+    panic("{e}")
+  })
+
+  timed("escalate", heard, () => count_notices(edit manager, 11m))
+  timed(
+    "acknowledge",
+    heard,
+    () => manager.acknowledge(all.filter_map(labels => manager.open_episode(labels))),
+  )
+  for labels in all { manager.report(labels, :clear, start + 12m) }
+  timed("resolve, to two people", 2 * heard, () => count_notices(edit manager, 12m) catch e {
+    panic("{e}")
+  })
+}
+
+fn main() {
+  (down, slow) = (Matcher.equals("kind", "down"), Matcher.equals("kind", "slow"))
+  storm("One group", "site", [], size)
+  storm(
+    "A group for each host, half inhibited",
+    "host",
+    [Inhibition { source: [down], target: [slow], equal: ["host"] }],
+    size / 2,
+  )
+  storm("One circle of every alert", "kind", [Inhibition { source: [], target: [] }], size)
+}
