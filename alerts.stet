@@ -140,6 +140,7 @@ pub fn Manager.silence(
   @silence_count += 1
   id = SilenceId(@silence_count)
   @silences.push(Silence { id, matchers, starts, ends })
+  @next_due = upcoming(@next_due, ends, @now)
   id
 }
 
@@ -151,10 +152,12 @@ pub fn Manager.lift(edit self, id: SilenceId) -> Bool {
   true
 }
 
-// Returns the notifications that are due, and counts them as delivered.
+// Returns the notifications that are due, and counts them as delivered. Before `next_due` it
+// returns at once, and otherwise it looks at every alert.
 pub fn Manager.advance(edit self, now: Moment) -> List<Notification<R>> fails TimeWentBack {
   claim fails == (now < old @now)
   claim if succeeds and @next_due is some(due) { due > now }
+  claim if succeeds and (old @next_due is not some(due) or now < due) { result.is_empty() }
 
   // A silenced alert is in no notification.
   claim if succeeds {
@@ -184,6 +187,7 @@ pub fn Manager.advance(edit self, now: Moment) -> List<Notification<R>> fails Ti
 
   if now < @now { fail TimeWentBack { latest: @now } }
   @now = now
+  if @next_due is not some(due) or now < due { return [] }
 
   for _, edit alert in @alerts { alert.catch_up(now) }
   @silences.retain(each => now < each.ends)

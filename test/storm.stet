@@ -43,8 +43,14 @@ fn storm(title: Str, group_by: Str, take inhibitions: List<Inhibition>, heard: I
   })
 
   timed("announce", heard, () => count_notices(edit manager, 1m))
-  timed("advance with nothing due", 0, () => count_notices(edit manager, 2m) catch e {
-    panic("{e}")
+  timed("repeat each report, and advance after each", 0, () => {
+    var count = 0
+    for labels in all {
+      manager.report(labels, :firing, start + 2m)
+      count += count_notices(edit manager, 2m)
+    }
+
+    count
   })
 
   timed("escalate", heard, () => count_notices(edit manager, 11m))
@@ -54,9 +60,7 @@ fn storm(title: Str, group_by: Str, take inhibitions: List<Inhibition>, heard: I
     () => manager.acknowledge(all.filter_map(labels => manager.open_episode(labels))),
   )
   for labels in all { manager.report(labels, :clear, start + 12m) }
-  timed("resolve, to two people", 2 * heard, () => count_notices(edit manager, 12m) catch e {
-    panic("{e}")
-  })
+  timed("resolve, to two people", 2 * heard, () => count_notices(edit manager, 12m))
 }
 
 fn main() {
