@@ -67,6 +67,7 @@ pub type Manager<R: Owned + Copy + Equal> {
   pub readonly next_due: Moment? = none,
 }
   claim every key, alert in @alerts { alert.labels == key }
+  claim if @next_due is some(due) { due >= @now }
   claim every pub method {
     if fails { identical(self, old self) }
   }
@@ -102,7 +103,7 @@ pub fn Manager.report(edit self, labels: Labels, report: Report, now: Moment)
     }
   }
 
-  @now = now
+  @move_to(now)
   edit alert = @alerts.get(labels) else return
   phase = alert.signal.phase
   match report {
@@ -186,8 +187,8 @@ pub fn Manager.advance(edit self, now: Moment) -> List<Notification<R>> fails Ti
   }
 
   if now < @now { fail TimeWentBack { latest: @now } }
-  @now = now
-  if @next_due is not some(due) or now < due { return [] }
+  @move_to(now)
+  if @next_due != now { return [] }
 
   for _, edit alert in @alerts { alert.catch_up(now) }
   @silences.retain(each => now < each.ends)
@@ -195,6 +196,12 @@ pub fn Manager.advance(edit self, now: Moment) -> List<Notification<R>> fails Ti
   @alerts.retain((_, alert) => not alert.is_idle(now))
   @next_due = @find_next_due()
   notifications
+}
+
+// What was due earlier is now due at `now`, so that `advance` always accepts `next_due`.
+fn Manager.move_to(edit self, now: Moment) {
+  @now = now
+  @next_due = @next_due.map(due => max(due, now))
 }
 
 // Whether a notice says truly how its alert's episode has changed since `was`.

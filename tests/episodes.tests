@@ -90,3 +90,12 @@ test "a pending period that runs past the end of time never ends" {
   desk.fire("disk", 0m)
   expect desk.advance(forever) == [] and desk.next_due() is none
 }
+
+test "next_due can still be passed to advance after a later report" {
+  var desk = patient_desk()
+  desk.fire("disk", 0m)
+  expect desk.advance(0m) == [] and desk.next_due() == 5m
+  desk.clear("fan", 7m)
+  expect desk.next_due() == 7m
+  expect desk.advance(7m) == ["ann: announced disk #1"]
+}
