@@ -26,6 +26,7 @@ pub fn Labels.of(pairs: [(Str, Str)]) -> Labels fails ConflictingLabel {
     }
   }
 
+  // allow(slow-guard): it's one more pass over a short list.
   Labels { all }
 }
 
@@ -35,6 +36,7 @@ pub fn Labels.get(self, name: Str) -> Str? {
 
 // Returns just the labels that have these names.
 pub fn Labels.only(self, names: [Text]) -> Labels {
+  // allow(slow-guard): it's one more pass over a short list.
   Labels { all: @all.filter(label => names.has(label.name)) }
 }
 
