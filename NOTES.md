@@ -5,6 +5,7 @@
 - **What is a caller who calls late owed?** Here, what is true at the time of the call. An alert that fired and cleared between two calls of `advance` is never announced, and an overdue escalation moves up one step, not several.
 - **Which state is a flapping alert held in?** Here, always firing, since holding it clear could hide a fault for as long as it flaps.
 - **Does an alert that is itself muted still inhibit others?** Here it does, so that silencing a known outage doesn't set off everything behind it.
+- **Should a manager outlive its process, or take new rules?** The spec asks for neither, so it does neither, and rule 2 holds for the life of one manager.
 
 ## Rules that must always hold
 1. I never hear of an alert while it's silenced or inhibited, even as part of a group.
@@ -26,3 +27,5 @@
 - Pending periods, flaps and escalation times all run on under a mute. When it lifts, whatever is overdue goes out at once.
 - A resolution waits for any mute that covers its alert, even one that began after the alert cleared.
 - An alert that has cleared inhibits nothing, but counts as part of its circle until its resolution has gone out.
+- A silence that ends no later than it starts, or has already ended, is refused with `EmptySilence`.
+- Labels that give one name two values are refused with `ConflictingLabel`. An empty value isn't the same as a missing label.
