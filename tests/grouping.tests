@@ -56,3 +56,19 @@ test "someone who is listed twice is told once" {
   desk.fire("disk", 0s)
   expect desk.advance(0s) == ["ann: announced disk #1", "bo: announced disk #1"]
 }
+
+test "alerts share a group only if they agree on every group_by label" {
+  var desk = Desk([Rule { name: "all", group_by: ["site", "rack"], notify: ["ann"] }])
+  for place in ["site=oslo rack=1", "site=oslo rack=2", "site=rome rack=1", "site=oslo", "rack=1"] {
+    desk.fire("disk {place}", 0s)
+  }
+
+  desk.fire("fan site=oslo rack=1", 0s)
+  expect desk.manager.advance(at(0s)).map(each => ("{each.group}", each.notices.size)) == [
+    ("rack=1 site=oslo", 2),
+    ("rack=2 site=oslo", 1),
+    ("rack=1 site=rome", 1),
+    ("site=oslo", 1),
+    ("rack=1", 1),
+  ]
+}

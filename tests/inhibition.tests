@@ -24,6 +24,19 @@ test "lacking the same label isn't agreeing on it" {
   expect desk.advance(0m) == ["ann: announced power #1, announced fan #2"]
 }
 
+test "a source and its target have to agree on every equal label" {
+  other = each("site=oslo rack=2", "site=rome rack=1", "site=oslo", "rack=1")
+  firing = ["power site=oslo rack=1", "fan site=oslo rack=1", "door {other}"]
+  var desk = desk_with([mutes("power", "", ["site", "rack"])], firing.map(alert => alert[..]))
+  expect desk.advance(0m) == ["ann: announced power #1, announced door #2"]
+}
+
+test "lacking just one of the equal labels is enough to be heard" {
+  place = each("site=oslo", "rack=1")
+  var desk = desk_with([mutes("power", "fan", ["site", "rack"])], ["power {place}", "fan {place}"])
+  expect desk.advance(0m) == ["ann: announced power #1, announced fan #2"]
+}
+
 test "a source inhibits after its pending period, and all through a flap" {
   flap = Flap { clears: 1, window: 1h, calm: 10m }
   rules: List<Rule<Text>> = [
