@@ -1,10 +1,13 @@
 // Runs a manager and the model through the same steps.
 
-import alerts { EpisodeId, Escalation, Flap, Inhibition, Labels, Manager, Notice, Rule, SilenceId }
+import alerts {
+  EpisodeId, Escalation, Flap, Inhibition, Labels, Manager, NoRule, Notice, Report, Rule, SilenceId,
+}
 import random
 import ./helpers { at, labels, matching }
 import ./model {
-  Flapping, Kind, Minutes, Model, Mutes, Name, Person, Quiet, Rung, Setup, Site, Told,
+  Flapping, Kind, Minutes, Model, Mutes, Name, People, Person, Policy, Quiet, Rung, Setup, Site,
+  Told,
 }
 
 type Step = fire(Name) | clear(Name) | acknowledge(Name) | silence(Plan) | lift | wait | advance
@@ -12,41 +15,51 @@ type Step = fire(Name) | clear(Name) | acknowledge(Name) | silence(Plan) | lift 
 data Plan { kind: Kind, site: Site?, delay: Minutes, length: Minutes }
 
 type Run {
-  setup: Setup,
   manager: Manager<Person>,
   model: Model,
   silences: List<SilenceId> = [],
   // What each person believes is firing, from their messages alone.
   believed: Map<(Person, Name), EpisodeId> = Map(),
-  episodes: Set<EpisodeId> = Set(),
+  // No id is used for two alerts, or announced to anyone twice.
+  episodes: Map<EpisodeId, Name> = Map(),
+  announcements: Set<(Person, EpisodeId)> = Set(),
 }
 
-fn Run.new(setup: Setup) -> Run {
-  rule = Rule<Person> {
-    name: "all",
-    pending: setup.pending * 1m,
-    flap: setup.flapping.map(it => Flap {
+// A rule's name is its policy's position.
+fn rule_of(policy: Policy, number: Int) -> Rule<Person> {
+  Rule {
+    name: "{number}",
+    matchers: matching(policy.kind?.name else ""),
+    pending: policy.pending * 1m,
+    flap: policy.flapping.map(it => Flap {
       clears: it.clears,
       window: it.window * 1m,
       calm: it.calm * 1m,
     }),
-    group_by: if setup.is_grouped_by_site { ["site"] } else { [] },
-    group_wait: setup.group_wait * 1m,
-    notify: [:ann],
-    escalations: setup.ladder.map(rung => Escalation<Person> {
+    group_by: if policy.is_grouped_by_site { ["site"] } else { [] },
+    group_wait: policy.group_wait * 1m,
+    notify: policy.first_told,
+    escalations: policy.ladder.map(rung => Escalation<Person> {
       after: rung.wait * 1m,
-      notify: [rung.person],
+      notify: rung.people,
     }),
-    remind_every: if setup.reminder > 0 { setup.reminder * 1m } else { none },
+    remind_every: if policy.reminder > 0 { policy.reminder * 1m } else { none },
   }
+}
 
+fn Run.new(setup: Setup) -> Run {
+  rules = List.filled_by(setup.policies.size, number => rule_of(setup.policies[number], number))
   inhibitions = setup.inhibitions.map(mutes => Inhibition {
     source: matching(mutes.source.name),
     target: matching(mutes.target.name),
     equal: if mutes.needs_same_site { ["site"] } else { [] },
   })
 
-  Run { setup, manager: Manager.new([rule], at(0m), inhibitions), model: Model.new(setup) }
+  Run { manager: Manager.new(rules, at(0m), inhibitions), model: Model.new(setup) }
+}
+
+fn every_name() -> List<Name> {
+  Kind.all.flat_map(kind => Site.all.map(site => Name { kind, site }))
 }
 
 fn labels_of(name: Name) -> Labels {
@@ -56,19 +69,35 @@ fn labels_of(name: Name) -> Labels {
 fn name_of(notice: Notice) -> Name {
   Name {
     kind: Kind.from_name(notice.labels.get("name") else "") else panic("no such kind"),
-    site: Site.from_name(notice.labels.get("site") else "unknown") else panic("no such site"),
+    site: site_of(notice.labels),
   }
+}
+
+fn site_of(given: Labels) -> Site {
+  Site.from_name(given.get("site") else "unknown") else panic("no such site")
 }
 
 fn Run.now(self) -> Moment { at(@model.now * 1m) }
 
+fn Run.believed_episode(self, name: Name) -> EpisodeId? {
+  for person in Person.all {
+    if @believed.get((person, name)) is some(episode) { return episode }
+  }
+
+  none
+}
+
 fn Run.step(edit self, step: Step) {
   match step {
     :fire(name) | :clear(name) => {
-      @manager.report(labels_of(name), if step is :fire(_) { :firing } else { :clear }, @now())
-      @model.report(name, step is :fire(_))
+      report: Report = if step is :fire(_) { :firing } else { :clear }
+      if @model.report(name, report is :firing) {
+        @manager.report(labels_of(name), report, @now())
+      } else {
+        expect @manager.report(labels_of(name), report, @now()) fails NoRule { .. }
+      }
     }
-    :acknowledge(name) => if @believed.get((:ann, name)) is some(episode) {
+    :acknowledge(name) => if @believed_episode(name) is some(episode) {
       expect @manager.acknowledge([episode]) == 1
       @model.acknowledge(name)
     }
@@ -100,19 +129,22 @@ fn Run.step(edit self, step: Step) {
 }
 
 fn Run.advance(edit self) {
-  var told = List<Told>(), messages = Set<(Person, Labels)>()
+  var told = List<Told>(), messages = Set<(Person, Text, Labels)>()
   notifications = @manager.advance(@now())
   for notification in notifications {
     to = notification.recipient
-    expect messages.add((to, notification.group)) and not notification.notices.is_empty()
+    site = site_of(notification.group)
+    expect notification.group == labels(if site is :unknown { "" } else { "site={site}" })
+    expect messages.add((to, notification.rule, notification.group))
+    expect not notification.notices.is_empty()
     for notice in notification.notices {
       name = name_of(notice)
-      has_site = @setup.is_grouped_by_site and name.site is not :unknown
-      expect notification.group == labels(if has_site { "site={name.site}" } else { "" })
       @believe(to, notice)
       since = (notice.since - at(0m)) / 1m
       told.push(Told {
         to,
+        policy: notification.rule.to_int() else panic("no such rule"),
+        site,
         name,
         event: notice.event.name,
         level: notice.level,
@@ -120,6 +152,11 @@ fn Run.advance(edit self) {
         is_flapping: notice.is_flapping,
       })
     }
+  }
+
+  // An episode is open exactly when somebody believes that it is.
+  for name in every_name() {
+    expect @manager.open_episode(labels_of(name)) == @believed_episode(name)
   }
 
   expected = @model.advance()
@@ -134,7 +171,8 @@ fn Run.believe(edit self, person: Person, notice: Notice) {
   key = (person, name_of(notice))
   match notice.event {
     :announced => {
-      expect @episodes.add(notice.episode)
+      expect @announcements.add((person, notice.episode))
+      expect (@episodes.put(notice.episode, key.1) else key.1) == key.1
       expect @believed.put(key, notice.episode) is none
     }
     :escalated => expect (@believed.put(key, notice.episode) else notice.episode) == notice.episode
@@ -145,9 +183,7 @@ fn Run.believe(edit self, person: Person, notice: Notice) {
 
 // Once everything has cleared, a caller who follows next_due resolves it all and then rests.
 fn Run.finish(edit self) {
-  for kind in Kind.all {
-    for site in Site.all { @step(:clear(Name { kind, site })) }
-  }
+  for name in every_name() { @step(:clear(name)) }
 
   for _ in 0..30 {
     if @manager.next_due is some(due) and due <= @now() { @step(:advance) }
@@ -175,18 +211,37 @@ fn pick<T: Copy + Owned>(edit rng: random.Rng, choices: [T]) -> T {
   choices[rng.below(choices.size)]
 }
 
-fn draw_setup(edit rng: random.Rng) -> Setup {
+fn draw_people(edit rng: random.Rng) -> People {
+  List.filled_by(1 + rng.below(2), _ => pick(edit rng, Person.all))
+}
+
+fn draw_policy(edit rng: random.Rng, kind: Kind?) -> Policy {
   flapping = Flapping { clears: 1 + rng.below(3), window: 2 + rng.below(3), calm: rng.below(5) }
-  Setup {
+  Policy {
+    kind,
     pending: rng.below(3),
     flapping: if rng.below(4) > 0 { flapping } else { none },
     is_grouped_by_site: rng.below(2) == 0,
     group_wait: rng.below(3),
+    first_told: draw_people(edit rng),
     ladder: List.filled_by(rng.below(4), _ => Rung {
       wait: 1 + rng.below(3),
-      person: pick(edit rng, Person.all),
+      people: draw_people(edit rng),
     }),
     reminder: rng.below(4),
+  }
+}
+
+fn draw_setup(edit rng: random.Rng) -> Setup {
+  var policies = List<Policy>()
+  for _ in 0..rng.below(3) {
+    kind = pick(edit rng, Kind.all)
+    policies.push(draw_policy(edit rng, kind))
+  }
+
+  policies.push(draw_policy(edit rng, none))
+  Setup {
+    policies,
     inhibitions: List.filled_by(rng.below(6), _ => Mutes {
       source: pick(edit rng, Kind.all),
       target: pick(edit rng, Kind.all),
