@@ -2,22 +2,30 @@
 // minute at a time, remembers every clear, and shares no code with the package.
 
 pub type Kind = power | link | disk
-pub type Site = oslo | rome | unknown
+pub type Site = oslo | rome
+pub type Rack = upper | lower
 pub type Person = ann | bo | cy
 pub type People = List<Person> where not it.is_empty()
 pub type Minutes = Int where 0 <= it <= 4
 
-pub data Name { kind: Kind, site: Site }
-pub data Mutes { source: Kind, target: Kind, needs_same_site: Bool }
+pub data Place { site: Site?, rack: Rack? }
+pub data Name { kind: Kind, place: Place }
+
+// A choice among a place's labels.
+pub data Keys { site: Bool, rack: Bool }
+
+// Picks alerts by their labels. What it leaves out can be anything.
+pub data Pattern { kind: Kind?, place: Place }
+
+pub data Mutes { source: Pattern, target: Pattern, same: Keys }
 pub data Flapping { clears: Minutes, window: Minutes, calm: Minutes } where clears >= 1
 pub data Rung { wait: Minutes, people: People } where wait >= 1
 
 pub data Policy {
-  // With none, it takes every kind.
-  kind: Kind?,
+  takes: Pattern,
   pending: Minutes,
   flapping: Flapping?,
-  is_grouped_by_site: Bool,
+  group_by: Keys,
   group_wait: Minutes,
   first_told: People,
   ladder: List<Rung>,
@@ -27,14 +35,12 @@ pub data Policy {
 
 pub data Setup { policies: List<Policy>, inhibitions: List<Mutes> }
 
-// A silence with no site covers them all.
-pub data Quiet { kind: Kind, site: Site?, starts: Int, ends: Int }
+pub data Quiet { covers: Pattern, starts: Int, ends: Int }
 
 pub data Told {
   to: Person,
   policy: Int,
-  // The labels that the group shares.
-  site: Site,
+  group: Place,
   name: Name,
   event: Text,
   level: Int,
@@ -64,6 +70,12 @@ pub type Model {
   pub silences: List<Quiet> = [],
 }
 
+fn Pattern.fits(self, name: Name) -> Bool {
+  (@kind is none or @kind == name.kind)
+    and (@place.site is none or @place.site == name.place.site)
+    and (@place.rack is none or @place.rack == name.place.rack)
+}
+
 pub fn Model.new(take setup: Setup) -> Model { Model { setup } }
 
 pub fn Model.tick(edit self) {
@@ -76,8 +88,7 @@ pub fn Model.tick(edit self) {
 
 // Returns false if no policy takes the alert.
 pub fn Model.report(edit self, name: Name, is_reported: Bool) -> Bool {
-  policy_number = @setup.policies.find_where(policy => (policy.kind else name.kind) == name.kind)
-    else return false
+  policy_number = @setup.policies.find_where(policy => policy.takes.fits(name)) else return false
   policy = @setup.policies[policy_number]
   edit track = @tracks.get_or_insert(name, Track { policy, policy_number })
   if track.is_reported == is_reported { return true }
@@ -104,11 +115,12 @@ fn Track.settle(edit self, now: Int) {
 pub fn Model.acknowledge(edit self, name: Name) { @tracks[name].is_acknowledged = true }
 
 fn Model.points_at(self, source: Name, target: Name) -> Bool {
-  is_same_site = source.site == target.site and source.site != :unknown
+  (a, b) = (source.place, target.place)
   @setup.inhibitions.any(rule => {
-    rule.source == source.kind
-      and rule.target == target.kind
-      and (is_same_site or not rule.needs_same_site)
+    rule.source.fits(source)
+      and rule.target.fits(target)
+      and (not rule.same.site or (a.site is not none and a.site == b.site))
+      and (not rule.same.rack or (a.rack is not none and a.rack == b.rack))
   })
 }
 
@@ -125,12 +137,8 @@ fn Model.leads_to(self, start: Name, goal: Name) -> Bool {
 }
 
 fn Model.is_muted(self, name: Name) -> Bool {
-  is_silenced = @silences.any(quiet => {
-    quiet.kind == name.kind
-      and (quiet.site else name.site) == name.site
-      and quiet.starts <= @now < quiet.ends
-  })
-
+  is_silenced =
+    @silences.any(quiet => quiet.covers.fits(name) and quiet.starts <= @now < quiet.ends)
   is_silenced or @tracks.any((source, track) => {
     track.is_firing and @points_at(source, name) and not @leads_to(name, source)
   })
@@ -150,9 +158,11 @@ fn Track.news(self, now: Int) -> Text? {
   if @policy.reminder > 0 and now >= @told_at + @policy.reminder { "reminded" } else { none }
 }
 
-fn Model.group_of(self, name: Name) -> (Int, Site) {
+fn Model.group_of(self, name: Name) -> (Int, Place) {
   track = @tracks[name]
-  (track.policy_number, if track.policy.is_grouped_by_site { name.site } else { :unknown })
+  site = if track.policy.group_by.site { name.place.site } else { none }
+  rack = if track.policy.group_by.rack { name.place.rack } else { none }
+  (track.policy_number, Place { site, rack })
 }
 
 // Returns what would go out now, without sending it.
@@ -173,7 +183,7 @@ pub fn Model.advance(edit self) -> Set<Told> {
   var told = Set<Told>()
   due = @due()
   for (name, event) in due {
-    (policy, site) = @group_of(name)
+    (policy, group) = @group_of(name)
     edit track = @tracks[name]
     if event == "announced" { track.informed.push(track.policy.first_told) }
     if event == "escalated" {
@@ -184,7 +194,7 @@ pub fn Model.advance(edit self) -> Set<Told> {
     (since, is_flapping) = (track.since, track.is_flapping)
     for people in track.informed[if event == "escalated" { level } else { 0 }..] {
       for to in people {
-        told.add(Told { to, policy, site, name, event, level, since, is_flapping })
+        told.add(Told { to, policy, group, name, event, level, since, is_flapping })
       }
     }
 

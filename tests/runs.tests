@@ -1,23 +1,36 @@
 // Runs a manager and the model through the same steps.
 
 import alerts {
-  EpisodeId, Escalation, Flap, Inhibition, Labels, Manager, NoRule, Notice, Report, Rule, SilenceId,
+  EpisodeId, Escalation, Flap, Inhibition, Labels, Manager, Matcher, NoRule, Notice, Report, Rule,
+  SilenceId,
 }
 import random
 import ./helpers { at, labels, matching }
 import ./model {
-  Flapping, Kind, Minutes, Model, Mutes, Name, People, Person, Policy, Quiet, Rung, Setup, Site,
-  Told,
+  Flapping, Keys, Kind, Minutes, Model, Mutes, Name, Pattern, People, Person, Place, Policy, Quiet,
+  Rack, Rung, Setup, Site, Told,
 }
 
-type Step = fire(Name) | clear(Name) | acknowledge(Name) | silence(Plan) | lift | wait | advance
+type Step =
+  | fire(Name)
+  | clear(Name)
+  | acknowledge(Name)
+  | silence(Plan)
+  | lift(Position)
+  | wait
+  | advance
 
-data Plan { kind: Kind, site: Site?, delay: Minutes, length: Minutes }
+// Counts back from the latest silence.
+type Position = Int where 0 <= it <= 2
+
+data Plan { covers: Pattern, delay: Minutes, length: Minutes }
 
 type Run {
   manager: Manager<Person>,
   model: Model,
+  // The ids of the model's silences.
   silences: List<SilenceId> = [],
+  reported: Set<Name> = Set(),
   // What each person believes is firing, from their messages alone.
   believed: Map<(Person, Name), EpisodeId> = Map(),
   // No id is used for two alerts, or announced to anyone twice.
@@ -29,14 +42,14 @@ type Run {
 fn rule_of(policy: Policy, number: Int) -> Rule<Person> {
   Rule {
     name: "{number}",
-    matchers: matching(policy.kind?.name else ""),
+    matchers: matchers_of(policy.takes),
     pending: policy.pending * 1m,
     flap: policy.flapping.map(it => Flap {
       clears: it.clears,
       window: it.window * 1m,
       calm: it.calm * 1m,
     }),
-    group_by: if policy.is_grouped_by_site { ["site"] } else { [] },
+    group_by: label_names(policy.group_by),
     group_wait: policy.group_wait * 1m,
     notify: policy.first_told,
     escalations: policy.ladder.map(rung => Escalation<Person> {
@@ -50,31 +63,43 @@ fn rule_of(policy: Policy, number: Int) -> Rule<Person> {
 fn Run.new(setup: Setup) -> Run {
   rules = List.filled_by(setup.policies.size, number => rule_of(setup.policies[number], number))
   inhibitions = setup.inhibitions.map(mutes => Inhibition {
-    source: matching(mutes.source.name),
-    target: matching(mutes.target.name),
-    equal: if mutes.needs_same_site { ["site"] } else { [] },
+    source: matchers_of(mutes.source),
+    target: matchers_of(mutes.target),
+    equal: label_names(mutes.same),
   })
 
   Run { manager: Manager.new(rules, at(0m), inhibitions), model: Model.new(setup) }
 }
 
-fn every_name() -> List<Name> {
-  Kind.all.flat_map(kind => Site.all.map(site => Name { kind, site }))
+fn label_names(keys: Keys) -> List<Text> {
+  var names = List<Text>()
+  if keys.site { names.push("site") }
+  if keys.rack { names.push("rack") }
+  names
 }
 
-fn labels_of(name: Name) -> Labels {
-  labels(if name.site is :unknown { "{name.kind}" } else { "{name.kind} site={name.site}" })
+fn text_of(place: Place) -> Text {
+  site = place.site.map(it => "site={it}") else ""
+  rack = place.rack.map(it => "rack={it}") else ""
+  "{site} {rack}"
+}
+
+fn labels_of(name: Name) -> Labels { labels("{name.kind} {text_of(name.place)}") }
+
+fn matchers_of(pattern: Pattern) -> List<Matcher> {
+  matching("{pattern.kind?.name else ""} {text_of(pattern.place)}")
 }
 
 fn name_of(notice: Notice) -> Name {
-  Name {
-    kind: Kind.from_name(notice.labels.get("name") else "") else panic("no such kind"),
-    site: site_of(notice.labels),
-  }
+  kind = Kind.from_name(notice.labels.get("name") else "") else panic("no such kind")
+  Name { kind, place: place_of(notice.labels) }
 }
 
-fn site_of(given: Labels) -> Site {
-  Site.from_name(given.get("site") else "unknown") else panic("no such site")
+fn place_of(given: Labels) -> Place {
+  Place {
+    site: Site.from_name(given.get("site") else ""),
+    rack: Rack.from_name(given.get("rack") else ""),
+  }
 }
 
 fn Run.now(self) -> Moment { at(@model.now * 1m) }
@@ -93,6 +118,7 @@ fn Run.step(edit self, step: Step) {
       report: Report = if step is :fire(_) { :firing } else { :clear }
       if @model.report(name, report is :firing) {
         @manager.report(labels_of(name), report, @now())
+        _ = @reported.add(name)
       } else {
         expect @manager.report(labels_of(name), report, @now()) fails NoRule { .. }
       }
@@ -101,24 +127,17 @@ fn Run.step(edit self, step: Step) {
       expect @manager.acknowledge([episode]) == 1
       @model.acknowledge(name)
     }
-    :silence(Plan { kind, site, delay, length }) => {
+    :silence(Plan { covers, delay, length }) => {
       starts = @model.now + delay
       ends = starts + 1 + 3 * length
-      text = if site is some(it) { "{kind} site={it}" } else { "{kind}" }
-
-      // No alert has the label site=unknown.
-      @model.silences.push(Quiet {
-        kind,
-        site,
-        starts,
-        ends: if site == :unknown { starts } else { ends },
-      })
-
-      @silences.push(@manager.silence(matching(text), at(starts * 1m), at(ends * 1m)))
+      @model.silences.push(Quiet { covers, starts, ends })
+      @silences.push(@manager.silence(matchers_of(covers), at(starts * 1m), at(ends * 1m)))
     }
-    :lift => if @silences.pop() is some(id) {
-      _ = @manager.lift(id)
-      _ = @model.silences.pop()
+    :lift(back) => if back < @silences.size {
+      position = @silences.size - 1 - back
+      ends = at(@model.silences.remove(position).ends * 1m)
+      has_ended = ends <= @manager.now
+      expect @manager.lift(@silences.remove(position)) == not has_ended
     }
     :wait => @model.tick()
     :advance => @advance()
@@ -133,8 +152,8 @@ fn Run.advance(edit self) {
   notifications = @manager.advance(@now())
   for notification in notifications {
     to = notification.recipient
-    site = site_of(notification.group)
-    expect notification.group == labels(if site is :unknown { "" } else { "site={site}" })
+    group = place_of(notification.group)
+    expect notification.group == labels(text_of(group))
     expect messages.add((to, notification.rule, notification.group))
     expect not notification.notices.is_empty()
     for notice in notification.notices {
@@ -144,7 +163,7 @@ fn Run.advance(edit self) {
       told.push(Told {
         to,
         policy: notification.rule.to_int() else panic("no such rule"),
-        site,
+        group,
         name,
         event: notice.event.name,
         level: notice.level,
@@ -155,7 +174,7 @@ fn Run.advance(edit self) {
   }
 
   // An episode is open exactly when somebody believes that it is.
-  for name in every_name() {
+  for name in @reported {
     expect @manager.open_episode(labels_of(name)) == @believed_episode(name)
   }
 
@@ -183,7 +202,7 @@ fn Run.believe(edit self, person: Person, notice: Notice) {
 
 // Once everything has cleared, a caller who follows next_due resolves it all and then rests.
 fn Run.finish(edit self) {
-  for name in every_name() { @step(:clear(name)) }
+  for name in @reported.keys() { @step(:clear(name)) }
 
   for _ in 0..30 {
     if @manager.next_due is some(due) and due <= @now() { @step(:advance) }
@@ -203,7 +222,13 @@ test "a manager agrees with the model" (setup: Setup, steps: List<Step>) {
 test "a manager agrees with the model over long runs" {
   var rng = random.new(each(0..200))
   var run = Run(draw_setup(edit rng))
-  for _ in 0..400 { run.step(draw_step(edit rng)) }
+
+  // With few alerts, each of them changes often enough to flap.
+  names = List.filled_by(3 + rng.below(10), _ => {
+    Name { kind: pick(edit rng, Kind.all), place: draw_place(edit rng, 6) }
+  })
+
+  for _ in 0..400 { run.step(draw_step(edit rng, names)) }
   run.finish()
 }
 
@@ -211,17 +236,34 @@ fn pick<T: Copy + Owned>(edit rng: random.Rng, choices: [T]) -> T {
   choices[rng.below(choices.size)]
 }
 
+// Each label is there `eighths` of the time.
+fn draw_place(edit rng: random.Rng, eighths: Int) -> Place {
+  Place {
+    site: if rng.below(8) < eighths { pick(edit rng, Site.all) } else { none },
+    rack: if rng.below(8) < eighths { pick(edit rng, Rack.all) } else { none },
+  }
+}
+
+fn draw_pattern(edit rng: random.Rng) -> Pattern {
+  kind = if rng.below(6) > 0 { pick(edit rng, Kind.all) } else { none }
+  Pattern { kind, place: draw_place(edit rng, 1) }
+}
+
+fn draw_keys(edit rng: random.Rng) -> Keys {
+  Keys { site: rng.below(2) == 0, rack: rng.below(2) == 0 }
+}
+
 fn draw_people(edit rng: random.Rng) -> People {
   List.filled_by(1 + rng.below(2), _ => pick(edit rng, Person.all))
 }
 
-fn draw_policy(edit rng: random.Rng, kind: Kind?) -> Policy {
+fn draw_policy(edit rng: random.Rng, takes: Pattern) -> Policy {
   flapping = Flapping { clears: 1 + rng.below(3), window: 2 + rng.below(3), calm: rng.below(5) }
   Policy {
-    kind,
+    takes,
     pending: rng.below(3),
     flapping: if rng.below(4) > 0 { flapping } else { none },
-    is_grouped_by_site: rng.below(2) == 0,
+    group_by: draw_keys(edit rng),
     group_wait: rng.below(3),
     first_told: draw_people(edit rng),
     ladder: List.filled_by(rng.below(4), _ => Rung {
@@ -235,34 +277,37 @@ fn draw_policy(edit rng: random.Rng, kind: Kind?) -> Policy {
 fn draw_setup(edit rng: random.Rng) -> Setup {
   var policies = List<Policy>()
   for _ in 0..rng.below(3) {
-    kind = pick(edit rng, Kind.all)
-    policies.push(draw_policy(edit rng, kind))
+    takes = draw_pattern(edit rng)
+    policies.push(draw_policy(edit rng, takes))
   }
 
-  policies.push(draw_policy(edit rng, none))
+  policies.push(draw_policy(edit rng, Pattern {
+    kind: none,
+    place: Place { site: none, rack: none },
+  }))
+
   Setup {
     policies,
-    inhibitions: List.filled_by(rng.below(6), _ => Mutes {
-      source: pick(edit rng, Kind.all),
-      target: pick(edit rng, Kind.all),
-      needs_same_site: rng.below(2) == 0,
+    inhibitions: List.filled_by(rng.below(8), _ => Mutes {
+      source: draw_pattern(edit rng),
+      target: draw_pattern(edit rng),
+      same: draw_keys(edit rng),
     }),
   }
 }
 
-fn draw_step(edit rng: random.Rng) -> Step {
-  name = Name { kind: pick(edit rng, Kind.all), site: pick(edit rng, Site.all) }
+fn draw_step(edit rng: random.Rng, names: [Name]) -> Step {
+  name = pick(edit rng, names)
   match rng.below(40) {
     0..=12 => :fire(name)
     13..=23 => :clear(name)
     24..=25 => :acknowledge(name)
     26 => :silence(Plan {
-      kind: name.kind,
-      site: if rng.below(2) == 0 { name.site } else { none },
+      covers: draw_pattern(edit rng),
       delay: rng.below(3),
       length: rng.below(5),
     })
-    27 => :lift
+    27 => :lift(rng.below(3))
     28..=33 => :wait
     else => :advance
   }
