@@ -17,8 +17,33 @@ ConflictingLabel is Shown {
 }
 
 pub fn Labels.of(pairs: [(Str, Str)]) -> Labels fails ConflictingLabel {
+  claim fails == any a in pairs {
+    any b in pairs { a.0 == b.0 and a.1 != b.1 }
+  }
+
+  claim if succeeds {
+    every pair in pairs {
+      result.all.any(label => label.name == pair.0 and label.value == pair.1)
+    }
+  }
+
+  claim if succeeds {
+    every label in result.all {
+      pairs.any(pair => label.name == pair.0 and label.value == pair.1)
+    }
+  }
+
   var all = List<Label>()
-  for (name, value) in pairs.sorted_by(pair => pair.0) {
+  sorted = pairs.sorted_by(pair => pair.0)
+  for at, (name, value) in sorted {
+    invariant every pair in sorted[..at] {
+      all.any(label => label.name == pair.0 and label.value == pair.1)
+    }
+
+    invariant every label in all {
+      sorted[..at].any(pair => label.name == pair.0 and label.value == pair.1)
+    }
+
     if all.last() is some(last) and last.name == name {
       if last.value != value { fail ConflictingLabel { name } }
     } else {
@@ -27,17 +52,63 @@ pub fn Labels.of(pairs: [(Str, Str)]) -> Labels fails ConflictingLabel {
   }
 
   // allow(slow-guard): it's one more pass over a short list.
-  Labels { all }
+  labels = Labels { all }
+  prove every pair in pairs { labels.get(pair.0) == pair.1 }
+  labels
 }
 
 pub fn Labels.get(self, name: Str) -> Str? {
+  claim (result is not none) == @all.any(label => label.name == name)
+  claim every label in @all {
+    if label.name == name { result is some(value) and value == label.value }
+  }
+
   (try @all.first_where(label => label.name == name)).value
 }
 
 // Returns just the labels that have these names.
 pub fn Labels.only(self, names: [Text]) -> Labels {
+  claim result.is_part_of(self, names)
+
   // allow(slow-guard): it's one more pass over a short list.
   Labels { all: @all.filter(label => names.has(label.name)) }
+}
+
+// Whether these are just the labels of `whole` that have these names.
+pub spec fn Labels.is_part_of(self, whole: Labels, names: [Text]) -> Bool {
+  every label: Label {
+    @all.has(label) == (whole.all.has(label) and names.has(label.name))
+  }
+}
+
+// Whether, for each of the names, both have the same value or both have none.
+pub spec fn Labels.agrees_with(self, other: Labels, names: [Text]) -> Bool {
+  every name in names { @get(name) == other.get(name) }
+}
+
+// Groups and inhibitions compare what `only` returns, in place of each label.
+pub proof fn parts_tell_agreement(
+  a: Labels,
+  a_part: Labels,
+  b: Labels,
+  b_part: Labels,
+  names: [Text],
+) {
+  require a_part.is_part_of(a, names), b_part.is_part_of(b, names)
+
+  claim (a_part == b_part) == a.agrees_with(b, names)
+
+  if a.agrees_with(b, names) {
+    prove every label in a_part.all { b_part.all.has(label) } by {
+      prove a.get(label.name) == b.get(label.name)
+    }
+
+    prove every label in b_part.all { a_part.all.has(label) } by {
+      prove a.get(label.name) == b.get(label.name)
+    }
+
+    same_members_sorted(a_part.all, b_part.all, (x, y) => x.name < y.name)
+  }
 }
 
 pub Labels is Shown {
@@ -54,6 +125,16 @@ pub fn Matcher.equals(label: Str, value: Str) -> Matcher {
 }
 
 pub fn Matcher.accepts(self, labels: Labels) -> Bool {
+  spec own = labels.all.filter(label => label.name == @label)
+
+  claim result == match @condition {
+    :one_of(values) => own.any(label => values.has(label.value))
+    :none_of(values) => not own.any(label => values.has(label.value))
+    :starts_with(prefix) => own.any(label => label.value.starts_with(prefix))
+    :present => not own.is_empty()
+    :absent => own.is_empty()
+  }
+
   value = labels.get(@label) else return @condition is :none_of(_) | :absent
   match @condition {
     :one_of(values) => values.any(each => each == value)
@@ -66,5 +147,7 @@ pub fn Matcher.accepts(self, labels: Labels) -> Bool {
 
 // Every matcher has to accept the labels, so an empty list matches every alert.
 pub fn Labels.matches(self, matchers: [Matcher]) -> Bool {
+  claim result == every matcher in matchers { matcher.accepts(self) }
+
   matchers.all(matcher => matcher.accepts(self))
 }
