@@ -74,6 +74,19 @@ pub type Manager<R: Owned + Copy + Equal> {
   claim every pub method except [advance] {
     every key: Labels { @open_episode(key) == (old self).open_episode(key) }
   }
+  claim every pub method except [report, advance] { @now == old @now }
+  // A silence stays, as it was given, until it ends or is lifted, and only `silence` adds one.
+  claim every pub method except [lift] {
+    every each in old @silences { @silences.has(each) or each.ends <= @now }
+  }
+  claim every pub method except [silence] {
+    every each in @silences { (old @silences).has(each) }
+  }
+  // No two silences share an id.
+  claim every each in @silences { Int(each.id) <= @silence_count }
+  claim every i, a in @silences {
+    every j, b in @silences { i == j or a.id != b.id }
+  }
 
 // Returns the episode that has been announced for these labels and not yet resolved.
 pub fn Manager.open_episode(self, labels: Labels) -> EpisodeId? {
@@ -94,6 +107,7 @@ pub fn Manager.new(
 pub fn Manager.report(edit self, labels: Labels, report: Report, now: Moment)
     fails TimeWentBack | NoRule {
   claim if now >= old @now and @rules.any(rule => labels.matches(rule.matchers)) { succeeds }
+  claim if succeeds { @now == now }
 
   if now < @now { fail TimeWentBack { latest: @now } }
   if not @alerts.has(labels) {
@@ -137,6 +151,11 @@ pub fn Manager.silence(
   starts: Moment,
   ends: Moment,
 ) -> SilenceId fails EmptySilence {
+  claim fails == (ends <= starts or ends <= @now)
+  claim if succeeds {
+    @silences == old @silences + [Silence { id: result, matchers: old matchers, starts, ends }]
+  }
+
   if ends <= max(starts, @now) { fail EmptySilence {} }
   @silence_count += 1
   id = SilenceId(@silence_count)
@@ -147,6 +166,9 @@ pub fn Manager.silence(
 
 // Ends a silence early. Returns false if it had already ended or been lifted.
 pub fn Manager.lift(edit self, id: SilenceId) -> Bool {
+  claim result == (old @silences).any(each => each.id == id and @now < each.ends)
+  claim every each in old @silences { @silences.has(each) == (each.id != id or not result) }
+
   position = @silences.find_where(each => each.id == id and @now < each.ends) else return false
   _ = @silences.remove(position)
   @next_due = @now
@@ -157,6 +179,7 @@ pub fn Manager.lift(edit self, id: SilenceId) -> Bool {
 // returns at once, and otherwise it looks at every alert.
 pub fn Manager.advance(edit self, now: Moment) -> List<Notification<R>> fails TimeWentBack {
   claim fails == (now < old @now)
+  claim if succeeds { @now == now }
   claim if succeeds and @next_due is some(due) { due > now }
   claim if succeeds and (old @next_due is not some(due) or now < due) { result.is_empty() }
 

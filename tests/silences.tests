@@ -80,6 +80,20 @@ test "a silence can be lifted early, once" {
   expect desk.advance(5m) == ["ann: announced disk #1"]
 }
 
+test "a silence outlasts other calls, and the end or lifting of other silences" {
+  var desk = plain_desk()
+  ended = desk.silence("disk", 0m, 5m)
+  lifted = desk.silence("disk", 0m, 9h)
+  desk.silence("disk", 30m, 1h)
+  expect desk.advance(5m) == []
+  desk.silence("fan", 5m, 9h)
+  expect not desk.manager.lift(ended) and desk.manager.lift(lifted)
+  expect desk.advance(10m) == []
+  desk.fire("disk", 30m)
+  expect desk.advance(30m) == [] and desk.next_due() == 1h
+  expect desk.advance(1h) == ["ann: announced disk #1"]
+}
+
 test "a silence that could mute nothing is refused" {
   var desk = plain_desk()
   _ = desk.advance(10m)
