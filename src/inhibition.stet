@@ -1,7 +1,7 @@
 // Works out which alerts are inhibited. Alerts that inhibit each other in a circle would all be
 // hidden, so an inhibition between two alerts of one circle is ignored.
 
-import graph { Graph }
+import ./circles { find_circles }
 import ./labels { Labels, Matcher }
 
 // While an alert that `source` accepts is firing, it mutes those that `target` accepts and that
@@ -53,9 +53,7 @@ pub fn find_inhibited(members: [Member]) -> List<Bool> {
     for position in positions { edges.push((members.size + position, node)) }
   }
 
-  network = Graph.from_edges(members.size + firing_sources.size, edges)
-    else panic("there are fewer than 2^30 alerts and links")
-  circle_of = network.strongly_connected_components().labels
+  circle_of = find_circles(members.size + firing_sources.size, edges)
 
   // Neighbors in these lists differ, so the search below ends by the second item.
   source_circles = firing_sources.map((_, nodes) => {
