@@ -1,0 +1,222 @@
+// Why the paths of the graph, which go through links, are the chains of its members.
+
+part of inhibition
+
+spec fn has_only_sources(
+  members: [Member],
+  firing_sources: Map<Link, List<Int>>,
+  edges: [(Int, Int)],
+) -> Bool {
+  (every edge in edges { is_outward(edge, members, firing_sources.keys()) })
+    and every link, nodes in firing_sources {
+      every node in nodes {
+        0 <= node < members.size
+          and members[node].is_firing
+          and members[node].role.source_of.has(link)
+      }
+    }
+}
+
+spec fn has_sources_before(
+  end: Int,
+  members: [Member],
+  firing_sources: Map<Link, List<Int>>,
+  edges: [(Int, Int)],
+) -> Bool {
+  every node, member in members {
+    node >= end or not member.is_in_play() or every link in member.role.source_of {
+      has_source(node, link, members, firing_sources, edges)
+    }
+  }
+}
+
+spec fn has_source(
+  node: Int,
+  link: Link,
+  members: [Member],
+  firing_sources: Map<Link, List<Int>>,
+  edges: [(Int, Int)],
+) -> Bool {
+  0 <= node < members.size
+    and firing_sources.position(link) is some(position)
+    and edges.has((node, members.size + position))
+    and (not members[node].is_firing or firing_sources.value_at(position).has(node))
+}
+
+spec fn are_links_into(links_into: [List<Int>], members: [Member], links: [Link]) -> Bool {
+  links_into.size == members.size and every node, member in members {
+    every position: Int {
+      links_into[node].has(position)
+        == (0 <= position < links.size and member.role.target_of.has(links[position]))
+    }
+  }
+}
+
+// The firing sources of a member's links are just the firing members that aim at it.
+proof fn lists_firing_sources(
+  members: [Member],
+  firing_sources: Map<Link, List<Int>>,
+  edges: [(Int, Int)],
+  links_into: [List<Int>],
+) {
+  require has_only_sources(members, firing_sources, edges)
+  require has_sources_before(members.size, members, firing_sources, edges)
+  require are_links_into(links_into, members, firing_sources.keys())
+
+  claim every target, positions in links_into {
+    every position in positions {
+      every source in firing_sources.value_at(position) {
+        0 <= source < members.size
+          and members[source].is_firing
+          and members[source].role.aims_at(members[target].role)
+      }
+    }
+  }
+
+  claim every target, positions in links_into {
+    every source, member in members {
+      if member.is_firing and member.role.aims_at(members[target].role) {
+        any position in positions { firing_sources.value_at(position).has(source) }
+      }
+    }
+  }
+}
+
+// An edge from a member in play to one of its links.
+spec fn is_outward(edge: (Int, Int), members: [Member], links: [Link]) -> Bool {
+  0 <= edge.0 < members.size <= edge.1 < members.size + links.size
+    and members[edge.0].is_in_play()
+    and members[edge.0].role.source_of.has(links[edge.1 - members.size])
+}
+
+// An edge from a link to one of its targets.
+spec fn is_inward(edge: (Int, Int), members: [Member], links: [Link]) -> Bool {
+  0 <= edge.1 < members.size <= edge.0 < members.size + links.size
+    and members[edge.1].role.target_of.has(links[edge.0 - members.size])
+}
+
+// Whether the edges are all of those two kinds, and none is missing.
+spec fn is_graph_of(edges: [(Int, Int)], members: [Member], links: [Link]) -> Bool {
+  (every edge in edges {
+    is_outward(edge, members, links) or is_inward(edge, members, links)
+  })
+    and (every node, member in members {
+      every link in member.role.source_of {
+        not member.is_in_play() or any position, each in links {
+          each == link and edges.has((node, members.size + position))
+        }
+      }
+    })
+    and (every node, member in members {
+      every position, link in links {
+        not member.role.target_of.has(link) or edges.has((members.size + position, node))
+      }
+    })
+}
+
+proof fn circles_are_chains(
+  edges: [(Int, Int)],
+  members: [Member],
+  links: [Link],
+  circle_of: [u32],
+) {
+  require is_graph_of(edges, members, links)
+  require circle_of.size >= members.size, are_circles(edges, circle_of)
+
+  claim every target in 0..members.size {
+    every source, member in members {
+      if member.is_firing and member.role.aims_at(members[target].role) {
+        (circle_of[source] == circle_of[target]) == has_chain(members, target, source)
+      }
+    }
+  } by {
+    crosses_link(edges, members, links, source, target)
+    chain_is_path(edges, members, links, target, source)
+    path_is_chain(edges, members, links, target, source)
+  }
+}
+
+proof fn crosses_link(edges: [(Int, Int)], members: [Member], links: [Link], from: Int, to: Int) {
+  require is_graph_of(edges, members, links), 0 <= from < members.size, 0 <= to < members.size
+  require members[from].is_in_play(), members[from].role.aims_at(members[to].role)
+
+  claim leads_to(edges, from, to)
+
+  prove every position in 0..links.size {
+    if edges.has((from, members.size + position)) and edges.has((members.size + position, to)) {
+      leads_to(edges, from, to)
+    }
+  } by {
+    prove Path { nodes: [from, members.size + position, to] }.joins(edges, from, to)
+  }
+}
+
+proof fn chain_is_path(edges: [(Int, Int)], members: [Member], links: [Link], from: Int, to: Int) {
+  require is_graph_of(edges, members, links)
+
+  claim if has_chain(members, from, to) { leads_to(edges, from, to) }
+
+  prove every path: Path {
+    if is_chain(path, members, from, to) { leads_to(edges, from, to) }
+  } by {
+    follow_chain(edges, members, links, path, from, to)
+  }
+}
+
+proof fn follow_chain(
+  edges: [(Int, Int)],
+  members: [Member],
+  links: [Link],
+  path: Path,
+  from: Int,
+  to: Int,
+) {
+  require is_graph_of(edges, members, links), is_chain(path, members, from, to)
+
+  claim leads_to(edges, from, to)
+  decreases path.nodes.size
+
+  if path.nodes.size == 1 {} else {
+    crosses_link(edges, members, links, from, path.nodes[1])
+    follow_chain(edges, members, links, Path { nodes: path.nodes[1..] }, path.nodes[1], to)
+    goes_on(edges, from, path.nodes[1], to)
+  }
+}
+
+proof fn path_is_chain(edges: [(Int, Int)], members: [Member], links: [Link], from: Int, to: Int) {
+  require is_graph_of(edges, members, links), 0 <= from < members.size, 0 <= to < members.size
+
+  claim if leads_to(edges, from, to) { has_chain(members, from, to) }
+
+  prove every path: Path {
+    if path.joins(edges, from, to) { has_chain(members, from, to) }
+  } by {
+    follow_path(edges, members, links, path, from, to)
+  }
+}
+
+proof fn follow_path(
+  edges: [(Int, Int)],
+  members: [Member],
+  links: [Link],
+  path: Path,
+  from: Int,
+  to: Int,
+) {
+  require is_graph_of(edges, members, links), 0 <= from < members.size, 0 <= to < members.size
+  require path.joins(edges, from, to)
+
+  claim has_chain(members, from, to)
+  decreases path.nodes.size
+
+  if path.nodes.size == 1 {} else {
+    prove is_outward((from, path.nodes[1]), members, links)
+    next = path.nodes[2]
+    follow_path(edges, members, links, Path { nodes: path.nodes[2..] }, next, to)
+    prove every rest: Path {
+      if is_chain(rest, members, next, to) { has_chain(members, from, to) }
+    } by {
+      prove is_chain(Path { nodes: [from] + rest.nodes }, members, from, to)
+    }
+  }
+}
