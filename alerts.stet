@@ -3,8 +3,11 @@
 
 pub module
 
+part src/terms, src/proofs/manager
+
 import ./src/alert { Alert, Group, upcoming }
-import ./src/inhibition { Member, Role, find_inhibited }
+import ./src/circles { Path }
+import ./src/inhibition { Member, Role, find_inhibited, has_chain, is_chain, roles_tell_inhibition }
 import ./src/labels
 import ./src/notification { Bulletin, address, mentions }
 import ./src/rules
@@ -67,6 +70,10 @@ pub type Manager<R: Owned + Copy + Equal> {
   pub readonly next_due: Moment? = none,
 }
   claim every key, alert in @alerts { alert.labels == key }
+  claim every key, alert in @alerts { alert.role.is_of(key, @inhibitions) }
+  claim every pub method {
+    identical(@rules, old @rules) and @inhibitions == old @inhibitions
+  }
   claim if @next_due is some(due) { due >= @now }
   claim every pub method {
     if fails { identical(self, old self) }
@@ -99,6 +106,8 @@ pub fn Manager.new(
   now: Moment,
   take inhibitions: List<Inhibition> = [],
 ) -> Manager<R> {
+  claim identical(result, Manager { rules: old rules, inhibitions: old inhibitions, now })
+
   Manager { rules, inhibitions, now }
 }
 
@@ -194,6 +203,15 @@ pub fn Manager.advance(edit self, now: Moment) -> List<Notification<R>> fails Ti
     }
   }
 
+  // Nor is an inhibited one.
+  claim if succeeds {
+    every notice: Notice {
+      if mentions(result, notice) {
+        not is_inhibited(old @alerts, @inhibitions, notice.labels, now)
+      }
+    }
+  }
+
   // Only an alert with no open episode is announced, and only one that has one is resolved.
   claim if succeeds {
     every notice: Notice {
@@ -213,10 +231,10 @@ pub fn Manager.advance(edit self, now: Moment) -> List<Notification<R>> fails Ti
   @move_to(now)
   if @next_due != now { return [] }
 
-  for _, edit alert in @alerts { alert.catch_up(now) }
+  @catch_up()
   @silences.retain(each => now < each.ends)
   notifications = address(@tell(@find_ready()), @rules)
-  @alerts.retain((_, alert) => not alert.is_idle(now))
+  @forget_idle()
   @next_due = @find_next_due()
   notifications
 }
@@ -227,24 +245,39 @@ fn Manager.move_to(edit self, now: Moment) {
   @next_due = @next_due.map(due => max(due, now))
 }
 
-// Whether a notice says truly how its alert's episode has changed since `was`.
-spec fn Manager.bears_out(self, was: Manager<R>, notice: Notice) -> Bool {
-  before = was.open_episode(notice.labels)
-  after = @open_episode(notice.labels)
-  match notice.event {
-    :announced => before is none and after == notice.episode
-    :escalated | :reminded => before == notice.episode and after == before
-    :resolved => before == notice.episode and after is none
+fn Manager.catch_up(edit self) {
+  claim identical(self, Manager { ..old self, alerts: @alerts })
+  claim are_caught_up(@alerts, @now)
+  claim every key: Labels { @open_episode(key) == (old self).open_episode(key) }
+  claim every key: Labels {
+    is_inhibited(@alerts, @inhibitions, key, @now)
+      == is_inhibited(old @alerts, @inhibitions, key, @now)
   }
+
+  for _, edit alert in @alerts { alert.catch_up(@now) }
+  proof stays_inhibited(old @alerts, @alerts, @inhibitions, @now, @now)
+  proof stays_inhibited(@alerts, old @alerts, @inhibitions, @now, @now)
+}
+
+fn Manager.forget_idle(edit self) {
+  claim identical(self, Manager { ..old self, alerts: @alerts })
+  claim every key: Labels { @open_episode(key) == (old self).open_episode(key) }
+
+  @alerts.retain((_, alert) => not alert.is_idle(@now))
 }
 
 // Returns whether each alert's news goes out now, by its position. Once one alert of a group is
 // overdue, that's all of the group's that aren't muted. A muted alert doesn't hurry its group
 // either.
 fn Manager.find_ready(self) -> List<Bool> {
+  proved require are_caught_up(@alerts, @now)
+
   claim result.size == @alerts.size
   claim every position, is_ready in result {
-    if is_ready { not @is_silenced(@alerts.key_at(position)) }
+    if is_ready {
+      not @is_silenced(@alerts.key_at(position))
+        and not is_inhibited(@alerts, @inhibitions, @alerts.key_at(position), @now)
+    }
   }
 
   is_audible = @find_audible()
@@ -264,9 +297,14 @@ fn Manager.find_ready(self) -> List<Bool> {
 
 // Returns whether each alert has news and isn't muted, by its position.
 fn Manager.find_audible(self) -> List<Bool> {
+  proved require are_caught_up(@alerts, @now)
+
   claim result.size == @alerts.size
   claim every position, is_audible in result {
-    if is_audible { not @is_silenced(@alerts.key_at(position)) }
+    if is_audible {
+      not @is_silenced(@alerts.key_at(position))
+        and not is_inhibited(@alerts, @inhibitions, @alerts.key_at(position), @now)
+    }
   }
 
   has_news = List.filled_by(@alerts.size, position => {
@@ -275,8 +313,8 @@ fn Manager.find_audible(self) -> List<Bool> {
   })
 
   if @inhibitions.is_empty() or not has_news.has(true) { return has_news }
-  is_inhibited = @inhibited()
-  List.filled_by(@alerts.size, position => has_news[position] and not is_inhibited[position])
+  inhibited = @inhibited()
+  List.filled_by(@alerts.size, position => has_news[position] and not inhibited[position])
 }
 
 fn Manager.is_silenced(self, labels: Labels) -> Bool {
@@ -285,12 +323,20 @@ fn Manager.is_silenced(self, labels: Labels) -> Bool {
 
 // Returns whether each alert is inhibited, by its position.
 fn Manager.inhibited(self) -> List<Bool> {
-  var members = List<Member>()
-  for _, alert in @alerts {
-    is_announced = alert.episode is not none
-    members.push(Member { role: alert.role, is_firing: alert.signal.is_firing(), is_announced })
+  proved require are_caught_up(@alerts, @now)
+
+  claim result.size == @alerts.size
+  claim every position in 0..@alerts.size {
+    result[position] == is_inhibited(@alerts, @inhibitions, @alerts.key_at(position), @now)
   }
 
+  members = List.filled_by(@alerts.size, position => {
+    alert = @alerts.value_at(position)
+    is_announced = alert.episode is not none
+    Member { role: alert.role, is_firing: alert.signal.is_firing(), is_announced }
+  })
+
+  proof members_stand_for_alerts(members, @alerts, @inhibitions, @now)
   find_inhibited(members)
 }
 
@@ -311,6 +357,7 @@ fn Manager.tell(edit self, is_ready: [Bool]) -> List<Bulletin> {
   for position in 0..@alerts.size {
     invariant @alerts.keys() == (old @alerts).keys()
     invariant every key, alert in @alerts { alert.labels == key }
+    invariant every key, alert in @alerts { alert.role.is_of(key, @inhibitions) }
     invariant every at in position..@alerts.size {
       identical(@alerts.value_at(at), (old @alerts).value_at(at))
     }

@@ -4,12 +4,18 @@
 part proofs/inhibition
 
 import ./circles { Path, are_circles, find_circles, goes_on, leads_to, stays, takes_edge }
-import ./labels { Labels, Matcher }
+import ./labels { Labels, Matcher, parts_tell_agreement }
 
 // While an alert that `source` accepts is firing, it mutes those that `target` accepts and that
 // agree with it on the labels in `equal`. Both have to have all of those labels, or an alert that
 // lacked one would mute every other that did.
 pub data Inhibition { source: List<Matcher>, target: List<Matcher>, equal: List<Text> = [] }
+
+pub spec fn Inhibition.applies(self, source: Labels, target: Labels) -> Bool {
+  source.matches(@source) and target.matches(@target) and every name in @equal {
+    source.get(name) is not none and source.get(name) == target.get(name)
+  }
+}
 
 // One inhibition, by its position, with one set of values for its `equal` labels. Every source of a
 // link inhibits every target of it, so going through links saves an edge for each such pair.
@@ -19,8 +25,13 @@ data Link { inhibition: Size, values: Labels }
 pub type Role { source_of: List<Link>, target_of: List<Link> }
 
 pub fn Role.new(labels: Labels, inhibitions: [Inhibition]) -> Role {
+  claim result.is_of(labels, inhibitions)
+
   var role = Role { source_of: [], target_of: [] }
   for position, inhibition in inhibitions {
+    invariant are_links_of(role.source_of, labels, inhibitions[..position], :source)
+    invariant are_links_of(role.target_of, labels, inhibitions[..position], :target)
+
     if inhibition.equal.any(name => labels.get(name) is none) { continue }
     link = Link { inhibition: position, values: labels.only(inhibition.equal) }
     if labels.matches(inhibition.source) { role.source_of.push(link) }
@@ -28,6 +39,37 @@ pub fn Role.new(labels: Labels, inhibitions: [Inhibition]) -> Role {
   }
 
   role
+}
+
+// Whether this is the role of an alert with these labels.
+pub spec fn Role.is_of(self, labels: Labels, inhibitions: [Inhibition]) -> Bool {
+  opaque
+
+  are_links_of(@source_of, labels, inhibitions, :source)
+    and are_links_of(@target_of, labels, inhibitions, :target)
+}
+
+// Two roles share a link exactly when an inhibition applies to their alerts.
+pub proof fn roles_tell_inhibition(
+  source: Labels,
+  source_role: Role,
+  target: Labels,
+  target_role: Role,
+  inhibitions: [Inhibition],
+) {
+  require source_role.is_of(source, inhibitions), target_role.is_of(target, inhibitions)
+
+  claim source_role.aims_at(target_role) == any each in inhibitions { each.applies(source, target) }
+
+  prove every a in source_role.source_of {
+    every b in target_role.target_of {
+      if a.inhibition == b.inhibition {
+        (a == b) == inhibitions[a.inhibition].applies(source, target)
+      }
+    }
+  } by {
+    parts_tell_agreement(source, a.values, target, b.values, inhibitions[a.inhibition].equal)
+  }
 }
 
 // An alert that has cleared inhibits nothing, but stays in its circle until it has been resolved.

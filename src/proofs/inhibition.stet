@@ -1,6 +1,25 @@
-// Why the paths of the graph, which go through links, are the chains of its members.
+// What roles and the graph hold, and why its paths, which go through links, are chains of members.
 
 part of inhibition
+
+spec type Side = source | target
+
+spec fn Inhibition.takes(self, labels: Labels, side: Side) -> Bool {
+  (if side is :source { labels.matches(@source) } else { labels.matches(@target) })
+    and every name in @equal { labels.get(name) is not none }
+}
+
+// Whether these are the links of just the inhibitions that take the alert on that side.
+spec fn are_links_of(links: [Link], labels: Labels, inhibitions: [Inhibition], side: Side) -> Bool {
+  (every link in links {
+    link.inhibition < inhibitions.size
+      and inhibitions[link.inhibition].takes(labels, side)
+      and link.values.is_part_of(labels, inhibitions[link.inhibition].equal)
+  })
+    and every position, each in inhibitions {
+      not each.takes(labels, side) or any link in links { link.inhibition == position }
+    }
+}
 
 spec fn has_only_sources(
   members: [Member],

@@ -1,0 +1,126 @@
+// The lemmas behind the manager's claims.
+
+part of alerts
+
+// Whether time alone has no change to make to any alert.
+spec fn are_caught_up(alerts: Alerts, now: Moment) -> Bool {
+  every _, alert in alerts { alert.signal.is_firing() == alert.signal.will_fire(now) }
+}
+
+// Only a source that stops, or an alert that comes into play and closes a circle, lifts an
+// inhibition.
+proof fn stays_inhibited(
+  before: Alerts,
+  after: Alerts,
+  inhibitions: [Inhibition],
+  from: Moment,
+  to: Moment,
+) {
+  require every key: Labels {
+    if is_firing(before, key, from) { is_firing(after, key, to) }
+  }
+
+  require every key: Labels {
+    if is_in_play(after, key, to) { is_in_play(before, key, from) }
+  }
+
+  claim every key: Labels {
+    if is_inhibited(before, inhibitions, key, from) { is_inhibited(after, inhibitions, key, to) }
+  }
+
+  prove every a: Labels {
+    every b: Labels {
+      if leads_to(after, inhibitions, a, b, to) { leads_to(before, inhibitions, a, b, from) }
+    }
+  }
+}
+
+// What `find_inhibited` says of positions and links is true of labels and inhibitions.
+proof fn members_stand_for_alerts(
+  members: [Member],
+  alerts: Alerts,
+  inhibitions: [Inhibition],
+  now: Moment,
+) {
+  require members.size == alerts.size
+  require every position, member in members {
+    alert = alerts.value_at(position)
+    member.role.is_of(alerts.key_at(position), inhibitions)
+      and member.is_firing == alert.signal.will_fire(now)
+      and member.is_announced == (alert.episode is not none)
+  }
+
+  claim every target in 0..members.size {
+    is_inhibited(alerts, inhibitions, alerts.key_at(target), now) == any source, member in members {
+      member.is_firing
+        and member.role.aims_at(members[target].role)
+        and not has_chain(members, target, source)
+    }
+  }
+
+  keys = alerts.keys()
+  prove every a, source in members {
+    every b, target in members {
+      source.role.aims_at(target.role) == aims_at(inhibitions, keys[a], keys[b])
+    }
+  } by {
+    roles_tell_inhibition(keys[a], source.role, keys[b], target.role, inhibitions)
+  }
+
+  prove stand_for(members, alerts, inhibitions, now)
+  prove every a in 0..members.size {
+    every b in 0..members.size {
+      has_chain(members, a, b) == leads_to(alerts, inhibitions, keys[a], keys[b], now)
+    }
+  } by {
+    chains_agree(members, alerts, inhibitions, now, a, b)
+  }
+}
+
+spec fn stand_for(
+  members: [Member],
+  alerts: Alerts,
+  inhibitions: [Inhibition],
+  now: Moment,
+) -> Bool {
+  members.size == alerts.size and every a, source in members {
+    (source.is_firing or source.is_announced) == is_in_play(alerts, alerts.key_at(a), now)
+      and every b, target in members {
+        source.role.aims_at(target.role) == aims_at(inhibitions, alerts.key_at(a), alerts.key_at(b))
+      }
+  }
+}
+
+proof fn chains_agree(
+  members: [Member],
+  alerts: Alerts,
+  inhibitions: [Inhibition],
+  now: Moment,
+  a: Int,
+  b: Int,
+) {
+  require stand_for(members, alerts, inhibitions, now), 0 <= a < members.size, 0 <= b < members.size
+
+  spec keys = alerts.keys()
+  claim has_chain(members, a, b) == leads_to(alerts, inhibitions, keys[a], keys[b], now)
+
+  prove every path: Path {
+    if is_chain(path, members, a, b) { leads_to(alerts, inhibitions, keys[a], keys[b], now) }
+  } by {
+    steps = path.nodes.map(node => keys[if 0 <= node < keys.size { node } else { a }])
+    prove every i in 0..steps.size { 0 <= path.nodes[i] < keys.size }
+    prove every i in 0..steps.size { steps[i] == keys[path.nodes[i]] }
+    prove Chain { steps }.joins(alerts, inhibitions, keys[a], keys[b], now)
+  }
+
+  prove every chain: Chain {
+    if chain.joins(alerts, inhibitions, keys[a], keys[b], now) { has_chain(members, a, b) }
+  } by {
+    prove every i in 0..chain.steps.size { alerts.has(chain.steps[i]) } by {
+      if i + 1 < chain.steps.size { prove is_in_play(alerts, chain.steps[i + 1 - 1], now) }
+    }
+
+    nodes = chain.steps.map(key => alerts.position(key) else 0)
+    prove is_chain(Path { nodes }, members, a, b)
+  }
+}

@@ -1,0 +1,77 @@
+// The words that the manager's claims use. They follow README.md, and never run.
+
+part of alerts
+
+type Alerts = Map<Labels, Alert>
+
+// Whether an alert counts as firing at `at`, if nothing more is reported.
+spec fn is_firing(alerts: Alerts, labels: Labels, at: Moment) -> Bool {
+  alerts.get(labels) is some(alert) and alert.signal.will_fire(at)
+}
+
+// Whether an alert can be part of a circle.
+spec fn is_in_play(alerts: Alerts, labels: Labels, at: Moment) -> Bool {
+  alerts.get(labels) is some(alert) and (alert.signal.will_fire(at) or alert.episode is not none)
+}
+
+spec fn aims_at(inhibitions: [Inhibition], source: Labels, target: Labels) -> Bool {
+  opaque
+
+  any each in inhibitions { each.applies(source, target) }
+}
+
+spec data Chain { steps: List<Labels> }
+
+// Whether each alert of the chain is in play, and would inhibit the next.
+spec fn Chain.joins(
+  self,
+  alerts: Alerts,
+  inhibitions: [Inhibition],
+  from: Labels,
+  to: Labels,
+  at: Moment,
+) -> Bool {
+  @steps.size > 0
+    and @steps[0] == from
+    and @steps[@steps.size - 1] == to
+    and every i in 1..@steps.size {
+      is_in_play(alerts, @steps[i - 1], at) and aims_at(inhibitions, @steps[i - 1], @steps[i])
+    }
+}
+
+spec fn leads_to(
+  alerts: Alerts,
+  inhibitions: [Inhibition],
+  from: Labels,
+  to: Labels,
+  at: Moment,
+) -> Bool {
+  any chain: Chain { chain.joins(alerts, inhibitions, from, to, at) }
+}
+
+// Whether a firing alert inhibits this one, and isn't in a circle with it.
+spec fn is_inhibited(
+  alerts: Alerts,
+  inhibitions: [Inhibition],
+  target: Labels,
+  at: Moment,
+) -> Bool {
+  opaque
+
+  any source: Labels {
+    is_firing(alerts, source, at)
+      and aims_at(inhibitions, source, target)
+      and not leads_to(alerts, inhibitions, target, source, at)
+  }
+}
+
+// Whether a notice says truly how its alert's episode has changed since `was`.
+spec fn Manager.bears_out(self, was: Manager<R>, notice: Notice) -> Bool {
+  before = was.open_episode(notice.labels)
+  after = @open_episode(notice.labels)
+  match notice.event {
+    :announced => before is none and after == notice.episode
+    :escalated | :reminded => before == notice.episode and after == before
+    :resolved => before == notice.episode and after is none
+  }
+}
