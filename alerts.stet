@@ -70,10 +70,12 @@ pub type Manager<R: Owned + Copy + Equal> {
   pub readonly next_due: Moment? = none,
 }
   claim every key, alert in @alerts { alert.labels == key }
+  claim every _, alert in @alerts { alert.follows(@rules) }
   claim every key, alert in @alerts { alert.role.is_of(key, @inhibitions) }
   claim every pub method {
     identical(@rules, old @rules) and @inhibitions == old @inhibitions
   }
+  claim every _, alert in @alerts { alert.signal.is_sound(@now) }
   claim if @next_due is some(due) { due >= @now }
   claim every pub method {
     if fails { identical(self, old self) }
@@ -115,19 +117,40 @@ pub fn Manager.new(
 // the same again is harmless.
 pub fn Manager.report(edit self, labels: Labels, report: Report, now: Moment)
     fails TimeWentBack | NoRule {
-  claim if now >= old @now and @rules.any(rule => labels.matches(rule.matchers)) { succeeds }
+  claim succeeds == (now >= old @now and @rules.any(rule => labels.matches(rule.matchers)))
   claim if succeeds { @now == now }
+  claim every other: Labels {
+    other == labels or identical(@alerts.get(other), (old @alerts).get(other))
+  }
 
-  if now < @now { fail TimeWentBack { latest: @now } }
-  if not @alerts.has(labels) {
-    rule = @rules.find_where(each => labels.matches(each.matchers)) else fail NoRule { labels }
-    if report is :firing {
-      @alerts[labels] = Alert.new(labels, @rules[rule], rule, Role.new(labels, @inhibitions), now)
+  // An alert that's reported as firing counts once it has waited out its rule's pending period,
+  // which a repeat doesn't restart. If it counts already or its episode is open, it needn't wait.
+  claim if succeeds and report is :firing and @rule_for(labels) is some(rule) {
+    every at: Moment {
+      at < now
+        or is_firing(@alerts, labels, at)
+          == (at - now >= rule.pending
+            or is_firing(old @alerts, labels, at)
+            or is_in_play(old @alerts, labels, now))
     }
   }
 
+  // One that's reported clear goes on counting only if it did, and only until a flap has calmed.
+  claim if succeeds and report is :clear and @rule_for(labels) is some(rule) {
+    every at: Moment {
+      if at >= now and is_firing(@alerts, labels, at) {
+        is_firing(old @alerts, labels, now) and at - now < (rule.flap?.calm else 0s)
+      }
+    }
+  }
+
+  if now < @now { fail TimeWentBack { latest: @now } }
+  @admit(labels, report)
   @move_to(now)
   edit alert = @alerts.get(labels) else return
+  prove (old self).rule_for(labels) is some(rule)
+    and alert.signal.pending == rule.pending
+    and alert.signal.flap == rule.flap
   phase = alert.signal.phase
   match report {
     :firing => alert.fire(now)
@@ -135,6 +158,27 @@ pub fn Manager.report(edit self, labels: Labels, report: Report, now: Moment)
   }
 
   if alert.signal.phase != phase { @next_due = now }
+}
+
+// Starts to keep an alert when it first fires.
+fn Manager.admit(edit self, labels: Labels, report: Report) fails NoRule {
+  claim succeeds == @rules.any(rule => labels.matches(rule.matchers))
+  claim identical(self, Manager { ..old self, alerts: @alerts })
+  claim every other: Labels {
+    other == labels or identical(@alerts.get(other), (old @alerts).get(other))
+  }
+
+  claim if fails or report is :clear or (old @alerts).has(labels) {
+    identical(@alerts, old @alerts)
+  } else {
+    @alerts.get(labels) is some(alert) and alert.signal.phase is :clear and alert.episode is none
+  }
+
+  if @alerts.has(labels) { return }
+  rule = @rules.find_where(each => labels.matches(each.matchers)) else fail NoRule { labels }
+  if report is :firing {
+    @alerts[labels] = Alert.new(labels, @rules[rule], rule, Role.new(labels, @inhibitions), @now)
+  }
 }
 
 // Stops these episodes from escalating. Their resolutions still go out. Returns how many of them
@@ -241,6 +285,8 @@ pub fn Manager.advance(edit self, now: Moment) -> List<Notification<R>> fails Ti
 
 // What was due earlier is now due at `now`, so that `advance` always accepts `next_due`.
 fn Manager.move_to(edit self, now: Moment) {
+  proved require now >= @now
+
   @now = now
   @next_due = @next_due.map(due => max(due, now))
 }
@@ -357,6 +403,7 @@ fn Manager.tell(edit self, is_ready: [Bool]) -> List<Bulletin> {
   for position in 0..@alerts.size {
     invariant @alerts.keys() == (old @alerts).keys()
     invariant every key, alert in @alerts { alert.labels == key }
+    invariant every _, alert in @alerts { alert.follows(@rules) and alert.signal.is_sound(@now) }
     invariant every key, alert in @alerts { alert.role.is_of(key, @inhibitions) }
     invariant every at in position..@alerts.size {
       identical(@alerts.value_at(at), (old @alerts).value_at(at))

@@ -32,12 +32,29 @@ pub data Episode { id: EpisodeId, level: Size = 0, told_at: Moment, is_acknowled
 // The alerts that share notifications. `rule` is a position in the manager's list.
 pub data Group { rule: Size, labels: Labels }
 
+pub spec fn Group.is_for<R: Owned>(self, labels: Labels, rules: [Rule<R>]) -> Bool {
+  opaque
+
+  rules.find_where(rule => labels.matches(rule.matchers)) == @rule
+    and @labels.is_part_of(labels, rules[@rule].group_by)
+}
+
 pub type Alert {
   pub readonly labels: Labels,
   pub readonly group: Group,
   pub readonly role: Role,
   pub readonly signal: Signal,
   pub readonly episode: Episode? = none,
+}
+  claim @episode is none or @signal.phase is not :pending
+
+// Whether the alert is timed and grouped by the first of the rules that matches it.
+pub spec fn Alert.follows<R: Owned>(self, rules: [Rule<R>]) -> Bool {
+  @group.is_for(@labels, rules)
+    and rules.get(@group.rule) is some(rule)
+    and @signal.pending == rule.pending
+    and @signal.flap == rule.flap
+    and (@episode?.level else 0) <= rule.escalations.size
 }
 
 pub fn Alert.new<R: Owned>(
@@ -51,7 +68,23 @@ pub fn Alert.new<R: Owned>(
   Alert { labels, group, role, signal: Signal.new(rule.pending, rule.flap, now) }
 }
 
-pub fn Alert.fire(edit self, now: Moment) { @signal.fire(@episode is not none, now) }
+pub fn Alert.fire(edit self, now: Moment) {
+  spec was = old @signal
+
+  claim identical(self, Alert { ..old self, signal: @signal })
+  claim if was.is_sound(now) {
+    every at: Moment {
+      at < now
+        or @signal.will_fire(at)
+          == (at - now >= was.pending
+            or was.will_fire(at)
+            or was.will_fire(now)
+            or @episode is not none)
+    }
+  }
+
+  @signal.fire(@episode is not none, now)
+}
 
 pub fn Alert.clear(edit self, now: Moment) { @signal.clear(now) }
 

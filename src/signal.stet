@@ -25,6 +25,12 @@ pub fn Signal.new(pending: Delay, flap: Flap?, now: Moment) -> Signal {
 
 pub fn Signal.is_firing(self) -> Bool { @phase is :firing | :flapping(_) }
 
+// Whether nothing in it is later than `now`, and any hold is for its own flap's calm.
+pub spec fn Signal.is_sound(self, now: Moment) -> Bool {
+  @since <= now
+    and (@phase is not :flapping(hold) or (hold.changed_at <= now and @flap?.calm == hold.calm))
+}
+
 // Whether the alert is flapping, and hasn't been calm for long enough by `now`.
 pub spec fn Signal.is_held(self, now: Moment) -> Bool {
   @phase is :flapping(hold) and now - hold.changed_at < hold.calm
@@ -69,6 +75,8 @@ pub fn Signal.next_change(self) -> Moment? {
 
 // Makes the change that time alone brings. `since` gets the time when it fell due, and not `now`.
 pub fn Signal.catch_up(edit self, now: Moment) {
+  claim if (old self).is_sound(now) { @is_sound(now) }
+  claim every at: Moment { at < now or @will_fire(at) == (old self).will_fire(at) }
   claim @is_firing() == (old self).will_fire(now)
   claim if not (old self).is_firing() and not @is_firing() { identical(self, old self) }
   claim if (old self).is_held(now) { identical(self, old self) }
@@ -97,6 +105,7 @@ pub fn Signal.fire(edit self, is_announced: Bool, now: Moment) {
   }
 
   claim if was.is_held(now) { @continues_flap(was, true, now) }
+  claim if was.is_sound(now) { @is_sound(now) }
 
   @catch_up(now)
   match @phase {
@@ -112,6 +121,10 @@ pub fn Signal.clear(edit self, now: Moment) {
   // Only a flap keeps an alert firing, and a flap never raises one that wasn't.
   claim @phase is :clear or (@phase is :flapping(_) and (old self).will_fire(now))
   claim if (old self).is_held(now) { @continues_flap(old self, false, now) }
+  claim if (old self).is_sound(now) { @is_sound(now) }
+  claim if (old self).is_sound(now) {
+    every at: Moment { at - now < (@flap?.calm else 0s) or not @will_fire(at) }
+  }
 
   @catch_up(now)
   match @phase {

@@ -4,6 +4,10 @@ part of alerts
 
 type Alerts = Map<Labels, Alert>
 
+spec fn Manager.rule_for(self, labels: Labels) -> Rule<R>? {
+  @rules[try @rules.find_where(rule => labels.matches(rule.matchers))]
+}
+
 // Whether an alert counts as firing at `at`, if nothing more is reported.
 spec fn is_firing(alerts: Alerts, labels: Labels, at: Moment) -> Bool {
   alerts.get(labels) is some(alert) and alert.signal.will_fire(at)
