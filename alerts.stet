@@ -9,7 +9,7 @@ import ./src/alert { Alert, Group, upcoming }
 import ./src/circles { Path }
 import ./src/inhibition { Member, Role, find_inhibited, has_chain, is_chain, roles_tell_inhibition }
 import ./src/labels
-import ./src/notification { Bulletin, address, mentions }
+import ./src/notification { Bulletin, address, are_headed, is_delivered, mentions }
 import ./src/rules
 import ./src/silence
 
@@ -263,6 +263,16 @@ pub fn Manager.advance(edit self, now: Moment) -> List<Notification<R>> fails Ti
     }
   }
 
+  // A notice goes once to each of the people that its own rule names, under that rule's heading.
+  claim if succeeds { are_headed(result, @rules) }
+  claim if succeeds {
+    every notice: Notice {
+      if mentions(result, notice) {
+        @rule_for(notice.labels) is some(rule) and is_delivered(result, notice, rule)
+      }
+    }
+  }
+
   // No episode opens or closes without a notice.
   claim if succeeds {
     every key: Labels {
@@ -389,6 +399,11 @@ fn Manager.inhibited(self) -> List<Bool> {
 fn Manager.tell(edit self, is_ready: [Bool]) -> List<Bulletin> {
   require is_ready.size == @alerts.size
 
+  claim every each in result { each.group.is_for(each.notice.labels, @rules) }
+  claim every i, a in result {
+    every j, b in result { i == j or a.notice.labels != b.notice.labels }
+  }
+
   claim every each in result { @bears_out(old self, each.notice) }
   claim every each in result {
     (old @alerts).position(each.notice.labels) is some(at) and is_ready[at]
@@ -407,6 +422,11 @@ fn Manager.tell(edit self, is_ready: [Bool]) -> List<Bulletin> {
     invariant every key, alert in @alerts { alert.role.is_of(key, @inhibitions) }
     invariant every at in position..@alerts.size {
       identical(@alerts.value_at(at), (old @alerts).value_at(at))
+    }
+
+    invariant every each in bulletins { each.group.is_for(each.notice.labels, @rules) }
+    invariant every i, a in bulletins {
+      every j, b in bulletins { i == j or a.notice.labels != b.notice.labels }
     }
 
     invariant every each in bulletins { @bears_out(old self, each.notice) }

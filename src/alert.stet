@@ -23,7 +23,22 @@ pub data Notice {
 }
 
 // An escalation goes to its own step's people, and anything else to all who know of the alert.
+pub spec fn Notice.is_for<R: Owned + Copy + Equal>(self, person: R, rule: Rule<R>) -> Bool {
+  opaque
+
+  if @event is :escalated {
+    rule.tells(person, @level)
+  } else {
+    any level in 0..@level + 1 { rule.tells(person, level) }
+  }
+}
+
 pub fn Notice.recipients<R: Owned + Copy + Equal>(self, rule: Rule<R>) -> List<R> {
+  claim not result.is_empty()
+  claim every person: R {
+    result.count_of(person) == if @is_for(person, rule) { 1 } else { 0 }
+  }
+
   rule.audience(if @event is :escalated { @level } else { 0 }, @level)
 }
 

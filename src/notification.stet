@@ -23,27 +23,78 @@ pub spec fn mentions<R: Owned>(notifications: [Notification<R>], notice: Notice)
   any each in notifications { each.notices.has(notice) }
 }
 
+// How many times a person is told of an alert.
+pub spec fn copies<R: Owned + Equal>(
+  notifications: [Notification<R>],
+  person: R,
+  labels: Labels,
+) -> Int {
+  notifications.sum(each => if each.recipient == person {
+    each.notices.count(notice => notice.labels == labels)
+  } else {
+    0
+  })
+}
+
+// Whether each person whom the notice is for gets one copy, and nobody hears more of its alert.
+pub spec fn is_delivered<R: Owned + Copy + Equal>(
+  notifications: [Notification<R>],
+  notice: Notice,
+  rule: Rule<R>,
+) -> Bool {
+  every person: R {
+    copies(notifications, person, notice.labels) == if notice.is_for(person, rule) { 1 } else { 0 }
+  }
+}
+
+// Whether each notification has the name of its alerts' own rule, and their `group_by` labels.
+pub spec fn are_headed<R: Owned>(notifications: [Notification<R>], rules: [Rule<R>]) -> Bool {
+  every each in notifications {
+    every notice in each.notices { is_heading(each.rule, each.group, notice.labels, rules) }
+  }
+}
+
+spec fn is_heading<R: Owned>(name: Text, group: Labels, labels: Labels, rules: [Rule<R>]) -> Bool {
+  rules.find_where(rule => labels.matches(rule.matchers)) is some(position)
+    and name == rules[position].name
+    and group.is_part_of(labels, rules[position].group_by)
+}
+
 pub fn address<R: Owned + Copy + Equal>(
   bulletins: [Bulletin],
   rules: [Rule<R>],
 ) -> List<Notification<R>> {
+  proved require every each in bulletins { each.group.is_for(each.notice.labels, rules) }
+  proved require every i, a in bulletins {
+    every j, b in bulletins { i == j or a.notice.labels != b.notice.labels }
+  }
+
   // No notice is lost, and none is made up.
   claim every notice: Notice {
     mentions(result, notice) == bulletins.any(each => each.notice == notice)
   }
 
-  var outbox = Outbox<R> {}
-  for Bulletin { group, notice } in bulletins {
-    rule = rules[group.rule]
-    spec before = outbox.notifications
-    for count, recipient in notice.recipients(rule) {
-      invariant every other: Notice {
-        mentions(outbox.notifications, other)
-          == (mentions(before, other) or (count > 0 and other == notice))
-      }
+  claim are_headed(result, rules)
+  claim every each in bulletins { is_delivered(result, each.notice, rules[each.group.rule]) }
 
-      outbox.add(recipient, rule.name, group, notice)
+  var outbox = Outbox<R> {}
+  for at, Bulletin { group, notice } in bulletins {
+    invariant outbox.is_sound(rules)
+    invariant every other: Notice {
+      mentions(outbox.notifications, other) == bulletins[..at].any(each => each.notice == other)
     }
+
+    invariant every each in bulletins[..at] {
+      is_delivered(outbox.notifications, each.notice, rules[each.group.rule])
+    }
+
+    invariant every each in bulletins[at..] {
+      every person: R {
+        copies(outbox.notifications, person, each.notice.labels) == 0
+      }
+    }
+
+    outbox.post(group, notice, rules)
   }
 
   outbox.notifications
@@ -55,15 +106,74 @@ type Outbox<R: Owned + Copy + Equal> {
   positions: Map<Group, List<Size>> = Map(),
 }
 
-fn Outbox.add(edit self, recipient: R, rule: Str, group: Group, notice: Notice) {
+spec fn Outbox.is_sound(self, rules: [Rule<R>]) -> Bool {
+  are_headed(@notifications, rules) and every group, positions in @positions {
+    every at in positions {
+      at < @notifications.size
+        and group.rule < rules.size
+        and @notifications[at].rule == rules[group.rule].name
+        and @notifications[at].group == group.labels
+    }
+  }
+}
+
+fn Outbox.post(edit self, group: Group, notice: Notice, rules: [Rule<R>]) {
+  proved require @is_sound(rules), group.is_for(notice.labels, rules)
+
+  claim @is_sound(rules)
   claim every other: Notice {
     mentions(@notifications, other) == (other == notice or mentions(old @notifications, other))
+  }
+
+  claim every person: R {
+    every labels: Labels {
+      copies(@notifications, person, labels)
+        == copies(old @notifications, person, labels)
+          + if labels == notice.labels and notice.is_for(person, rules[group.rule]) { 1 } else { 0 }
+    }
+  }
+
+  recipients = notice.recipients(rules[group.rule])
+  for count, recipient in recipients {
+    invariant @is_sound(rules)
+    invariant every other: Notice {
+      mentions(@notifications, other)
+        == (mentions(old @notifications, other) or (count > 0 and other == notice))
+    }
+
+    invariant every person: R {
+      every labels: Labels {
+        copies(@notifications, person, labels)
+          == copies(old @notifications, person, labels)
+            + if labels == notice.labels { recipients[..count].count_of(person) } else { 0 }
+      }
+    }
+
+    @add(recipient, group, notice, rules)
+  }
+}
+
+fn Outbox.add(edit self, recipient: R, group: Group, notice: Notice, rules: [Rule<R>]) {
+  proved require @is_sound(rules), group.is_for(notice.labels, rules)
+
+  claim @is_sound(rules)
+  claim every other: Notice {
+    mentions(@notifications, other) == (other == notice or mentions(old @notifications, other))
+  }
+
+  claim every person: R {
+    every labels: Labels {
+      copies(@notifications, person, labels)
+        == copies(old @notifications, person, labels)
+          + if labels == notice.labels and person == recipient { 1 } else { 0 }
+    }
   }
 
   edit positions = @positions.get_or_insert(group, [])
   if positions.first_where(at => @notifications[at].recipient == recipient) is some(position) {
     @notifications[position].notices.push(notice)
   } else {
+    rule = rules[group.rule].name
     positions.push(@notifications.size)
     @notifications.push(Notification { recipient, rule, group: group.labels, notices: [notice] })
   }

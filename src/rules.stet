@@ -38,16 +38,42 @@ pub fn Rule.patience(self, level: Size) -> Interval? {
   if @escalations.get(level) is some(next) { next.after } else { @remind_every }
 }
 
+pub spec fn Rule.tells<R: Owned + Copy + Equal>(self, person: R, level: Int) -> Bool {
+  if level == 0 {
+    @notify.has(person)
+  } else {
+    @escalations.get(level - 1) is some(step) and step.notify.has(person)
+  }
+}
+
 // Returns everyone who is told at the levels from `first` to `last`, each of them once.
 pub fn Rule.audience<R: Owned + Copy + Equal>(self, first: Size, last: Size) -> List<R> {
   require first <= last <= @escalations.size
 
   claim not result.is_empty()
+  claim every person: R {
+    result.count_of(person)
+      == if any level in first..last + 1 { @tells(person, level) } { 1 } else { 0 }
+  }
 
   var audience = List<R>()
   for level in first..last + 1 {
+    invariant every person: R { audience.count_of(person) <= 1 }
+    invariant every person: R {
+      audience.has(person) == any done in first..level { @tells(person, done) }
+    }
+
     recipients = if level == 0 { @notify[..] } else { @escalations[level - 1].notify[..] }
-    for recipient in recipients { audience.push_unique(recipient) }
+    prove every person: R { recipients.has(person) == @tells(person, level) }
+    spec before = audience
+    for at, recipient in recipients {
+      invariant every person: R { audience.count_of(person) <= 1 }
+      invariant every person: R {
+        audience.has(person) == (before.has(person) or recipients[..at].has(person))
+      }
+
+      audience.push_unique(recipient)
+    }
   }
 
   audience
