@@ -5,7 +5,7 @@ pub module
 
 part src/terms, src/proofs/manager
 
-import ./src/alert { Alert, Group, upcoming }
+import ./src/alert { Alert, Episode, Group, upcoming }
 import ./src/circles { Path }
 import ./src/inhibition { Member, Role, find_inhibited, has_chain, is_chain, roles_tell_inhibition }
 import ./src/labels
@@ -84,6 +84,10 @@ pub type Manager<R: Owned + Copy + Equal> {
     every key: Labels { @open_episode(key) == (old self).open_episode(key) }
   }
   claim every pub method except [report, advance] { @now == old @now }
+  claim every pub method except [advance, acknowledge] {
+    every key: Labels { episode_of(@alerts, key) == episode_of(old @alerts, key) }
+  }
+  claim every pub method except [report, advance, acknowledge] { identical(@alerts, old @alerts) }
   // A silence stays, as it was given, until it ends or is lifted, and only `silence` adds one.
   claim every pub method except [lift] {
     every each in old @silences { @silences.has(each) or each.ends <= @now }
@@ -184,9 +188,24 @@ fn Manager.admit(edit self, labels: Labels, report: Report) fails NoRule {
 // Stops these episodes from escalating. Their resolutions still go out. Returns how many of them
 // are open, since an acknowledgement can arrive after the resolution.
 pub fn Manager.acknowledge(edit self, episodes: [EpisodeId]) -> Int {
+  claim have_same_signals(@alerts, old @alerts)
+  claim every key, alert in @alerts {
+    before = episode_of(old @alerts, key)
+    if before is some(was) and episodes.has(was.id) {
+      alert.episode == Episode { ..was, is_acknowledged: true }
+    } else {
+      alert.episode == before
+    }
+  }
+
   ids = Set.of(episodes)
   var open = 0
-  for _, edit alert in @alerts {
+  for position in 0..@alerts.size {
+    invariant every at in 0..position {
+      @alerts.value_at(at).episode is not some(each) or each.is_acknowledged or not ids.has(each.id)
+    }
+
+    edit alert = @alerts.value_at(position)
     if alert.episode is some(episode) and ids.has(episode.id) {
       alert.acknowledge()
       open += 1
@@ -263,6 +282,20 @@ pub fn Manager.advance(edit self, now: Moment) -> List<Notification<R>> fails Ti
     }
   }
 
+  // A notice says just what is owed, by its alert's signal, episode and rule.
+  claim if succeeds {
+    every notice: Notice {
+      if mentions(result, notice) { @has_told(old @alerts, notice) }
+    }
+  }
+
+  // Advancing doesn't change when an alert counts as firing.
+  claim every key: Labels {
+    every at: Moment {
+      at < now or is_firing(@alerts, key, at) == is_firing(old @alerts, key, at)
+    }
+  }
+
   // A notice goes once to each of the people that its own rule names, under that rule's heading.
   claim if succeeds { are_headed(result, @rules) }
   claim if succeeds {
@@ -273,10 +306,10 @@ pub fn Manager.advance(edit self, now: Moment) -> List<Notification<R>> fails Ti
     }
   }
 
-  // No episode opens or closes without a notice.
+  // No episode opens, moves on or closes without a notice.
   claim if succeeds {
     every key: Labels {
-      @open_episode(key) == (old self).open_episode(key)
+      episode_of(@alerts, key) == episode_of(old @alerts, key)
         or any notice: Notice { notice.labels == key and mentions(result, notice) }
     }
   }
@@ -303,8 +336,7 @@ fn Manager.move_to(edit self, now: Moment) {
 
 fn Manager.catch_up(edit self) {
   claim identical(self, Manager { ..old self, alerts: @alerts })
-  claim are_caught_up(@alerts, @now)
-  claim every key: Labels { @open_episode(key) == (old self).open_episode(key) }
+  claim are_caught_up(@alerts, @now) and are_alike(@alerts, old @alerts, @now)
   claim every key: Labels {
     is_inhibited(@alerts, @inhibitions, key, @now)
       == is_inhibited(old @alerts, @inhibitions, key, @now)
@@ -317,7 +349,12 @@ fn Manager.catch_up(edit self) {
 
 fn Manager.forget_idle(edit self) {
   claim identical(self, Manager { ..old self, alerts: @alerts })
-  claim every key: Labels { @open_episode(key) == (old self).open_episode(key) }
+  claim every key: Labels { episode_of(@alerts, key) == episode_of(old @alerts, key) }
+  claim every key: Labels {
+    every at: Moment {
+      is_firing(@alerts, key, at) == is_firing(old @alerts, key, at)
+    }
+  }
 
   @alerts.retain((_, alert) => not alert.is_idle(@now))
 }
@@ -398,7 +435,10 @@ fn Manager.inhibited(self) -> List<Bool> {
 
 fn Manager.tell(edit self, is_ready: [Bool]) -> List<Bulletin> {
   require is_ready.size == @alerts.size
+  proved require are_caught_up(@alerts, @now)
 
+  claim have_same_signals(@alerts, old @alerts)
+  claim every each in result { @has_told(old @alerts, each.notice) }
   claim every each in result { each.group.is_for(each.notice.labels, @rules) }
   claim every i, a in result {
     every j, b in result { i == j or a.notice.labels != b.notice.labels }
@@ -410,13 +450,13 @@ fn Manager.tell(edit self, is_ready: [Bool]) -> List<Bulletin> {
   }
 
   claim every key: Labels {
-    @open_episode(key) == (old self).open_episode(key)
+    episode_of(@alerts, key) == episode_of(old @alerts, key)
       or result.any(each => each.notice.labels == key)
   }
 
   var bulletins = List<Bulletin>()
   for position in 0..@alerts.size {
-    invariant @alerts.keys() == (old @alerts).keys()
+    invariant have_same_signals(@alerts, old @alerts)
     invariant every key, alert in @alerts { alert.labels == key }
     invariant every _, alert in @alerts { alert.follows(@rules) and alert.signal.is_sound(@now) }
     invariant every key, alert in @alerts { alert.role.is_of(key, @inhibitions) }
@@ -429,13 +469,14 @@ fn Manager.tell(edit self, is_ready: [Bool]) -> List<Bulletin> {
       every j, b in bulletins { i == j or a.notice.labels != b.notice.labels }
     }
 
+    invariant every each in bulletins { @has_told(old @alerts, each.notice) }
     invariant every each in bulletins { @bears_out(old self, each.notice) }
     invariant every each in bulletins {
       (old @alerts).position(each.notice.labels) is some(at) and at < position and is_ready[at]
     }
 
     invariant every key: Labels {
-      @open_episode(key) == (old self).open_episode(key)
+      episode_of(@alerts, key) == episode_of(old @alerts, key)
         or bulletins.any(each => each.notice.labels == key)
     }
 

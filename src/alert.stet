@@ -109,8 +109,46 @@ pub fn Alert.acknowledge(edit self) {
   if edit @episode is some(episode) { episode.is_acknowledged = true }
 }
 
+// What there is to say of the alert at `now`, if nothing more is reported.
+pub spec fn Alert.owes<R: Owned>(self, rule: Rule<R>, now: Moment) -> Event? {
+  is_firing = @signal.will_fire(now)
+  episode = @episode else return if is_firing { :announced } else { none }
+  waited = now - episode.told_at
+  if not is_firing {
+    :resolved
+  } else if episode.is_acknowledged {
+    none
+  } else if rule.escalations.get(episode.level) is some(step) {
+    if waited >= step.after { :escalated } else { none }
+  } else {
+    if rule.remind_every is some(interval) and waited >= interval { :reminded } else { none }
+  }
+}
+
+// Whether the notice says what is owed, and `after` records that it went out at `now`.
+pub spec fn Alert.is_told_by<R: Owned>(
+  self,
+  notice: Notice,
+  after: Episode?,
+  rule: Rule<R>,
+  now: Moment,
+) -> Bool {
+  opaque
+
+  @owes(rule, now) == notice.event
+    and notice.level == (@episode?.level else 0) + (if notice.event is :escalated { 1 } else { 0 })
+    and notice.since == @signal.since_at(now)
+    and if notice.event is :resolved {
+      after is none
+    } else {
+      after == Episode { id: notice.episode, level: notice.level, told_at: now }
+    }
+}
+
 // Returns what people are owed. This isn't queued, so it can't be out of date when it's sent.
 pub fn Alert.news<R: Owned>(self, rule: Rule<R>, now: Moment) -> Event? {
+  claim if @signal.is_caught_up(now) { result == @owes(rule, now) }
+
   episode = @episode else return if @signal.is_firing() { :announced } else { none }
   if not @signal.is_firing() { return :resolved }
   if episode.is_acknowledged or now - episode.told_at < try rule.patience(episode.level) {
@@ -167,6 +205,10 @@ pub fn Alert.tell<R: Owned>(
           and now - was.told_at >= wait)
       and episode.id == was.id
       and episode.is_acknowledged == was.is_acknowledged
+  }
+
+  claim if @signal.is_caught_up(now) and result is some(notice) {
+    (old self).is_told_by(notice, @episode, rule, now)
   }
 
   // Asking again at the same time brings nothing.

@@ -57,6 +57,18 @@ pub spec fn Signal.will_fire(self, now: Moment) -> Bool {
   }
 }
 
+// When the alert began to count as it does at `now`, if nothing more is reported.
+pub spec fn Signal.since_at(self, now: Moment) -> Moment {
+  match @phase {
+    :pending if @will_fire(now) => @since + @pending
+    :flapping(hold) if not @will_fire(now) => hold.changed_at + hold.calm
+    :clear | :pending | :firing | :flapping(_) => @since
+  }
+}
+
+// Whether time alone has no change to make by `now`, in how the alert counts.
+pub spec fn Signal.is_caught_up(self, now: Moment) -> Bool { @is_firing() == @will_fire(now) }
+
 // Whether the alert is clear, and has no clears that could still count toward a flap.
 pub fn Signal.is_at_rest(self, now: Moment) -> Bool {
   if @phase is not :clear { return false }
@@ -78,6 +90,7 @@ pub fn Signal.catch_up(edit self, now: Moment) {
   claim if (old self).is_sound(now) { @is_sound(now) }
   claim every at: Moment { at < now or @will_fire(at) == (old self).will_fire(at) }
   claim @is_firing() == (old self).will_fire(now)
+  claim @since_at(now) == (old self).since_at(now)
   claim if not (old self).is_firing() and not @is_firing() { identical(self, old self) }
   claim if (old self).is_held(now) { identical(self, old self) }
 

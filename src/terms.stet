@@ -8,6 +8,8 @@ spec fn Manager.rule_for(self, labels: Labels) -> Rule<R>? {
   @rules[try @rules.find_where(rule => labels.matches(rule.matchers))]
 }
 
+spec fn episode_of(alerts: Alerts, labels: Labels) -> Episode? { (try alerts.get(labels)).episode }
+
 // Whether an alert counts as firing at `at`, if nothing more is reported.
 spec fn is_firing(alerts: Alerts, labels: Labels, at: Moment) -> Bool {
   alerts.get(labels) is some(alert) and alert.signal.will_fire(at)
@@ -77,5 +79,20 @@ spec fn Manager.bears_out(self, was: Manager<R>, notice: Notice) -> Bool {
     :announced => before is none and after == notice.episode
     :escalated | :reminded => before == notice.episode and after == before
     :resolved => before == notice.episode and after is none
+  }
+}
+
+// Whether a notice says what its alert was owed in `was`, and its episode has moved on by that.
+spec fn Manager.has_told(self, was: Alerts, notice: Notice) -> Bool {
+  was.get(notice.labels) is some(alert)
+    and @rules.get(alert.group.rule) is some(rule)
+    and alert.is_told_by(notice, episode_of(@alerts, notice.labels), rule, @now)
+}
+
+// Whether these are the same alerts, with at most their episodes changed.
+spec fn have_same_signals(alerts: Alerts, was: Alerts) -> Bool {
+  alerts.keys() == was.keys() and every at in 0..alerts.size {
+    (alert, before) = (alerts.value_at(at), was.value_at(at))
+    alert.group == before.group and identical(alert.signal, before.signal)
   }
 }

@@ -4,7 +4,20 @@ part of alerts
 
 // Whether time alone has no change to make to any alert.
 spec fn are_caught_up(alerts: Alerts, now: Moment) -> Bool {
-  every _, alert in alerts { alert.signal.is_firing() == alert.signal.will_fire(now) }
+  every _, alert in alerts { alert.signal.is_caught_up(now) }
+}
+
+// Whether the same alerts have the same episodes, and count alike from `now` on.
+spec fn are_alike(alerts: Alerts, was: Alerts, now: Moment) -> Bool {
+  alerts.keys() == was.keys() and every key, alert in alerts {
+    was.get(key) is some(before)
+      and alert.group == before.group
+      and alert.episode == before.episode
+      and alert.signal.since_at(now) == before.signal.since_at(now)
+      and every at: Moment {
+        at < now or alert.signal.will_fire(at) == before.signal.will_fire(at)
+      }
+  }
 }
 
 // Only a source that stops, or an alert that comes into play and closes a circle, lifts an
