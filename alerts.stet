@@ -5,7 +5,7 @@ pub module
 
 part src/terms, src/proofs/manager
 
-import ./src/alert { Alert, Episode, Group, upcoming }
+import ./src/alert { Alert, Episode, Group, groups_tell_sharing, share_group, upcoming }
 import ./src/circles { Path }
 import ./src/inhibition { Member, Role, find_inhibited, has_chain, is_chain, roles_tell_inhibition }
 import ./src/labels
@@ -282,10 +282,15 @@ pub fn Manager.advance(edit self, now: Moment) -> List<Notification<R>> fails Ti
     }
   }
 
+  // Nor is anything left out: an alert's news goes out exactly when its group is ready.
+  claim if succeeds and old @next_due is some(due) and due <= now {
+    every key: Labels { is_told(result, key) == (old self).is_ready(key, now) }
+  }
+
   // A notice says just what is owed, by its alert's signal, episode and rule.
   claim if succeeds {
     every notice: Notice {
-      if mentions(result, notice) { @has_told(old @alerts, notice) }
+      if mentions(result, notice) { has_told(@alerts, old @alerts, @rules, notice, now) }
     }
   }
 
@@ -309,8 +314,7 @@ pub fn Manager.advance(edit self, now: Moment) -> List<Notification<R>> fails Ti
   // No episode opens, moves on or closes without a notice.
   claim if succeeds {
     every key: Labels {
-      episode_of(@alerts, key) == episode_of(old @alerts, key)
-        or any notice: Notice { notice.labels == key and mentions(result, notice) }
+      episode_of(@alerts, key) == episode_of(old @alerts, key) or is_told(result, key)
     }
   }
 
@@ -320,8 +324,12 @@ pub fn Manager.advance(edit self, now: Moment) -> List<Notification<R>> fails Ti
 
   @catch_up()
   @silences.retain(each => now < each.ends)
-  notifications = address(@tell(@find_ready()), @rules)
+  proof stays_ready(old self, self, now)
+  spec caught_up = @alerts
+  notifications = @announce()
+  spec told = @alerts
   @forget_idle()
+  proof stays_told(told, caught_up, @alerts, old @alerts, @rules, now)
   @next_due = @find_next_due()
   notifications
 }
@@ -347,6 +355,46 @@ fn Manager.catch_up(edit self) {
   proof stays_inhibited(@alerts, old @alerts, @inhibitions, @now, @now)
 }
 
+// Tells the news of every group that's ready.
+fn Manager.announce(edit self) -> List<Notification<R>> {
+  proved require are_caught_up(@alerts, @now)
+
+  claim identical(self, Manager { ..old self, alerts: @alerts, episode_count: @episode_count })
+  claim have_same_signals(@alerts, old @alerts)
+  claim are_headed(result, @rules)
+  claim every key: Labels { is_told(result, key) == (old self).is_ready(key, @now) }
+  claim every key: Labels {
+    episode_of(@alerts, key) == episode_of(old @alerts, key) or is_told(result, key)
+  }
+
+  claim every notice: Notice {
+    if mentions(result, notice) {
+      @bears_out(old self, notice)
+        and has_told(@alerts, old @alerts, @rules, notice, @now)
+        and not is_muted(old @alerts, @inhibitions, @silences, notice.labels, @now)
+        and @rule_for(notice.labels) is some(rule)
+        and is_delivered(result, notice, rule)
+    }
+  }
+
+  is_ready = @find_ready()
+  bulletins = @tell(is_ready)
+  notifications = address(bulletins, @rules)
+  prove every each in bulletins {
+    mentions(notifications, each.notice) and is_told(notifications, each.notice.labels)
+  }
+
+  prove every key: Labels {
+    is_told(notifications, key) == bulletins.any(each => each.notice.labels == key)
+  }
+
+  prove every key: Labels {
+    if (old self).is_ready(key, @now) { (old @alerts).position(key) is some(at) and is_ready[at] }
+  }
+
+  notifications
+}
+
 fn Manager.forget_idle(edit self) {
   claim identical(self, Manager { ..old self, alerts: @alerts })
   claim every key: Labels { episode_of(@alerts, key) == episode_of(old @alerts, key) }
@@ -366,22 +414,26 @@ fn Manager.find_ready(self) -> List<Bool> {
   proved require are_caught_up(@alerts, @now)
 
   claim result.size == @alerts.size
-  claim every position, is_ready in result {
-    if is_ready {
-      not @is_silenced(@alerts.key_at(position))
-        and not is_inhibited(@alerts, @inhibitions, @alerts.key_at(position), @now)
-    }
+  claim every position in 0..@alerts.size {
+    result[position] == @is_ready(@alerts.key_at(position), @now)
   }
 
   is_audible = @find_audible()
   var overdue = Set<Group>()
   for position in 0..@alerts.size {
+    invariant every group: Group {
+      overdue.has(group) == any at in 0..position {
+        @is_urgent(@alerts.key_at(at), @now) and @alerts.value_at(at).group == group
+      }
+    }
+
     alert = @alerts.value_at(position)
     if is_audible[position] and alert.is_overdue(@rules[alert.group.rule], @now) {
       overdue.add(alert.group)
     }
   }
 
+  proof finds_ready(self, overdue)
   List.filled_by(
     @alerts.size,
     position => is_audible[position] and overdue.has(@alerts.value_at(position).group),
@@ -393,11 +445,8 @@ fn Manager.find_audible(self) -> List<Bool> {
   proved require are_caught_up(@alerts, @now)
 
   claim result.size == @alerts.size
-  claim every position, is_audible in result {
-    if is_audible {
-      not @is_silenced(@alerts.key_at(position))
-        and not is_inhibited(@alerts, @inhibitions, @alerts.key_at(position), @now)
-    }
+  claim every position in 0..@alerts.size {
+    result[position] == @is_audible(@alerts.key_at(position), @now)
   }
 
   has_news = List.filled_by(@alerts.size, position => {
@@ -438,7 +487,11 @@ fn Manager.tell(edit self, is_ready: [Bool]) -> List<Bulletin> {
   proved require are_caught_up(@alerts, @now)
 
   claim have_same_signals(@alerts, old @alerts)
-  claim every each in result { @has_told(old @alerts, each.notice) }
+  claim every at in 0..@alerts.size {
+    if is_ready[at] { result.any(each => each.notice.labels == @alerts.key_at(at)) }
+  }
+
+  claim every each in result { has_told(@alerts, old @alerts, @rules, each.notice, @now) }
   claim every each in result { each.group.is_for(each.notice.labels, @rules) }
   claim every i, a in result {
     every j, b in result { i == j or a.notice.labels != b.notice.labels }
@@ -469,7 +522,13 @@ fn Manager.tell(edit self, is_ready: [Bool]) -> List<Bulletin> {
       every j, b in bulletins { i == j or a.notice.labels != b.notice.labels }
     }
 
-    invariant every each in bulletins { @has_told(old @alerts, each.notice) }
+    invariant every at in 0..position {
+      if is_ready[at] {
+        bulletins.any(each => each.notice.labels == @alerts.key_at(at))
+      }
+    }
+
+    invariant every each in bulletins { has_told(@alerts, old @alerts, @rules, each.notice, @now) }
     invariant every each in bulletins { @bears_out(old self, each.notice) }
     invariant every each in bulletins {
       (old @alerts).position(each.notice.labels) is some(at) and at < position and is_ready[at]

@@ -1,7 +1,7 @@
 // One alert, and what people have been told of it.
 
 import ./inhibition { Role }
-import ./labels { Labels }
+import ./labels { Labels, parts_tell_agreement }
 import ./rules { Rule }
 import ./signal { Signal }
 
@@ -52,6 +52,31 @@ pub spec fn Group.is_for<R: Owned>(self, labels: Labels, rules: [Rule<R>]) -> Bo
 
   rules.find_where(rule => labels.matches(rule.matchers)) == @rule
     and @labels.is_part_of(labels, rules[@rule].group_by)
+}
+
+// Whether two alerts follow the same rule, and agree on all of its `group_by` labels.
+pub spec fn share_group<R: Owned>(a: Labels, b: Labels, rules: [Rule<R>]) -> Bool {
+  opaque
+
+  rules.find_where(rule => a.matches(rule.matchers)) is some(position)
+    and rules.find_where(rule => b.matches(rule.matchers)) == position
+    and a.agrees_with(b, rules[position].group_by)
+}
+
+pub proof fn groups_tell_sharing<R: Owned>(
+  a: Labels,
+  a_group: Group,
+  b: Labels,
+  b_group: Group,
+  rules: [Rule<R>],
+) {
+  require a_group.is_for(a, rules), b_group.is_for(b, rules)
+
+  claim (a_group == b_group) == share_group(a, b, rules)
+
+  if a_group.rule == b_group.rule {
+    parts_tell_agreement(a, a_group.labels, b, b_group.labels, rules[a_group.rule].group_by)
+  }
 }
 
 pub type Alert {
@@ -125,6 +150,12 @@ pub spec fn Alert.owes<R: Owned>(self, rule: Rule<R>, now: Moment) -> Event? {
   }
 }
 
+// Whether what is owed has waited as long as it may for the rest of its group.
+pub spec fn Alert.is_due<R: Owned>(self, rule: Rule<R>, now: Moment) -> Bool {
+  @owes(rule, now) is some(event)
+    and (event is :escalated | :reminded or now - @signal.since_at(now) >= rule.group_wait)
+}
+
 // Whether the notice says what is owed, and `after` records that it went out at `now`.
 pub spec fn Alert.is_told_by<R: Owned>(
   self,
@@ -160,6 +191,8 @@ pub fn Alert.news<R: Owned>(self, rule: Rule<R>, now: Moment) -> Event? {
 
 // Whether there's news that can't wait any longer for the rest of its group.
 pub fn Alert.is_overdue<R: Owned>(self, rule: Rule<R>, now: Moment) -> Bool {
+  claim if @signal.is_caught_up(now) { result == @is_due(rule, now) }
+
   event = @news(rule, now) else return false
   match event {
     :announced | :resolved => now - @signal.since >= rule.group_wait

@@ -42,6 +42,8 @@ pub spec fn is_delivered<R: Owned + Copy + Equal>(
   notice: Notice,
   rule: Rule<R>,
 ) -> Bool {
+  opaque
+
   every person: R {
     copies(notifications, person, notice.labels) == if notice.is_for(person, rule) { 1 } else { 0 }
   }
@@ -49,6 +51,8 @@ pub spec fn is_delivered<R: Owned + Copy + Equal>(
 
 // Whether each notification has the name of its alerts' own rule, and their `group_by` labels.
 pub spec fn are_headed<R: Owned>(notifications: [Notification<R>], rules: [Rule<R>]) -> Bool {
+  opaque
+
   every each in notifications {
     every notice in each.notices { is_heading(each.rule, each.group, notice.labels, rules) }
   }

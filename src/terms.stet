@@ -71,6 +71,40 @@ spec fn is_inhibited(
   }
 }
 
+spec fn is_muted(
+  alerts: Alerts,
+  inhibitions: [Inhibition],
+  silences: [Silence],
+  labels: Labels,
+  at: Moment,
+) -> Bool {
+  (any each in silences {
+    each.starts <= at < each.ends and labels.matches(each.matchers)
+  }) or is_inhibited(alerts, inhibitions, labels, at)
+}
+
+// Whether there's something to say of an alert, and it isn't muted.
+spec fn Manager.is_audible(self, labels: Labels, at: Moment) -> Bool {
+  @alerts.get(labels) is some(alert)
+    and alert.owes(@rules[alert.group.rule], at) is not none
+    and not is_muted(@alerts, @inhibitions, @silences, labels, at)
+}
+
+// Whether it's audible, and can't wait any longer for its group.
+spec fn Manager.is_urgent(self, labels: Labels, at: Moment) -> Bool {
+  @is_audible(labels, at)
+    and @alerts.get(labels) is some(alert)
+    and alert.is_due(@rules[alert.group.rule], at)
+}
+
+// Whether it's audible, and it or another of its group is urgent.
+spec fn Manager.is_ready(self, labels: Labels, at: Moment) -> Bool {
+  opaque
+
+  @is_audible(labels, at)
+    and any other: Labels { @is_urgent(other, at) and share_group(labels, other, @rules) }
+}
+
 // Whether a notice says truly how its alert's episode has changed since `was`.
 spec fn Manager.bears_out(self, was: Manager<R>, notice: Notice) -> Bool {
   before = was.open_episode(notice.labels)
@@ -83,10 +117,16 @@ spec fn Manager.bears_out(self, was: Manager<R>, notice: Notice) -> Bool {
 }
 
 // Whether a notice says what its alert was owed in `was`, and its episode has moved on by that.
-spec fn Manager.has_told(self, was: Alerts, notice: Notice) -> Bool {
+spec fn has_told<R: Owned>(
+  alerts: Alerts,
+  was: Alerts,
+  rules: [Rule<R>],
+  notice: Notice,
+  now: Moment,
+) -> Bool {
   was.get(notice.labels) is some(alert)
-    and @rules.get(alert.group.rule) is some(rule)
-    and alert.is_told_by(notice, episode_of(@alerts, notice.labels), rule, @now)
+    and rules.get(alert.group.rule) is some(rule)
+    and alert.is_told_by(notice, episode_of(alerts, notice.labels), rule, now)
 }
 
 // Whether these are the same alerts, with at most their episodes changed.
@@ -95,4 +135,10 @@ spec fn have_same_signals(alerts: Alerts, was: Alerts) -> Bool {
     (alert, before) = (alerts.value_at(at), was.value_at(at))
     alert.group == before.group and identical(alert.signal, before.signal)
   }
+}
+
+spec fn is_told<R: Owned>(notifications: [Notification<R>], labels: Labels) -> Bool {
+  opaque
+
+  any notice: Notice { notice.labels == labels and mentions(notifications, notice) }
 }

@@ -137,3 +137,55 @@ proof fn chains_agree(
     prove is_chain(Path { nodes }, members, a, b)
   }
 }
+
+proof fn stays_ready<R: Owned + Copy + Equal>(before: Manager<R>, after: Manager<R>, now: Moment) {
+  require identical(after.rules, before.rules), are_alike(after.alerts, before.alerts, now)
+  require every key: Labels {
+    is_muted(after.alerts, after.inhibitions, after.silences, key, now)
+      == is_muted(before.alerts, before.inhibitions, before.silences, key, now)
+  }
+
+  claim every key: Labels { after.is_ready(key, now) == before.is_ready(key, now) }
+
+  prove every key: Labels { after.is_audible(key, now) == before.is_audible(key, now) }
+  prove every key: Labels { after.is_urgent(key, now) == before.is_urgent(key, now) }
+}
+
+proof fn finds_ready<R: Owned + Copy + Equal>(manager: Manager<R>, overdue: Set<Group>) {
+  spec alerts = manager.alerts
+
+  require every group: Group {
+    overdue.has(group) == any at in 0..alerts.size {
+      manager.is_urgent(alerts.key_at(at), manager.now) and alerts.value_at(at).group == group
+    }
+  }
+
+  claim every key, alert in alerts {
+    manager.is_ready(key, manager.now)
+      == (manager.is_audible(key, manager.now) and overdue.has(alert.group))
+  }
+
+  prove every a, first in alerts {
+    every b, second in alerts {
+      (first.group == second.group) == share_group(a, b, manager.rules)
+    }
+  } by {
+    groups_tell_sharing(a, first.group, b, second.group, manager.rules)
+  }
+}
+
+proof fn stays_told<R: Owned>(
+  told: Alerts,
+  caught_up: Alerts,
+  last: Alerts,
+  first: Alerts,
+  rules: [Rule<R>],
+  now: Moment,
+) {
+  require are_alike(caught_up, first, now)
+  require every key: Labels { episode_of(last, key) == episode_of(told, key) }
+
+  claim every notice: Notice {
+    if has_told(told, caught_up, rules, notice, now) { has_told(last, first, rules, notice, now) }
+  }
+}
