@@ -5,7 +5,7 @@ pub module
 
 part src/terms, src/proofs/manager
 
-import ./src/alert { Alert, Episode, Group, groups_tell_sharing, share_group, upcoming }
+import ./src/alert { Alert, Episode, Group, groups_tell_sharing, is_before, share_group, upcoming }
 import ./src/circles { Path }
 import ./src/inhibition { Member, Role, find_inhibited, has_chain, is_chain, roles_tell_inhibition }
 import ./src/labels
@@ -77,6 +77,12 @@ pub type Manager<R: Owned + Copy + Equal> {
   }
   claim every _, alert in @alerts { alert.signal.is_sound(@now) }
   claim if @next_due is some(due) { due >= @now }
+  // A caller who waits for `next_due` misses nothing.
+  claim every at: Moment {
+    if @now <= at and is_before(at, @next_due) {
+      is_quiet(@alerts, @rules, @inhibitions, @silences, at)
+    }
+  }
   claim every pub method {
     if fails { identical(self, old self) }
   }
@@ -151,6 +157,7 @@ pub fn Manager.report(edit self, labels: Labels, report: Report, now: Moment)
   if now < @now { fail TimeWentBack { latest: @now } }
   @admit(labels, report)
   @move_to(now)
+  spec admitted = @alerts
   edit alert = @alerts.get(labels) else return
   prove (old self).rule_for(labels) is some(rule)
     and alert.signal.pending == rule.pending
@@ -162,6 +169,7 @@ pub fn Manager.report(edit self, labels: Labels, report: Report, now: Moment)
   }
 
   if alert.signal.phase != phase { @next_due = now }
+  prove @next_due == now or identical(@alerts, admitted)
 }
 
 // Starts to keep an alert when it first fires.
@@ -182,6 +190,7 @@ fn Manager.admit(edit self, labels: Labels, report: Report) fails NoRule {
   rule = @rules.find_where(each => labels.matches(each.matchers)) else fail NoRule { labels }
   if report is :firing {
     @alerts[labels] = Alert.new(labels, @rules[rule], rule, Role.new(labels, @inhibitions), @now)
+    proof stays_quiet_throughout(old @alerts, @alerts, @rules, @inhibitions, @silences)
   }
 }
 
@@ -212,6 +221,7 @@ pub fn Manager.acknowledge(edit self, episodes: [EpisodeId]) -> Int {
     }
   }
 
+  proof stays_quiet_throughout(old @alerts, @alerts, @rules, @inhibitions, @silences)
   open
 }
 
@@ -283,7 +293,7 @@ pub fn Manager.advance(edit self, now: Moment) -> List<Notification<R>> fails Ti
   }
 
   // Nor is anything left out: an alert's news goes out exactly when its group is ready.
-  claim if succeeds and old @next_due is some(due) and due <= now {
+  claim if succeeds {
     every key: Labels { is_told(result, key) == (old self).is_ready(key, now) }
   }
 
@@ -319,6 +329,7 @@ pub fn Manager.advance(edit self, now: Moment) -> List<Notification<R>> fails Ti
   }
 
   if now < @now { fail TimeWentBack { latest: @now } }
+  proof quiet_is_not_ready(self, now)
   @move_to(now)
   if @next_due != now { return [] }
 
@@ -343,6 +354,8 @@ fn Manager.move_to(edit self, now: Moment) {
 }
 
 fn Manager.catch_up(edit self) {
+  proved require @next_due == @now
+
   claim identical(self, Manager { ..old self, alerts: @alerts })
   claim are_caught_up(@alerts, @now) and are_alike(@alerts, old @alerts, @now)
   claim every key: Labels {
@@ -357,8 +370,9 @@ fn Manager.catch_up(edit self) {
 
 // Tells the news of every group that's ready.
 fn Manager.announce(edit self) -> List<Notification<R>> {
-  proved require are_caught_up(@alerts, @now)
+  proved require @next_due == @now, are_caught_up(@alerts, @now)
 
+  claim are_caught_up(@alerts, @now) and is_quiet(@alerts, @rules, @inhibitions, @silences, @now)
   claim identical(self, Manager { ..old self, alerts: @alerts, episode_count: @episode_count })
   claim have_same_signals(@alerts, old @alerts)
   claim are_headed(result, @rules)
@@ -379,6 +393,7 @@ fn Manager.announce(edit self) -> List<Notification<R>> {
 
   is_ready = @find_ready()
   bulletins = @tell(is_ready)
+  proof falls_quiet(old self, @alerts)
   notifications = address(bulletins, @rules)
   prove every each in bulletins {
     mentions(notifications, each.notice) and is_told(notifications, each.notice.labels)
@@ -396,6 +411,10 @@ fn Manager.announce(edit self) -> List<Notification<R>> {
 }
 
 fn Manager.forget_idle(edit self) {
+  proved require @next_due == @now, are_caught_up(@alerts, @now)
+  proved require is_quiet(@alerts, @rules, @inhibitions, @silences, @now)
+
+  claim are_caught_up(@alerts, @now) and is_quiet(@alerts, @rules, @inhibitions, @silences, @now)
   claim identical(self, Manager { ..old self, alerts: @alerts })
   claim every key: Labels { episode_of(@alerts, key) == episode_of(old @alerts, key) }
   claim every key: Labels {
@@ -405,6 +424,7 @@ fn Manager.forget_idle(edit self) {
   }
 
   @alerts.retain((_, alert) => not alert.is_idle(@now))
+  proof stays_quiet(old @alerts, @alerts, @rules, @inhibitions, @silences, @now, @now)
 }
 
 // Returns whether each alert's news goes out now, by its position. Once one alert of a group is
@@ -484,7 +504,11 @@ fn Manager.inhibited(self) -> List<Bool> {
 
 fn Manager.tell(edit self, is_ready: [Bool]) -> List<Bulletin> {
   require is_ready.size == @alerts.size
-  proved require are_caught_up(@alerts, @now)
+  proved require @next_due == @now, are_caught_up(@alerts, @now)
+
+  claim every at in 0..@alerts.size {
+    is_settled(@alerts.value_at(at), (old @alerts).value_at(at), is_ready[at], @rules, @now)
+  }
 
   claim have_same_signals(@alerts, old @alerts)
   claim every at in 0..@alerts.size {
@@ -510,6 +534,10 @@ fn Manager.tell(edit self, is_ready: [Bool]) -> List<Bulletin> {
   var bulletins = List<Bulletin>()
   for position in 0..@alerts.size {
     invariant have_same_signals(@alerts, old @alerts)
+    invariant every at in 0..position {
+      is_settled(@alerts.value_at(at), (old @alerts).value_at(at), is_ready[at], @rules, @now)
+    }
+
     invariant every key, alert in @alerts { alert.labels == key }
     invariant every _, alert in @alerts { alert.follows(@rules) and alert.signal.is_sound(@now) }
     invariant every key, alert in @alerts { alert.role.is_of(key, @inhibitions) }
@@ -551,9 +579,41 @@ fn Manager.tell(edit self, is_ready: [Bool]) -> List<Bulletin> {
 }
 
 fn Manager.find_next_due(self) -> Moment? {
+  proved require are_caught_up(@alerts, @now),
+    is_quiet(@alerts, @rules, @inhibitions, @silences, @now)
+
+  claim is_before(@now, result)
+  claim every at: Moment {
+    if @now <= at and is_before(at, result) {
+      is_quiet(@alerts, @rules, @inhibitions, @silences, at)
+    }
+  } by {
+    stays_quiet(@alerts, @alerts, @rules, @inhibitions, @silences, @now, at)
+  }
+
   var due: Moment? = none
-  for each in @silences { due = upcoming(due, each.ends, @now) }
-  for _, alert in @alerts {
+  for count, each in @silences {
+    invariant is_before(@now, due)
+    invariant every done in @silences[..count] {
+      done.ends <= @now or not is_before(done.ends, due)
+    }
+
+    due = upcoming(due, each.ends, @now)
+  }
+
+  for position in 0..@alerts.size {
+    invariant is_before(@now, due)
+    invariant every each in @silences { each.ends <= @now or not is_before(each.ends, due) }
+    invariant every done in 0..position {
+      other = @alerts.value_at(done)
+      every at: Moment {
+        if @now <= at and is_before(at, due) {
+          other.is_unchanged(@rules[other.group.rule], @now, at)
+        }
+      }
+    }
+
+    alert = @alerts.value_at(position)
     due = upcoming(due, alert.next_due(@rules[alert.group.rule], @now), @now)
   }
 

@@ -200,8 +200,27 @@ pub fn Alert.is_overdue<R: Owned>(self, rule: Rule<R>, now: Moment) -> Bool {
   }
 }
 
+// Whether the alert counts at `later` as it does at `now`, and nothing of it has fallen due.
+pub spec fn Alert.is_unchanged<R: Owned>(self, rule: Rule<R>, now: Moment, later: Moment) -> Bool {
+  @signal.will_fire(later) == @signal.will_fire(now)
+    and (@is_due(rule, now) or not @is_due(rule, later))
+}
+
+// A deadline of none never comes.
+pub spec fn is_before(at: Moment, deadline: Moment?) -> Bool {
+  deadline is not some(due) or at < due
+}
+
 // Returns the first time after `now` at which this alert may need attention.
 pub fn Alert.next_due<R: Owned>(self, rule: Rule<R>, now: Moment) -> Moment? {
+  claim if @signal.is_caught_up(now) {
+    every at: Moment {
+      if now <= at and is_before(at, result) { @is_unchanged(rule, now, at) }
+    }
+  }
+
+  claim is_before(now, result)
+
   due = upcoming(none, @signal.next_change(), now)
   if @news(rule, now) is not none { return upcoming(due, @signal.since + rule.group_wait, now) }
   episode = @episode else return due

@@ -97,6 +97,23 @@ spec fn Manager.is_urgent(self, labels: Labels, at: Moment) -> Bool {
     and alert.is_due(@rules[alert.group.rule], at)
 }
 
+// Whether every alert with news that can't wait is muted.
+spec fn is_quiet<R: Owned>(
+  alerts: Alerts,
+  rules: [Rule<R>],
+  inhibitions: [Inhibition],
+  silences: [Silence],
+  at: Moment,
+) -> Bool {
+  opaque
+
+  every key, alert in alerts {
+    rules.get(alert.group.rule) is not some(rule)
+      or not alert.is_due(rule, at)
+      or is_muted(alerts, inhibitions, silences, key, at)
+  }
+}
+
 // Whether it's audible, and it or another of its group is urgent.
 spec fn Manager.is_ready(self, labels: Labels, at: Moment) -> Bool {
   opaque

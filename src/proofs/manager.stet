@@ -189,3 +189,108 @@ proof fn stays_told<R: Owned>(
     if has_told(told, caught_up, rules, notice, now) { has_told(last, first, rules, notice, now) }
   }
 }
+
+// Whether an alert that was ready has nothing more to say, and any other is as it was.
+spec fn is_settled<R: Owned>(
+  alert: Alert,
+  was: Alert,
+  is_ready: Bool,
+  rules: [Rule<R>],
+  now: Moment,
+) -> Bool {
+  if is_ready {
+    rules.get(alert.group.rule) is some(rule)
+      and alert.owes(rule, now) is none
+      and (alert.episode is none or alert.signal.will_fire(now))
+  } else {
+    alert.episode == was.episode
+  }
+}
+
+// Whether all that's due in `after` at `to` was due in `before` at `from`, and no inhibition lifts.
+spec fn brings_nothing<R: Owned>(
+  before: Alerts,
+  after: Alerts,
+  rules: [Rule<R>],
+  from: Moment,
+  to: Moment,
+) -> Bool {
+  (every key: Labels { is_firing(before, key, from) == is_firing(after, key, to) })
+    and (every key: Labels {
+      is_in_play(before, key, from) or not is_in_play(after, key, to)
+    })
+    and every key, alert in after {
+      rules.get(alert.group.rule) is not some(rule)
+        or not alert.is_due(rule, to)
+        or (before.get(key) is some(was) and was.group == alert.group and was.is_due(rule, from))
+    }
+}
+
+proof fn stays_quiet<R: Owned>(
+  before: Alerts,
+  after: Alerts,
+  rules: [Rule<R>],
+  inhibitions: [Inhibition],
+  silences: [Silence],
+  from: Moment,
+  to: Moment,
+) {
+  require from <= to, brings_nothing(before, after, rules, from, to)
+  require every each in silences { each.ends <= from or to < each.ends }
+
+  claim if is_quiet(before, rules, inhibitions, silences, from) {
+    is_quiet(after, rules, inhibitions, silences, to)
+  }
+
+  stays_inhibited(before, after, inhibitions, from, to)
+}
+
+proof fn stays_quiet_throughout<R: Owned>(
+  before: Alerts,
+  after: Alerts,
+  rules: [Rule<R>],
+  inhibitions: [Inhibition],
+  silences: [Silence],
+) {
+  require every at: Moment { brings_nothing(before, after, rules, at, at) }
+
+  claim every at: Moment {
+    if is_quiet(before, rules, inhibitions, silences, at) {
+      is_quiet(after, rules, inhibitions, silences, at)
+    }
+  } by {
+    stays_quiet(before, after, rules, inhibitions, silences, at, at)
+  }
+}
+
+proof fn quiet_is_not_ready<R: Owned + Copy + Equal>(manager: Manager<R>, now: Moment) {
+  claim if manager.now <= now and is_before(now, manager.next_due) {
+    every key: Labels { not manager.is_ready(key, now) }
+  }
+}
+
+// Once every ready alert has been told, whatever is still due is muted.
+proof fn falls_quiet<R: Owned + Copy + Equal>(manager: Manager<R>, after: Alerts) {
+  spec before = manager.alerts
+  spec now = manager.now
+
+  require have_same_signals(after, before)
+  require every at in 0..after.size {
+    is_settled(
+      after.value_at(at),
+      before.value_at(at),
+      manager.is_ready(before.key_at(at), now),
+      manager.rules,
+      now,
+    )
+  }
+
+  claim is_quiet(after, manager.rules, manager.inhibitions, manager.silences, now)
+
+  stays_inhibited(before, after, manager.inhibitions, now, now)
+  prove every key, alert in before {
+    if manager.is_urgent(key, now) { manager.is_ready(key, now) }
+  } by {
+    groups_tell_sharing(key, alert.group, key, alert.group, manager.rules)
+  }
+}
