@@ -297,10 +297,38 @@ pub fn Manager.advance(edit self, now: Moment) -> List<Notification<R>> fails Ti
     every key: Labels { is_told(result, key) == (old self).is_ready(key, now) }
   }
 
+  // In particular, only a silence or a firing source ever holds back news that's due.
+  claim if succeeds {
+    every key, alert in old @alerts {
+      if alert.is_due(@rules[alert.group.rule], now) and not is_told(result, key) {
+        (old @silences).any(each => each.mutes(key, now)) or any source: Labels {
+          is_firing(old @alerts, source, now) and aims_at(@inhibitions, source, key)
+        }
+      }
+    }
+  } by {
+    urgent_is_ready(old self, now)
+  }
+
   // A notice says just what is owed, by its alert's signal, episode and rule.
   claim if succeeds {
     every notice: Notice {
       if mentions(result, notice) { has_told(@alerts, old @alerts, @rules, notice, now) }
+    }
+  }
+
+  // Nobody is woken by an alert that isn't firing or was acknowledged, or told that a firing one is
+  // over.
+  claim if succeeds {
+    every notice: Notice {
+      if mentions(result, notice) {
+        if notice.event is :resolved {
+          not is_firing(old @alerts, notice.labels, now)
+        } else {
+          is_firing(old @alerts, notice.labels, now)
+            and episode_of(old @alerts, notice.labels)?.is_acknowledged != true
+        }
+      }
     }
   }
 
@@ -490,6 +518,12 @@ fn Manager.inhibited(self) -> List<Bool> {
   claim result.size == @alerts.size
   claim every position in 0..@alerts.size {
     result[position] == is_inhibited(@alerts, @inhibitions, @alerts.key_at(position), @now)
+  }
+
+  claim if @alerts.any((key, _) => is_firing(@alerts, key, @now)) {
+    any key: Labels {
+      is_firing(@alerts, key, @now) and not is_inhibited(@alerts, @inhibitions, key, @now)
+    }
   }
 
   members = List.filled_by(@alerts.size, position => {

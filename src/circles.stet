@@ -24,9 +24,11 @@ pub spec fn are_circles(edges: [(Int, Int)], circle_of: [u32]) -> Bool {
   }
 }
 
-// Returns the number of each node's circle. A node that's in none has a number to itself.
+// Returns the number of each node's circle. A node that's in none has a number to itself, and no
+// edge leads to a higher number.
 pub fn find_circles(node_count: Size, edges: [(Int, Int)]) -> List<u32> {
   claim result.size == node_count and are_circles(edges, result)
+  claim every edge in edges { result[edge.0] >= result[edge.1] }
 
   circle_of = graph_of(node_count, edges).strongly_connected_components().labels
   if not check_circles(edges, circle_of) { panic("the graph library found the wrong circles") }
@@ -140,7 +142,7 @@ proof fn flips(edges: [(Int, Int)], flipped: [(Int, Int)], from: Int, to: Int) {
   }
 }
 
-proof fn never_climbs(edges: [(Int, Int)], circle_of: [u32], from: Int, to: Int) {
+pub proof fn never_climbs(edges: [(Int, Int)], circle_of: [u32], from: Int, to: Int) {
   require 0 <= from < circle_of.size, 0 <= to < circle_of.size
   require every edge in edges {
     0 <= edge.0 < circle_of.size

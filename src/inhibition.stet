@@ -3,7 +3,9 @@
 
 part proofs/inhibition
 
-import ./circles { Path, are_circles, find_circles, goes_on, leads_to, stays, takes_edge }
+import ./circles {
+  Path, are_circles, find_circles, goes_on, leads_to, never_climbs, stays, takes_edge,
+}
 import ./labels { Labels, Matcher, parts_tell_agreement }
 
 // While an alert that `source` accepts is firing, it mutes those that `target` accepts and that
@@ -109,6 +111,11 @@ pub fn find_inhibited(members: [Member]) -> List<Bool> {
     }
   }
 
+  // However the inhibitions are tangled, they never hide all that's firing.
+  claim if members.any(member => member.is_firing) {
+    any node, member in members { member.is_firing and not result[node] }
+  }
+
   // The graph's nodes are the members, and then the links that have a source.
   var edges = List<(Int, Int)>()
   firing_sources = add_sources(members, edit edges)
@@ -122,6 +129,7 @@ pub fn find_inhibited(members: [Member]) -> List<Bool> {
 
   proof lists_firing_sources(members, firing_sources, outward, links_into)
   proof circles_are_chains(edges, members, firing_sources.keys(), circle_of)
+  proof has_top_source(edges, members, firing_sources.keys(), circle_of)
   find_outside_sources(links_into, firing_sources, circle_of)
 }
 

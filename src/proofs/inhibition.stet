@@ -155,6 +155,51 @@ proof fn circles_are_chains(
   }
 }
 
+// Returns the firing member before `end` that has the highest number.
+spec fn top_firing(members: [Member], circle_of: [u32], end: Int) -> Int? {
+  require 0 <= end <= members.size <= circle_of.size
+
+  claim if result is some(top) { 0 <= top < end and members[top].is_firing }
+  claim every node in 0..end {
+    if members[node].is_firing { result is some(top) and circle_of[node] <= circle_of[top] }
+  }
+
+  if end == 0 { return none }
+  last = end - 1
+  best = top_firing(members, circle_of, last)
+  if members[last].is_firing and (best is not some(top) or circle_of[last] > circle_of[top]) {
+    last
+  } else {
+    best
+  }
+}
+
+// The firing member with the highest number has no source outside its circle.
+proof fn has_top_source(edges: [(Int, Int)], members: [Member], links: [Link], circle_of: [u32]) {
+  require is_graph_of(edges, members, links), circle_of.size == members.size + links.size
+  require every edge in edges { circle_of[edge.0] >= circle_of[edge.1] }
+
+  claim if members.any(member => member.is_firing) {
+    any top, member in members {
+      member.is_firing and every node, source in members {
+        not (source.is_firing and source.role.aims_at(member.role))
+          or circle_of[node] == circle_of[top]
+      }
+    }
+  }
+
+  if top_firing(members, circle_of, members.size) is some(top) {
+    prove every node, source in members {
+      if source.is_firing and source.role.aims_at(members[top].role) {
+        circle_of[node] == circle_of[top]
+      }
+    } by {
+      crosses_link(edges, members, links, node, top)
+      never_climbs(edges, circle_of, node, top)
+    }
+  }
+}
+
 proof fn crosses_link(edges: [(Int, Int)], members: [Member], links: [Link], from: Int, to: Int) {
   require is_graph_of(edges, members, links), 0 <= from < members.size, 0 <= to < members.size
   require members[from].is_in_play(), members[from].role.aims_at(members[to].role)

@@ -288,7 +288,11 @@ proof fn falls_quiet<R: Owned + Copy + Equal>(manager: Manager<R>, after: Alerts
   claim is_quiet(after, manager.rules, manager.inhibitions, manager.silences, now)
 
   stays_inhibited(before, after, manager.inhibitions, now, now)
-  prove every key, alert in before {
+  urgent_is_ready(manager, now)
+}
+
+proof fn urgent_is_ready<R: Owned + Copy + Equal>(manager: Manager<R>, now: Moment) {
+  claim every key, alert in manager.alerts {
     if manager.is_urgent(key, now) { manager.is_ready(key, now) }
   } by {
     groups_tell_sharing(key, alert.group, key, alert.group, manager.rules)
