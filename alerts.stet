@@ -154,6 +154,17 @@ pub fn Manager.report(edit self, labels: Labels, report: Report, now: Moment)
     }
   }
 
+  // Only a change restarts its group's wait, or a flap's calm.
+  claim if succeeds and @alerts.get(labels) is some(alert) {
+    if (old @alerts).get(labels) is some(was) {
+      alert.signal.keeps_time(was.signal, now)
+        and (not was.signal.is_held(now)
+          or alert.signal.continues_flap(was.signal, report is :firing, now))
+    } else {
+      alert.signal.since == now
+    }
+  }
+
   if now < @now { fail TimeWentBack { latest: @now } }
   @admit(labels, report)
   @move_to(now)
@@ -332,7 +343,11 @@ pub fn Manager.advance(edit self, now: Moment) -> List<Notification<R>> fails Ti
     }
   }
 
-  // Advancing doesn't change when an alert counts as firing.
+  // Advancing doesn't change when an alert counts as firing, or since when.
+  claim every key, alert in @alerts {
+    (old @alerts).get(key) is some(was) and alert.signal.since_at(@now) == was.signal.since_at(@now)
+  }
+
   claim every key: Labels {
     every at: Moment {
       at < now or is_firing(@alerts, key, at) == is_firing(old @alerts, key, at)
@@ -450,6 +465,8 @@ fn Manager.forget_idle(edit self) {
       is_firing(@alerts, key, at) == is_firing(old @alerts, key, at)
     }
   }
+
+  claim every key, alert in @alerts { identical((old @alerts).get(key), alert) }
 
   @alerts.retain((_, alert) => not alert.is_idle(@now))
   proof stays_quiet(old @alerts, @alerts, @rules, @inhibitions, @silences, @now, @now)

@@ -38,7 +38,12 @@ pub spec fn Signal.is_held(self, now: Moment) -> Bool {
 
 // Whether the alert is still flapping after a report, with its calm begun again if that was a
 // change.
-spec fn Signal.continues_flap(self, was: Signal, is_reported_firing: Bool, now: Moment) -> Bool {
+pub spec fn Signal.continues_flap(
+  self,
+  was: Signal,
+  is_reported_firing: Bool,
+  now: Moment,
+) -> Bool {
   was.phase is :flapping(before)
     and @phase is :flapping(after)
     and after.is_reported_firing == is_reported_firing
@@ -64,6 +69,14 @@ pub spec fn Signal.since_at(self, now: Moment) -> Moment {
     :flapping(hold) if not @will_fire(now) => hold.changed_at + hold.calm
     :clear | :pending | :firing | :flapping(_) => @since
   }
+}
+
+// Whether a report at `now` restarted the alert's clock if it changed how the alert counts, and
+// otherwise left it alone.
+pub spec fn Signal.keeps_time(self, was: Signal, now: Moment) -> Bool {
+  is_same = @is_firing() == was.will_fire(now)
+    and (@is_firing() or (@phase is :pending) == (was.phase is :pending))
+  @since == if is_same { was.since_at(now) } else { now }
 }
 
 // Whether time alone has no change to make by `now`, in how the alert counts.
@@ -119,6 +132,7 @@ pub fn Signal.fire(edit self, is_announced: Bool, now: Moment) {
 
   claim if was.is_held(now) { @continues_flap(was, true, now) }
   claim if was.is_sound(now) { @is_sound(now) }
+  claim @keeps_time(was, now)
 
   @catch_up(now)
   match @phase {
@@ -134,6 +148,7 @@ pub fn Signal.clear(edit self, now: Moment) {
   // Only a flap keeps an alert firing, and a flap never raises one that wasn't.
   claim @phase is :clear or (@phase is :flapping(_) and (old self).will_fire(now))
   claim if (old self).is_held(now) { @continues_flap(old self, false, now) }
+  claim @keeps_time(old self, now)
   claim if (old self).is_sound(now) { @is_sound(now) }
   claim if (old self).is_sound(now) {
     every at: Moment { at - now < (@flap?.calm else 0s) or not @will_fire(at) }

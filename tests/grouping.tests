@@ -72,3 +72,11 @@ test "alerts share a group only if they agree on every group_by label" {
     ("rack=1", 1),
   ]
 }
+
+test "saying the same again doesn't put off a group's wait" {
+  var desk = site_desk()
+  for time in [0s, 20s] { desk.fire("disk", time) }
+  expect desk.advance(30s) == ["ann: announced disk #1"]
+  for time in [40s, 60s] { desk.clear("disk", time) }
+  expect desk.advance(70s) == ["ann: resolved disk #1"]
+}
