@@ -372,18 +372,14 @@ pub fn Manager.advance(edit self, now: Moment) -> List<Notification<R>> fails Ti
   }
 
   if now < @now { fail TimeWentBack { latest: @now } }
-  proof quiet_is_not_ready(self, now)
   @move_to(now)
   if @next_due != now { return [] }
 
   @catch_up()
   @silences.retain(each => now < each.ends)
   proof stays_ready(old self, self, now)
-  spec caught_up = @alerts
   notifications = @announce()
-  spec told = @alerts
   @forget_idle()
-  proof stays_told(told, caught_up, @alerts, old @alerts, @rules, now)
   @next_due = @find_next_due()
   notifications
 }
@@ -438,16 +434,9 @@ fn Manager.announce(edit self) -> List<Notification<R>> {
   bulletins = @tell(is_ready)
   proof falls_quiet(old self, @alerts)
   notifications = address(bulletins, @rules)
-  prove every each in bulletins {
-    mentions(notifications, each.notice) and is_told(notifications, each.notice.labels)
-  }
 
   prove every key: Labels {
     is_told(notifications, key) == bulletins.any(each => each.notice.labels == key)
-  }
-
-  prove every key: Labels {
-    if (old self).is_ready(key, @now) { (old @alerts).position(key) is some(at) and is_ready[at] }
   }
 
   notifications
@@ -644,7 +633,6 @@ fn Manager.find_next_due(self) -> Moment? {
 
   var due: Moment? = none
   for count, each in @silences {
-    invariant is_before(@now, due)
     invariant every done in @silences[..count] {
       done.ends <= @now or not is_before(done.ends, due)
     }
@@ -653,7 +641,6 @@ fn Manager.find_next_due(self) -> Moment? {
   }
 
   for position in 0..@alerts.size {
-    invariant is_before(@now, due)
     invariant every each in @silences { each.ends <= @now or not is_before(each.ends, due) }
     invariant every done in 0..position {
       other = @alerts.value_at(done)

@@ -61,7 +61,6 @@ fn check_circles(edges: [(Int, Int)], circle_of: [u32]) -> Bool {
     }
   } by {
     goes_on(edges, a, roots[circle_of[a]], b)
-    goes_on(edges, b, roots[circle_of[b]], a)
     never_climbs(edges, circle_of, a, b)
     never_climbs(edges, circle_of, b, a)
   }
@@ -95,7 +94,6 @@ fn spans(edges: [(Int, Int)], circle_of: [u32], roots: [Int]) -> Bool {
         takes_edge(edges, before, node)
         goes_on(edges, roots[circle_of[node]], before, node)
       } else {
-        prove starts.has(Int(node))
         stays(edges, node)
       }
     }

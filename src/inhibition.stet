@@ -31,9 +31,6 @@ pub fn Role.new(labels: Labels, inhibitions: [Inhibition]) -> Role {
 
   var role = Role { source_of: [], target_of: [] }
   for position, inhibition in inhibitions {
-    invariant are_links_of(role.source_of, labels, inhibitions[..position], :source)
-    invariant are_links_of(role.target_of, labels, inhibitions[..position], :target)
-
     if inhibition.equal.any(name => labels.get(name) is none) { continue }
     link = Link { inhibition: position, values: labels.only(inhibition.equal) }
     if labels.matches(inhibition.source) { role.source_of.push(link) }
@@ -123,7 +120,6 @@ pub fn find_inhibited(members: [Member]) -> List<Bool> {
     members.map(member => member.role.target_of.filter_map(link => firing_sources.position(link)))
   spec outward = edges
   add_targets(links_into, edit edges)
-  prove are_links_into(links_into, members, firing_sources.keys())
   prove is_graph_of(edges, members, firing_sources.keys())
   circle_of = find_circles(members.size + firing_sources.size, edges)
 

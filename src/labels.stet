@@ -99,14 +99,6 @@ pub proof fn parts_tell_agreement(
   claim (a_part == b_part) == a.agrees_with(b, names)
 
   if a.agrees_with(b, names) {
-    prove every label in a_part.all { b_part.all.has(label) } by {
-      prove a.get(label.name) == b.get(label.name)
-    }
-
-    prove every label in b_part.all { a_part.all.has(label) } by {
-      prove a.get(label.name) == b.get(label.name)
-    }
-
     same_members_sorted(a_part.all, b_part.all, (x, y) => x.name < y.name)
   }
 }

@@ -83,11 +83,6 @@ pub fn address<R: Owned + Copy + Equal>(
 
   var outbox = Outbox<R> {}
   for at, Bulletin { group, notice } in bulletins {
-    invariant outbox.is_sound(rules)
-    invariant every other: Notice {
-      mentions(outbox.notifications, other) == bulletins[..at].any(each => each.notice == other)
-    }
-
     invariant every each in bulletins[..at] {
       is_delivered(outbox.notifications, each.notice, rules[each.group.rule])
     }
@@ -139,7 +134,6 @@ fn Outbox.post(edit self, group: Group, notice: Notice, rules: [Rule<R>]) {
 
   recipients = notice.recipients(rules[group.rule])
   for count, recipient in recipients {
-    invariant @is_sound(rules)
     invariant every other: Notice {
       mentions(@notifications, other)
         == (mentions(old @notifications, other) or (count > 0 and other == notice))

@@ -58,13 +58,11 @@ pub fn Rule.audience<R: Owned + Copy + Equal>(self, first: Size, last: Size) -> 
 
   var audience = List<R>()
   for level in first..last + 1 {
-    invariant every person: R { audience.count_of(person) <= 1 }
     invariant every person: R {
       audience.has(person) == any done in first..level { @tells(person, done) }
     }
 
     recipients = if level == 0 { @notify[..] } else { @escalations[level - 1].notify[..] }
-    prove every person: R { recipients.has(person) == @tells(person, level) }
     spec before = audience
     for at, recipient in recipients {
       invariant every person: R { audience.count_of(person) <= 1 }

@@ -194,6 +194,7 @@ proof fn has_top_source(edges: [(Int, Int)], members: [Member], links: [Link], c
         circle_of[node] == circle_of[top]
       }
     } by {
+      // A source leads to it, so the source's number is no lower.
       crosses_link(edges, members, links, node, top)
       never_climbs(edges, circle_of, node, top)
     }

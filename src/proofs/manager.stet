@@ -40,12 +40,6 @@ proof fn stays_inhibited(
   claim every key: Labels {
     if is_inhibited(before, inhibitions, key, from) { is_inhibited(after, inhibitions, key, to) }
   }
-
-  prove every a: Labels {
-    every b: Labels {
-      if leads_to(after, inhibitions, a, b, to) { leads_to(before, inhibitions, a, b, from) }
-    }
-  }
 }
 
 // What `find_inhibited` says of positions and links is true of labels and inhibitions.
@@ -80,7 +74,6 @@ proof fn members_stand_for_alerts(
     roles_tell_inhibition(keys[a], source.role, keys[b], target.role, inhibitions)
   }
 
-  prove stand_for(members, alerts, inhibitions, now)
   prove every a in 0..members.size {
     every b in 0..members.size {
       has_chain(members, a, b) == leads_to(alerts, inhibitions, keys[a], keys[b], now)
@@ -121,17 +114,13 @@ proof fn chains_agree(
     if is_chain(path, members, a, b) { leads_to(alerts, inhibitions, keys[a], keys[b], now) }
   } by {
     steps = path.nodes.map(node => keys[if 0 <= node < keys.size { node } else { a }])
-    prove every i in 0..steps.size { 0 <= path.nodes[i] < keys.size }
-    prove every i in 0..steps.size { steps[i] == keys[path.nodes[i]] }
     prove Chain { steps }.joins(alerts, inhibitions, keys[a], keys[b], now)
   }
 
   prove every chain: Chain {
     if chain.joins(alerts, inhibitions, keys[a], keys[b], now) { has_chain(members, a, b) }
   } by {
-    prove every i in 0..chain.steps.size { alerts.has(chain.steps[i]) } by {
-      if i + 1 < chain.steps.size { prove is_in_play(alerts, chain.steps[i + 1 - 1], now) }
-    }
+    prove every i in 0..chain.steps.size { alerts.has(chain.steps[i]) }
 
     nodes = chain.steps.map(key => alerts.position(key) else 0)
     prove is_chain(Path { nodes }, members, a, b)
@@ -147,7 +136,6 @@ proof fn stays_ready<R: Owned + Copy + Equal>(before: Manager<R>, after: Manager
 
   claim every key: Labels { after.is_ready(key, now) == before.is_ready(key, now) }
 
-  prove every key: Labels { after.is_audible(key, now) == before.is_audible(key, now) }
   prove every key: Labels { after.is_urgent(key, now) == before.is_urgent(key, now) }
 }
 
@@ -171,22 +159,6 @@ proof fn finds_ready<R: Owned + Copy + Equal>(manager: Manager<R>, overdue: Set<
     }
   } by {
     groups_tell_sharing(a, first.group, b, second.group, manager.rules)
-  }
-}
-
-proof fn stays_told<R: Owned>(
-  told: Alerts,
-  caught_up: Alerts,
-  last: Alerts,
-  first: Alerts,
-  rules: [Rule<R>],
-  now: Moment,
-) {
-  require are_alike(caught_up, first, now)
-  require every key: Labels { episode_of(last, key) == episode_of(told, key) }
-
-  claim every notice: Notice {
-    if has_told(told, caught_up, rules, notice, now) { has_told(last, first, rules, notice, now) }
   }
 }
 
@@ -260,12 +232,6 @@ proof fn stays_quiet_throughout<R: Owned>(
     }
   } by {
     stays_quiet(before, after, rules, inhibitions, silences, at, at)
-  }
-}
-
-proof fn quiet_is_not_ready<R: Owned + Copy + Equal>(manager: Manager<R>, now: Moment) {
-  claim if manager.now <= now and is_before(now, manager.next_due) {
-    every key: Labels { not manager.is_ready(key, now) }
   }
 }
 
