@@ -69,3 +69,35 @@ test "blips that are shorter than the pending period never add up to an alert" {
 
   expect desk.advance(2h) == []
 }
+
+test "it takes exactly the rule's number of clears to flap" {
+  clears = each(1..=12)
+  flap = Flap { clears, window: 1h, calm: 5m }
+  var desk = Desk([Rule { name: "all", flap, notify: ["ann"] }])
+  for count in 1..=clears {
+    time = count * 1m
+    desk.fire("link", time)
+    expect desk.advance(time) == ["ann: announced link #{count}"]
+    desk.clear("link", time)
+    expect desk.advance(time).is_empty() == (count == clears)
+  }
+}
+
+test "a recent clear still counts after an older one has left the window" {
+  flap = Flap { clears: 3, window: 10m, calm: 5m }
+  var desk = Desk([Rule { name: "all", flap, notify: ["ann"] }])
+  for time in [0m, 8m] {
+    desk.fire("link", time)
+    desk.clear("link", time)
+  }
+
+  // This makes the manager look over its alerts, and forget those that are at rest.
+  desk.fire("fan", 11m)
+  expect desk.advance(11m) == ["ann: announced fan #1"]
+  for time in [12m, 13m] {
+    desk.fire("link", time)
+    desk.clear("link", time)
+  }
+
+  expect desk.advance(13m) == ["ann: announced link #2"]
+}

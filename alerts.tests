@@ -1,0 +1,16 @@
+// What a caller can't see. The other tests are in tests/.
+
+test "an alert is forgotten once it's resolved and its clears no longer count" {
+  start = Moment.epoch()
+  flap = Flap { clears: 2, window: 10m, calm: 5m }
+  var manager = Manager.new([Rule<Text> { name: "all", flap, notify: ["ann"] }], start)
+  (disk, fan) = (Labels.of([("name", "disk")]), Labels.of([("name", "fan")]))
+  manager.report(fan, :clear, start)
+  for report in [Report.firing, :clear] {
+    manager.report(disk, report, start)
+    expect manager.advance(start).size == 1 and manager.alerts.keys() == [disk]
+  }
+
+  manager.report(fan, :firing, start + 10m)
+  expect manager.advance(start + 10m).size == 1 and manager.alerts.keys() == [fan]
+}
