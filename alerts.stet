@@ -89,6 +89,7 @@ pub type Manager<R: Owned + Copy + Equal> {
   claim every pub method except [advance] {
     every key: Labels { @open_episode(key) == (old self).open_episode(key) }
   }
+  claim every pub method except [advance] { @episode_count == old @episode_count }
   claim every pub method except [report, advance] { @now == old @now }
   claim every pub method except [advance, acknowledge] {
     every key: Labels { episode_of(@alerts, key) == episode_of(old @alerts, key) }
@@ -296,13 +297,6 @@ pub fn Manager.advance(edit self, now: Moment) -> List<Notification<R>> fails Ti
     }
   }
 
-  // Only an alert with no open episode is announced, and only one that has one is resolved.
-  claim if succeeds {
-    every notice: Notice {
-      if mentions(result, notice) { @bears_out(old self, notice) }
-    }
-  }
-
   // Nor is anything left out: an alert's news goes out exactly when its group is ready.
   claim if succeeds {
     every key: Labels { is_told(result, key) == (old self).is_ready(key, now) }
@@ -320,6 +314,17 @@ pub fn Manager.advance(edit self, now: Moment) -> List<Notification<R>> fails Ti
   } by {
     urgent_is_ready(old self, now)
   }
+
+  // Only an alert with no open episode is announced, and only one that has one is resolved.
+  claim if succeeds {
+    every notice: Notice {
+      if mentions(result, notice) { @bears_out(old self, notice) }
+    }
+  }
+
+  // Each new episode has an id that's higher than any before this call, and is its alone.
+  claim @episode_count >= old @episode_count
+  claim if succeeds { have_new_ids(result, old @episode_count, @episode_count) }
 
   // A notice says just what is owed, by its alert's signal, episode and rule.
   claim if succeeds {
@@ -392,6 +397,7 @@ fn Manager.move_to(edit self, now: Moment) {
   @next_due = @next_due.map(due => max(due, now))
 }
 
+// Makes the changes that time alone brings.
 fn Manager.catch_up(edit self) {
   proved require @next_due == @now
 
@@ -415,6 +421,8 @@ fn Manager.announce(edit self) -> List<Notification<R>> {
   claim identical(self, Manager { ..old self, alerts: @alerts, episode_count: @episode_count })
   claim have_same_signals(@alerts, old @alerts)
   claim are_headed(result, @rules)
+  claim @episode_count >= old @episode_count
+  claim have_new_ids(result, old @episode_count, @episode_count)
   claim every key: Labels { is_told(result, key) == (old self).is_ready(key, @now) }
   claim every key: Labels {
     episode_of(@alerts, key) == episode_of(old @alerts, key) or is_told(result, key)
@@ -442,6 +450,7 @@ fn Manager.announce(edit self) -> List<Notification<R>> {
   notifications
 }
 
+// Drops the alerts that would make no difference, so that memory follows what's going on.
 fn Manager.forget_idle(edit self) {
   proved require @next_due == @now, are_caught_up(@alerts, @now)
   proved require is_quiet(@alerts, @rules, @inhibitions, @silences, @now)
@@ -561,6 +570,7 @@ fn Manager.tell(edit self, is_ready: [Bool]) -> List<Bulletin> {
     every j, b in result { i == j or a.notice.labels != b.notice.labels }
   }
 
+  claim are_numbered(result, old @episode_count, @episode_count)
   claim every each in result { @bears_out(old self, each.notice) }
   claim every each in result {
     (old @alerts).position(each.notice.labels) is some(at) and is_ready[at]
@@ -597,6 +607,7 @@ fn Manager.tell(edit self, is_ready: [Bool]) -> List<Bulletin> {
     }
 
     invariant every each in bulletins { has_told(@alerts, old @alerts, @rules, each.notice, @now) }
+    invariant are_numbered(bulletins, old @episode_count, @episode_count)
     invariant every each in bulletins { @bears_out(old self, each.notice) }
     invariant every each in bulletins {
       (old @alerts).position(each.notice.labels) is some(at) and at < position and is_ready[at]

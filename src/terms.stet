@@ -159,3 +159,17 @@ spec fn is_told<R: Owned>(notifications: [Notification<R>], labels: Labels) -> B
 
   any notice: Notice { notice.labels == labels and mentions(notifications, notice) }
 }
+
+// Whether the announced episodes have different ids, above `last` and no higher than `count`.
+spec fn have_new_ids<R: Owned>(notifications: [Notification<R>], last: Int, count: Int) -> Bool {
+  opaque
+
+  every a: Notice {
+    not (mentions(notifications, a) and a.event is :announced)
+      or (last < Int(a.episode) <= count and every b: Notice {
+        not (mentions(notifications, b) and b.event is :announced)
+          or a == b
+          or a.episode != b.episode
+      })
+  }
+}

@@ -264,3 +264,13 @@ proof fn urgent_is_ready<R: Owned + Copy + Equal>(manager: Manager<R>, now: Mome
     groups_tell_sharing(key, alert.group, key, alert.group, manager.rules)
   }
 }
+
+// What `have_new_ids` says, of notices that have yet to be addressed.
+spec fn are_numbered(bulletins: [Bulletin], last: Int, count: Int) -> Bool {
+  last <= count and every i, a in bulletins {
+    a.notice.event is not :announced
+      or (last < Int(a.notice.episode) <= count and every j, b in bulletins {
+        b.notice.event is not :announced or i == j or a.notice.episode != b.notice.episode
+      })
+  }
+}
