@@ -73,19 +73,26 @@ A manager lives in memory and keeps the rules that it was made with. A new one k
 `report` takes about a microsecond, and `advance` returns at once if nothing is due. Otherwise it looks at every alert, as `acknowledge` does, so call it once after a batch of reports. With 100,000 alerts that all have news, and 100 silences, it takes about 0.2 s.
 
 ## What's proved, and what's tested
-These are proved of the manager:
-- An alert is in no notification while a silence that matches it is in force. Matching itself is only tested.
-- Only an alert with no open episode is announced, and only an open episode is escalated or resolved. A resolution closes it, so no later call resolves it again before it's announced again.
-- No episode opens or closes without a notice in what `advance` returns. That each of the right people gets exactly one copy is only tested.
-- Advancing twice to the same time produces nothing new, and after `advance`, `next_due` is in the future or is none.
+These are proved, for any rules, labels and times:
+- **A muted alert never notifies.** An alert is in no notification while a silence that matches it is in force, or while a firing alert outside its circle inhibits it.
+- **A silence lasts.** It stays as it was given until it ends or its own id is lifted, and nothing but `silence` adds one.
+- **Nothing else holds news back.** `advance` tells of an alert exactly when it has news, isn't muted, and it or another unmuted alert of its group can wait no longer. So a held resolution goes out once its mute has lifted and its group's wait is over.
+- **`next_due` is never late.** Before it, no unmuted alert has news that's due. After `advance` it's in the future or is none, and advancing twice to the same time produces nothing new.
+- **Circles hide nothing.** Alerts of one circle don't mute each other, and if any alert is firing, at least one firing alert isn't inhibited.
+- **Each alert follows the first rule that matches it,** in its times, its group, its recipients and the name on its notifications. Alerts share a group, or meet an inhibition's `equal`, only if they agree on every one of those labels.
+- **Reports.** An alert counts as firing once it has waited out its pending period, and no sooner unless it counts already or its episode is open. A repeated report restarts no wait. After a clear it counts only while it flaps, and a flap holds it until it has been calm for long enough.
+- **Episodes.** Only a firing alert with no open episode is announced, and only an open episode that no longer fires is resolved. None opens, escalates or closes without a notice, and no id is used again.
+- **Escalation.** An episode goes up one step at a time, each `after` the one before, and then reminds. `acknowledge` marks just the episodes that it's given, and those never escalate or remind again.
+- **Recipients.** An escalation goes to its step's people, and any other notice to those of every step so far. Each gets one copy, and nobody else gets any.
+- **Labels** hold just the pairs that they were given, and each kind of matcher accepts what's described above.
 - A call that fails changes nothing.
 
-These are proved of each step that one alert takes. That the manager takes those steps at the right times is only tested.
-- A pending alert starts to count as firing exactly when its pending period is over.
-- A flapping alert counts as firing until it has been calm for long enough. When a flap starts is only tested.
-- An alert is announced only while it counts as firing, and resolved only while it doesn't.
-- An episode that is marked as acknowledged doesn't escalate or remind anyone.
+Where the proofs stop:
+- They're about calls that return, so they don't rule out a panic. They take std's and the graph library's claims as given.
+- They're for the recipient types that this project uses: `Text`, `Int` and the demo's variant.
+- Each is about one call, or about what holds between any two. That a person's messages pair up over a whole run, with one resolution for each episode that they heard of, is only tested.
+- The graph library's search for circles isn't proved. Its answer is checked on every call that uses it, and a wrong one would be a panic. That check is proved never to accept wrong circles, and only tested to accept the right ones.
 
-The rest is only tested: inhibition and its circles, grouping, the order and times of escalations, that a held resolution goes out when its mute lifts, and that `next_due` is never late. Besides examples, the tests compare the manager with a plain model over random runs, and check that each person's messages pair up.
+These are only tested: when a flap starts, a notice's `is_flapping`, that a group's notices for one person come in a single notification, the count that `acknowledge` returns, that `next_due` becomes none once all is resolved, and that idle alerts are forgotten. Besides examples, the tests compare the manager with a plain model over random runs, which have several rules, recipients and labels.
 
 It's checked at run time that a rule has recipients, that its delays aren't negative, and that an escalation's or a reminder's interval and a flap's `clears` are above 0. Breaking one is a panic, so check values from outside first, as with `Delay.of` and `Interval.of`.
