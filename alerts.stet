@@ -155,6 +155,13 @@ pub fn Manager.report(edit self, labels: Labels, report: Report, now: Moment)
     }
   }
 
+  // A flap that this report starts gets the whole of its calm.
+  claim if succeeds
+      and @alerts.get(labels) is some(alert)
+      and alert.signal.phase is :flapping(hold) {
+    hold.changed_at == now or ((old @alerts).get(labels) is some(was) and was.signal.is_held(now))
+  }
+
   // Only a change restarts its group's wait, or a flap's calm.
   claim if succeeds and @alerts.get(labels) is some(alert) {
     if (old @alerts).get(labels) is some(was) {

@@ -194,8 +194,10 @@ proof fn has_top_source(edges: [(Int, Int)], members: [Member], links: [Link], c
         circle_of[node] == circle_of[top]
       }
     } by {
-      // A source leads to it, so the source's number is no lower.
+      // A source leads to it.
       crosses_link(edges, members, links, node, top)
+
+      // So the source's number is no lower.
       never_climbs(edges, circle_of, node, top)
     }
   }
