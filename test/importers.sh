@@ -23,3 +23,45 @@ ships() {
 readme_block() { sed -n "/^\`\`\`$1\$/,/^\`\`\`\$/p" "$package/README.md" | sed '/^```/d'; }
 
 readme_block stet | ships "README.md's example" "$(readme_block text)"
+
+# Prints a program that makes every call with `Who` as its recipient. $1 defines `Who`, $2 is one of
+# them, and $3 is a claim about the second of two advances.
+program() {
+  cat <<END
+import ops/alerts { Inhibition, Labels, Manager, Rule }
+
+$1
+
+fn advance_again(edit manager: Manager<Who>, now: Moment) -> Int {
+  ${3-}
+
+  _ = manager.advance(now)
+  manager.advance(now).size
+}
+
+fn main() {
+  now = Moment.epoch()
+  rule = Rule<Who> { name: "all", notify: [$2] }
+  var manager = Manager.new([rule], now, [Inhibition { source: [], target: [] }])
+  disk = Labels.of([("alert", "disk")])
+  manager.report(disk, :firing, now)
+  _ = manager.lift(manager.silence([], now, now + 1h))
+  again = advance_again(edit manager, now)
+  open = manager.acknowledge([disk].filter_map(alert => manager.open_episode(alert)))
+  Console.print("{open} open, {again} new")
+}
+END
+}
+
+takes_recipient() { program "$@" | ships "$1 ${3-}" "1 open, 0 new"; }
+
+# A recipient is any type that can be compared and copied.
+takes_recipient 'type Who = Text' '"ann"'
+takes_recipient 'type Who = mail(Text) | team(List<Who>)' ':team([:mail("ann")])'
+takes_recipient 'data Who { phones: Map<Text, Text> }' 'Who { phones: Map() }'
+takes_recipient 'data Who { teams: Set<Text> }' 'Who { teams: Set() }'
+takes_recipient 'data Who { share: F64 }' 'Who { share: 0.5 }'
+
+# A user's own claim can rest on the package's.
+takes_recipient 'data Who { phones: List<Text> }' 'Who { phones: [] }' \
+  'claim if succeeds { result == 0 }'
