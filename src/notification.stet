@@ -64,32 +64,45 @@ spec fn is_heading<R: Owned>(name: Text, group: Labels, labels: Labels, rules: [
     and group.is_part_of(labels, rules[position].group_by)
 }
 
+// Whether each is of a different alert, and has that alert's own group.
+spec fn can_be_addressed<R: Owned>(bulletins: [Bulletin], rules: [Rule<R>]) -> Bool {
+  (every each in bulletins { each.group.is_for(each.notice.labels, rules) })
+    and every i, a in bulletins {
+      every j, b in bulletins { i == j or a.notice.labels != b.notice.labels }
+    }
+}
+
+// A `proved require` here would make each user's release prove the whole manager again.
 pub fn address<R: Owned + Copy + Equal>(
   bulletins: [Bulletin],
   rules: [Rule<R>],
 ) -> List<Notification<R>> {
-  proved require every each in bulletins { each.group.is_for(each.notice.labels, rules) }
-  proved require every i, a in bulletins {
-    every j, b in bulletins { i == j or a.notice.labels != b.notice.labels }
-  }
+  spec is_proper = can_be_addressed(bulletins, rules)
 
   // No notice is lost, and none is made up.
   claim every notice: Notice {
     mentions(result, notice) == bulletins.any(each => each.notice == notice)
   }
 
-  claim are_headed(result, rules)
-  claim every each in bulletins { is_delivered(result, each.notice, rules[each.group.rule]) }
+  claim if is_proper { are_headed(result, rules) }
+  claim if is_proper {
+    every each in bulletins { is_delivered(result, each.notice, rules[each.group.rule]) }
+  }
 
   var outbox = Outbox<R> {}
   for at, Bulletin { group, notice } in bulletins {
-    invariant every each in bulletins[..at] {
-      is_delivered(outbox.notifications, each.notice, rules[each.group.rule])
+    invariant if is_proper { outbox.is_sound(rules) }
+    invariant if is_proper {
+      every each in bulletins[..at] {
+        is_delivered(outbox.notifications, each.notice, rules[each.group.rule])
+      }
     }
 
-    invariant every each in bulletins[at..] {
-      every person: R {
-        copies(outbox.notifications, person, each.notice.labels) == 0
+    invariant if is_proper {
+      every each in bulletins[at..] {
+        every person: R {
+          copies(outbox.notifications, person, each.notice.labels) == 0
+        }
       }
     }
 
@@ -117,9 +130,7 @@ spec fn Outbox.is_sound(self, rules: [Rule<R>]) -> Bool {
 }
 
 fn Outbox.post(edit self, group: Group, notice: Notice, rules: [Rule<R>]) {
-  proved require @is_sound(rules), group.is_for(notice.labels, rules)
-
-  claim @is_sound(rules)
+  claim if (old self).is_sound(rules) and group.is_for(notice.labels, rules) { @is_sound(rules) }
   claim every other: Notice {
     mentions(@notifications, other) == (other == notice or mentions(old @notifications, other))
   }
@@ -152,9 +163,7 @@ fn Outbox.post(edit self, group: Group, notice: Notice, rules: [Rule<R>]) {
 }
 
 fn Outbox.add(edit self, recipient: R, group: Group, notice: Notice, rules: [Rule<R>]) {
-  proved require @is_sound(rules), group.is_for(notice.labels, rules)
-
-  claim @is_sound(rules)
+  claim if (old self).is_sound(rules) and group.is_for(notice.labels, rules) { @is_sound(rules) }
   claim every other: Notice {
     mentions(@notifications, other) == (other == notice or mentions(old @notifications, other))
   }
