@@ -89,7 +89,7 @@ These are proved, for any rules, labels and times:
 
 Where the proofs stop:
 - They're about calls that return, so they don't rule out a panic. They take std's and the graph library's claims as given.
-- They're for the recipient types that this project uses: `Text`, `Int` and the demo's variant.
+- They're for the recipient types that this project uses: `Text`, `Int` and the demo's variant. Your release doesn't prove them again unless a claim of your own rests on them. Then it does so for your type, which mustn't hold a float, a Map or a Set.
 - Each is about one call, or about what holds between any two. That a person's messages pair up over a whole run, with one resolution for each episode that they heard of, is only tested.
 - The graph library's search for circles isn't proved. Its answer is checked on every call that uses it, and a wrong one would be a panic. That check is proved never to accept wrong circles, and only tested to accept the right ones.
 

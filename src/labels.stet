@@ -83,7 +83,9 @@ pub spec fn Labels.is_part_of(self, whole: Labels, names: [Text]) -> Bool {
 
 // Whether, for each of the names, both have the same value or both have none.
 pub spec fn Labels.agrees_with(self, other: Labels, names: [Text]) -> Bool {
-  every name in names { @get(name) == other.get(name) }
+  every label: Label {
+    not names.has(label.name) or @all.has(label) == other.all.has(label)
+  }
 }
 
 // Groups and inhibitions compare what `only` returns, in place of each label.
