@@ -14,3 +14,14 @@ test "an alert is forgotten once it's resolved and its clears no longer count" {
   manager.report(fan, :firing, start + 10m)
   expect manager.advance(start + 10m).size == 1 and manager.alerts.keys() == [fan]
 }
+
+test "an alert that can't flap is forgotten with its resolution" {
+  start = Moment.epoch()
+  var manager = Manager.new([Rule<Text> { name: "all", notify: ["ann"] }], start)
+  for report in [Report.firing, :clear] {
+    manager.report(Labels.of([("name", "disk")]), report, start)
+    expect manager.advance(start).size == 1
+  }
+
+  expect manager.alerts.is_empty()
+}

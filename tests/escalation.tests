@@ -86,3 +86,11 @@ test "a reminder isn't repeated at the end of time" {
   expect desk.advance(forever) == ["ann: announced disk #1"]
   expect desk.advance(forever) == [] and desk.next_due() is none
 }
+
+test "nothing is due for an acknowledged alert" {
+  var desk = announced(remind_every: 1h)
+  expect desk.acknowledge(1)
+  desk.fire("fan", 2m)
+  desk.clear("fan", 2m)
+  expect desk.advance(2m) == [] and desk.next_due() is none
+}

@@ -1,4 +1,5 @@
 import alerts { Delay, Flap, Rule }
+import random
 import ./helpers { Desk, at }
 
 fn flap_desk(pending: Delay = 0s) -> Desk {
@@ -100,4 +101,27 @@ test "a recent clear still counts after an older one has left the window" {
   }
 
   expect desk.advance(13m) == ["ann: announced link #2"]
+}
+
+// The model's windows are too short for a flap to calm down and start again within one.
+test "an alert flaps exactly when enough of all its clears are recent" {
+  var rng = random.new(each(0..100))
+  flap = Flap { clears: 1 + rng.below(5), window: (1 + rng.below(30)) * 1m, calm: 3m }
+  var desk = Desk([Rule { name: "all", flap, notify: ["ann"] }])
+  var clears = List<Duration>(), time = 0m, is_held = false
+  for _ in 0..40 {
+    desk.fire("link", time)
+    _ = desk.advance(time)
+    desk.clear("link", time)
+    clears.push(time)
+    if clears.count(past => time - past < flap.window) >= flap.clears { is_held = true }
+    expect desk.advance(time).is_empty() == is_held
+
+    // Another alert makes the manager look over this one, and forget it if it's at rest.
+    gap = rng.below(9) * 1m
+    time += gap
+    desk.fire("fan{clears.size}", time)
+    _ = desk.advance(time)
+    if gap >= flap.calm { is_held = false }
+  }
 }

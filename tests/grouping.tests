@@ -80,3 +80,10 @@ test "saying the same again doesn't put off a group's wait" {
   for time in [40s, 60s] { desk.clear("disk", time) }
   expect desk.advance(70s) == ["ann: resolved disk #1"]
 }
+
+test "each of many people gets a group's news in one notification" {
+  people = List.filled_by(20, n => "person{n}")
+  var desk = Desk([Rule { name: "all", notify: people }])
+  for alert in ["disk", "fan"] { desk.fire(alert, 0s) }
+  expect desk.advance(0s) == people.map(person => "{person}: announced disk #1, announced fan #2")
+}

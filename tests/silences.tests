@@ -100,3 +100,9 @@ test "a silence that could mute nothing is refused" {
   expect desk.silence("disk", 20m, 20m) fails EmptySilence {}
   expect desk.silence("disk", 0m, 10m) fails EmptySilence {}
 }
+
+test "a silence that muted nothing still leaves the list when it ends" {
+  var desk = plain_desk()
+  desk.silence("disk", 0m, 1h)
+  expect desk.advance(1h) == [] and desk.manager.silences.is_empty()
+}
