@@ -155,6 +155,11 @@ pub fn Manager.report(edit self, labels: Labels, report: Report, now: Moment)
     }
   }
 
+  // No report cuts a flap short.
+  claim every at: Moment {
+    if at >= now and is_flapping(old @alerts, labels, at) { is_flapping(@alerts, labels, at) }
+  }
+
   // A flap that this report starts gets the whole of its calm.
   claim if succeeds
       and @alerts.get(labels) is some(alert)
@@ -355,15 +360,13 @@ pub fn Manager.advance(edit self, now: Moment) -> List<Notification<R>> fails Ti
     }
   }
 
-  // Advancing doesn't change when an alert counts as firing, or since when.
+  // Advancing doesn't change when an alert counts as firing or as flapping, or since when.
   claim every key, alert in @alerts {
     (old @alerts).get(key) is some(was) and alert.signal.since_at(@now) == was.signal.since_at(@now)
   }
 
   claim every key: Labels {
-    every at: Moment {
-      at < now or is_firing(@alerts, key, at) == is_firing(old @alerts, key, at)
-    }
+    every at: Moment { at < now or counts_alike(@alerts, old @alerts, key, at) }
   }
 
   // A notice goes once to each of the people that its own rule names, under that rule's heading.
@@ -466,9 +469,7 @@ fn Manager.forget_idle(edit self) {
   claim identical(self, Manager { ..old self, alerts: @alerts })
   claim every key: Labels { episode_of(@alerts, key) == episode_of(old @alerts, key) }
   claim every key: Labels {
-    every at: Moment {
-      is_firing(@alerts, key, at) == is_firing(old @alerts, key, at)
-    }
+    every at: Moment { counts_alike(@alerts, old @alerts, key, at) }
   }
 
   claim every key, alert in @alerts { identical((old @alerts).get(key), alert) }

@@ -169,6 +169,7 @@ pub spec fn Alert.is_told_by<R: Owned>(
   @owes(rule, now) == notice.event
     and notice.level == (@episode?.level else 0) + (if notice.event is :escalated { 1 } else { 0 })
     and notice.since == @signal.since_at(now)
+    and notice.is_flapping == @signal.is_held(now)
     and if notice.event is :resolved {
       after is none
     } else {

@@ -80,7 +80,13 @@ pub spec fn Signal.keeps_time(self, was: Signal, now: Moment) -> Bool {
 }
 
 // Whether time alone has no change to make by `now`, in how the alert counts.
-pub spec fn Signal.is_caught_up(self, now: Moment) -> Bool { @is_firing() == @will_fire(now) }
+pub spec fn Signal.is_caught_up(self, now: Moment) -> Bool {
+  @is_firing() == @will_fire(now) and (@phase is :flapping(_)) == @is_held(now)
+}
+
+pub spec fn Signal.counts_like(self, other: Signal, at: Moment) -> Bool {
+  @will_fire(at) == other.will_fire(at) and @is_held(at) == other.is_held(at)
+}
 
 // Whether the alert is clear, and has no clears that could still count toward a flap.
 pub fn Signal.is_at_rest(self, now: Moment) -> Bool {
@@ -101,7 +107,8 @@ pub fn Signal.next_change(self) -> Moment? {
 // Makes the change that time alone brings. `since` gets the time when it fell due, and not `now`.
 pub fn Signal.catch_up(edit self, now: Moment) {
   claim if (old self).is_sound(now) { @is_sound(now) }
-  claim every at: Moment { at < now or @will_fire(at) == (old self).will_fire(at) }
+  claim every at: Moment { at < now or @counts_like(old self, at) }
+  claim @is_caught_up(now)
   claim @is_firing() == (old self).will_fire(now)
   claim @since_at(now) == (old self).since_at(now)
   claim if not (old self).is_firing() and not @is_firing() { identical(self, old self) }

@@ -15,6 +15,16 @@ spec fn is_firing(alerts: Alerts, labels: Labels, at: Moment) -> Bool {
   alerts.get(labels) is some(alert) and alert.signal.will_fire(at)
 }
 
+// Whether a flap holds an alert as firing at `at`, if nothing more is reported.
+spec fn is_flapping(alerts: Alerts, labels: Labels, at: Moment) -> Bool {
+  alerts.get(labels) is some(alert) and alert.signal.is_held(at)
+}
+
+spec fn counts_alike(alerts: Alerts, was: Alerts, labels: Labels, at: Moment) -> Bool {
+  is_firing(alerts, labels, at) == is_firing(was, labels, at)
+    and is_flapping(alerts, labels, at) == is_flapping(was, labels, at)
+}
+
 // Whether an alert can be part of a circle.
 spec fn is_in_play(alerts: Alerts, labels: Labels, at: Moment) -> Bool {
   alerts.get(labels) is some(alert) and (alert.signal.will_fire(at) or alert.episode is not none)

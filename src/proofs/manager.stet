@@ -14,9 +14,7 @@ spec fn are_alike(alerts: Alerts, was: Alerts, now: Moment) -> Bool {
       and alert.group == before.group
       and alert.episode == before.episode
       and alert.signal.since_at(now) == before.signal.since_at(now)
-      and every at: Moment {
-        at < now or alert.signal.will_fire(at) == before.signal.will_fire(at)
-      }
+      and every at: Moment { at < now or alert.signal.counts_like(before.signal, at) }
   }
 }
 
