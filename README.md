@@ -80,7 +80,8 @@ These are proved, for any rules, labels and times:
 - **`next_due` is never late.** Before it, no unmuted alert has news that's due. After `advance` it's in the future or is none, and advancing twice to the same time produces nothing new.
 - **Circles hide nothing.** Alerts of one circle don't mute each other, and if any alert is firing, at least one firing alert isn't inhibited.
 - **Each alert follows the first rule that matches it,** in its times, its group, its recipients and the name on its notifications. Alerts share a group, or meet an inhibition's `equal`, only if they agree on every one of those labels.
-- **Reports.** An alert counts as firing once it has waited out its pending period, and no sooner unless it counts already or its episode is open. A repeated report restarts no wait. After a clear it counts only while it flaps, and a flap holds it until it has been calm for long enough. A notice's `is_flapping` says whether one does.
+- **Reports.** An alert counts as firing once it has waited out its pending period, and no sooner unless it counts already or its episode is open. A repeated report restarts no wait. After a clear it counts only while it flaps.
+- **Flaps.** One starts exactly when a firing alert's clear makes enough of them within the window, and no clear is forgotten sooner. It holds the alert until that has been calm for long enough, and a notice's `is_flapping` says whether it does.
 - **Episodes.** Only a firing alert with no open episode is announced, and only an open episode that no longer fires is resolved. None opens, escalates or closes without a notice, and no id is used again.
 - **Escalation.** An episode goes up one step at a time, each `after` the one before, and then reminds. `acknowledge` marks just the episodes that it's given, and those never escalate or remind again.
 - **Recipients.** An escalation goes to its step's people, and any other notice to those of every step so far. Each gets one copy, and nobody else gets any.
@@ -93,6 +94,6 @@ Where the proofs stop:
 - Each is about one call, or about what holds between any two. That a person's messages pair up over a whole run, with one resolution for each episode that they heard of, is only tested.
 - The graph library's search for circles isn't proved. Its answer is checked on every call that uses it, and a wrong one would be a panic. That check is proved never to accept wrong circles, and only tested to accept the right ones.
 
-These are only tested: when a flap starts, that a group's notices for one person come in a single notification, the count that `acknowledge` returns, that `next_due` becomes none once all is resolved, and that idle alerts are forgotten. Besides examples, the tests compare the manager with a plain model over random runs, which have several rules, recipients and labels.
+These are only tested: that a group's notices for one person come in a single notification, the count that `acknowledge` returns, that `next_due` becomes none once all is resolved, and that idle alerts are forgotten. Besides examples, the tests compare the manager with a plain model over random runs, which have several rules, recipients and labels.
 
 It's checked at run time that a rule has recipients, that its delays aren't negative, and that an escalation's or a reminder's interval and a flap's `clears` are above 0. Breaking one is a panic, so check values from outside first, as with `Delay.of` and `Interval.of`.

@@ -155,6 +155,28 @@ pub fn Manager.report(edit self, labels: Labels, report: Report, now: Moment)
     }
   }
 
+  // A flap starts exactly when a firing alert clears, and that makes enough recent clears.
+  claim if succeeds and not is_flapping(old @alerts, labels, now) {
+    is_flapping(@alerts, labels, now)
+      == (report is :clear
+        and is_firing(old @alerts, labels, now)
+        and @rule_for(labels)?.flap is some(flap)
+        and recent_clears(old @alerts, labels, now) + 1 >= flap.clears
+        and flap.calm > 0s)
+  }
+
+  // Each clear of a firing alert is recent for its rule's window, and nothing else ever is.
+  claim if succeeds and @rule_for(labels)?.flap is some(flap) {
+    is_counted =
+      report is :clear and (old @alerts).get(labels) is some(was) and was.signal.counts_clear(now)
+    every at: Moment {
+      added = if is_counted and at - now < flap.window { 1 } else { 0 }
+      at < now
+        or recent_clears(@alerts, labels, at)
+          == min(flap.clears, recent_clears(old @alerts, labels, at) + added)
+    }
+  }
+
   // No report cuts a flap short.
   claim every at: Moment {
     if at >= now and is_flapping(old @alerts, labels, at) { is_flapping(@alerts, labels, at) }
@@ -360,7 +382,8 @@ pub fn Manager.advance(edit self, now: Moment) -> List<Notification<R>> fails Ti
     }
   }
 
-  // Advancing doesn't change when an alert counts as firing or as flapping, or since when.
+  // Advancing doesn't change when an alert counts as firing or as flapping, or since when, and
+  // forgets no recent clear.
   claim every key, alert in @alerts {
     (old @alerts).get(key) is some(was) and alert.signal.since_at(@now) == was.signal.since_at(@now)
   }
@@ -469,7 +492,7 @@ fn Manager.forget_idle(edit self) {
   claim identical(self, Manager { ..old self, alerts: @alerts })
   claim every key: Labels { episode_of(@alerts, key) == episode_of(old @alerts, key) }
   claim every key: Labels {
-    every at: Moment { counts_alike(@alerts, old @alerts, key, at) }
+    every at: Moment { at < @now or counts_alike(@alerts, old @alerts, key, at) }
   }
 
   claim every key, alert in @alerts { identical((old @alerts).get(key), alert) }

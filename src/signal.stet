@@ -25,15 +25,39 @@ pub fn Signal.new(pending: Delay, flap: Flap?, now: Moment) -> Signal {
 
 pub fn Signal.is_firing(self) -> Bool { @phase is :firing | :flapping(_) }
 
-// Whether nothing in it is later than `now`, and any hold is for its own flap's calm.
+// Whether nothing in it is later than `now`, its clears are in order, and any hold is for its own
+// flap's calm.
 pub spec fn Signal.is_sound(self, now: Moment) -> Bool {
   @since <= now
+    and @clears.all(at => at <= now)
+    and @clears.is_sorted()
     and (@phase is not :flapping(hold) or (hold.changed_at <= now and @flap?.calm == hold.calm))
 }
 
 // Whether the alert is flapping, and hasn't been calm for long enough by `now`.
 pub spec fn Signal.is_held(self, now: Moment) -> Bool {
   @phase is :flapping(hold) and now - hold.changed_at < hold.calm
+}
+
+// How many of its clears count toward a flap at `at`, up to as many as it takes.
+pub spec fn Signal.recent_clears(self, at: Moment) -> Int {
+  flap = @flap else return 0
+  min(flap.clears, @clears.count(cleared => at - cleared < flap.window))
+}
+
+// Whether a clear at `now` counts for the whole of the flap's window, beside those of `was`.
+pub spec fn Signal.adds_clear(self, was: Signal, now: Moment) -> Bool {
+  flap = @flap else return true
+  every at: Moment {
+    at < now
+      or @recent_clears(at)
+        == if at - now < flap.window { min(flap.clears, was.recent_clears(at) + 1) } else { 0 }
+  }
+}
+
+// Whether a clear at `now` would count toward a flap. A repeated one doesn't.
+pub spec fn Signal.counts_clear(self, now: Moment) -> Bool {
+  @will_fire(now) and (@phase is not :flapping(hold) or hold.is_reported_firing)
 }
 
 // Whether the alert is still flapping after a report, with its calm begun again if that was a
@@ -85,11 +109,17 @@ pub spec fn Signal.is_caught_up(self, now: Moment) -> Bool {
 }
 
 pub spec fn Signal.counts_like(self, other: Signal, at: Moment) -> Bool {
-  @will_fire(at) == other.will_fire(at) and @is_held(at) == other.is_held(at)
+  @will_fire(at) == other.will_fire(at)
+    and @is_held(at) == other.is_held(at)
+    and @recent_clears(at) == other.recent_clears(at)
 }
 
 // Whether the alert is clear, and has no clears that could still count toward a flap.
 pub fn Signal.is_at_rest(self, now: Moment) -> Bool {
+  claim every at: Moment {
+    if result and at >= now { @recent_clears(at) == 0 }
+  }
+
   if @phase is not :clear { return false }
   flap = @flap else return true
   @clears.all(at => now - at >= flap.window)
@@ -140,6 +170,8 @@ pub fn Signal.fire(edit self, is_announced: Bool, now: Moment) {
   claim if was.is_held(now) { @continues_flap(was, true, now) }
   claim if was.is_sound(now) { @is_sound(now) }
   claim @keeps_time(was, now)
+  claim if was.is_sound(now) { @is_held(now) == was.is_held(now) }
+  claim @clears == was.clears
 
   @catch_up(now)
   match @phase {
@@ -156,6 +188,17 @@ pub fn Signal.clear(edit self, now: Moment) {
   claim @phase is :clear or (@phase is :flapping(_) and (old self).will_fire(now))
   claim if (old self).is_held(now) { @continues_flap(old self, false, now) }
   claim @keeps_time(old self, now)
+  claim if (old self).is_sound(now) {
+    if (old self).counts_clear(now) { @adds_clear(old self, now) } else { @clears == old @clears }
+  }
+
+  claim if (old self).is_sound(now) and not (old self).is_held(now) {
+    (@phase is :flapping(_))
+      == ((old self).will_fire(now)
+        and @flap is some(flap)
+        and (old self).recent_clears(now) + 1 >= flap.clears)
+  }
+
   claim if (old self).is_sound(now) { @is_sound(now) }
   claim if (old self).is_sound(now) {
     every at: Moment { at - now < (@flap?.calm else 0s) or not @will_fire(at) }
@@ -183,10 +226,44 @@ pub fn Signal.clear(edit self, now: Moment) {
 
 // Keeps the clears that are in the flap window, but no more of them than it takes to flap.
 fn Signal.count_clear(edit self, now: Moment) {
+  claim identical(self, Signal { ..old self, clears: @clears })
+  claim if (old self).is_sound(now) { @is_sound(now) }
+  claim if (old self).is_sound(now) and @flap is some(flap) {
+    (@clears.size >= flap.clears) == ((old self).recent_clears(now) + 1 >= flap.clears)
+  }
+
+  claim if (old self).is_sound(now) { @adds_clear(old self, now) }
+
   flap = @flap else return
+  spec before = @clears
   @clears.retain(at => now - at < flap.window)
+  spec kept = @clears
   if @clears.size >= flap.clears { _ = @clears.remove(0) }
   @clears.push(now)
+
+  prove every at: Moment {
+    if (old self).is_sound(now) and now <= at and at - now < flap.window {
+      @recent_clears(at) == min(flap.clears, (old self).recent_clears(at) + 1)
+    }
+  } by {
+    prove kept.count(cleared => at - cleared < flap.window)
+      == before.count(cleared => at - cleared < flap.window)
+    oldest_leaves_first(kept, at, flap.window)
+  }
+}
+
+// So dropping the oldest clear only lowers the count while all of them are recent.
+proof fn oldest_leaves_first(clears: [Moment], at: Moment, window: Duration) {
+  require every cleared in clears { clears[0] <= cleared }
+
+  claim if clears.size > 0 {
+    clears.count(cleared => at - cleared < window)
+      == if at - clears[0] < window {
+        clears.size
+      } else {
+        clears[1..].count(cleared => at - cleared < window)
+      }
+  }
 }
 
 fn Signal.enter(edit self, phase: Phase, at: Moment) {

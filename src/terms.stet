@@ -20,9 +20,15 @@ spec fn is_flapping(alerts: Alerts, labels: Labels, at: Moment) -> Bool {
   alerts.get(labels) is some(alert) and alert.signal.is_held(at)
 }
 
+// How many of an alert's clears count toward a flap at `at`, up to as many as it takes.
+spec fn recent_clears(alerts: Alerts, labels: Labels, at: Moment) -> Int {
+  if alerts.get(labels) is some(alert) { alert.signal.recent_clears(at) } else { 0 }
+}
+
 spec fn counts_alike(alerts: Alerts, was: Alerts, labels: Labels, at: Moment) -> Bool {
   is_firing(alerts, labels, at) == is_firing(was, labels, at)
     and is_flapping(alerts, labels, at) == is_flapping(was, labels, at)
+    and recent_clears(alerts, labels, at) == recent_clears(was, labels, at)
 }
 
 // Whether an alert can be part of a circle.
