@@ -170,7 +170,7 @@ pub fn Signal.fire(edit self, is_announced: Bool, now: Moment) {
   claim if was.is_held(now) { @continues_flap(was, true, now) }
   claim if was.is_sound(now) { @is_sound(now) }
   claim @keeps_time(was, now)
-  claim if was.is_sound(now) { @is_held(now) == was.is_held(now) }
+  claim (@phase is :flapping(_)) == was.is_held(now)
   claim @clears == was.clears
 
   @catch_up(now)
@@ -187,6 +187,7 @@ pub fn Signal.clear(edit self, now: Moment) {
   // Only a flap keeps an alert firing, and a flap never raises one that wasn't.
   claim @phase is :clear or (@phase is :flapping(_) and (old self).will_fire(now))
   claim if (old self).is_held(now) { @continues_flap(old self, false, now) }
+  claim if @phase is :flapping(hold) { hold.changed_at == now or (old self).is_held(now) }
   claim @keeps_time(old self, now)
   claim if (old self).is_sound(now) {
     if (old self).counts_clear(now) { @adds_clear(old self, now) } else { @clears == old @clears }
