@@ -1,11 +1,14 @@
 # Notes
 
 ## Open questions about the spec
-- **Does an unmuted alert that clears and fires again before its resolution has gone out get that resolution?** The spec only says so for a muted one. Here it doesn't: an episode ends when its resolution is handed over, so nobody is told "resolved" of something that is firing. It can happen during a group's wait, or between two calls of `advance`.
+- **Does an unmuted alert that clears and fires again before its resolution has gone out get that resolution?** The spec only says so for a muted one. Here it doesn't: an episode ends when its resolution is handed over, so nobody is told "resolved" of something that is firing. It can happen during a group's wait, or between two calls of `advance`. If the episode was acknowledged, nobody hears of the second fault at all. The alternative is to resolve it and then announce a new episode.
 - **What is a caller who calls late owed?** Here, what is true at the time of the call. An alert that fired and cleared between two calls of `advance` is never announced, and an overdue escalation moves up one step, not several.
+- **Should an alert that clears during its group's wait be announced?** Here it isn't, and each clear restarts the wait. So under a rule with no `flap`, a fault that clears for a second in every `group_wait` is never heard, though it inhibits others whenever it fires. The alternative is to announce whatever has waited out its pending period, and then resolve it.
+- **Does an alert that has cleared still complete a circle?** Here it does, until its resolution has gone out. If A inhibits B, B inhibits C and C inhibits A, then while a silence holds C's resolution, B is heard although A is firing. The alternative is to count it only for its own resolution.
+- **Should a time far in the future be refused?** Here it's believed, and every earlier one is then refused, so one bad timestamp stops the manager for good. The alternative is a limit on a step forward, which the caller would set.
 - **Which state is a flapping alert held in?** Here, always firing, since holding it clear could hide a fault for as long as it flaps.
 - **Does an alert that is itself muted still inhibit others?** Here it does, so that silencing a known outage doesn't set off everything behind it.
-- **Should a manager outlive its process, or take new rules?** The spec asks for neither, so it does neither, and rule 2 holds for the life of one manager.
+- **Should a manager outlive its process, or take new rules?** The spec asks for neither, so it does neither, and rule 2 holds for the life of one manager. Each manager numbers its episodes and silences from 1, so an acknowledgement from before a restart can stop another alert from escalating. The alternative is to let the caller say where ids start.
 
 ## Rules that must always hold
 1. I never hear of an alert while it's silenced or inhibited, even as part of a group.
@@ -17,15 +20,13 @@
 7. Alerts that inhibit each other in a circle never hide a fault from me.
 
 ## Other rules
-- Only the clears of an alert that counts as firing count toward a flap. Blips that are shorter than the pending period never do.
+- Only the clears of an alert that counts as firing count toward a flap. A blip that's shorter than the pending period doesn't, unless the alert's episode is open or it's flapping already.
 - An alert that lacks a `group_by` label is grouped with the others that lack it. Alerts of different rules never share a group.
-- An alert that clears during its group's wait is never announced.
 - A notification holds a group's news, and not the alerts of which there's nothing new to say. The order of notifications, and of their notices, is the same on every run but means nothing.
 - An escalation or a reminder doesn't wait for its group, and takes the group's waiting news with it.
 - An acknowledgement lasts for its whole episode, and doesn't touch a later one of the same alert.
 - A flapping alert goes on escalating.
 - Pending periods, flaps and escalation times all run on under a mute. When it lifts, whatever is overdue goes out at once.
 - A resolution waits for any mute that covers its alert, even one that began after the alert cleared.
-- An alert that has cleared inhibits nothing, but counts as part of its circle until its resolution has gone out.
 - A silence that ends no later than it starts, or has already ended, is refused with `EmptySilence`.
 - Labels that give one name two values are refused with `ConflictingLabel`. An empty value isn't the same as a missing label.

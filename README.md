@@ -57,20 +57,20 @@ demo/main.stet is a night at a cold store, with a silence, an inhibition and a f
 | `silence(matchers, starts, ends)` | Mutes matching alerts until just before `ends`, and returns an id. `silences` lists them. |
 | `lift(id)` | Ends a silence early. |
 
-`report` and `advance` fail with `TimeWentBack` if `now` is before `manager.now`.
+`report` and `advance` fail with `TimeWentBack` if `now` is before `manager.now`. So take `now` from your own clock and not from a sensor's, since one time far in the future would have every later call refused.
 
 ## How it decides
 - **Matching.** An alert is its set of labels, and follows the first rule whose matchers all accept it. A `Matcher` asks that a label be `:one_of` some values, be `:none_of` them, `:starts_with` a prefix, or be `:present` or `:absent`. Only `:none_of` and `:absent` accept a missing label. Text is compared exactly, and an empty list of matchers accepts everything.
 - **Pending.** An alert counts as firing once it has fired for `pending` without a break.
 - **Flapping.** If a firing alert clears `clears` times in less than `window`, it's held as firing until its reports have gone unchanged for `calm`.
-- **Grouping.** A rule's alerts that agree on the `group_by` labels share notifications. An announcement or a resolution waits up to `group_wait` for the others.
+- **Grouping.** A rule's alerts that agree on the `group_by` labels share notifications. An announcement or a resolution waits up to `group_wait` for the others, and is dropped if its alert changes back in that time. Give a rule a `flap` if its alerts may keep doing so.
 - **Escalation.** Each step goes out `after` the one before it did. After the last, `remind_every` reminds everyone who was told. Without it, nothing more is said until the resolution.
 - **Episodes.** An episode runs from an announcement to its resolution, which goes to everyone who was told. If the alert fires again before that has gone out, the episode continues, with no new pending period.
-- **Inhibition.** An `Inhibition { source, target, equal }` mutes each target while a source counts as firing, if both have the `equal` labels and agree on them. Alerts that inhibit each other in a circle don't mute each other, so all of them are heard. They still mute alerts outside the circle, and can be muted from outside it.
+- **Inhibition.** An `Inhibition { source, target, equal }` mutes each target while a source counts as firing, if both have the `equal` labels and agree on them. Alerts that inhibit each other in a circle don't mute each other, so all of them are heard. They still mute alerts outside the circle, and can be muted from outside it. An alert that has cleared inhibits nothing, but completes a circle until its resolution has gone out.
 
-A manager lives in memory and keeps the rules that it was made with. A new one knows nothing of an old one's episodes, so after a restart it announces what you report as firing, and doesn't resolve what cleared in between.
+A manager lives in memory and keeps the rules that it was made with. A new one knows nothing of an old one's episodes, so after a restart it announces what you report as firing, and doesn't resolve what cleared in between. Its ids start again from 1, so don't pass it an id from an old one.
 
-`report` takes about a microsecond, and `advance` returns at once if nothing is due. Otherwise it looks at every alert, as `acknowledge` does, so call it once after a batch of reports. With 100,000 alerts that all have news, and 100 silences, it takes about 0.2 s.
+`report` takes about a microsecond, and `advance` returns at once if nothing is due. Otherwise it looks at every alert, as `acknowledge` does, so call it once after a batch of reports. With 100,000 alerts that all have news, and 100 silences, it takes about 0.2 s. Alerts that fire at different times fall due at different times, and calling at each of those is quadratic: 10,000 alerts a millisecond apart take about 8 s. Pass the real time, or round `next_due` up to a second, and one call covers many.
 
 ## What's proved, and what's tested
 These are proved, for any rules, labels and times:

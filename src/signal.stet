@@ -1,5 +1,5 @@
-// Steadies one alert's reports. Whether an alert counts as firing depends on its reports and the
-// time, and not on how often anyone looks.
+// Steadies one alert's reports. Whether an alert counts as firing depends on its reports, the time
+// and whether its episode is open, and not on how often it's caught up.
 
 import ./rules { Delay, Flap }
 

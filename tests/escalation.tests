@@ -94,3 +94,12 @@ test "nothing is due for an acknowledged alert" {
   desk.clear("fan", 2m)
   expect desk.advance(2m) == [] and desk.next_due() is none
 }
+
+test "an acknowledgement outlasts a clear that's shorter than the group's wait" {
+  var desk = announced(remind_every: 1h)
+  expect desk.acknowledge(1)
+  desk.clear("disk", 5m)
+  expect desk.advance(5m) == []
+  desk.fire("disk", 5m + 59s)
+  expect desk.advance(9h) == [] and desk.next_due() is none
+}

@@ -125,3 +125,13 @@ test "an alert flaps exactly when enough of all its clears are recent" {
     if gap >= flap.calm { is_held = false }
   }
 }
+
+test "a blip counts toward a flap while its episode is still open" {
+  var desk = flap_desk(pending: 1m)
+  desk.fire("link", 0m)
+  expect desk.advance(1m) == ["ann: announced link #1"]
+  desk.clear("link", 2m)
+  desk.fire("link", 2m)
+  desk.clear("link", 2m)
+  expect desk.advance(2m) == [] and desk.advance(7m) == ["ann: resolved link #1"]
+}

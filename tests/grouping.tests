@@ -1,4 +1,4 @@
-import alerts { Rule }
+import alerts { Flap, Rule }
 import ./helpers { Desk, at, labels, matching }
 
 fn site_desk() -> Desk {
@@ -86,4 +86,18 @@ test "each of many people gets a group's news in one notification" {
   var desk = Desk([Rule { name: "all", notify: people }])
   for alert in ["disk", "fan"] { desk.fire(alert, 0s) }
   expect desk.advance(0s) == people.map(person => "{person}: announced disk #1, announced fan #2")
+}
+
+test "an alert that keeps clearing within its group's wait is only heard if it can flap" {
+  flap = each<Flap?>(none, Flap { clears: 3, window: 5m, calm: 5m })
+  var desk = Desk([Rule { name: "all", flap, group_wait: 30s, notify: ["ann"] }])
+  var heard = List<Text>()
+  for round in 0..100 {
+    desk.fire("disk", round * 30s)
+    heard += desk.advance(round * 30s)
+    desk.clear("disk", round * 30s + 29s)
+    heard += desk.advance(round * 30s + 29s)
+  }
+
+  if flap is none { expect heard == [] } else { expect heard == ["ann: announced disk #1"] }
 }

@@ -94,3 +94,12 @@ test "a circle doesn't hold back the resolution of one of its own" {
   desk.clear("b", 1m)
   expect desk.advance(1m) == ["ann: resolved b #2"]
 }
+
+test "a cleared alert completes a circle for as long as its resolution is held" {
+  var desk = desk_with([mutes("a", "b"), mutes("b", "c"), mutes("c", "a")], ["c"])
+  expect desk.advance(0m) == ["ann: announced c #1"]
+  desk.silence("c", 0m, 9h)
+  desk.clear("c", 1m)
+  for alert in ["a", "b"] { desk.fire(alert, 5h) }
+  expect desk.advance(5h) == ["ann: announced a #2, announced b #3"]
+}
