@@ -62,8 +62,6 @@ takes_recipient 'data Who { phones: Map<Text, Text> }' 'Who { phones: Map() }'
 takes_recipient 'data Who { teams: Set<Text> }' 'Who { teams: Set() }'
 takes_recipient 'data Who { share: F64 }' 'Who { share: 0.5 }'
 
-# A user's own claim can rest on the package's. That takes a minute, so slow/ asks for it.
-if [ "${1-}" = --with-claim ]; then
-  takes_recipient 'data Who { phones: List<Text> }' 'Who { phones: [] }' \
-    'claim if succeeds { result == 0 }'
-fi
+# A user's own claim can rest on the package's.
+takes_recipient 'data Who { phones: List<Text> }' 'Who { phones: [] }' \
+  'claim if succeeds { result == 0 }'
