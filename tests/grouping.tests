@@ -88,7 +88,7 @@ test "each of many people gets a group's news in one notification" {
   expect desk.advance(0s) == people.map(person => "{person}: announced disk #1, announced fan #2")
 }
 
-test "an alert that keeps clearing within its group's wait is only heard if it can flap" {
+test "an alert that keeps clearing within its group's wait is heard, whether or not it can flap" {
   flap = each<Flap?>(none, Flap { clears: 3, window: 5m, calm: 5m })
   var desk = Desk([Rule { name: "all", flap, group_wait: 30s, notify: ["ann"] }])
   var heard = List<Text>()
@@ -99,5 +99,5 @@ test "an alert that keeps clearing within its group's wait is only heard if it c
     heard += desk.advance(round * 30s + 29s)
   }
 
-  if flap is none { expect heard == [] } else { expect heard == ["ann: announced disk #1"] }
+  expect heard == ["ann: announced disk #1"]
 }

@@ -1,0 +1,163 @@
+// What a break in an alert's firing does to the wait for its announcement.
+
+import alerts { Delay, Flap, Rule }
+import ./helpers { Desk, at }
+
+// Advances at every `next_due`, and logs each notification, as in "30: announced disk #1 since 25".
+// Its times are in seconds.
+type Caller { desk: Desk, log: List<Text> = [] }
+
+fn Caller.new(group_wait: Delay = 30s, pending: Delay = 0s, flap: Flap? = none) -> Caller {
+  Caller { desk: Desk([Rule { name: "all", pending, flap, group_wait, notify: ["ann"] }]) }
+}
+
+fn Caller.advance(edit self, time: Duration) {
+  for notification in @desk.manager.advance(at(time)) {
+    notices = notification.notices.map(notice => {
+      name = notice.labels.get("name") else "?"
+      "{notice.event.name} {name} #{Int(notice.episode)} since {(notice.since - at(0s)) / 1s}"
+    })
+
+    @log.push("{time / 1s}: {notices.join(", ")}")
+  }
+}
+
+fn Caller.wait_until(edit self, time: Duration) {
+  while @desk.next_due() is some(due) and due < time { @advance(due) }
+}
+
+fn Caller.fire(edit self, alert: Str, time: Duration) {
+  @wait_until(time)
+  @desk.fire(alert, time)
+}
+
+fn Caller.clear(edit self, alert: Str, time: Duration) {
+  @wait_until(time)
+  @desk.clear(alert, time)
+}
+
+// Reports that "disk" fires at the first of these times, clears at the next, and so on.
+fn Caller.alternate(edit self, times: [Duration]) {
+  for turn, time in times {
+    if turn % 2 == 0 { @fire("disk", time) } else { @clear("disk", time) }
+  }
+}
+
+// Returns the log, once `next_due` is none.
+fn Caller.finish(edit self) -> List<Text> {
+  @wait_until(24h)
+  expect @desk.next_due() is none
+  @log
+}
+
+test "a fault that dips for a second in every 25 is announced when its wait has run" {
+  var caller = Caller()
+  caller.fire("disk", 0s)
+  for round in 1..=8h / 25s {
+    caller.clear("disk", round * 25s - 1s)
+    caller.fire("disk", round * 25s)
+  }
+
+  expect caller.finish() == ["30: announced disk #1 since 25"]
+}
+
+test "a wait that ran out during a short break is due as soon as the alert is back" {
+  var caller = Caller()
+  caller.alternate([0s, 29s, 35s])
+  expect caller.desk.next_due() == 35s
+  expect caller.finish() == ["35: announced disk #1 since 35"]
+}
+
+test "nothing is said of an alert that never comes back" {
+  var caller = Caller()
+  caller.alternate([0s, 29s])
+  expect caller.finish() == []
+}
+
+test "a break of the group's wait or longer begins the wait afresh" {
+  (back, heard) = each((39s, 39), (40s - 1us, 39), (40s, 70), (41s, 71))
+  var caller = Caller()
+  caller.alternate([0s, 10s, back])
+  expect caller.finish() == ["{heard}: announced disk #1 since {back / 1s}"]
+}
+
+test "short breaks don't add up to a long one, whether or not the caller advances in between" {
+  var prompt = Caller(), late = Caller()
+  prompt.alternate([0s, 5s, 25s, 26s, 50s])
+  expect prompt.finish() == ["50: announced disk #1 since 50"]
+
+  for (fires, clears) in [(0s, 5s), (25s, 26s)] {
+    late.desk.fire("disk", fires)
+    late.desk.clear("disk", clears)
+  }
+
+  late.desk.fire("disk", 50s)
+  late.advance(50s)
+  expect late.log == prompt.log
+}
+
+test "the pending period after a short break is still waited out in full" {
+  var early = Caller(300s, pending: 60s), late = Caller(300s, pending: 60s)
+  early.alternate([0s, 239s, 240s])
+  expect early.finish() == ["360: announced disk #1 since 300"]
+  late.alternate([0s, 350s, 351s])
+  expect late.finish() == ["411: announced disk #1 since 411"]
+}
+
+test "a break includes the new pending period, and a blip doesn't interrupt it" {
+  (back, heard) =
+    each((39s, "49: announced disk #1 since 49"), (40s, "80: announced disk #1 since 50"))
+  var caller = Caller(pending: 10s)
+  caller.alternate([0s, 20s, 30s, 35s, back])
+  expect caller.finish() == [heard]
+}
+
+test "a flapping alert's break begins when its calm ends" {
+  (back, heard) = each((44s, 44), (45s, 75))
+  flap = Flap { clears: 1, window: 1s, calm: 10s }
+  var prompt = Caller(flap: flap), late = Caller(flap: flap)
+  prompt.alternate([0s, 5s, back])
+  expect prompt.finish() == ["{heard}: announced disk #1 since {back / 1s}"]
+
+  late.desk.fire("disk", 0s)
+  late.desk.clear("disk", 5s)
+  late.desk.fire("disk", back)
+  expect late.finish() == prompt.log
+}
+
+test "the wait runs on through a short break under a silence" {
+  var caller = Caller()
+  caller.desk.silence("disk", 0s, 115s)
+  caller.alternate([0s, 100s, 110s])
+  expect caller.finish() == ["115: announced disk #1 since 110"]
+}
+
+test "an alert hurries nobody during a break, and takes its group's news when it's back" {
+  var caller = Caller()
+  caller.fire("disk", 0s)
+  caller.fire("fan", 10s)
+  caller.clear("disk", 20s)
+  caller.wait_until(30s)
+  caller.advance(30s)
+  caller.fire("disk", 35s)
+  expect caller.finish() == ["35: announced disk #1 since 35, announced fan #2 since 10"]
+}
+
+test "after a resolution, the next announcement has a whole wait of its own" {
+  var caller = Caller()
+  for alert in ["disk", "fan"] { caller.fire(alert, 0s) }
+  caller.clear("fan", 80s)
+  caller.clear("disk", 105s)
+  caller.fire("disk", 112s)
+  expect caller.finish() == [
+    "30: announced disk #1 since 0, announced fan #2 since 0",
+    "110: resolved disk #1 since 105, resolved fan #2 since 80",
+    "142: announced disk #3 since 112",
+  ]
+}
+
+test "a resolution waits from the latest clear" {
+  var caller = Caller()
+  caller.alternate([0s, 10s, 20s, 40s, 60s, 61s])
+  expect caller.finish() == ["30: announced disk #1 since 20", "91: resolved disk #1 since 61"]
+}
