@@ -1,6 +1,7 @@
 // What a break in an alert's firing does to the wait for its announcement.
 
 import alerts { Delay, Flap, Rule }
+import random
 import ./helpers { Desk, at }
 
 // Advances at every `next_due`, and logs each notification, as in "30: announced disk #1 since 25".
@@ -160,4 +161,30 @@ test "a resolution waits from the latest clear" {
   var caller = Caller()
   caller.alternate([0s, 10s, 20s, 40s, 60s, 61s])
   expect caller.finish() == ["30: announced disk #1 since 20", "91: resolved disk #1 since 61"]
+}
+
+// This knows nothing of how a wait is kept. It lists the seconds at which the alert counts, and
+// looks for the first of them that's late enough.
+test "no run of short breaks puts off an announcement" {
+  var rng = random.new(each(0..500))
+  pending = rng.below(4)
+  group_wait = pending + 1 + rng.below(30)
+  muted_until = rng.below(2) * rng.below(90)
+  var caller = Caller(group_wait * 1s, pending * 1s)
+  if muted_until > 0 { caller.desk.silence("disk", 0s, muted_until * 1s) }
+
+  var counts_at = List<Int>(), time = 0
+  while time < 300 {
+    caller.fire("disk", time * 1s)
+    clears = time + pending + 1 + rng.below(group_wait)
+    for second in time + pending..clears { counts_at.push(second) }
+    caller.clear("disk", clears * 1s)
+    time = clears + rng.below(group_wait - pending)
+  }
+
+  due = counts_at.first_where(second => second >= max(counts_at[0] + group_wait, muted_until))
+    else panic("the run is too short")
+  heard = caller.finish().map(line => copy line.cut_text(" since").0)
+  last_clear = counts_at[counts_at.size - 1] + 1
+  expect heard == ["{due}: announced disk #1", "{last_clear + group_wait}: resolved disk #1"]
 }

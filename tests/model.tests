@@ -48,6 +48,8 @@ pub data Told {
   is_flapping: Bool,
 }
 
+data Spell { from: Int, until: Int }
+
 type Track {
   policy: Policy,
   policy_number: Int,
@@ -57,6 +59,8 @@ type Track {
   unchanged_for: Int = 0,
   since: Int = 0,
   clears: List<Int> = [],
+  // Each stretch for which it counted as firing and then stopped, since its last resolution.
+  spells: List<Spell> = [],
   // Who was told first, and then at each rung that was reached. It's empty between episodes.
   informed: List<People> = [],
   told_at: Int = 0,
@@ -108,6 +112,7 @@ fn Track.settle(edit self, now: Int) {
   if @policy.flapping is some(flapping) and @unchanged_for >= flapping.calm { @is_flapping = false }
   has_waited = @is_firing or @informed.size > 0 or @unchanged_for >= @policy.pending
   is_firing = @is_flapping or (@is_reported and has_waited)
+  if @is_firing and not is_firing { @spells.push(Spell { from: @since, until: now }) }
   if is_firing != @is_firing { @since = now }
   @is_firing = is_firing
 }
@@ -158,6 +163,19 @@ fn Track.news(self, now: Int) -> Text? {
   if @policy.reminder > 0 and now >= @told_at + @policy.reminder { "reminded" } else { none }
 }
 
+// An announcement's wait reaches back over every break that's shorter than the wait.
+fn Track.waits_from(self, event: Str) -> Int {
+  var start = @since
+  if event == "announced" {
+    for spell in @spells.reversed() {
+      if start - spell.until >= @policy.group_wait { break }
+      start = spell.from
+    }
+  }
+
+  start
+}
+
 fn Model.group_of(self, name: Name) -> (Int, Place) {
   track = @tracks[name]
   site = if track.policy.group_by.site { name.place.site } else { none }
@@ -174,8 +192,9 @@ pub fn Model.due(self) -> List<(Name, Text)> {
 
   audible.filter(((name, _)) => audible.any(((other, event)) => {
     is_urgent = event == "escalated" or event == "reminded"
+    track = @tracks[other]
     @group_of(other) == @group_of(name)
-      and (is_urgent or @now >= @tracks[other].since + @tracks[other].policy.group_wait)
+      and (is_urgent or @now >= track.waits_from(event) + track.policy.group_wait)
   }))
 }
 
@@ -201,6 +220,7 @@ pub fn Model.advance(edit self) -> Set<Told> {
     track.told_at = @now
     if event == "resolved" {
       track.informed.clear()
+      track.spells.clear()
       track.is_acknowledged = false
     }
   }

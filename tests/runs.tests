@@ -264,7 +264,7 @@ fn draw_policy(edit rng: random.Rng, takes: Pattern) -> Policy {
     pending: rng.below(3),
     flapping: if rng.below(4) > 0 { flapping } else { none },
     group_by: draw_keys(edit rng),
-    group_wait: rng.below(3),
+    group_wait: rng.below(5),
     first_told: draw_people(edit rng),
     ladder: List.filled_by(rng.below(4), _ => Rung {
       wait: 1 + rng.below(3),
