@@ -3,7 +3,6 @@
 ## Open questions about the spec
 - **Does an unmuted alert that clears and fires again before its resolution has gone out get that resolution?** The spec only says so for a muted one. Here it doesn't: an episode ends when its resolution is handed over, so nobody is told "resolved" of something that is firing. It can happen during a group's wait, or between two calls of `advance`. If the episode was acknowledged, nobody hears of the second fault at all. The alternative is to resolve it and then announce a new episode.
 - **What is a caller who calls late owed?** Here, what is true at the time of the call. An alert that fired and cleared between two calls of `advance` is never announced, and an overdue escalation moves up one step, not several.
-- **Should an alert that clears during its group's wait be announced?** Here it isn't, and each clear restarts the wait. So under a rule with no `flap`, a fault that clears for a second in every `group_wait` is never heard, though it inhibits others whenever it fires. The alternative is to announce whatever has waited out its pending period, and then resolve it.
 - **Does an alert that has cleared still complete a circle?** Here it does, until its resolution has gone out. If A inhibits B, B inhibits C and C inhibits A, then while a silence holds C's resolution, B is heard although A is firing. The alternative is to count it only for its own resolution.
 - **Should a time far in the future be refused?** Here it's believed, and every earlier one is then refused, so one bad timestamp stops the manager for good. The alternative is a limit on a step forward, which the caller would set.
 - **Which state is a flapping alert held in?** Here, always firing, since holding it clear could hide a fault for as long as it flaps.
@@ -18,9 +17,12 @@
 5. An alert escalates until someone acknowledges it, and never after.
 6. Advancing twice to the same time tells me nothing new, and if I call when I'm told to, nothing is late.
 7. Alerts that inhibit each other in a circle never hide a fault from me.
+8. Breaks that are shorter than the group's wait never put off an announcement. Once that wait has run from when the alert first counted as firing, it's due whenever it counts and isn't muted.
+9. I'm never told of an alert that isn't counting as firing, except by its resolution.
 
 ## Other rules
 - Only the clears of an alert that counts as firing count toward a flap. A blip that's shorter than the pending period doesn't, unless the alert's episode is open or it's flapping already.
+- An alert that clears before it's announced is remembered until its break has lasted `group_wait`. `next_due` asks for a call then, which says nothing of the alert and lets it be forgotten.
 - An alert that lacks a `group_by` label is grouped with the others that lack it. Alerts of different rules never share a group.
 - A notification holds a group's news, and not the alerts of which there's nothing new to say. The order of notifications, and of their notices, is the same on every run but means nothing.
 - An escalation or a reminder doesn't wait for its group, and takes the group's waiting news with it.

@@ -63,7 +63,8 @@ demo/main.stet is a night at a cold store, with a silence, an inhibition and a f
 - **Matching.** An alert is its set of labels, and follows the first rule whose matchers all accept it. A `Matcher` asks that a label be `:one_of` some values, be `:none_of` them, `:starts_with` a prefix, or be `:present` or `:absent`. Only `:none_of` and `:absent` accept a missing label. Text is compared exactly, and an empty list of matchers accepts everything.
 - **Pending.** An alert counts as firing once it has fired for `pending` without a break.
 - **Flapping.** If a firing alert clears `clears` times in less than `window`, it's held as firing until its reports have gone unchanged for `calm`.
-- **Grouping.** A rule's alerts that agree on the `group_by` labels share notifications. An announcement or a resolution waits up to `group_wait` for the others, and is dropped if its alert changes back in that time. Give a rule a `flap` if its alerts may keep doing so.
+- **Grouping.** A rule's alerts that agree on the `group_by` labels share notifications. An announcement or a resolution waits up to `group_wait` for the others. A resolution's wait begins when its alert last began to count as clear, and an announcement's when it first counts as firing.
+- **Breaks.** A break runs from when an alert stops counting as firing until it counts again, so it includes any new pending period. Breaks that are shorter than `group_wait` don't restart the wait for an announcement, however many there are, even under a mute. A longer one does, as does one of exactly `group_wait`, or a resolution. During a break the alert isn't announced and hurries nobody. If its wait ran out meanwhile, it's due as soon as it counts again. A notice's `since` is when the alert last began to count as firing, or as clear.
 - **Escalation.** Each step goes out `after` the one before it did. After the last, `remind_every` reminds everyone who was told. Without it, nothing more is said until the resolution.
 - **Episodes.** An episode runs from an announcement to its resolution, which goes to everyone who was told. If the alert fires again before that has gone out, the episode continues, with no new pending period.
 - **Inhibition.** An `Inhibition { source, target, equal }` mutes each target while a source counts as firing, if both have the `equal` labels and agree on them. Alerts that inhibit each other in a circle don't mute each other, so all of them are heard. They still mute alerts outside the circle, and can be muted from outside it. An alert that has cleared inhibits nothing, but completes a circle until its resolution has gone out.

@@ -25,3 +25,15 @@ test "an alert that can't flap is forgotten with its resolution" {
 
   expect manager.alerts.is_empty()
 }
+
+test "an alert that was never announced is forgotten once its break is no longer short" {
+  start = Moment.epoch()
+  var manager = Manager.new([Rule<Text> { name: "all", group_wait: 30s, notify: ["ann"] }], start)
+  disk = Labels.of([("name", "disk")])
+  manager.report(disk, :firing, start)
+  manager.report(disk, :clear, start + 10s)
+  expect manager.advance(start + 40s - 1us).is_empty() and manager.alerts.keys() == [disk]
+  expect manager.next_due == start + 40s
+  expect manager.advance(start + 40s).is_empty()
+  expect manager.alerts.is_empty() and manager.next_due is none
+}

@@ -2,8 +2,9 @@
 
 import ./inhibition { Role }
 import ./labels { Labels, parts_tell_agreement }
-import ./rules { Rule }
+import ./rules { Delay, Rule }
 import ./signal { Signal }
+import ./wait { Wait, next_wait }
 
 // An episode runs from an alert's announcement to its resolution. A manager never reuses an id.
 pub type EpisodeId = distinct Int
@@ -84,6 +85,9 @@ pub type Alert {
   pub readonly group: Group,
   pub readonly role: Role,
   pub readonly signal: Signal,
+  pub readonly group_wait: Delay,
+  // The latest wait for an announcement, until it has been made.
+  pub readonly wait: Wait? = none,
   pub readonly episode: Episode? = none,
 }
   claim @episode is none or @signal.phase is not :pending
@@ -94,6 +98,7 @@ pub spec fn Alert.follows<R: Owned>(self, rules: [Rule<R>]) -> Bool {
     and rules.get(@group.rule) is some(rule)
     and @signal.pending == rule.pending
     and @signal.flap == rule.flap
+    and @group_wait == rule.group_wait
     and (@episode?.level else 0) <= rule.escalations.size
 }
 
@@ -105,13 +110,14 @@ pub fn Alert.new<R: Owned>(
   now: Moment,
 ) -> Alert {
   group = Group { rule: rule_position, labels: labels.only(rule.group_by) }
-  Alert { labels, group, role, signal: Signal.new(rule.pending, rule.flap, now) }
+  signal = Signal.new(rule.pending, rule.flap, now)
+  Alert { labels, group, role, signal, group_wait: rule.group_wait }
 }
 
 pub fn Alert.fire(edit self, now: Moment) {
   spec was = old @signal
 
-  claim identical(self, Alert { ..old self, signal: @signal })
+  claim identical(self, Alert { ..old self, signal: @signal, wait: @wait })
   claim if was.is_sound(now) {
     every at: Moment {
       at < now
@@ -123,12 +129,31 @@ pub fn Alert.fire(edit self, now: Moment) {
     }
   }
 
+  @catch_up(now)
   @signal.fire(@episode is not none, now)
+  @update_wait()
 }
 
-pub fn Alert.clear(edit self, now: Moment) { @signal.clear(now) }
+pub fn Alert.clear(edit self, now: Moment) {
+  @catch_up(now)
+  @signal.clear(now)
+  @update_wait()
+}
 
-pub fn Alert.catch_up(edit self, now: Moment) { @signal.catch_up(now) }
+pub fn Alert.catch_up(edit self, now: Moment) {
+  @signal.catch_up(now)
+  @update_wait()
+}
+
+// The wait has to see each change of the signal, so a report catches up before it makes its own.
+fn Alert.update_wait(edit self) {
+  if @episode is none {
+    @wait = next_wait(@wait, @signal.is_firing(), @signal.since, @group_wait)
+  }
+}
+
+// Returns when an announcement or a resolution began to wait for the rest of its group.
+fn Alert.waiting_since(self) -> Moment { @wait?.began else @signal.since }
 
 pub fn Alert.acknowledge(edit self) {
   if edit @episode is some(episode) { episode.is_acknowledged = true }
@@ -196,7 +221,7 @@ pub fn Alert.is_overdue<R: Owned>(self, rule: Rule<R>, now: Moment) -> Bool {
 
   event = @news(rule, now) else return false
   match event {
-    :announced | :resolved => now - @signal.since >= rule.group_wait
+    :announced | :resolved => now - @waiting_since() >= rule.group_wait
     :escalated | :reminded => true
   }
 }
@@ -223,7 +248,12 @@ pub fn Alert.next_due<R: Owned>(self, rule: Rule<R>, now: Moment) -> Moment? {
   claim is_before(now, result)
 
   due = upcoming(none, @signal.next_change(), now)
-  if @news(rule, now) is not none { return upcoming(due, @signal.since + rule.group_wait, now) }
+  if @news(rule, now) is not none {
+    return upcoming(due, @waiting_since() + rule.group_wait, now)
+  }
+
+  // If a break outlasts the group's wait, the alert may be forgotten then.
+  if @wait?.break_began is some(stopped) { return upcoming(due, stopped + rule.group_wait, now) }
   episode = @episode else return due
   if episode.is_acknowledged { return due }
   upcoming(due, rule.patience(episode.level).map(patience => episode.told_at + patience), now)
@@ -266,13 +296,14 @@ pub fn Alert.tell<R: Owned>(
 
   // Asking again at the same time brings nothing.
   claim @news(rule, now) is none
-  claim identical(self, Alert { ..old self, episode: @episode })
+  claim identical(self, Alert { ..old self, wait: @wait, episode: @episode })
 
   event = try @news(rule, now)
   var episode = @episode else Episode { id: unused_id, told_at: now }
   episode.told_at = now
   if event is :escalated { episode.level += 1 }
   @episode = if event is :resolved { none } else { episode }
+  @wait = none
 
   Notice {
     labels: @labels,
@@ -285,4 +316,8 @@ pub fn Alert.tell<R: Owned>(
 }
 
 // Whether forgetting this alert would make no difference.
-pub fn Alert.is_idle(self, now: Moment) -> Bool { @episode is none and @signal.is_at_rest(now) }
+pub fn Alert.is_idle(self, now: Moment) -> Bool {
+  @episode is none
+    and @signal.is_at_rest(now)
+    and (@wait is not some(wait) or wait.has_lapsed(@group_wait, now))
+}

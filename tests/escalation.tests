@@ -92,7 +92,8 @@ test "nothing is due for an acknowledged alert" {
   expect desk.acknowledge(1)
   desk.fire("fan", 2m)
   desk.clear("fan", 2m)
-  expect desk.advance(2m) == [] and desk.next_due() is none
+  expect desk.advance(2m) == [] and desk.next_due() == 3m  // That's when fan is forgotten.
+  expect desk.advance(3m) == [] and desk.next_due() is none
 }
 
 test "an acknowledgement outlasts a clear that's shorter than the group's wait" {

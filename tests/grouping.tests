@@ -31,7 +31,8 @@ test "an alert that clears while its group waits is neither announced nor resolv
   var desk = site_desk()
   desk.fire("disk site=oslo", 0s)
   desk.clear("disk site=oslo", 29s)
-  expect desk.advance(30s) == [] and desk.next_due() is none
+  expect desk.advance(30s) == [] and desk.next_due() == 59s
+  expect desk.advance(59s) == [] and desk.next_due() is none
 }
 
 test "alerts without the label are a group of their own" {

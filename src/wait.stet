@@ -1,0 +1,25 @@
+// Times the wait for an alert's announcement, which runs on through short breaks in its firing.
+
+import ./rules { Delay }
+
+// `break_began` is when the alert stopped counting as firing, or none while it counts.
+pub data Wait { began: Moment, break_began: Moment? = none }
+
+// Whether a break has gone on for so long by `now` that the next wait begins afresh.
+pub fn Wait.has_lapsed(self, group_wait: Delay, now: Moment) -> Bool {
+  @break_began is some(stopped) and now - stopped >= group_wait
+}
+
+// Returns what becomes of a wait, once its alert has counted as firing, or has not, since `since`.
+// A break that has begun keeps its start, so a new pending period is part of it.
+pub fn next_wait(wait: Wait?, is_firing: Bool, since: Moment, group_wait: Delay) -> Wait? {
+  if not is_firing {
+    return wait.map(it => Wait { ..it, break_began: it.break_began else since })
+  }
+
+  if wait is some(earlier) and not earlier.has_lapsed(group_wait, since) {
+    Wait { began: earlier.began }
+  } else {
+    Wait { began: since }
+  }
+}
