@@ -82,6 +82,7 @@ These are proved, for any rules, labels and times:
 - **Circles hide nothing.** Alerts of one circle don't mute each other, and if any alert is firing, at least one firing alert isn't inhibited.
 - **Each alert follows the first rule that matches it,** in its times, its group, its recipients and the name on its notifications. Alerts share a group, or meet an inhibition's `equal`, only if they agree on every one of those labels.
 - **Reports.** An alert counts as firing once it has waited out its pending period, and no sooner unless it counts already or its episode is open. A repeated report restarts no wait. After a clear it counts only while it flaps.
+- **Short breaks never put off an announcement.** Its wait begins when the alert counts as firing, unless one is still running. Only a break of `group_wait` or longer, or the announcement itself, ends it, and `advance` doesn't otherwise move or forget it. Once it has run, the alert is due whenever it counts.
 - **Flaps.** One starts exactly when a firing alert's clear makes enough of them within the window, and no clear is forgotten sooner. It holds the alert until that has been calm for long enough, and a notice's `is_flapping` says whether it does.
 - **Episodes.** Only a firing alert with no open episode is announced, and only an open episode that no longer fires is resolved. None opens, escalates or closes without a notice, and no id is used again.
 - **Escalation.** An episode goes up one step at a time, each `after` the one before, and then reminds. `acknowledge` marks just the episodes that it's given, and those never escalate or remind again.

@@ -5,13 +5,16 @@ pub module
 
 part src/terms, src/proofs/manager
 
-import ./src/alert { Alert, Episode, Group, groups_tell_sharing, is_before, share_group, upcoming }
+import ./src/alert {
+  Alert, Episode, Group, deadline_is_kept, groups_tell_sharing, is_before, share_group, upcoming,
+}
 import ./src/circles { Path }
 import ./src/inhibition { Member, Role, find_inhibited, has_chain, is_chain, roles_tell_inhibition }
 import ./src/labels
 import ./src/notification { Bulletin, address, are_headed, is_delivered, mentions }
 import ./src/rules
 import ./src/silence
+import ./src/wait { Wait, wait_after }
 
 pub type Label = labels.Label
 pub type Labels = labels.Labels
@@ -189,7 +192,7 @@ pub fn Manager.report(edit self, labels: Labels, report: Report, now: Moment)
     hold.changed_at == now or ((old @alerts).get(labels) is some(was) and was.signal.is_held(now))
   }
 
-  // Only a change restarts its group's wait, or a flap's calm.
+  // Only a change restarts a resolution's wait, or a flap's calm.
   claim if succeeds and @alerts.get(labels) is some(alert) {
     if (old @alerts).get(labels) is some(was) {
       alert.signal.keeps_time(was.signal, now)
@@ -200,6 +203,20 @@ pub fn Manager.report(edit self, labels: Labels, report: Report, now: Moment)
     }
   }
 
+  // An announcement's wait begins when the alert counts as firing, unless one is still running.
+  claim if succeeds and episode_of(@alerts, labels) is none and @rule_for(labels) is some(rule) {
+    before = wait_of(old @alerts, labels, now)
+    wait_of(@alerts, labels, now)
+      == wait_after(before, is_firing(@alerts, labels, now), now, now, rule.group_wait)
+  }
+
+  // A short break never puts off an announcement: it's due if its wait has run and it counts.
+  claim if succeeds
+      and wait_of(old @alerts, labels, now) is some(wait)
+      and @rule_for(labels) is some(rule) {
+    @alerts.get(labels) is some(alert) and alert.keeps_deadline(wait, rule, now)
+  }
+
   if now < @now { fail TimeWentBack { latest: @now } }
   @admit(labels, report)
   @move_to(now)
@@ -208,12 +225,17 @@ pub fn Manager.report(edit self, labels: Labels, report: Report, now: Moment)
   prove (old self).rule_for(labels) is some(rule)
     and alert.signal.pending == rule.pending
     and alert.signal.flap == rule.flap
+    and alert.group_wait == rule.group_wait
+  prove alert.wait_at(now) == wait_of(old @alerts, labels, now)
+  spec was = alert
   phase = alert.signal.phase
   match report {
     :firing => alert.fire(now)
     :clear => alert.clear(now)
   }
 
+  prove alert.continues_wait(was, now)
+  proof deadline_is_kept(alert, was, @rules[alert.group.rule], now)
   if alert.signal.phase != phase { @next_due = now }
   prove @next_due == now or identical(@alerts, admitted)
 }
@@ -392,6 +414,17 @@ pub fn Manager.advance(edit self, now: Moment) -> List<Notification<R>> fails Ti
     every at: Moment { at < now or counts_alike(@alerts, old @alerts, key, at) }
   }
 
+  // Nor does it move or forget the wait for an announcement, which only a notice ends.
+  claim if succeeds {
+    every key: Labels {
+      every at: Moment {
+        at < now
+          or wait_of(@alerts, key, at)
+            == if is_told(result, key) { none } else { wait_of(old @alerts, key, at) }
+      }
+    }
+  }
+
   // A notice goes once to each of the people that its own rule names, under that rule's heading.
   claim if succeeds { are_headed(result, @rules) }
   claim if succeeds {
@@ -437,6 +470,12 @@ fn Manager.catch_up(edit self) {
   claim identical(self, Manager { ..old self, alerts: @alerts })
   claim are_caught_up(@alerts, @now) and are_alike(@alerts, old @alerts, @now)
   claim every key: Labels {
+    every at: Moment {
+      at < @now or wait_of(@alerts, key, at) == wait_of(old @alerts, key, at)
+    }
+  }
+
+  claim every key: Labels {
     is_inhibited(@alerts, @inhibitions, key, @now)
       == is_inhibited(old @alerts, @inhibitions, key, @now)
   }
@@ -453,6 +492,14 @@ fn Manager.announce(edit self) -> List<Notification<R>> {
   claim are_caught_up(@alerts, @now) and is_quiet(@alerts, @rules, @inhibitions, @silences, @now)
   claim identical(self, Manager { ..old self, alerts: @alerts, episode_count: @episode_count })
   claim have_same_signals(@alerts, old @alerts)
+  claim every key: Labels {
+    every at: Moment {
+      at < @now
+        or wait_of(@alerts, key, at)
+          == if is_told(result, key) { none } else { wait_of(old @alerts, key, at) }
+    }
+  }
+
   claim are_headed(result, @rules)
   claim @episode_count >= old @episode_count
   claim have_new_ids(result, old @episode_count, @episode_count)
@@ -474,6 +521,7 @@ fn Manager.announce(edit self) -> List<Notification<R>> {
   is_ready = @find_ready()
   bulletins = @tell(is_ready)
   proof falls_quiet(old self, @alerts)
+  proof ends_waits(old self, @alerts)
   notifications = address(bulletins, @rules)
 
   prove every key: Labels {
@@ -493,6 +541,12 @@ fn Manager.forget_idle(edit self) {
   claim every key: Labels { episode_of(@alerts, key) == episode_of(old @alerts, key) }
   claim every key: Labels {
     every at: Moment { at < @now or counts_alike(@alerts, old @alerts, key, at) }
+  }
+
+  claim every key: Labels {
+    every at: Moment {
+      at < @now or wait_of(@alerts, key, at) == wait_of(old @alerts, key, at)
+    }
   }
 
   claim every key, alert in @alerts { identical((old @alerts).get(key), alert) }

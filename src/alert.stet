@@ -4,7 +4,7 @@ import ./inhibition { Role }
 import ./labels { Labels, parts_tell_agreement }
 import ./rules { Delay, Rule }
 import ./signal { Signal }
-import ./wait { Wait, next_wait }
+import ./wait { Wait, next_wait, wait_after }
 
 // An episode runs from an alert's announcement to its resolution. A manager never reuses an id.
 pub type EpisodeId = distinct Int
@@ -91,6 +91,7 @@ pub type Alert {
   pub readonly episode: Episode? = none,
 }
   claim @episode is none or @signal.phase is not :pending
+  claim @episode is none or @wait is none
 
 // Whether the alert is timed and grouped by the first of the rules that matches it.
 pub spec fn Alert.follows<R: Owned>(self, rules: [Rule<R>]) -> Bool {
@@ -99,7 +100,19 @@ pub spec fn Alert.follows<R: Owned>(self, rules: [Rule<R>]) -> Bool {
     and @signal.pending == rule.pending
     and @signal.flap == rule.flap
     and @group_wait == rule.group_wait
+    and @is_wait_current()
     and (@episode?.level else 0) <= rule.escalations.size
+}
+
+// Whether its wait has seen the latest change of its signal.
+pub spec fn Alert.is_wait_current(self) -> Bool {
+  (@wait is some(wait) and wait.break_began is none) == (@episode is none and @signal.is_firing())
+}
+
+// The wait for its announcement that's running at `now`, if nothing more is reported.
+pub spec fn Alert.wait_at(self, now: Moment) -> Wait? {
+  if @episode is not none { return none }
+  wait_after(@wait, @signal.will_fire(now), @signal.since_at(now), now, @group_wait)
 }
 
 pub fn Alert.new<R: Owned>(
@@ -112,6 +125,12 @@ pub fn Alert.new<R: Owned>(
   group = Group { rule: rule_position, labels: labels.only(rule.group_by) }
   signal = Signal.new(rule.pending, rule.flap, now)
   Alert { labels, group, role, signal, group_wait: rule.group_wait }
+}
+
+// Whether a report at `now` has done to the wait of `was` just what a change then should.
+pub spec fn Alert.continues_wait(self, was: Alert, now: Moment) -> Bool {
+  @episode is not none
+    or @wait_at(now) == wait_after(was.wait_at(now), @signal.will_fire(now), now, now, @group_wait)
 }
 
 pub fn Alert.fire(edit self, now: Moment) {
@@ -129,18 +148,42 @@ pub fn Alert.fire(edit self, now: Moment) {
     }
   }
 
+  claim every at: Moment {
+    at < now or @signal.recent_clears(at) == was.recent_clears(at)
+  }
+
+  claim if was.is_sound(now) and (old self).is_wait_current() { @continues_wait(old self, now) }
+
   @catch_up(now)
   @signal.fire(@episode is not none, now)
   @update_wait()
 }
 
 pub fn Alert.clear(edit self, now: Moment) {
+  spec was = old @signal
+
+  claim if was.is_sound(now) {
+    if was.counts_clear(now) {
+      @signal.adds_clear(was, now)
+    } else {
+      every at: Moment {
+        at < now or @signal.recent_clears(at) == was.recent_clears(at)
+      }
+    }
+  }
+
+  claim if was.is_sound(now) and (old self).is_wait_current() { @continues_wait(old self, now) }
+
   @catch_up(now)
   @signal.clear(now)
   @update_wait()
 }
 
 pub fn Alert.catch_up(edit self, now: Moment) {
+  claim if (old self).is_wait_current() {
+    every at: Moment { at < now or @wait_at(at) == (old self).wait_at(at) }
+  }
+
   @signal.catch_up(now)
   @update_wait()
 }
@@ -177,8 +220,31 @@ pub spec fn Alert.owes<R: Owned>(self, rule: Rule<R>, now: Moment) -> Event? {
 
 // Whether what is owed has waited as long as it may for the rest of its group.
 pub spec fn Alert.is_due<R: Owned>(self, rule: Rule<R>, now: Moment) -> Bool {
-  @owes(rule, now) is some(event)
-    and (event is :escalated | :reminded or now - @signal.since_at(now) >= rule.group_wait)
+  event = @owes(rule, now) else return false
+  match event {
+    :announced => @wait_at(now) is some(wait) and now - wait.began >= rule.group_wait
+    :resolved => now - @signal.since_at(now) >= rule.group_wait
+    :escalated | :reminded => true
+  }
+}
+
+// Whether the alert will be due whenever it counts as firing and `wait` has run, provided that the
+// break that it was in at `now`, or began then, turns out to be short.
+pub spec fn Alert.keeps_deadline<R: Owned>(self, wait: Wait, rule: Rule<R>, now: Moment) -> Bool {
+  opaque
+
+  every at: Moment {
+    is_short = @signal.since_at(at) - (wait.break_began else now) < rule.group_wait
+    has_run = at >= now and at - wait.began >= rule.group_wait
+    not (@signal.will_fire(at) and is_short and has_run) or @is_due(rule, at)
+  }
+}
+
+pub proof fn deadline_is_kept<R: Owned>(alert: Alert, was: Alert, rule: Rule<R>, now: Moment) {
+  require alert.continues_wait(was, now), alert.episode == was.episode
+  require alert.is_wait_current(), alert.group_wait == was.group_wait == rule.group_wait
+
+  claim if was.wait_at(now) is some(wait) { alert.keeps_deadline(wait, rule, now) }
 }
 
 // Whether the notice says what is owed, and `after` records that it went out at `now`.
@@ -217,7 +283,7 @@ pub fn Alert.news<R: Owned>(self, rule: Rule<R>, now: Moment) -> Event? {
 
 // Whether there's news that can't wait any longer for the rest of its group.
 pub fn Alert.is_overdue<R: Owned>(self, rule: Rule<R>, now: Moment) -> Bool {
-  claim if @signal.is_caught_up(now) { result == @is_due(rule, now) }
+  claim if @signal.is_caught_up(now) and @is_wait_current() { result == @is_due(rule, now) }
 
   event = @news(rule, now) else return false
   match event {
@@ -239,7 +305,7 @@ pub spec fn is_before(at: Moment, deadline: Moment?) -> Bool {
 
 // Returns the first time after `now` at which this alert may need attention.
 pub fn Alert.next_due<R: Owned>(self, rule: Rule<R>, now: Moment) -> Moment? {
-  claim if @signal.is_caught_up(now) {
+  claim if @signal.is_caught_up(now) and @is_wait_current() {
     every at: Moment {
       if now <= at and is_before(at, result) { @is_unchanged(rule, now, at) }
     }
@@ -293,6 +359,9 @@ pub fn Alert.tell<R: Owned>(
   claim if @signal.is_caught_up(now) and result is some(notice) {
     (old self).is_told_by(notice, @episode, rule, now)
   }
+
+  // Whatever is told, no wait is carried over to a later announcement.
+  claim @wait == if result is none { old @wait } else { none }
 
   // Asking again at the same time brings nothing.
   claim @news(rule, now) is none

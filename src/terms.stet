@@ -25,6 +25,11 @@ spec fn recent_clears(alerts: Alerts, labels: Labels, at: Moment) -> Int {
   if alerts.get(labels) is some(alert) { alert.signal.recent_clears(at) } else { 0 }
 }
 
+// The wait for an alert's announcement that's running at `at`, if nothing more is reported.
+spec fn wait_of(alerts: Alerts, labels: Labels, at: Moment) -> Wait? {
+  (try alerts.get(labels)).wait_at(at)
+}
+
 spec fn counts_alike(alerts: Alerts, was: Alerts, labels: Labels, at: Moment) -> Bool {
   is_firing(alerts, labels, at) == is_firing(was, labels, at)
     and is_flapping(alerts, labels, at) == is_flapping(was, labels, at)
@@ -162,11 +167,15 @@ spec fn has_told<R: Owned>(
     and alert.is_told_by(notice, episode_of(alerts, notice.labels), rule, now)
 }
 
-// Whether these are the same alerts, with at most their episodes changed.
+// Whether these are the same alerts, with at most their episodes changed, and their waits
+// ended by that.
 spec fn have_same_signals(alerts: Alerts, was: Alerts) -> Bool {
   alerts.keys() == was.keys() and every at in 0..alerts.size {
     (alert, before) = (alerts.value_at(at), was.value_at(at))
-    alert.group == before.group and identical(alert.signal, before.signal)
+    alert.group == before.group
+      and identical(alert.signal, before.signal)
+      and alert.group_wait == before.group_wait
+      and alert.wait == if alert.episode == before.episode { before.wait } else { none }
   }
 }
 

@@ -23,3 +23,22 @@ pub fn next_wait(wait: Wait?, is_firing: Bool, since: Moment, group_wait: Delay)
     Wait { began: since }
   }
 }
+
+// The wait that's running at `now`, if `wait` was and the alert has counted as firing, or has not,
+// from `since` until then.
+pub spec fn wait_after(
+  wait: Wait?,
+  is_firing: Bool,
+  since: Moment,
+  now: Moment,
+  group_wait: Delay,
+) -> Wait? {
+  earlier = wait else return if is_firing { Wait { began: since } } else { none }
+  if is_firing {
+    is_short = earlier.break_began is not some(stopped) or since - stopped < group_wait
+    Wait { began: if is_short { earlier.began } else { since } }
+  } else {
+    stopped = earlier.break_began else since
+    if now - stopped < group_wait { Wait { ..earlier, break_began: stopped } } else { none }
+  }
+}

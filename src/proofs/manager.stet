@@ -7,14 +7,18 @@ spec fn are_caught_up(alerts: Alerts, now: Moment) -> Bool {
   every _, alert in alerts { alert.signal.is_caught_up(now) }
 }
 
-// Whether the same alerts have the same episodes, and count alike from `now` on.
+// Whether the same alerts have the same episodes, and count and wait alike from `now` on.
 spec fn are_alike(alerts: Alerts, was: Alerts, now: Moment) -> Bool {
   alerts.keys() == was.keys() and every key, alert in alerts {
     was.get(key) is some(before)
       and alert.group == before.group
       and alert.episode == before.episode
       and alert.signal.since_at(now) == before.signal.since_at(now)
-      and every at: Moment { at < now or alert.signal.counts_like(before.signal, at) }
+      and every at: Moment {
+        at < now
+          or (alert.signal.counts_like(before.signal, at)
+            and alert.wait_at(at) == before.wait_at(at))
+      }
   }
 }
 
@@ -253,6 +257,30 @@ proof fn falls_quiet<R: Owned + Copy + Equal>(manager: Manager<R>, after: Alerts
 
   stays_inhibited(before, after, manager.inhibitions, now, now)
   urgent_is_ready(manager, now)
+}
+
+// Telling the ready alerts ends their waits, and no others.
+proof fn ends_waits<R: Owned + Copy + Equal>(manager: Manager<R>, after: Alerts) {
+  spec before = manager.alerts
+  spec now = manager.now
+
+  require have_same_signals(after, before), are_caught_up(before, now)
+  require every at in 0..after.size {
+    is_settled(
+      after.value_at(at),
+      before.value_at(at),
+      manager.is_ready(before.key_at(at), now),
+      manager.rules,
+      now,
+    )
+  }
+
+  claim every key: Labels {
+    every at: Moment {
+      wait_of(after, key, at)
+        == if manager.is_ready(key, now) { none } else { wait_of(before, key, at) }
+    }
+  }
 }
 
 proof fn urgent_is_ready<R: Owned + Copy + Equal>(manager: Manager<R>, now: Moment) {
