@@ -69,6 +69,10 @@ demo/main.stet is a night at a cold store, with a silence, an inhibition and a f
 - **Episodes.** An episode runs from an announcement to its resolution, which goes to everyone who was told. If the alert fires again before that has gone out, the episode continues, with no new pending period.
 - **Inhibition.** An `Inhibition { source, target, equal }` mutes each target while a source counts as firing, if both have the `equal` labels and agree on them. Alerts that inhibit each other in a circle don't mute each other, so all of them are heard. They still mute alerts outside the circle, and can be muted from outside it. An alert that has cleared inhibits nothing, but completes a circle until its resolution has gone out.
 
+Some faults that come and go are still never announced:
+- **One that never fires for the whole of `pending`.** Only a shorter `pending` helps, since such blips don't count toward a flap.
+- **One that always stops before its wait has run, and then has a break of `group_wait` or longer,** such as 10 s of firing in every minute under a wait of 30 s. If `pending` is as long as `group_wait`, every break is that long. Such a fault inhibits others whenever it counts, but is heard only if its group's other news goes out just then. To hear of it, make `group_wait` shorter than the time for which it counts. Or give the rule a `flap` whose `window` is long enough to hold `clears` of its clears, and whose `calm` is longer than `group_wait`.
+
 A manager lives in memory and keeps the rules that it was made with. A new one knows nothing of an old one's episodes, so after a restart it announces what you report as firing, and doesn't resolve what cleared in between. Its ids start again from 1, so don't pass it an id from an old one.
 
 `report` takes about a microsecond, and `advance` returns at once if nothing is due. Otherwise it looks at every alert, as `acknowledge` does, so call it once after a batch of reports. With 100,000 alerts that all have news, and 100 silences, it takes about 0.2 s. Alerts that fire at different times fall due at different times, and calling at each of those is quadratic: 10,000 alerts a millisecond apart take about 8 s. Pass the real time, or round `next_due` up to a second, and one call covers many.

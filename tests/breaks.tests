@@ -163,6 +163,26 @@ test "a resolution waits from the latest clear" {
   expect caller.finish() == ["30: announced disk #1 since 20", "91: resolved disk #1 since 61"]
 }
 
+// Returns the first thing that's heard of a fault that fires for 10 s in every minute.
+fn first_news_of_brief_fault(take caller: Caller) -> Text? {
+  for minute in 0..60 { caller.alternate([minute * 1m, minute * 1m + 10s]) }
+  caller.finish().first()
+}
+
+test "a brief fault with long breaks is only heard with a shorter wait, or a flap" {
+  flap = Flap { clears: 2, window: 5m, calm: 31s }
+  expect first_news_of_brief_fault(Caller()) is none
+  expect first_news_of_brief_fault(Caller(9s)) == "9: announced disk #1 since 0"
+  expect first_news_of_brief_fault(Caller(flap: flap)) == "90: announced disk #1 since 60"
+  expect first_news_of_brief_fault(Caller(0s, pending: 11s, flap: flap)) is none
+}
+
+test "a pending period as long as the group's wait makes every break a long one" {
+  var caller = Caller(pending: 30s)
+  for round in 0..60 { caller.alternate([round * 55s, round * 55s + 54s]) }
+  expect caller.finish() == []
+}
+
 // This knows nothing of how a wait is kept. It lists the seconds at which the alert counts, and
 // looks for the first of them that's late enough.
 test "no run of short breaks puts off an announcement" {
