@@ -1,14 +1,5 @@
 # Notes
 
-## Open questions about the spec
-- **Does an unmuted alert that clears and fires again before its resolution has gone out get that resolution?** The spec only says so for a muted one. Here it doesn't: an episode ends when its resolution is handed over, so nobody is told "resolved" of something that is firing. It can happen during a group's wait, or between two calls of `advance`. If the episode was acknowledged, nobody hears of the second fault at all. The alternative is to resolve it and then announce a new episode.
-- **What is a caller who calls late owed?** Here, what is true at the time of the call. An alert that fired and cleared between two calls of `advance` is never announced, and an overdue escalation moves up one step, not several.
-- **Does an alert that has cleared still complete a circle?** Here it does, until its resolution has gone out. If A inhibits B, B inhibits C and C inhibits A, then while a silence holds C's resolution, B is heard although A is firing. The alternative is to count it only for its own resolution.
-- **Should a time far in the future be refused?** Here it's believed, and every earlier one is then refused, so one bad timestamp stops the manager for good. The alternative is a limit on a step forward, which the caller would set.
-- **Which state is a flapping alert held in?** Here, always firing, since holding it clear could hide a fault for as long as it flaps.
-- **Does an alert that is itself muted still inhibit others?** Here it does, so that silencing a known outage doesn't set off everything behind it.
-- **Should a manager outlive its process, or take new rules?** The spec asks for neither, so it does neither, and rule 2 holds for the life of one manager. Each manager numbers its episodes and silences from 1, so an acknowledgement from before a restart can stop another alert from escalating. The alternative is to let the caller say where ids start.
-
 ## Rules that must always hold
 1. I never hear of an alert while it's silenced or inhibited, even as part of a group.
 2. If I was told of an alert, I get exactly one resolution, once it has cleared and isn't muted. If I wasn't told, I get none.
@@ -26,7 +17,9 @@
 - An alert that lacks a `group_by` label is grouped with the others that lack it. Alerts of different rules never share a group.
 - A notification holds a group's news, and not the alerts of which there's nothing new to say. The order of notifications, and of their notices, is the same on every run but means nothing.
 - An escalation or a reminder doesn't wait for its group, and takes the group's waiting news with it.
-- An acknowledgement lasts for its whole episode, and doesn't touch a later one of the same alert.
+- An acknowledgement lasts for its whole episode, and doesn't touch a later one of the same alert. So it still holds if the alert clears and fires again before its resolution has gone out, muted or not.
+- A late caller hears what is true at the time of the call. An alert that fired and cleared between two calls of `advance` isn't announced, and an overdue escalation moves up one step, not several.
+- An alert that is itself muted still inhibits others.
 - A flapping alert goes on escalating.
 - Pending periods, flaps and escalation times all run on under a mute. When it lifts, whatever is overdue goes out at once.
 - A resolution waits for any mute that covers its alert, even one that began after the alert cleared.
