@@ -64,7 +64,7 @@ demo/main.stet is a night at a cold store, with a silence, an inhibition and a f
 - **Pending.** An alert counts as firing once it has fired for `pending` without a break.
 - **Flapping.** If a firing alert clears `clears` times in less than `window`, it's held as firing until its reports have gone unchanged for `calm`.
 - **Grouping.** A rule's alerts that agree on the `group_by` labels share notifications. An announcement or a resolution waits up to `group_wait` for the others. A resolution's wait begins when its alert last began to count as clear, and an announcement's when it first counts as firing.
-- **Breaks.** A break runs from when an alert stops counting as firing until it counts again, so it includes any new pending period. Breaks that are shorter than `group_wait` don't restart the wait for an announcement, however many there are, even under a mute. A longer one does, as does one of exactly `group_wait`, or a resolution. During a break the alert isn't announced and hurries nobody. If its wait ran out meanwhile, it's due as soon as it counts again. A notice's `since` is when the alert last began to count as firing, or as clear.
+- **Breaks.** A break runs from when an alert stops counting as firing until it counts again, so it includes any new pending period. Breaks that are shorter than `group_wait` don't restart the wait for an announcement, however many there are, even under a mute. A longer one does, as does one of exactly `group_wait`, or a resolution. During a break the alert isn't announced and hurries nobody. If its wait ran out meanwhile, it's due as soon as it counts again, and if it never does, nothing is said. A notice's `since` is when the alert last began to count as firing, or as clear.
 - **Escalation.** Each step goes out `after` the one before it did. After the last, `remind_every` reminds everyone who was told. Without it, nothing more is said until the resolution.
 - **Episodes.** An episode runs from an announcement to its resolution, which goes to everyone who was told. If the alert fires again before that has gone out, the episode continues, with no new pending period.
 - **Inhibition.** An `Inhibition { source, target, equal }` mutes each target while a source counts as firing, if both have the `equal` labels and agree on them. Alerts that inhibit each other in a circle don't mute each other, so all of them are heard. They still mute alerts outside the circle, and can be muted from outside it. An alert that has cleared inhibits nothing, but completes a circle until its resolution has gone out.
@@ -75,7 +75,7 @@ Some faults that come and go are still never announced:
 
 A manager lives in memory and keeps the rules that it was made with. A new one knows nothing of an old one's episodes, so after a restart it announces what you report as firing, and doesn't resolve what cleared in between. Its ids start again from 1, so don't pass it an id from an old one.
 
-`report` takes about a microsecond, and `advance` returns at once if nothing is due. Otherwise it looks at every alert, as `acknowledge` does, so call it once after a batch of reports. With 100,000 alerts that all have news, and 100 silences, it takes about 0.2 s. Alerts that fire at different times fall due at different times, and calling at each of those is quadratic: 10,000 alerts a millisecond apart take about 8 s. Pass the real time, or round `next_due` up to a second, and one call covers many.
+`report` takes about a microsecond, and `advance` returns at once if nothing is due. Otherwise it looks at every alert, as `acknowledge` does, so call it once after a batch of reports. With 100,000 alerts that all have news, and 100 silences, it takes about 0.2 s. Alerts that fire at different times fall due at different times, and calling at each of those is quadratic: 10,000 alerts a millisecond apart take about 8 s. So are blips that are never announced, since each is kept until its break has lasted `group_wait`. Pass the real time, or round `next_due` up to a second, and one call covers many.
 
 ## What's proved, and what's tested
 These are proved, for any rules, labels and times:
