@@ -6,12 +6,13 @@ pub module
 part src/terms, src/proofs/manager
 
 import ./src/alert {
-  Alert, Episode, Group, deadline_is_kept, groups_tell_sharing, is_before, share_group, upcoming,
+  Alert, Bulletin, Episode, Group, deadline_is_kept, groups_tell_sharing, is_before, share_group,
+  upcoming,
 }
 import ./src/circles { Path }
 import ./src/inhibition { Member, Role, find_inhibited, has_chain, is_chain, roles_tell_inhibition }
 import ./src/labels
-import ./src/notification { Bulletin, address, are_headed, is_delivered, mentions }
+import ./src/notification { address, are_headed, copies, mentions }
 import ./src/rules
 import ./src/silence
 import ./src/wait { Wait, wait_after }
@@ -61,7 +62,7 @@ EmptySilence is Shown {
 pub type Manager<R: Owned + Copy + Equal> {
   rules: List<Rule<R>>,
   inhibitions: List<Inhibition>,
-  alerts: Map<Labels, Alert> = Map(),
+  alerts: Map<Labels, Alert<R>> = Map(),
   episode_count: Int = 0,
   silence_count: Int = 0,
   // The silences that hadn't ended at the last `advance`.
@@ -430,7 +431,7 @@ pub fn Manager.advance(edit self, now: Moment) -> List<Notification<R>> fails Ti
   claim if succeeds {
     every notice: Notice {
       if mentions(result, notice) {
-        @rule_for(notice.labels) is some(rule) and is_delivered(result, notice, rule)
+        @rule_for(notice.labels) is some(rule) and reaches(result, notice, old @alerts, rule)
       }
     }
   }
@@ -514,7 +515,7 @@ fn Manager.announce(edit self) -> List<Notification<R>> {
         and has_told(@alerts, old @alerts, @rules, notice, @now)
         and not is_muted(old @alerts, @inhibitions, @silences, notice.labels, @now)
         and @rule_for(notice.labels) is some(rule)
-        and is_delivered(result, notice, rule)
+        and reaches(result, notice, old @alerts, rule)
     }
   }
 
@@ -636,7 +637,7 @@ fn Manager.inhibited(self) -> List<Bool> {
   find_inhibited(members)
 }
 
-fn Manager.tell(edit self, is_ready: [Bool]) -> List<Bulletin> {
+fn Manager.tell(edit self, is_ready: [Bool]) -> List<Bulletin<R>> {
   require is_ready.size == @alerts.size
   proved require @next_due == @now, are_caught_up(@alerts, @now)
 
@@ -666,7 +667,7 @@ fn Manager.tell(edit self, is_ready: [Bool]) -> List<Bulletin> {
       or result.any(each => each.notice.labels == key)
   }
 
-  var bulletins = List<Bulletin>()
+  var bulletins = List<Bulletin<R>>()
   for position in 0..@alerts.size {
     invariant have_same_signals(@alerts, old @alerts)
     invariant every at in 0..position {
@@ -705,10 +706,10 @@ fn Manager.tell(edit self, is_ready: [Bool]) -> List<Bulletin> {
 
     if not is_ready[position] { continue }
     edit alert = @alerts.value_at(position)
-    notice = alert.tell(@rules[alert.group.rule], EpisodeId(@episode_count + 1), @now)
+    bulletin = alert.tell(@rules[alert.group.rule], EpisodeId(@episode_count + 1), @now)
       else panic("an alert that is ready has news")
-    if notice.event is :announced { @episode_count += 1 }
-    bulletins.push(Bulletin { group: alert.group, notice })
+    if bulletin.notice.event is :announced { @episode_count += 1 }
+    bulletins.push(bulletin)
   }
 
   bulletins

@@ -23,27 +23,33 @@ pub data Notice {
   is_flapping: Bool,
 }
 
-// An escalation goes to its own step's people, and anything else to all who know of the alert.
-pub spec fn Notice.is_for<R: Owned + Copy + Equal>(self, person: R, rule: Rule<R>) -> Bool {
+// Whether the notice goes to this person. `was_told` is whether they knew of its episode before.
+pub spec fn Notice.is_for<R: Owned + Copy + Equal>(
+  self,
+  person: R,
+  was_told: Bool,
+  rule: Rule<R>,
+) -> Bool {
   opaque
 
-  if @event is :escalated {
-    rule.tells(person, @level)
-  } else {
-    any level in 0..@level + 1 { rule.tells(person, level) }
+  match @event {
+    :announced | :reminded => any level in 0..@level + 1 { rule.tells(person, level) }
+    :escalated => rule.tells(person, @level)
+    :resolved => was_told
   }
 }
 
-pub fn Notice.recipients<R: Owned + Copy + Equal>(self, rule: Rule<R>) -> List<R> {
-  claim not result.is_empty()
-  claim every person: R {
-    result.count_of(person) == if @is_for(person, rule) { 1 } else { 0 }
-  }
-
-  rule.audience(if @event is :escalated { @level } else { 0 }, @level)
+pub data Episode<R: Owned> {
+  id: EpisodeId,
+  level: Size = 0,
+  told_at: Moment,
+  is_acknowledged: Bool = false,
+  // Everyone who has heard of it, each of them once.
+  told: List<R> = [],
 }
 
-pub data Episode { id: EpisodeId, level: Size = 0, told_at: Moment, is_acknowledged: Bool = false }
+// A notice that has yet to be put into its recipients' messages.
+pub data Bulletin<R: Owned> { group: Group, notice: Notice, recipients: List<R> }
 
 // The alerts that share notifications. `rule` is a position in the manager's list.
 pub data Group { rule: Size, labels: Labels }
@@ -80,7 +86,7 @@ pub proof fn groups_tell_sharing<R: Owned>(
   }
 }
 
-pub type Alert {
+pub type Alert<R: Owned> {
   pub readonly labels: Labels,
   pub readonly group: Group,
   pub readonly role: Role,
@@ -88,13 +94,13 @@ pub type Alert {
   pub readonly group_wait: Delay,
   // The latest wait for an announcement, until it has been made.
   pub readonly wait: Wait? = none,
-  pub readonly episode: Episode? = none,
+  pub readonly episode: Episode<R>? = none,
 }
   claim @episode is none or @signal.phase is not :pending
   claim @episode is none or @wait is none
 
 // Whether the alert is timed and grouped by the first of the rules that matches it.
-pub spec fn Alert.follows<R: Owned>(self, rules: [Rule<R>]) -> Bool {
+pub spec fn Alert.follows(self, rules: [Rule<R>]) -> Bool {
   @group.is_for(@labels, rules)
     and rules.get(@group.rule) is some(rule)
     and @signal.pending == rule.pending
@@ -115,20 +121,20 @@ pub spec fn Alert.wait_at(self, now: Moment) -> Wait? {
   wait_after(@wait, @signal.will_fire(now), @signal.since_at(now), now, @group_wait)
 }
 
-pub fn Alert.new<R: Owned>(
+pub fn Alert.new(
   labels: Labels,
   rule: Rule<R>,
   rule_position: Size,
   take role: Role,
   now: Moment,
-) -> Alert {
+) -> Alert<R> {
   group = Group { rule: rule_position, labels: labels.only(rule.group_by) }
   signal = Signal.new(rule.pending, rule.flap, now)
   Alert { labels, group, role, signal, group_wait: rule.group_wait }
 }
 
 // Whether a report at `now` has done to the wait of `was` just what a change then should.
-pub spec fn Alert.continues_wait(self, was: Alert, now: Moment) -> Bool {
+pub spec fn Alert.continues_wait(self, was: Alert<R>, now: Moment) -> Bool {
   @episode is not none
     or @wait_at(now) == wait_after(was.wait_at(now), @signal.will_fire(now), now, now, @group_wait)
 }
@@ -203,7 +209,7 @@ pub fn Alert.acknowledge(edit self) {
 }
 
 // What there is to say of the alert at `now`, if nothing more is reported.
-pub spec fn Alert.owes<R: Owned>(self, rule: Rule<R>, now: Moment) -> Event? {
+pub spec fn Alert.owes(self, rule: Rule<R>, now: Moment) -> Event? {
   is_firing = @signal.will_fire(now)
   episode = @episode else return if is_firing { :announced } else { none }
   waited = now - episode.told_at
@@ -219,7 +225,7 @@ pub spec fn Alert.owes<R: Owned>(self, rule: Rule<R>, now: Moment) -> Event? {
 }
 
 // Whether what is owed has waited as long as it may for the rest of its group.
-pub spec fn Alert.is_due<R: Owned>(self, rule: Rule<R>, now: Moment) -> Bool {
+pub spec fn Alert.is_due(self, rule: Rule<R>, now: Moment) -> Bool {
   event = @owes(rule, now) else return false
   match event {
     :announced => @wait_at(now) is some(wait) and now - wait.began >= rule.group_wait
@@ -230,7 +236,7 @@ pub spec fn Alert.is_due<R: Owned>(self, rule: Rule<R>, now: Moment) -> Bool {
 
 // Whether the alert will be due whenever it counts as firing and `wait` has run, provided that the
 // break that it was in at `now`, or began then, turns out to be short.
-pub spec fn Alert.keeps_deadline<R: Owned>(self, wait: Wait, rule: Rule<R>, now: Moment) -> Bool {
+pub spec fn Alert.keeps_deadline(self, wait: Wait, rule: Rule<R>, now: Moment) -> Bool {
   opaque
 
   every at: Moment {
@@ -240,7 +246,12 @@ pub spec fn Alert.keeps_deadline<R: Owned>(self, wait: Wait, rule: Rule<R>, now:
   }
 }
 
-pub proof fn deadline_is_kept<R: Owned>(alert: Alert, was: Alert, rule: Rule<R>, now: Moment) {
+pub proof fn deadline_is_kept<R: Owned + Copy + Equal>(
+  alert: Alert<R>,
+  was: Alert<R>,
+  rule: Rule<R>,
+  now: Moment,
+) {
   require alert.continues_wait(was, now), alert.episode == was.episode
   require alert.is_wait_current(), alert.group_wait == was.group_wait == rule.group_wait
 
@@ -248,10 +259,10 @@ pub proof fn deadline_is_kept<R: Owned>(alert: Alert, was: Alert, rule: Rule<R>,
 }
 
 // Whether the notice says what is owed, and `after` records that it went out at `now`.
-pub spec fn Alert.is_told_by<R: Owned>(
+pub spec fn Alert.is_told_by(
   self,
   notice: Notice,
-  after: Episode?,
+  after: Episode<R>?,
   rule: Rule<R>,
   now: Moment,
 ) -> Bool {
@@ -264,12 +275,16 @@ pub spec fn Alert.is_told_by<R: Owned>(
     and if notice.event is :resolved {
       after is none
     } else {
-      after == Episode { id: notice.episode, level: notice.level, told_at: now }
+      after is some(episode)
+        and episode.id == notice.episode
+        and episode.level == notice.level
+        and episode.told_at == now
+        and not episode.is_acknowledged
     }
 }
 
 // Returns what people are owed. This isn't queued, so it can't be out of date when it's sent.
-pub fn Alert.news<R: Owned>(self, rule: Rule<R>, now: Moment) -> Event? {
+pub fn Alert.news(self, rule: Rule<R>, now: Moment) -> Event? {
   claim if @signal.is_caught_up(now) { result == @owes(rule, now) }
 
   episode = @episode else return if @signal.is_firing() { :announced } else { none }
@@ -282,7 +297,7 @@ pub fn Alert.news<R: Owned>(self, rule: Rule<R>, now: Moment) -> Event? {
 }
 
 // Whether there's news that can't wait any longer for the rest of its group.
-pub fn Alert.is_overdue<R: Owned>(self, rule: Rule<R>, now: Moment) -> Bool {
+pub fn Alert.is_overdue(self, rule: Rule<R>, now: Moment) -> Bool {
   claim if @signal.is_caught_up(now) and @is_wait_current() { result == @is_due(rule, now) }
 
   event = @news(rule, now) else return false
@@ -293,7 +308,7 @@ pub fn Alert.is_overdue<R: Owned>(self, rule: Rule<R>, now: Moment) -> Bool {
 }
 
 // Whether the alert counts at `later` as it does at `now`, and nothing of it has fallen due.
-pub spec fn Alert.is_unchanged<R: Owned>(self, rule: Rule<R>, now: Moment, later: Moment) -> Bool {
+pub spec fn Alert.is_unchanged(self, rule: Rule<R>, now: Moment, later: Moment) -> Bool {
   @signal.will_fire(later) == @signal.will_fire(now)
     and (@is_due(rule, now) or not @is_due(rule, later))
 }
@@ -304,7 +319,7 @@ pub spec fn is_before(at: Moment, deadline: Moment?) -> Bool {
 }
 
 // Returns the first time after `now` at which this alert may need attention.
-pub fn Alert.next_due<R: Owned>(self, rule: Rule<R>, now: Moment) -> Moment? {
+pub fn Alert.next_due(self, rule: Rule<R>, now: Moment) -> Moment? {
   claim if @signal.is_caught_up(now) and @is_wait_current() {
     every at: Moment {
       if now <= at and is_before(at, result) { @is_unchanged(rule, now, at) }
@@ -332,17 +347,17 @@ pub fn upcoming(due: Moment?, candidate: Moment?, now: Moment) -> Moment? {
 }
 
 // Returns the news, and records that it was told. A new episode takes `unused_id`.
-pub fn Alert.tell<R: Owned>(
+pub fn Alert.tell<R: Owned + Copy + Equal>(
   edit self,
   rule: Rule<R>,
   unused_id: EpisodeId,
   now: Moment,
-) -> Notice? {
+) -> Bulletin<R>? {
   // An episode opens exactly when a firing alert has none, and closes exactly when it isn't firing.
   claim (@episode is not none) == @signal.is_firing()
-  claim (result?.event == :announced) == (old @episode is none and @episode is not none)
-  claim (result?.event == :resolved) == (old @episode is not none and @episode is none)
-  claim if result is some(notice) {
+  claim (result?.notice.event == :announced) == (old @episode is none and @episode is not none)
+  claim (result?.notice.event == :resolved) == (old @episode is not none and @episode is none)
+  claim if result?.notice is some(notice) {
     notice.labels == @labels and notice.episode == ((old @episode)?.id else unused_id)
   }
 
@@ -356,7 +371,7 @@ pub fn Alert.tell<R: Owned>(
       and episode.is_acknowledged == was.is_acknowledged
   }
 
-  claim if @signal.is_caught_up(now) and result is some(notice) {
+  claim if @signal.is_caught_up(now) and result?.notice is some(notice) {
     (old self).is_told_by(notice, @episode, rule, now)
   }
 
@@ -368,19 +383,34 @@ pub fn Alert.tell<R: Owned>(
   claim identical(self, Alert { ..old self, wait: @wait, episode: @episode })
 
   event = try @news(rule, now)
-  var episode = @episode else Episode { id: unused_id, told_at: now }
+  var episode = @episode.take() else Episode<R> { id: unused_id, told_at: now }
   episode.told_at = now
   if event is :escalated { episode.level += 1 }
-  @episode = if event is :resolved { none } else { episode }
-  @wait = none
-
-  Notice {
+  recipients = episode.recipients(event, rule)
+  notice = Notice {
     labels: @labels,
     episode: episode.id,
     event,
     level: episode.level,
     since: @signal.since,
     is_flapping: @signal.phase is :flapping(_),
+  }
+
+  if event is not :resolved {
+    for person in recipients { episode.told.push_unique(person) }
+    @episode = episode
+  }
+
+  @wait = none
+  Bulletin { group: @group, notice, recipients }
+}
+
+// Returns who hears of an event that leaves the episode at its present level.
+fn Episode.recipients<R: Owned + Copy + Equal>(self, event: Event, rule: Rule<R>) -> List<R> {
+  match event {
+    :announced | :reminded => rule.audience(0, @level)
+    :escalated => rule.audience(@level, @level)
+    :resolved => @told
   }
 }
 

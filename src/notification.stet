@@ -1,6 +1,6 @@
 // Puts notices into messages, one for each group and recipient.
 
-import ./alert { EpisodeId, Group, Notice }
+import ./alert { Bulletin, EpisodeId, Group, Notice }
 import ./labels { Labels }
 import ./rules { Rule }
 
@@ -15,9 +15,6 @@ pub data Notification<R: Owned> {
 
 // Returns what to acknowledge when the recipient acknowledges the whole message.
 pub fn Notification.episodes(self) -> List<EpisodeId> { @notices.map(notice => notice.episode) }
-
-// A notice that has yet to be addressed.
-pub data Bulletin { group: Group, notice: Notice }
 
 pub spec fn mentions<R: Owned>(notifications: [Notification<R>], notice: Notice) -> Bool {
   any each in notifications { each.notices.has(notice) }
@@ -36,16 +33,15 @@ pub spec fn copies<R: Owned + Equal>(
   })
 }
 
-// Whether each person whom the notice is for gets one copy, and nobody hears more of its alert.
+// Whether the bulletin's recipients get their copies, and nobody hears more of its alert.
 pub spec fn is_delivered<R: Owned + Copy + Equal>(
   notifications: [Notification<R>],
-  notice: Notice,
-  rule: Rule<R>,
+  bulletin: Bulletin<R>,
 ) -> Bool {
   opaque
 
   every person: R {
-    copies(notifications, person, notice.labels) == if notice.is_for(person, rule) { 1 } else { 0 }
+    copies(notifications, person, bulletin.notice.labels) == bulletin.recipients.count_of(person)
   }
 }
 
@@ -65,7 +61,7 @@ spec fn is_heading<R: Owned>(name: Text, group: Labels, labels: Labels, rules: [
 }
 
 // Whether each is of a different alert, and has that alert's own group.
-spec fn can_be_addressed<R: Owned>(bulletins: [Bulletin], rules: [Rule<R>]) -> Bool {
+spec fn can_be_addressed<R: Owned>(bulletins: [Bulletin<R>], rules: [Rule<R>]) -> Bool {
   (every each in bulletins { each.group.is_for(each.notice.labels, rules) })
     and every i, a in bulletins {
       every j, b in bulletins { i == j or a.notice.labels != b.notice.labels }
@@ -74,28 +70,27 @@ spec fn can_be_addressed<R: Owned>(bulletins: [Bulletin], rules: [Rule<R>]) -> B
 
 // A `proved require` here would make each user's release prove the whole manager again.
 pub fn address<R: Owned + Copy + Equal>(
-  bulletins: [Bulletin],
+  bulletins: [Bulletin<R>],
   rules: [Rule<R>],
 ) -> List<Notification<R>> {
   spec is_proper = can_be_addressed(bulletins, rules)
 
   // No notice is lost, and none is made up.
   claim every notice: Notice {
-    mentions(result, notice) == bulletins.any(each => each.notice == notice)
+    mentions(result, notice)
+      == bulletins.any(each => each.notice == notice and not each.recipients.is_empty())
   }
 
   claim if is_proper { are_headed(result, rules) }
   claim if is_proper {
-    every each in bulletins { is_delivered(result, each.notice, rules[each.group.rule]) }
+    every each in bulletins { is_delivered(result, each) }
   }
 
   var outbox = Outbox<R> {}
-  for at, Bulletin { group, notice } in bulletins {
+  for at, Bulletin { group, notice, recipients } in bulletins {
     invariant if is_proper { outbox.is_sound(rules) }
     invariant if is_proper {
-      every each in bulletins[..at] {
-        is_delivered(outbox.notifications, each.notice, rules[each.group.rule])
-      }
+      every each in bulletins[..at] { is_delivered(outbox.notifications, each) }
     }
 
     invariant if is_proper {
@@ -106,7 +101,7 @@ pub fn address<R: Owned + Copy + Equal>(
       }
     }
 
-    outbox.post(group, notice, rules)
+    outbox.post(recipients, group, notice, rules)
   }
 
   outbox.notifications
@@ -129,21 +124,21 @@ spec fn Outbox.is_sound(self, rules: [Rule<R>]) -> Bool {
   }
 }
 
-fn Outbox.post(edit self, group: Group, notice: Notice, rules: [Rule<R>]) {
+fn Outbox.post(edit self, recipients: [R], group: Group, notice: Notice, rules: [Rule<R>]) {
   claim if (old self).is_sound(rules) and group.is_for(notice.labels, rules) { @is_sound(rules) }
   claim every other: Notice {
-    mentions(@notifications, other) == (other == notice or mentions(old @notifications, other))
+    mentions(@notifications, other)
+      == (mentions(old @notifications, other) or (recipients.size > 0 and other == notice))
   }
 
   claim every person: R {
     every labels: Labels {
       copies(@notifications, person, labels)
         == copies(old @notifications, person, labels)
-          + if labels == notice.labels and notice.is_for(person, rules[group.rule]) { 1 } else { 0 }
+          + if labels == notice.labels { recipients.count_of(person) } else { 0 }
     }
   }
 
-  recipients = notice.recipients(rules[group.rule])
   for count, recipient in recipients {
     invariant every other: Notice {
       mentions(@notifications, other)

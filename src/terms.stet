@@ -2,42 +2,54 @@
 
 part of alerts
 
-type Alerts = Map<Labels, Alert>
+type Alerts<R: Owned> = Map<Labels, Alert<R>>
 
 spec fn Manager.rule_for(self, labels: Labels) -> Rule<R>? {
   @rules[try @rules.find_where(rule => labels.matches(rule.matchers))]
 }
 
-spec fn episode_of(alerts: Alerts, labels: Labels) -> Episode? { (try alerts.get(labels)).episode }
+spec fn episode_of<R: Owned>(alerts: Alerts<R>, labels: Labels) -> Episode<R>? {
+  (try alerts.get(labels)).episode
+}
+
+// Whether a person has heard of an alert's open episode.
+spec fn was_told<R: Owned + Copy + Equal>(alerts: Alerts<R>, labels: Labels, person: R) -> Bool {
+  episode_of(alerts, labels) is some(episode) and episode.told.has(person)
+}
 
 // Whether an alert counts as firing at `at`, if nothing more is reported.
-spec fn is_firing(alerts: Alerts, labels: Labels, at: Moment) -> Bool {
+spec fn is_firing<R: Owned>(alerts: Alerts<R>, labels: Labels, at: Moment) -> Bool {
   alerts.get(labels) is some(alert) and alert.signal.will_fire(at)
 }
 
 // Whether a flap holds an alert as firing at `at`, if nothing more is reported.
-spec fn is_flapping(alerts: Alerts, labels: Labels, at: Moment) -> Bool {
+spec fn is_flapping<R: Owned>(alerts: Alerts<R>, labels: Labels, at: Moment) -> Bool {
   alerts.get(labels) is some(alert) and alert.signal.is_held(at)
 }
 
 // How many of an alert's clears count toward a flap at `at`, up to as many as it takes.
-spec fn recent_clears(alerts: Alerts, labels: Labels, at: Moment) -> Int {
+spec fn recent_clears<R: Owned>(alerts: Alerts<R>, labels: Labels, at: Moment) -> Int {
   if alerts.get(labels) is some(alert) { alert.signal.recent_clears(at) } else { 0 }
 }
 
 // The wait for an alert's announcement that's running at `at`, if nothing more is reported.
-spec fn wait_of(alerts: Alerts, labels: Labels, at: Moment) -> Wait? {
+spec fn wait_of<R: Owned>(alerts: Alerts<R>, labels: Labels, at: Moment) -> Wait? {
   (try alerts.get(labels)).wait_at(at)
 }
 
-spec fn counts_alike(alerts: Alerts, was: Alerts, labels: Labels, at: Moment) -> Bool {
+spec fn counts_alike<R: Owned>(
+  alerts: Alerts<R>,
+  was: Alerts<R>,
+  labels: Labels,
+  at: Moment,
+) -> Bool {
   is_firing(alerts, labels, at) == is_firing(was, labels, at)
     and is_flapping(alerts, labels, at) == is_flapping(was, labels, at)
     and recent_clears(alerts, labels, at) == recent_clears(was, labels, at)
 }
 
 // Whether an alert can be part of a circle.
-spec fn is_in_play(alerts: Alerts, labels: Labels, at: Moment) -> Bool {
+spec fn is_in_play<R: Owned>(alerts: Alerts<R>, labels: Labels, at: Moment) -> Bool {
   alerts.get(labels) is some(alert) and (alert.signal.will_fire(at) or alert.episode is not none)
 }
 
@@ -50,9 +62,9 @@ spec fn aims_at(inhibitions: [Inhibition], source: Labels, target: Labels) -> Bo
 spec data Chain { steps: List<Labels> }
 
 // Whether each alert of the chain is in play, and would inhibit the next.
-spec fn Chain.joins(
+spec fn Chain.joins<R: Owned>(
   self,
-  alerts: Alerts,
+  alerts: Alerts<R>,
   inhibitions: [Inhibition],
   from: Labels,
   to: Labels,
@@ -66,8 +78,8 @@ spec fn Chain.joins(
     }
 }
 
-spec fn leads_to(
-  alerts: Alerts,
+spec fn leads_to<R: Owned>(
+  alerts: Alerts<R>,
   inhibitions: [Inhibition],
   from: Labels,
   to: Labels,
@@ -77,8 +89,8 @@ spec fn leads_to(
 }
 
 // Whether a firing alert inhibits this one, and isn't in a circle with it.
-spec fn is_inhibited(
-  alerts: Alerts,
+spec fn is_inhibited<R: Owned>(
+  alerts: Alerts<R>,
   inhibitions: [Inhibition],
   target: Labels,
   at: Moment,
@@ -92,8 +104,8 @@ spec fn is_inhibited(
   }
 }
 
-spec fn is_muted(
-  alerts: Alerts,
+spec fn is_muted<R: Owned>(
+  alerts: Alerts<R>,
   inhibitions: [Inhibition],
   silences: [Silence],
   labels: Labels,
@@ -120,7 +132,7 @@ spec fn Manager.is_urgent(self, labels: Labels, at: Moment) -> Bool {
 
 // Whether every alert with news that can't wait is muted.
 spec fn is_quiet<R: Owned>(
-  alerts: Alerts,
+  alerts: Alerts<R>,
   rules: [Rule<R>],
   inhibitions: [Inhibition],
   silences: [Silence],
@@ -156,8 +168,8 @@ spec fn Manager.bears_out(self, was: Manager<R>, notice: Notice) -> Bool {
 
 // Whether a notice says what its alert was owed in `was`, and its episode has moved on by that.
 spec fn has_told<R: Owned>(
-  alerts: Alerts,
-  was: Alerts,
+  alerts: Alerts<R>,
+  was: Alerts<R>,
   rules: [Rule<R>],
   notice: Notice,
   now: Moment,
@@ -167,9 +179,24 @@ spec fn has_told<R: Owned>(
     and alert.is_told_by(notice, episode_of(alerts, notice.labels), rule, now)
 }
 
+// Whether each person whom the notice is for gets one copy, and nobody hears more of its alert.
+spec fn reaches<R: Owned + Copy + Equal>(
+  notifications: [Notification<R>],
+  notice: Notice,
+  was: Alerts<R>,
+  rule: Rule<R>,
+) -> Bool {
+  opaque
+
+  every person: R {
+    copies(notifications, person, notice.labels)
+      == if notice.is_for(person, was_told(was, notice.labels, person), rule) { 1 } else { 0 }
+  }
+}
+
 // Whether these are the same alerts, with at most their episodes changed, and their waits
 // ended by that.
-spec fn have_same_signals(alerts: Alerts, was: Alerts) -> Bool {
+spec fn have_same_signals<R: Owned + Copy + Equal>(alerts: Alerts<R>, was: Alerts<R>) -> Bool {
   alerts.keys() == was.keys() and every at in 0..alerts.size {
     (alert, before) = (alerts.value_at(at), was.value_at(at))
     alert.group == before.group

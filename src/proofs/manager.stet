@@ -3,12 +3,12 @@
 part of alerts
 
 // Whether time alone has no change to make to any alert.
-spec fn are_caught_up(alerts: Alerts, now: Moment) -> Bool {
+spec fn are_caught_up<R: Owned>(alerts: Alerts<R>, now: Moment) -> Bool {
   every _, alert in alerts { alert.signal.is_caught_up(now) }
 }
 
 // Whether the same alerts have the same episodes, and count and wait alike from `now` on.
-spec fn are_alike(alerts: Alerts, was: Alerts, now: Moment) -> Bool {
+spec fn are_alike<R: Owned + Copy + Equal>(alerts: Alerts<R>, was: Alerts<R>, now: Moment) -> Bool {
   alerts.keys() == was.keys() and every key, alert in alerts {
     was.get(key) is some(before)
       and alert.group == before.group
@@ -24,9 +24,9 @@ spec fn are_alike(alerts: Alerts, was: Alerts, now: Moment) -> Bool {
 
 // Only a source that stops, or an alert that comes into play and closes a circle, lifts an
 // inhibition.
-proof fn stays_inhibited(
-  before: Alerts,
-  after: Alerts,
+proof fn stays_inhibited<R: Owned>(
+  before: Alerts<R>,
+  after: Alerts<R>,
   inhibitions: [Inhibition],
   from: Moment,
   to: Moment,
@@ -45,9 +45,9 @@ proof fn stays_inhibited(
 }
 
 // What `find_inhibited` says of positions and links is true of labels and inhibitions.
-proof fn members_stand_for_alerts(
+proof fn members_stand_for_alerts<R: Owned>(
   members: [Member],
-  alerts: Alerts,
+  alerts: Alerts<R>,
   inhibitions: [Inhibition],
   now: Moment,
 ) {
@@ -85,9 +85,9 @@ proof fn members_stand_for_alerts(
   }
 }
 
-spec fn stand_for(
+spec fn stand_for<R: Owned>(
   members: [Member],
-  alerts: Alerts,
+  alerts: Alerts<R>,
   inhibitions: [Inhibition],
   now: Moment,
 ) -> Bool {
@@ -99,9 +99,9 @@ spec fn stand_for(
   }
 }
 
-proof fn chains_agree(
+proof fn chains_agree<R: Owned>(
   members: [Member],
-  alerts: Alerts,
+  alerts: Alerts<R>,
   inhibitions: [Inhibition],
   now: Moment,
   a: Int,
@@ -165,9 +165,9 @@ proof fn finds_ready<R: Owned + Copy + Equal>(manager: Manager<R>, overdue: Set<
 }
 
 // Whether an alert that was ready has nothing more to say, and any other is as it was.
-spec fn is_settled<R: Owned>(
-  alert: Alert,
-  was: Alert,
+spec fn is_settled<R: Owned + Copy + Equal>(
+  alert: Alert<R>,
+  was: Alert<R>,
   is_ready: Bool,
   rules: [Rule<R>],
   now: Moment,
@@ -183,8 +183,8 @@ spec fn is_settled<R: Owned>(
 
 // Whether all that's due in `after` at `to` was due in `before` at `from`, and no inhibition lifts.
 spec fn brings_nothing<R: Owned>(
-  before: Alerts,
-  after: Alerts,
+  before: Alerts<R>,
+  after: Alerts<R>,
   rules: [Rule<R>],
   from: Moment,
   to: Moment,
@@ -201,8 +201,8 @@ spec fn brings_nothing<R: Owned>(
 }
 
 proof fn stays_quiet<R: Owned>(
-  before: Alerts,
-  after: Alerts,
+  before: Alerts<R>,
+  after: Alerts<R>,
   rules: [Rule<R>],
   inhibitions: [Inhibition],
   silences: [Silence],
@@ -220,8 +220,8 @@ proof fn stays_quiet<R: Owned>(
 }
 
 proof fn stays_quiet_throughout<R: Owned>(
-  before: Alerts,
-  after: Alerts,
+  before: Alerts<R>,
+  after: Alerts<R>,
   rules: [Rule<R>],
   inhibitions: [Inhibition],
   silences: [Silence],
@@ -238,7 +238,7 @@ proof fn stays_quiet_throughout<R: Owned>(
 }
 
 // Once every ready alert has been told, whatever is still due is muted.
-proof fn falls_quiet<R: Owned + Copy + Equal>(manager: Manager<R>, after: Alerts) {
+proof fn falls_quiet<R: Owned + Copy + Equal>(manager: Manager<R>, after: Alerts<R>) {
   spec before = manager.alerts
   spec now = manager.now
 
@@ -260,7 +260,7 @@ proof fn falls_quiet<R: Owned + Copy + Equal>(manager: Manager<R>, after: Alerts
 }
 
 // Telling the ready alerts ends their waits, and no others.
-proof fn ends_waits<R: Owned + Copy + Equal>(manager: Manager<R>, after: Alerts) {
+proof fn ends_waits<R: Owned + Copy + Equal>(manager: Manager<R>, after: Alerts<R>) {
   spec before = manager.alerts
   spec now = manager.now
 
@@ -292,7 +292,7 @@ proof fn urgent_is_ready<R: Owned + Copy + Equal>(manager: Manager<R>, now: Mome
 }
 
 // What `have_new_ids` says, of notices that have yet to be addressed.
-spec fn are_numbered(bulletins: [Bulletin], last: Int, count: Int) -> Bool {
+spec fn are_numbered<R: Owned>(bulletins: [Bulletin<R>], last: Int, count: Int) -> Bool {
   last <= count and every i, a in bulletins {
     a.notice.event is not :announced
       or (last < Int(a.notice.episode) <= count and every j, b in bulletins {
