@@ -76,7 +76,7 @@ pub type Manager<R: Owned + Copy + Equal> {
   claim every key, alert in @alerts { alert.labels == key }
   claim every _, alert in @alerts { alert.follows(@rules) }
   claim every key, alert in @alerts { alert.role.is_of(key, @inhibitions) }
-  claim every pub method {
+  claim every pub method except [replace_rules] {
     identical(@rules, old @rules) and @inhibitions == old @inhibitions
   }
   claim every _, alert in @alerts { alert.signal.is_sound(@now) }
@@ -94,11 +94,13 @@ pub type Manager<R: Owned + Copy + Equal> {
     every key: Labels { @open_episode(key) == (old self).open_episode(key) }
   }
   claim every pub method except [advance] { @episode_count == old @episode_count }
-  claim every pub method except [report, advance] { @now == old @now }
+  claim every pub method except [report, advance, replace_rules] { @now == old @now }
   claim every pub method except [advance, acknowledge] {
     every key: Labels { episode_of(@alerts, key) == episode_of(old @alerts, key) }
   }
-  claim every pub method except [report, advance, acknowledge] { identical(@alerts, old @alerts) }
+  claim every pub method except [report, advance, acknowledge, replace_rules] {
+    identical(@alerts, old @alerts)
+  }
   // A silence stays, as it was given, until it ends or is lifted, and only `silence` adds one.
   claim every pub method except [lift] {
     every each in old @silences { @silences.has(each) or each.ends <= @now }
@@ -324,6 +326,37 @@ pub fn Manager.lift(edit self, id: SilenceId) -> Bool {
   _ = @silences.remove(position)
   @next_due = @now
   true
+}
+
+// Replaces all of the rules and inhibitions at `now`. It's refused if no new rule matches an alert
+// that's reported as firing, counts as firing or has an open episode.
+pub fn Manager.replace_rules(
+  edit self,
+  take rules: List<Rule<R>>,
+  take inhibitions: List<Inhibition>,
+  now: Moment,
+) fails TimeWentBack | NoRule {
+  if now < @now { fail TimeWentBack { latest: @now } }
+
+  // An extra advance could forget an idle alert sooner, which can swap the ids of later episodes.
+  if rules == @rules and inhibitions == @inhibitions {
+    @move_to(now)
+    return
+  }
+
+  var alerts = Map<Labels, Alert<R>>()
+  for labels, before in @alerts {
+    var alert = copy before
+    alert.catch_up(now)
+    if rules.find_where(rule => labels.matches(rule.matchers)) is some(position) {
+      alert.follow(rules[position], position, Role.new(labels, inhibitions), now)
+      alerts[labels] = alert
+    } else if alert.needs_rule() {
+      fail NoRule { labels }
+    }
+  }
+
+  self = Manager { ..self, rules, inhibitions, alerts, now, next_due: now }
 }
 
 // Returns the notifications that are due, and counts them as delivered. Before `next_due` it

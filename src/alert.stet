@@ -16,7 +16,7 @@ pub data Notice {
   labels: Labels,
   episode: EpisodeId,
   event: Event,
-  // How many escalations the episode has been through.
+  // How many escalations the episode has been through, which may be more than a new rule has.
   level: Size,
   // When the alert began to count as firing or, for a resolution, as clear.
   since: Moment,
@@ -107,7 +107,6 @@ pub spec fn Alert.follows(self, rules: [Rule<R>]) -> Bool {
     and @signal.flap == rule.flap
     and @group_wait == rule.group_wait
     and @is_wait_current()
-    and (@episode?.level else 0) <= rule.escalations.size
 }
 
 // Whether its wait has seen the latest change of its signal.
@@ -193,6 +192,22 @@ pub fn Alert.catch_up(edit self, now: Moment) {
   @signal.catch_up(now)
   @update_wait()
 }
+
+// Goes over to another rule at `now`. The time until then runs by the old one.
+pub fn Alert.follow(edit self, rule: Rule<R>, rule_position: Size, take role: Role, now: Moment) {
+  @catch_up(now)
+
+  // A longer wait mustn't make a short break out of one that was already long.
+  if @wait is some(wait) and wait.has_lapsed(@group_wait, now) { @wait = none }
+  @group = Group { rule: rule_position, labels: @labels.only(rule.group_by) }
+  @role = role
+  @group_wait = rule.group_wait
+  @signal.retime(rule.pending, rule.flap, now)
+  @update_wait()
+}
+
+// Whether it's reported as firing, counts as firing or has an open episode.
+pub fn Alert.needs_rule(self) -> Bool { @signal.phase is not :clear or @episode is not none }
 
 // The wait has to see each change of the signal, so a report catches up before it makes its own.
 fn Alert.update_wait(edit self) {
@@ -408,7 +423,7 @@ pub fn Alert.tell<R: Owned + Copy + Equal>(
 // Returns who hears of an event that leaves the episode at its present level.
 fn Episode.recipients<R: Owned + Copy + Equal>(self, event: Event, rule: Rule<R>) -> List<R> {
   match event {
-    :announced | :reminded => rule.audience(0, @level)
+    :announced | :reminded => rule.audience(0, min(@level, rule.escalations.size))
     :escalated => rule.audience(@level, @level)
     :resolved => @told
   }

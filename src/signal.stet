@@ -157,6 +157,28 @@ pub fn Signal.catch_up(edit self, now: Moment) {
   }
 }
 
+// Takes new settings at `now`. A pending period or a calm that's under way keeps its start, but
+// ends no earlier than `now`.
+pub fn Signal.retime(edit self, pending: Delay, flap: Flap?, now: Moment) {
+  @catch_up(now)
+  if flap != @flap { @clears.clear() }
+  @pending = pending
+  @flap = flap
+  match @phase {
+    :pending if now - @since >= pending => @enter(:firing, now)
+    :flapping(hold) => {
+      if flap?.calm is some(calm) and now - hold.changed_at < calm {
+        @phase = :flapping(Hold { ..hold, calm })
+      } else if hold.is_reported_firing {
+        @phase = :firing
+      } else {
+        @enter(:clear, now)
+      }
+    }
+    :clear | :pending | :firing => {}
+  }
+}
+
 // An alert that people already know of has no pending period to wait out.
 pub fn Signal.fire(edit self, is_announced: Bool, now: Moment) {
   spec was = old self

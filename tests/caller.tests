@@ -1,0 +1,65 @@
+// A caller who advances whenever asked, and logs who heard what. Its times are in seconds.
+
+import alerts { Escalation, Inhibition, Notice, Rule }
+import ./helpers { Desk, at }
+
+// Tells ann, escalates to lee after 100, and then reminds every 200.
+pub fn rota() -> Rule<Text> {
+  Rule {
+    name: "all",
+    notify: ["ann"],
+    escalations: [Escalation { after: 100s, notify: ["lee"] }],
+    remind_every: 200s,
+  }
+}
+
+pub type Caller { pub desk: Desk, log: List<Text> = [] }
+
+pub fn Caller.new(take rule: Rule<Text> = rota()) -> Caller { Caller { desk: Desk([rule]) } }
+
+pub fn Caller.advance(edit self, time: Duration) {
+  for notification in @desk.manager.advance(at(time)) {
+    @log.push(
+      "{time / 1s} {notification.recipient}: {notification.notices.map(describe).join(", ")}"
+    )
+  }
+}
+
+fn Caller.wait_until(edit self, time: Duration) {
+  while @desk.next_due() is some(due) and due <= time { @advance(due) }
+}
+
+pub fn Caller.fire(edit self, alert: Str, time: Duration) {
+  @wait_until(time)
+  @desk.fire(alert, time)
+}
+
+pub fn Caller.clear(edit self, alert: Str, time: Duration) {
+  @wait_until(time)
+  @desk.clear(alert, time)
+}
+
+pub fn Caller.change(
+  edit self,
+  take rules: List<Rule<Text>>,
+  time: Duration,
+  take inhibitions: List<Inhibition> = [],
+) {
+  @wait_until(time)
+  @desk.manager.replace_rules(rules, inhibitions, at(time))
+}
+
+// Returns what was heard since the last time that this was asked, up to and including `time`.
+pub fn Caller.heard_by(edit self, time: Duration) -> List<Text> {
+  @wait_until(time)
+  replace(edit @log, [])
+}
+
+// As in "reminded disk #1 level 1 since 0 flapping".
+fn describe(notice: Notice) -> Text {
+  var text = "{notice.event.name} {notice.labels.get("name") else "?"} #{Int(notice.episode)}"
+  if notice.level > 0 { text.add(" level {notice.level}") }
+  text.add(" since {(notice.since - at(0s)) / 1s}")
+  if notice.is_flapping { text.add(" flapping") }
+  text
+}
