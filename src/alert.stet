@@ -9,7 +9,7 @@ import ./wait { Wait, next_wait, wait_after }
 // An episode runs from an alert's announcement to its resolution. A manager never reuses an id.
 pub type EpisodeId = distinct Int
 
-pub type Event = announced | escalated | reminded | resolved
+pub type Event = announced | escalated | reminded | resolved | handed_over
 
 // What a notification says of one alert.
 pub data Notice {
@@ -32,9 +32,11 @@ pub spec fn Notice.is_for<R: Owned + Copy + Equal>(
 ) -> Bool {
   opaque
 
+  is_newcomer = rule.names(person, @level) and not was_told
   match @event {
-    :announced | :reminded => any level in 0..@level + 1 { rule.tells(person, level) }
-    :escalated => rule.tells(person, @level)
+    :announced | :reminded => rule.names(person, @level)
+    :escalated => rule.tells(person, @level) or is_newcomer
+    :handed_over => is_newcomer
     :resolved => was_told
   }
 }
@@ -42,6 +44,7 @@ pub spec fn Notice.is_for<R: Owned + Copy + Equal>(
 pub data Episode<R: Owned> {
   id: EpisodeId,
   level: Size = 0,
+  // When the wait for its next escalation or reminder began.
   told_at: Moment,
   is_acknowledged: Bool = false,
   // Everyone who has heard of it, each of them once.
@@ -95,6 +98,9 @@ pub type Alert<R: Owned> {
   // The latest wait for an announcement, until it has been made.
   pub readonly wait: Wait? = none,
   pub readonly episode: Episode<R>? = none,
+  // Whether its rule names someone who hasn't been told of the episode. Only a new rule can make
+  // that so, and keeping it saves each advance from comparing every alert's people.
+  pub readonly has_newcomers: Bool = false,
 }
   claim @episode is none or @signal.phase is not :pending
   claim @episode is none or @wait is none
@@ -194,7 +200,13 @@ pub fn Alert.catch_up(edit self, now: Moment) {
 }
 
 // Goes over to another rule at `now`. The time until then runs by the old one.
-pub fn Alert.follow(edit self, rule: Rule<R>, rule_position: Size, take role: Role, now: Moment) {
+pub fn Alert.follow<R: Owned + Copy + Equal>(
+  edit self,
+  rule: Rule<R>,
+  rule_position: Size,
+  take role: Role,
+  now: Moment,
+) {
   @catch_up(now)
 
   // A longer wait mustn't make a short break out of one that was already long.
@@ -204,6 +216,7 @@ pub fn Alert.follow(edit self, rule: Rule<R>, rule_position: Size, take role: Ro
   @group_wait = rule.group_wait
   @signal.retime(rule.pending, rule.flap, now)
   @update_wait()
+  @has_newcomers = @episode is some(episode) and not episode.newcomers(rule).is_empty()
 }
 
 // Whether it's reported as firing, counts as firing or has an open episode.
@@ -228,14 +241,15 @@ pub spec fn Alert.owes(self, rule: Rule<R>, now: Moment) -> Event? {
   is_firing = @signal.will_fire(now)
   episode = @episode else return if is_firing { :announced } else { none }
   waited = now - episode.told_at
+  handover: Event? = if @has_newcomers { :handed_over } else { none }
   if not is_firing {
     :resolved
   } else if episode.is_acknowledged {
     none
   } else if rule.escalations.get(episode.level) is some(step) {
-    if waited >= step.after { :escalated } else { none }
+    if waited >= step.after { :escalated } else { handover }
   } else {
-    if rule.remind_every is some(interval) and waited >= interval { :reminded } else { none }
+    if rule.remind_every is some(interval) and waited >= interval { :reminded } else { handover }
   }
 }
 
@@ -245,7 +259,7 @@ pub spec fn Alert.is_due(self, rule: Rule<R>, now: Moment) -> Bool {
   match event {
     :announced => @wait_at(now) is some(wait) and now - wait.began >= rule.group_wait
     :resolved => now - @signal.since_at(now) >= rule.group_wait
-    :escalated | :reminded => true
+    :escalated | :reminded | :handed_over => true
   }
 }
 
@@ -293,7 +307,7 @@ pub spec fn Alert.is_told_by(
       after is some(episode)
         and episode.id == notice.episode
         and episode.level == notice.level
-        and episode.told_at == now
+        and episode.told_at == if notice.event is :handed_over { @episode?.told_at } else { now }
         and not episode.is_acknowledged
     }
 }
@@ -304,11 +318,12 @@ pub fn Alert.news(self, rule: Rule<R>, now: Moment) -> Event? {
 
   episode = @episode else return if @signal.is_firing() { :announced } else { none }
   if not @signal.is_firing() { return :resolved }
-  if episode.is_acknowledged or now - episode.told_at < try rule.patience(episode.level) {
-    return none
+  if episode.is_acknowledged { return none }
+  if rule.patience(episode.level) is some(patience) and now - episode.told_at >= patience {
+    return if episode.level < rule.escalations.size { :escalated } else { :reminded }
   }
 
-  if episode.level < rule.escalations.size { :escalated } else { :reminded }
+  if @has_newcomers { :handed_over } else { none }
 }
 
 // Whether there's news that can't wait any longer for the rest of its group.
@@ -318,7 +333,7 @@ pub fn Alert.is_overdue(self, rule: Rule<R>, now: Moment) -> Bool {
   event = @news(rule, now) else return false
   match event {
     :announced | :resolved => now - @waiting_since() >= rule.group_wait
-    :escalated | :reminded => true
+    :escalated | :reminded | :handed_over => true
   }
 }
 
@@ -376,12 +391,13 @@ pub fn Alert.tell<R: Owned + Copy + Equal>(
     notice.labels == @labels and notice.episode == ((old @episode)?.id else unused_id)
   }
 
-  // An open episode is spoken of again exactly when it has gone unacknowledged for too long.
+  // An open episode is spoken of again exactly when it's unacknowledged, and has been so for too
+  // long or has newcomers.
   claim if old @episode is some(was) and @episode is some(episode) {
     (result is not none)
         == (not was.is_acknowledged
-          and rule.patience(was.level) is some(wait)
-          and now - was.told_at >= wait)
+          and (old @has_newcomers
+            or (rule.patience(was.level) is some(wait) and now - was.told_at >= wait)))
       and episode.id == was.id
       and episode.is_acknowledged == was.is_acknowledged
   }
@@ -395,11 +411,16 @@ pub fn Alert.tell<R: Owned + Copy + Equal>(
 
   // Asking again at the same time brings nothing.
   claim @news(rule, now) is none
-  claim identical(self, Alert { ..old self, wait: @wait, episode: @episode })
+  claim identical(self, Alert {
+    ..old self,
+    wait: @wait,
+    episode: @episode,
+    has_newcomers: @has_newcomers,
+  })
 
   event = try @news(rule, now)
   var episode = @episode.take() else Episode<R> { id: unused_id, told_at: now }
-  episode.told_at = now
+  if event is not :handed_over { episode.told_at = now }
   if event is :escalated { episode.level += 1 }
   recipients = episode.recipients(event, rule)
   notice = Notice {
@@ -417,16 +438,30 @@ pub fn Alert.tell<R: Owned + Copy + Equal>(
   }
 
   @wait = none
+  @has_newcomers = false
   Bulletin { group: @group, notice, recipients }
 }
 
 // Returns who hears of an event that leaves the episode at its present level.
 fn Episode.recipients<R: Owned + Copy + Equal>(self, event: Event, rule: Rule<R>) -> List<R> {
   match event {
-    :announced | :reminded => rule.audience(0, min(@level, rule.escalations.size))
-    :escalated => rule.audience(@level, @level)
+    :announced | :reminded => rule.audience_so_far(@level)
+    :escalated => {
+      var people = rule.audience(@level, @level)
+      for person in @newcomers(rule) { people.push_unique(person) }
+      people
+    }
+    :handed_over => @newcomers(rule)
     :resolved => @told
   }
+}
+
+// Returns those whom the rule names for the episode's steps so far, and who haven't been told of
+// it.
+fn Episode.newcomers<R: Owned + Copy + Equal>(self, rule: Rule<R>) -> List<R> {
+  var people = rule.audience_so_far(@level)
+  people.retain(person => not @told.has(person))
+  people
 }
 
 // Whether forgetting this alert would make no difference.

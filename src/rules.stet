@@ -47,6 +47,21 @@ pub spec fn Rule.tells<R: Owned + Copy + Equal>(self, person: R, level: Int) -> 
   }
 }
 
+// Whether the rule names a person for the steps up to `level`, which may be past its last.
+pub spec fn Rule.names<R: Owned + Copy + Equal>(self, person: R, level: Int) -> Bool {
+  any step in 0..level + 1 { @tells(person, step) }
+}
+
+// Returns everyone whom the rule names for the steps up to `level`, each of them once.
+pub fn Rule.audience_so_far<R: Owned + Copy + Equal>(self, level: Size) -> List<R> {
+  claim not result.is_empty()
+  claim every person: R {
+    result.count_of(person) == if @names(person, level) { 1 } else { 0 }
+  }
+
+  @audience(0, min(level, @escalations.size))
+}
+
 // Returns everyone who is told at the levels from `first` to `last`, each of them once.
 pub fn Rule.audience<R: Owned + Copy + Equal>(self, first: Size, last: Size) -> List<R> {
   require first <= last <= @escalations.size

@@ -161,7 +161,7 @@ spec fn Manager.bears_out(self, was: Manager<R>, notice: Notice) -> Bool {
   after = @open_episode(notice.labels)
   match notice.event {
     :announced => before is none and after == notice.episode
-    :escalated | :reminded => before == notice.episode and after == before
+    :escalated | :reminded | :handed_over => before == notice.episode and after == before
     :resolved => before == notice.episode and after is none
   }
 }

@@ -195,6 +195,7 @@ fn Run.believe(edit self, person: Person, notice: Notice) {
       expect @believed.put(key, notice.episode) is none
     }
     :escalated => expect (@believed.put(key, notice.episode) else notice.episode) == notice.episode
+    :handed_over => expect @believed.put(key, notice.episode) is none
     :reminded => expect @believed.get(key) == notice.episode
     :resolved => expect @believed.swap_remove(key) == notice.episode
   }
