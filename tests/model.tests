@@ -59,10 +59,12 @@ type Track {
   unchanged_for: Int = 0,
   since: Int = 0,
   clears: List<Int> = [],
-  // Each stretch for which it counted as firing and then stopped, since its last resolution.
+  // Each stretch for which it counted as firing and then stopped, since its last resolution or
+  // long break.
   spells: List<Spell> = [],
-  // Who was told first, and then at each rung that was reached. It's empty between episodes.
-  informed: List<People> = [],
+  // Who has heard of its episode. It's empty between episodes.
+  informed: Set<Person> = Set(),
+  level: Int = 0,
   told_at: Int = 0,
   is_acknowledged: Bool = false,
 }
@@ -108,11 +110,38 @@ pub fn Model.report(edit self, name: Name, is_reported: Bool) -> Bool {
   true
 }
 
+// Returns the alerts that the new setup has to take and doesn't. If there are any, nothing changes.
+pub fn Model.change(edit self, setup: Setup) -> List<Name> {
+  dropped = @tracks.filter_map((name, track) => {
+    is_live = track.is_reported or track.is_firing or track.informed.size > 0
+    if is_live and not setup.policies.any(policy => policy.takes.fits(name)) { name } else { none }
+  })
+
+  if not dropped.is_empty() { return dropped }
+  @setup = setup
+  @tracks.retain((name, _) => setup.policies.any(policy => policy.takes.fits(name)))
+  for name, edit track in @tracks {
+    track.policy_number =
+      setup.policies.find_where(policy => policy.takes.fits(name)) else panic("it was kept")
+    policy = setup.policies[track.policy_number]
+    if policy.flapping != track.policy.flapping { track.clears.clear() }
+    track.policy = policy
+    track.settle(@now)
+  }
+
+  []
+}
+
 fn Track.settle(edit self, now: Int) {
-  if @policy.flapping is some(flapping) and @unchanged_for >= flapping.calm { @is_flapping = false }
+  if @unchanged_for >= (@policy.flapping?.calm else 0) { @is_flapping = false }
   has_waited = @is_firing or @informed.size > 0 or @unchanged_for >= @policy.pending
   is_firing = @is_flapping or (@is_reported and has_waited)
   if @is_firing and not is_firing { @spells.push(Spell { from: @since, until: now }) }
+  is_in_break = not (@is_firing and is_firing)
+  if is_in_break and @spells.last() is some(last) and now - last.until >= @policy.group_wait {
+    @spells.clear()
+  }
+
   if is_firing != @is_firing { @since = now }
   @is_firing = is_firing
 }
@@ -156,24 +185,25 @@ fn Track.news(self, now: Int) -> Text? {
 
   if not @is_firing { return "resolved" }
   if @is_acknowledged { return none }
-  if @policy.ladder.get(@informed.size - 1) is some(rung) {
-    return if now >= @told_at + rung.wait { "escalated" } else { none }
+  if @policy.ladder.get(@level) is some(rung) {
+    if now >= @told_at + rung.wait { return "escalated" }
+  } else if @policy.reminder > 0 and now >= @told_at + @policy.reminder {
+    return "reminded"
   }
 
-  if @policy.reminder > 0 and now >= @told_at + @policy.reminder { "reminded" } else { none }
+  if @informed.has_all(@named()) { none } else { "handed_over" }
 }
 
-// An announcement's wait reaches back over every break that's shorter than the wait.
-fn Track.waits_from(self, event: Str) -> Int {
-  var start = @since
-  if event == "announced" {
-    for spell in @spells.reversed() {
-      if start - spell.until >= @policy.group_wait { break }
-      start = spell.from
-    }
-  }
+// Everyone who is told first, or at a rung that has been reached.
+fn Track.named(self) -> Set<Person> {
+  var people = Set.of(@policy.first_told)
+  for rung in @policy.ladder.first_items(@level) { people.extend(rung.people) }
+  people
+}
 
-  start
+// An announcement's wait reaches back over every break that was short by the wait of its time.
+fn Track.waits_from(self, event: Str) -> Int {
+  if event == "announced" and @spells.first() is some(spell) { spell.from } else { @since }
 }
 
 fn Model.group_of(self, name: Name) -> (Int, Place) {
@@ -191,7 +221,7 @@ pub fn Model.due(self) -> List<(Name, Text)> {
   })
 
   audible.filter(((name, _)) => audible.any(((other, event)) => {
-    is_urgent = event == "escalated" or event == "reminded"
+    is_urgent = event == "escalated" or event == "reminded" or event == "handed_over"
     track = @tracks[other]
     @group_of(other) == @group_of(name)
       and (is_urgent or @now >= track.waits_from(event) + track.policy.group_wait)
@@ -204,21 +234,24 @@ pub fn Model.advance(edit self) -> Set<Told> {
   for (name, event) in due {
     (policy, group) = @group_of(name)
     edit track = @tracks[name]
-    if event == "announced" { track.informed.push(track.policy.first_told) }
-    if event == "escalated" {
-      track.informed.push(track.policy.ladder[track.informed.size - 1].people)
+    if event == "escalated" { track.level += 1 }
+    newcomers = track.named().difference(track.informed)
+    people = match event {
+      "escalated" => newcomers.union(Set.of(track.policy.ladder[track.level - 1].people))
+      "handed_over" => newcomers
+      "resolved" => copy track.informed
+      else => track.named()
     }
 
-    level = track.informed.size - 1
-    (since, is_flapping) = (track.since, track.is_flapping)
-    for people in track.informed[if event == "escalated" { level } else { 0 }..] {
-      for to in people {
-        told.add(Told { to, policy, group, name, event, level, since, is_flapping })
-      }
+    (level, since, is_flapping) = (track.level, track.since, track.is_flapping)
+    for to in people {
+      told.add(Told { to, policy, group, name, event, level, since, is_flapping })
     }
 
-    track.told_at = @now
+    track.informed.add_all(people)
+    if event != "handed_over" { track.told_at = @now }
     if event == "resolved" {
+      track.level = 0
       track.informed.clear()
       track.spells.clear()
       track.is_acknowledged = false

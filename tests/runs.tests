@@ -17,6 +17,7 @@ type Step =
   | acknowledge(Name)
   | silence(Plan)
   | lift(Position)
+  | change(Setup)
   | wait
   | advance
 
@@ -36,6 +37,8 @@ type Run {
   // No id is used for two alerts, or announced to anyone twice.
   episodes: Map<EpisodeId, Name> = Map(),
   announcements: Set<(Person, EpisodeId)> = Set(),
+  // Only after a change of rules can a reminder be the first that someone hears of an episode.
+  has_changed: Bool = false,
 }
 
 // A rule's name is its policy's position.
@@ -60,15 +63,23 @@ fn rule_of(policy: Policy, number: Int) -> Rule<Person> {
   }
 }
 
-fn Run.new(setup: Setup) -> Run {
-  rules = List.filled_by(setup.policies.size, number => rule_of(setup.policies[number], number))
-  inhibitions = setup.inhibitions.map(mutes => Inhibition {
+fn rules_of(setup: Setup) -> List<Rule<Person>> {
+  List.filled_by(setup.policies.size, number => rule_of(setup.policies[number], number))
+}
+
+fn inhibitions_of(setup: Setup) -> List<Inhibition> {
+  setup.inhibitions.map(mutes => Inhibition {
     source: matchers_of(mutes.source),
     target: matchers_of(mutes.target),
     equal: label_names(mutes.same),
   })
+}
 
-  Run { manager: Manager.new(rules, at(0m), inhibitions), model: Model.new(setup) }
+fn Run.new(setup: Setup) -> Run {
+  Run {
+    manager: Manager.new(rules_of(setup), at(0m), inhibitions_of(setup)),
+    model: Model.new(setup),
+  }
 }
 
 fn label_names(keys: Keys) -> List<Text> {
@@ -139,12 +150,24 @@ fn Run.step(edit self, step: Step) {
       has_ended = ends <= @manager.now
       expect @manager.lift(@silences.remove(position)) == not has_ended
     }
+    :change(setup) => @change(setup)
     :wait => @model.tick()
     :advance => @advance()
   }
 
   // A caller who waits for next_due misses nothing.
   if not @model.due().is_empty() { expect @manager.next_due is some(due) and due <= @now() }
+}
+
+fn Run.change(edit self, setup: Setup) {
+  dropped = @model.change(setup).map(labels_of)
+  @manager.replace_rules(rules_of(setup), inhibitions_of(setup), @now()) catch e {
+    expect e is NoRule(refusal) and dropped.has(refusal.labels)
+    return
+  }
+
+  expect dropped.is_empty()
+  @has_changed = true
 }
 
 fn Run.advance(edit self) {
@@ -196,7 +219,11 @@ fn Run.believe(edit self, person: Person, notice: Notice) {
     }
     :escalated => expect (@believed.put(key, notice.episode) else notice.episode) == notice.episode
     :handed_over => expect @believed.put(key, notice.episode) is none
-    :reminded => expect @believed.get(key) == notice.episode
+    :reminded => {
+      is_newcomer = @has_changed and not @believed.has(key)
+      if is_newcomer { @believed[key] = notice.episode }
+      expect @believed.get(key) == notice.episode
+    }
     :resolved => expect @believed.swap_remove(key) == notice.episode
   }
 }
@@ -223,14 +250,33 @@ test "a manager agrees with the model" (setup: Setup, steps: List<Step>) {
 test "a manager agrees with the model over long runs" {
   var rng = random.new(each(0..200))
   var run = Run(draw_setup(edit rng))
-
-  // With few alerts, each of them changes often enough to flap.
-  names = List.filled_by(3 + rng.below(10), _ => {
-    Name { kind: pick(edit rng, Kind.all), place: draw_place(edit rng, 6) }
-  })
-
+  names = draw_names(edit rng)
   for _ in 0..400 { run.step(draw_step(edit rng, names)) }
   run.finish()
+}
+
+test "a manager agrees with the model over long runs whose rules change" {
+  var rng = random.new(each(0..200))
+  var setup = draw_setup(edit rng)
+  var run = Run(setup)
+  names = draw_names(edit rng)
+  for _ in 0..400 {
+    if rng.below(12) == 0 {
+      setup = draw_change(edit rng, setup)
+      run.step(:change(setup))
+    }
+
+    run.step(draw_step(edit rng, names))
+  }
+
+  run.finish()
+}
+
+// With few alerts, each of them changes often enough to flap.
+fn draw_names(edit rng: random.Rng) -> List<Name> {
+  List.filled_by(3 + rng.below(10), _ => {
+    Name { kind: pick(edit rng, Kind.all), place: draw_place(edit rng, 6) }
+  })
 }
 
 fn pick<T: Copy + Owned>(edit rng: random.Rng, choices: [T]) -> T {
@@ -295,6 +341,20 @@ fn draw_setup(edit rng: random.Rng) -> Setup {
       same: draw_keys(edit rng),
     }),
   }
+}
+
+// Returns the same setup, a new one, one that may leave alerts out, or one with the same flaps.
+fn draw_change(edit rng: random.Rng, take setup: Setup) -> Setup {
+  match rng.below(6) {
+    0 => {}
+    1..=2 => setup = draw_setup(edit rng)
+    3 => _ = setup.policies.pop()
+    else => for edit policy in setup.policies {
+      policy = Policy { ..draw_policy(edit rng, policy.takes), flapping: policy.flapping }
+    }
+  }
+
+  setup
 }
 
 fn draw_step(edit rng: random.Rng, names: [Name]) -> Step {
