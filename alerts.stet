@@ -6,14 +6,15 @@ pub module
 part src/terms, src/proofs/manager
 
 import ./src/alert {
-  Alert, Bulletin, Episode, Group, deadline_is_kept, groups_tell_sharing, is_before, share_group,
-  upcoming,
+  Alert, Bulletin, Episode, Group, SavedAlert, deadline_is_kept, groups_tell_sharing, is_before,
+  share_group, upcoming,
 }
 import ./src/circles { Path }
 import ./src/inhibition { Member, Role, find_inhibited, has_chain, is_chain, roles_tell_inhibition }
 import ./src/labels
 import ./src/notification { address, are_headed, copies, mentions }
 import ./src/rules
+import ./src/saved { Saved }
 import ./src/silence
 import ./src/wait { Wait, wait_after }
 
@@ -34,6 +35,7 @@ pub type Notice = alert.Notice
 pub type Notification<R: Owned> = notification.Notification<R>
 pub type SilenceId = silence.SilenceId
 pub type Silence = silence.Silence
+pub type BadSave = saved.BadSave
 
 pub type Report = firing | clear
 
@@ -128,6 +130,62 @@ pub fn Manager.new(
   claim identical(result, Manager { rules: old rules, inhibitions: old inhibitions, now })
 
   Manager { rules, inhibitions, now }
+}
+
+// Returns the whole manager as bytes for `restore`, with each recipient as the text that `write`
+// gives.
+pub fn Manager.save<R: Owned + Copy + Equal, E>(self, write: fn(R) -> Text fails E) -> List<u8>
+    fails E {
+  var alerts = Map<Labels, SavedAlert>()
+  for labels, alert in @alerts { alerts[labels] = alert.save(write) }
+
+  Saved {
+    rules: @rules.map(rule => rule.map_people(write)),
+    inhibitions: @inhibitions,
+    alerts,
+    episode_count: @episode_count,
+    silence_count: @silence_count,
+    silences: @silences,
+    now: @now,
+    next_due: @next_due,
+  }.encode()
+}
+
+// Returns the manager that was saved, at its saved time. `parse` has to undo the `write` that
+// `save` was given.
+pub fn Manager.restore(data: [u8], parse: fn(Str) -> R?) -> Manager<R> fails BadSave {
+  state = Saved.decode(data) else fail :unreadable
+  rules = state.rules.map(rule => rule.map_people(text => read_recipient(text, parse)))
+  var alerts = Map<Labels, Alert<R>>()
+  for labels, alert in state.alerts {
+    position = rules.find_where(rule => labels.matches(rule.matchers)) else fail :inconsistent
+    role = Role.new(labels, state.inhibitions)
+    alerts[labels] = Alert.restore(
+      alert,
+      labels,
+      rules[position],
+      position,
+      role,
+      text => read_recipient(text, parse),
+    )
+  }
+
+  // It asks for the very advances that the original would. An extra one could forget an idle alert
+  // sooner, which can swap the ids of later episodes.
+  Manager {
+    rules,
+    inhibitions: state.inhibitions,
+    alerts,
+    episode_count: state.episode_count,
+    silence_count: state.silence_count,
+    silences: state.silences,
+    now: state.now,
+    next_due: state.next_due,
+  }
+}
+
+fn read_recipient<R: Owned>(text: Str, parse: fn(Str) -> R?) -> R fails BadSave {
+  parse(text) else fail :unknown_recipient(text)
 }
 
 // Records that an alert is firing or clear. It stays so until the opposite is reported, and saying

@@ -3,7 +3,7 @@
 import ./inhibition { Role }
 import ./labels { Labels, parts_tell_agreement }
 import ./rules { Delay, Rule }
-import ./signal { Signal }
+import ./signal { SavedSignal, Signal }
 import ./wait { Wait, next_wait, wait_after }
 
 // An episode runs from an alert's announcement to its resolution. A manager never reuses an id.
@@ -49,6 +49,17 @@ pub data Episode<R: Owned> {
   is_acknowledged: Bool = false,
   // Everyone who has heard of it, each of them once.
   told: List<R> = [],
+}
+
+pub fn Episode.map_people<R: Owned, S: Owned, E>(self, convert: fn(R) -> S fails E) -> Episode<S>
+    fails E {
+  Episode {
+    id: @id,
+    level: @level,
+    told_at: @told_at,
+    is_acknowledged: @is_acknowledged,
+    told: @told.map(convert),
+  }
 }
 
 // A notice that has yet to be put into its recipients' messages.
@@ -136,6 +147,35 @@ pub fn Alert.new(
   group = Group { rule: rule_position, labels: labels.only(rule.group_by) }
   signal = Signal.new(rule.pending, rule.flap, now)
   Alert { labels, group, role, signal, group_wait: rule.group_wait }
+}
+
+// An alert without what its labels and the rules give it.
+pub data SavedAlert { signal: SavedSignal, wait: Wait?, episode: Episode<Text>? }
+
+pub fn Alert.save<R: Owned, E>(self, write: fn(R) -> Text fails E) -> SavedAlert fails E {
+  SavedAlert {
+    signal: @signal.save(),
+    wait: @wait,
+    episode: @episode.map(it => it.map_people(write)),
+  }
+}
+
+pub fn Alert.restore<R: Owned + Copy + Equal, E>(
+  saved: SavedAlert,
+  labels: Labels,
+  rule: Rule<R>,
+  rule_position: Size,
+  take role: Role,
+  parse: fn(Text) -> R fails E,
+) -> Alert<R> fails E {
+  episode = saved.episode.map(it => it.map_people(parse))
+  Alert {
+    ..Alert.new(labels, rule, rule_position, role, saved.signal.since),
+    signal: Signal.restore(saved.signal, rule.pending, rule.flap),
+    wait: saved.wait,
+    has_newcomers: episode is some(open) and not open.newcomers(rule).is_empty(),
+    episode,
+  }
 }
 
 // Whether a report at `now` has done to the wait of `was` just what a change then should.

@@ -1,5 +1,7 @@
 // The labels that identify an alert, and the matchers that pick alerts by them.
 
+import bytes { Bytes }
+
 pub data Label { name: Text, value: Text }
 
 // Names and values are compared byte for byte. The labels are kept in order of name, so that the
@@ -8,6 +10,7 @@ pub type Labels { pub readonly all: List<Label> }
   where every i in 1..all.size { all[i - 1].name < all[i].name }
 
 pub Labels is Equal
+pub Labels is Bytes
 
 // One name was given two values.
 pub data ConflictingLabel { name: Text }

@@ -33,6 +33,25 @@ pub data Rule<R: Owned> {
   remind_every: Interval? = none,
 } where not notify.is_empty()
 
+// Returns the same rule with another type of recipient.
+pub fn Rule.map_people<R: Owned, S: Owned, E>(self, convert: fn(R) -> S fails E) -> Rule<S>
+    fails E {
+  Rule {
+    name: @name,
+    matchers: @matchers,
+    pending: @pending,
+    flap: @flap,
+    group_by: @group_by,
+    group_wait: @group_wait,
+    notify: @notify.map(convert),
+    escalations: @escalations.map(step => Escalation<S> {
+      after: step.after,
+      notify: step.notify.map(convert),
+    }),
+    remind_every: @remind_every,
+  }
+}
+
 // Returns how long an alert stays at a level before it escalates or people are reminded. Its level
 // is the number of escalations that it has been through.
 pub fn Rule.patience(self, level: Size) -> Interval? {

@@ -23,6 +23,17 @@ pub fn Signal.new(pending: Delay, flap: Flap?, now: Moment) -> Signal {
   Signal { pending, flap, since: now }
 }
 
+// A signal without the settings that its rule gives it.
+pub data SavedSignal { phase: Phase, since: Moment, clears: List<Moment> }
+
+pub fn Signal.save(self) -> SavedSignal {
+  SavedSignal { phase: @phase, since: @since, clears: @clears }
+}
+
+pub fn Signal.restore(saved: SavedSignal, pending: Delay, flap: Flap?) -> Signal {
+  Signal { pending, flap, phase: saved.phase, since: saved.since, clears: saved.clears }
+}
+
 pub fn Signal.is_firing(self) -> Bool { @phase is :firing | :flapping(_) }
 
 // Whether nothing in it is later than `now`, its clears are in order, and any hold is for its own

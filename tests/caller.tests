@@ -1,6 +1,6 @@
 // A caller who advances whenever asked, and logs who heard what. Its times are in seconds.
 
-import alerts { Escalation, Inhibition, Notice, Rule }
+import alerts { Escalation, Inhibition, Manager, Notice, Rule }
 import ./helpers { Desk, at }
 
 // Tells ann, escalates to lee after 100, and then reminds every 200.
@@ -13,7 +13,7 @@ pub fn rota() -> Rule<Text> {
   }
 }
 
-pub type Caller { pub desk: Desk, log: List<Text> = [] }
+pub type Caller { pub desk: Desk, pub restarts_after_each_call: Bool = false, log: List<Text> = [] }
 
 pub fn Caller.new(take rule: Rule<Text> = rota()) -> Caller { Caller { desk: Desk([rule]) } }
 
@@ -23,7 +23,15 @@ pub fn Caller.advance(edit self, time: Duration) {
       "{time / 1s} {notification.recipient}: {notification.notices.map(describe).join(", ")}"
     )
   }
+
+  if @restarts_after_each_call { @restart() }
 }
+
+pub fn Caller.save(self) -> List<u8> { @desk.manager.save(name => name) }
+
+pub fn restore(data: [u8]) -> Manager<Text> { Manager<Text>.restore(data, name => name) }
+
+pub fn Caller.restart(edit self) { @desk.manager = restore(@save()) }
 
 fn Caller.wait_until(edit self, time: Duration) {
   while @desk.next_due() is some(due) and due <= time { @advance(due) }
@@ -32,11 +40,13 @@ fn Caller.wait_until(edit self, time: Duration) {
 pub fn Caller.fire(edit self, alert: Str, time: Duration) {
   @wait_until(time)
   @desk.fire(alert, time)
+  if @restarts_after_each_call { @restart() }
 }
 
 pub fn Caller.clear(edit self, alert: Str, time: Duration) {
   @wait_until(time)
   @desk.clear(alert, time)
+  if @restarts_after_each_call { @restart() }
 }
 
 pub fn Caller.change(

@@ -16,7 +16,16 @@ fn announced(take rule: Rule<Text> = rota()) -> Caller {
 test "a newcomer is handed the episode, and whoever left gets only its resolution" {
   var caller = announced()
   caller.change([rota_of("bo")], 40s)
-  if each(false, true) { caller.change([rota_of("bo")], 50s) }
+  match each("nothing", "the same rule", "a restart") {
+    "the same rule" => caller.change([rota_of("bo")], 50s)
+    "a restart" => {
+      caller.advance(40s)
+      caller.advance(50s)
+      caller.restart()
+    }
+    else => {}
+  }
+
   caller.clear("disk", 310s)
   expect caller.heard_by(1h) == [
     "40 bo: handed_over disk #1 since 0",
@@ -47,6 +56,7 @@ fn replaced_under_silence(ends: Duration) -> Caller {
 
 test "a handover waits for a mute to lift" {
   var caller = replaced_under_silence(90s)
+  if each(false, true) { caller.restart() }
   expect caller.heard_by(100s)
     == ["90 bo: handed_over disk #1 since 0", "100 lee: escalated disk #1 level 1 since 0"]
 }

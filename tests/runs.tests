@@ -1,8 +1,8 @@
 // Runs a manager and the model through the same steps.
 
 import alerts {
-  EpisodeId, Escalation, Flap, Inhibition, Labels, Manager, Matcher, NoRule, Notice, Report, Rule,
-  SilenceId,
+  EpisodeId, Escalation, Flap, Inhibition, Labels, Manager, Matcher, NoRule, Notice, Notification,
+  Report, Rule, SilenceId,
 }
 import random
 import ./helpers { at, labels, matching }
@@ -39,6 +39,8 @@ type Run {
   announcements: Set<(Person, EpisodeId)> = Set(),
   // Only after a change of rules can a reminder be the first that someone hears of an episode.
   has_changed: Bool = false,
+  // What the latest advance returned.
+  sent: List<Notification<Person>> = [],
 }
 
 // A rule's name is its policy's position.
@@ -173,6 +175,7 @@ fn Run.change(edit self, setup: Setup) {
 fn Run.advance(edit self) {
   var told = List<Told>(), messages = Set<(Person, Text, Labels)>()
   notifications = @manager.advance(@now())
+  @sent = notifications
   for notification in notifications {
     to = notification.recipient
     group = place_of(notification.group)
@@ -270,6 +273,39 @@ test "a manager agrees with the model over long runs whose rules change" {
   }
 
   run.finish()
+}
+
+// Takes a step in both runs, and then saves and restores the second one's manager.
+fn step_and_restart(edit original: Run, edit restored: Run, step: Step) {
+  original.step(step)
+  restored.step(step)
+  restored.manager = Manager<Person>.restore(restored.manager.save(it => it.name), Person.from_name)
+  expect restored.sent == original.sent
+  expect restored.manager.next_due == original.manager.next_due
+  expect restored.manager.silences == original.manager.silences
+}
+
+test "a restored manager sends just what the original does" (setup: Setup, steps: List<Step>) {
+  var original = Run(setup), restored = Run(setup)
+  for step in steps { step_and_restart(edit original, edit restored, step) }
+  restored.finish()
+}
+
+test "a restored manager sends just what the original does over long runs" {
+  var rng = random.new(each(0..100))
+  var setup = draw_setup(edit rng)
+  var original = Run(setup), restored = Run(setup)
+  names = draw_names(edit rng)
+  for _ in 0..400 {
+    if rng.below(30) == 0 {
+      setup = draw_change(edit rng, setup)
+      step_and_restart(edit original, edit restored, :change(setup))
+    }
+
+    step_and_restart(edit original, edit restored, draw_step(edit rng, names))
+  }
+
+  restored.finish()
 }
 
 // With few alerts, each of them changes often enough to flap.

@@ -1,0 +1,50 @@
+// The form in which a manager is saved. It has recipients as text, and leaves out what can be
+// worked out from the rules, such as each alert's group.
+
+import bytes { Bytes }
+import crc
+import ./alert { SavedAlert }
+import ./inhibition { Inhibition }
+import ./labels { Labels }
+import ./rules { Rule }
+import ./silence { Silence }
+
+// Why a manager couldn't be restored.
+pub type BadSave = unreadable | inconsistent | unknown_recipient(Text)
+
+BadSave is Shown {
+  fn text(self) -> Text {
+    match self {
+      :unreadable => "the data is cut short or damaged, or isn't a saved alert manager"
+      :inconsistent => "the saved alert manager contradicts itself"
+      :unknown_recipient(text) => "the saved recipient {text} couldn't be read"
+    }
+  }
+}
+
+pub data Saved {
+  rules: List<Rule<Text>>,
+  inhibitions: List<Inhibition>,
+  // These keep their order, since new episodes are numbered in it.
+  alerts: Map<Labels, SavedAlert>,
+  episode_count: Int,
+  silence_count: Int,
+  silences: List<Silence>,
+  now: Moment,
+  next_due: Moment?,
+}
+
+Saved is Bytes
+
+// The checksum at the end catches damage that would read as some other manager.
+pub fn Saved.encode(self) -> List<u8> {
+  var data = bytes.encode(self)
+  data.put_be32(crc.crc32(0, data))
+  data
+}
+
+pub fn Saved.decode(data: [u8]) -> Saved? {
+  end = try Size.of(data.size - 4)
+  if data.be32(end) != crc.crc32(0, data[..end]) { return none }
+  bytes.try_decode<Saved>(data[..end])
+}

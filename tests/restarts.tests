@@ -1,0 +1,96 @@
+// Saving a manager, and carrying on with the one that's restored.
+
+import alerts { Flap, Manager, Rule, SilenceId, TimeWentBack }
+import ./caller { Caller, restore, rota }
+import ./helpers { Desk, at }
+
+// Returns what's saved at 50, when disk is acknowledged, fan isn't, and pump is silenced.
+fn three_alerts() -> List<u8> {
+  var caller = Caller()
+  expect caller.desk.silence("pump", 0s, 200s) == SilenceId(1)
+  caller.fire("disk", 0s)
+  expect caller.heard_by(0s) == ["0 ann: announced disk #1 since 0"] and caller.desk.acknowledge(1)
+  caller.fire("fan", 10s)
+  caller.fire("pump", 20s)
+  expect caller.heard_by(50s) == ["10 ann: announced fan #2 since 10"]
+  caller.advance(50s)
+  caller.save()
+}
+
+test "episodes, acknowledgements, silences and ids carry on after a restart" {
+  var caller = Caller()
+  caller.desk.manager = restore(three_alerts())
+  for alert in ["disk", "fan", "pump"] { caller.fire(alert, 80s) }
+  caller.clear("disk", 120s)
+  expect caller.desk.silence("link", 120s, 130s) == SilenceId(2)
+  expect caller.heard_by(200s) == [
+    "110 lee: escalated fan #2 level 1 since 10",
+    "120 ann: resolved disk #1 since 120",
+    "200 ann: announced pump #3 since 20",
+  ]
+}
+
+test "pending periods, waits and flaps carry on through a restart after every call" {
+  flap = Flap { clears: 2, window: 1000s, calm: 300s }
+  var caller = Caller(Rule { ..rota(), pending: 60s, group_wait: 30s, flap })
+  caller.restarts_after_each_call = true
+  for (fires, clears) in [(0s, 100s), (110s, 200s)] {
+    caller.fire("disk", fires)
+    caller.clear("disk", clears)
+  }
+
+  expect caller.heard_by(1h) == [
+    "90 ann: announced disk #1 since 60",
+    "190 lee: escalated disk #1 level 1 since 110",
+    "390 ann: reminded disk #1 level 1 since 110 flapping",
+    "390 lee: reminded disk #1 level 1 since 110 flapping",
+    "530 ann: resolved disk #1 level 1 since 500",
+    "530 lee: resolved disk #1 level 1 since 500",
+  ]
+}
+
+test "a restored manager is at its saved time" {
+  var desk = Desk { manager: restore(three_alerts()) }
+  expect desk.fire("disk", 49s) fails TimeWentBack { latest: at(50s) }
+  expect desk.manager.replace_rules([rota()], [], at(49s)) fails TimeWentBack { latest: at(50s) }
+}
+
+test "data that's cut short, damaged or something else is refused" {
+  data = three_alerts()
+  expect restore("hello") fails :unreadable
+  expect restore(data + [0]) fails :unreadable
+  for position in 0..data.size {
+    expect restore(data[..position]) fails :unreadable
+    var damaged = copy data
+    damaged[position] ^= 1
+    expect restore(damaged) fails :unreadable
+  }
+}
+
+test "a recipient who can't be read back is named" {
+  expect Manager<Int>.restore(three_alerts(), text => text.to_int()) fails :unknown_recipient("ann")
+}
+
+// At 50 disk is idle, and an advance would forget it, which would put it after fan.
+test "a restart doesn't change which alert gets which id" {
+  var caller = Caller(Rule { ..rota(), flap: Flap { clears: 2, window: 20s, calm: 1m } })
+  caller.fire("disk", 0s)
+  caller.clear("disk", 10s)
+  expect caller.heard_by(10s).size == 2
+  caller.advance(50s)
+  if each(false, true) { caller.restart() }
+  _ = caller.heard_by(50s)
+  for alert in ["fan", "disk"] { caller.desk.fire(alert, 60s) }
+  expect caller.heard_by(60s) == ["60 ann: announced disk #2 since 60, announced fan #3 since 60"]
+}
+
+test "a manager can be restored at the end of time, and before 1970" {
+  time = each(Duration.from_seconds(Int.max_value()), -1h - 1us)
+  var caller = Caller()
+  caller.desk.manager = Manager.new([Rule { ..rota(), pending: 1m }], at(time))
+  caller.desk.fire("disk", time)
+  caller.advance(time)
+  (data, due) = (caller.save(), caller.desk.next_due())
+  caller.restart()
+  expect caller.save() == data and caller.desk.next_due() == due
+}
