@@ -155,6 +155,10 @@ pub fn Manager.save<R: Owned + Copy + Equal, E>(self, write: fn(R) -> Text fails
 // `save` was given.
 pub fn Manager.restore(data: [u8], parse: fn(Str) -> R?) -> Manager<R> fails BadSave {
   state = Saved.decode(data) else fail :unreadable
+  if not state.has_sound_ids() or state.silences.any(each => each.ends <= each.starts) {
+    fail :inconsistent
+  }
+
   rules = state.rules.map(rule => rule.map_people(text => read_recipient(text, parse)))
   var alerts = Map<Labels, Alert<R>>()
   for labels, alert in state.alerts {
@@ -166,13 +170,12 @@ pub fn Manager.restore(data: [u8], parse: fn(Str) -> R?) -> Manager<R> fails Bad
       rules[position],
       position,
       role,
+      state.now,
       text => read_recipient(text, parse),
-    )
+    ) else fail :inconsistent
   }
 
-  // It asks for the very advances that the original would. An extra one could forget an idle alert
-  // sooner, which can swap the ids of later episodes.
-  Manager {
+  var manager = Manager {
     rules,
     inhibitions: state.inhibitions,
     alerts,
@@ -180,8 +183,24 @@ pub fn Manager.restore(data: [u8], parse: fn(Str) -> R?) -> Manager<R> fails Bad
     silence_count: state.silence_count,
     silences: state.silences,
     now: state.now,
-    next_due: state.next_due,
+    next_due: state.now,
   }
+
+  // It asks for the very advances that the original would. An extra one could forget an idle alert
+  // sooner, which can swap the ids of later episodes.
+  if not manager.can_rest_until(state.next_due) { fail :inconsistent }
+  manager.next_due = state.next_due
+  manager
+}
+
+// Whether `due` could be its `next_due`, and nothing would be late.
+fn Manager.can_rest_until(self, due: Moment?) -> Bool {
+  if due is some(at) and at <= @now { return at == @now }
+  if @alerts.any((_, alert) => alert.signal.is_behind(@now)) or @find_ready().has(true) {
+    return false
+  }
+
+  @find_next_due() is not some(first) or (due is some(at) and at <= first)
 }
 
 fn read_recipient<R: Owned>(text: Str, parse: fn(Str) -> R?) -> R fails BadSave {

@@ -160,22 +160,42 @@ pub fn Alert.save<R: Owned, E>(self, write: fn(R) -> Text fails E) -> SavedAlert
   }
 }
 
+// Returns none if it can't have been saved at `now` under this rule.
 pub fn Alert.restore<R: Owned + Copy + Equal, E>(
   saved: SavedAlert,
   labels: Labels,
   rule: Rule<R>,
   rule_position: Size,
   take role: Role,
+  now: Moment,
   parse: fn(Text) -> R fails E,
-) -> Alert<R> fails E {
+) -> Alert<R>? fails E {
+  signal = try Signal.restore(saved.signal, rule.pending, rule.flap, now)
+  wait = saved.wait
   episode = saved.episode.map(it => it.map_people(parse))
-  Alert {
-    ..Alert.new(labels, rule, rule_position, role, saved.signal.since),
-    signal: Signal.restore(saved.signal, rule.pending, rule.flap),
-    wait: saved.wait,
-    has_newcomers: episode is some(open) and not open.newcomers(rule).is_empty(),
-    episode,
+  is_possible = if episode is some(open) {
+    wait is none and signal.phase is not :pending and open.told_at <= now and open.has_audience()
+  } else if wait is some(it) {
+    (it.break_began is none) == signal.is_firing()
+      and it.began <= (it.break_began else signal.since) <= signal.since
+  } else {
+    not signal.is_firing()
   }
+
+  if not is_possible { return none }
+  has_newcomers = episode is some(open) and not open.newcomers(rule).is_empty()
+  Alert {
+    ..Alert.new(labels, rule, rule_position, role, now),
+    signal,
+    wait,
+    episode,
+    has_newcomers,
+  }
+}
+
+// Whether somebody was told of it, and nobody is listed twice.
+fn Episode.has_audience<R: Owned + Copy + Equal>(self) -> Bool {
+  not @told.is_empty() and @told.all(person => @told.count(other => other == person) <= 1)
 }
 
 // Whether a report at `now` has done to the wait of `was` just what a change then should.

@@ -36,6 +36,23 @@ pub data Saved {
 
 Saved is Bytes
 
+// Whether no id has been given out twice, or could be again.
+pub fn Saved.has_sound_ids(self) -> Bool {
+  are_issued(@alerts.filter_map((_, alert) => Int((try alert.episode).id)), @episode_count)
+    and are_issued(@silences.map(each => Int(each.id)), @silence_count)
+}
+
+// No manager gets near the end of a Size, and a count near the end of an Int would soon overflow.
+fn are_issued(ids: [Int], count: Int) -> Bool {
+  if Size.of(count) is none { return false }
+  var seen = Set<Int>()
+  for id in ids {
+    if not (1 <= id <= count and seen.add(id)) { return false }
+  }
+
+  true
+}
+
 // The checksum at the end catches damage that would read as some other manager.
 pub fn Saved.encode(self) -> List<u8> {
   var data = bytes.encode(self)

@@ -30,8 +30,16 @@ pub fn Signal.save(self) -> SavedSignal {
   SavedSignal { phase: @phase, since: @since, clears: @clears }
 }
 
-pub fn Signal.restore(saved: SavedSignal, pending: Delay, flap: Flap?) -> Signal {
-  Signal { pending, flap, phase: saved.phase, since: saved.since, clears: saved.clears }
+// Returns none if it can't have been saved at `now` under these settings.
+pub fn Signal.restore(saved: SavedSignal, pending: Delay, flap: Flap?, now: Moment) -> Signal? {
+  SavedSignal { phase, since, clears } = saved
+  is_possible = since <= now
+    and clears.size <= (flap?.clears else 0)
+    and clears.is_sorted()
+    and clears.all(at => at <= now)
+    and (phase is not :flapping(hold)
+      or (since <= hold.changed_at <= now and flap?.calm == hold.calm))
+  if is_possible { Signal { pending, flap, phase, since, clears } } else { none }
 }
 
 pub fn Signal.is_firing(self) -> Bool { @phase is :firing | :flapping(_) }
@@ -142,6 +150,15 @@ pub fn Signal.next_change(self) -> Moment? {
     :pending => @since + @pending
     :flapping(hold) => hold.changed_at + hold.calm
     :clear | :firing => none
+  }
+}
+
+// Whether `catch_up` has a change to make.
+pub fn Signal.is_behind(self, now: Moment) -> Bool {
+  match @phase {
+    :pending => now - @since >= @pending
+    :flapping(hold) => now - hold.changed_at >= hold.calm
+    :clear | :firing => false
   }
 }
 
