@@ -15,6 +15,32 @@ fn count_notices(edit manager: Manager<Text>, time: Duration) -> Int {
   manager.advance(start + time).sum(notification => notification.notices.size)
 }
 
+// Saves and restores a manager whose episodes have escalated, and hands them over to a new rule.
+fn restart_with(
+  manager: Manager<Text>,
+  rule: Rule<Text>,
+  inhibitions: List<Inhibition>,
+  heard: Int,
+) {
+  var data = List<u8>(), restored = Manager<Text>.new([], start)
+  timed("save", 0, () => {
+    data = manager.save(name => name)
+    0
+  })
+
+  timed("restore {data.size / 1000} KB", 0, () => {
+    restored = Manager<Text>.restore(data, name => name)
+    0
+  })
+
+  timed("replace the rules", 0, () => {
+    restored.replace_rules([rule], inhibitions, start + 12m)
+    0
+  })
+
+  timed("hand over", heard, () => count_notices(edit restored, 12m))
+}
+
 // `heard` is how many of the alerts aren't inhibited.
 fn storm(title: Str, group_by: Str, take inhibitions: List<Inhibition>, heard: Int) {
   Console.print(title)
@@ -54,6 +80,7 @@ fn storm(title: Str, group_by: Str, take inhibitions: List<Inhibition>, heard: I
   })
 
   timed("escalate", heard, () => count_notices(edit manager, 11m))
+  restart_with(manager, Rule { ..rule, notify: ["cy"] }, inhibitions, heard)
   timed(
     "acknowledge",
     heard,
