@@ -56,8 +56,11 @@ demo/main.stet is a night at a cold store, with a silence, an inhibition and a f
 | `acknowledge(episodes)` | Stops those episodes from escalating. Ids come from notices, or from `open_episode(labels)`. |
 | `silence(matchers, starts, ends)` | Mutes matching alerts until just before `ends`, and returns an id. `silences` lists them. |
 | `lift(id)` | Ends a silence early. |
+| `replace_rules(rules, inhibitions, now)` | Replaces all of both, and sends nothing itself. It fails with `NoRule` if no new rule matches an alert that's reported as firing, counts as firing or has an open episode. Other unmatched alerts are forgotten. |
+| `save(write)` | Returns the whole manager as bytes, and changes nothing. `write` gives a recipient as text. |
+| `Manager<R>.restore(data, parse)` | Returns the manager that was saved, at its saved time. `parse` undoes `write`, or returns none. |
 
-`report` and `advance` fail with `TimeWentBack` if `now` is before `manager.now`. So take `now` from your own clock and not from a sensor's, since one time far in the future would have every later call refused.
+`report`, `advance` and `replace_rules` fail with `TimeWentBack` if `now` is before `manager.now`. So take `now` from your own clock and not from a sensor's, since one time far in the future would have every later call refused.
 
 ## How it decides
 - **Matching.** An alert is its set of labels, and follows the first rule whose matchers all accept it. A `Matcher` asks that a label be `:one_of` some values, be `:none_of` them, `:starts_with` a prefix, or be `:present` or `:absent`. Only `:none_of` and `:absent` accept a missing label. Text is compared exactly, and an empty list of matchers accepts everything.
@@ -65,7 +68,7 @@ demo/main.stet is a night at a cold store, with a silence, an inhibition and a f
 - **Flapping.** If a firing alert clears `clears` times in less than `window`, it's held as firing until its reports have gone unchanged for `calm`.
 - **Grouping.** A rule's alerts that agree on the `group_by` labels share notifications. An announcement or a resolution waits up to `group_wait` for the others. A resolution's wait begins when its alert last began to count as clear, and an announcement's when it first counts as firing.
 - **Breaks.** A break runs from when an alert stops counting as firing until it counts again, so it includes any new pending period. Breaks that are shorter than `group_wait` don't restart the wait for an announcement, however many there are, even under a mute. A longer one does, as does one of exactly `group_wait`, or a resolution. During a break the alert isn't announced and hurries nobody. If its wait ran out meanwhile, it's due as soon as it counts again, and if it never does, nothing is said. A notice's `since` is when the alert last began to count as firing, or as clear.
-- **Escalation.** Each step goes out `after` the one before it did. After the last, `remind_every` reminds everyone who was told. Without it, nothing more is said until the resolution.
+- **Escalation.** Each step goes out `after` the one before it did. After the last, `remind_every` reminds everyone whom the rule names. Without it, nothing more is said until the resolution.
 - **Episodes.** An episode runs from an announcement to its resolution, which goes to everyone who was told. If the alert fires again before that has gone out, the episode continues, with no new pending period.
 - **Inhibition.** An `Inhibition { source, target, equal }` mutes each target while a source counts as firing, if both have the `equal` labels and agree on them. Alerts that inhibit each other in a circle don't mute each other, so all of them are heard. They still mute alerts outside the circle, and can be muted from outside it. An alert that has cleared inhibits nothing, but completes a circle until its resolution has gone out.
 
@@ -73,9 +76,86 @@ Some faults that come and go are still never announced:
 - **One that never fires for the whole of `pending`.** Only a shorter `pending` helps, since such blips don't count toward a flap.
 - **One that always stops before its wait has run, and then has a break of `group_wait` or longer,** such as 10 s of firing in every minute under a wait of 30 s. If `pending` is as long as `group_wait`, every break is that long. Such a fault inhibits others whenever it counts, but is heard only if its group's other news goes out just then. To hear of it, make `group_wait` shorter than the time for which it counts. Or give the rule a `flap` whose `window` is long enough to hold `clears` of its clears, and whose `calm` is longer than `group_wait`.
 
-A manager lives in memory and keeps the rules that it was made with. A new one knows nothing of an old one's episodes, so after a restart it announces what you report as firing, and doesn't resolve what cleared in between. Its ids start again from 1, so don't pass it an id from an old one.
+## Changing the rules
+Each alert goes over to the first new rule that matches it, name and group included. Silences, episodes, ids, levels and acknowledgements are kept. Giving the same rules and inhibitions again changes nothing that anyone hears.
+- **Times.** Time up to the change runs by the old rules. Each pending period, calm, break, wait of unsent news, and time to an escalation or a reminder that's under way keeps its start and takes its new length, but ends no earlier than the change. If the rule has fewer escalations than an episode's level, the episode has been through them all.
+- **Flaps.** If an alert's flap settings differ, its earlier clears no longer count. With none, it stops flapping at the change.
+- **People who leave.** Escalations and reminders go to those whom the current rule names. Anyone else who was told of the episode gets only its resolution.
+- **Newcomers.** Those whom the rule names for the episode's steps so far, and who haven't been told of it, get a `:handed_over` notice with its id and level. That waits until the alert counts as firing and isn't muted, and is never sent once the episode is acknowledged. It doesn't wait for its group, or move the next escalation or reminder. If one of those is due in the same advance, newcomers get that instead.
 
+## Restarting
+This program starts afresh for each report, and keeps its manager in a file. Its first argument says who is on duty.
+
+```stet
+import io
+import ops/alerts { Labels, Manager, Report, Rule }
+
+type Team = on_call | lead
+
+fn load(rules: List<Rule<Team>>) -> Manager<Team> {
+  data = io.read("alerts.saved") catch e {
+    if e.reason is :missing { return Manager.new(rules, Clock.now()) }
+    fail e
+  }
+
+  Manager<Team>.restore(data, Team.from_name)
+}
+
+fn main() {
+  [who, alert, state] = Env.args() else panic("usage: pager TEAM ALERT firing|clear")
+  team = Team.from_name(who) else panic("no such team")
+  report = Report.from_name(state) else panic("no such state")
+  rules: List<Rule<Team>> = [Rule { name: "all", notify: [team] }]
+
+  var manager = load(rules)
+  now = max(Clock.now(), manager.now)
+
+  // A restored manager has its saved rules, so give it today's.
+  manager.replace_rules(rules, [], now)
+
+  // Report what's true now before you advance, including what cleared while you were down.
+  manager.report(Labels.of([("alert", alert)]), report, now)
+  for message in manager.advance(now) {
+    for notice in message.notices {
+      Console.print("{message.recipient}: {notice.event} {notice.labels}")
+    }
+  }
+
+  // Save once the messages have gone out.
+  if Stdout.flush() is :failed(error) { fail error }
+  io.save("alerts.saved", manager.save(person => person.name))
+}
+```
+Five runs of it:
+```console
+$ pager on_call disk firing
+on_call: announced alert=disk
+$ pager on_call disk firing
+$ pager lead disk firing
+lead: handed_over alert=disk
+$ pager lead disk clear
+on_call: resolved alert=disk
+lead: resolved alert=disk
+$ pager lead disk clear
+```
+For a recipient with more to it than a name, `write` and `parse` can call `json.encode` and `json.try_decode`. `restore` fails with a `BadSave`:
+- `:unreadable` if the data is cut short, damaged or not a saved manager.
+- `:inconsistent` if it contradicts itself.
+- `:unknown_recipient(text)` if `parse` returns none. So `parse` has to go on reading someone who has left, until no saved rule names them and their episodes are resolved.
+
+**When to save.** Save after you've delivered what an `advance` returned, after `acknowledge`, `silence`, `lift` and `replace_rules`, and before you stop. Reports can wait for the next save, if your sources will repeat them. Replace the last save in one step, as `io.save` does, and run only one manager from it.
+
+**If you crash between saves,** the manager goes back to the last one:
+- **Repeated.** Announcements, escalations, reminders, handovers and resolutions that went out since are sent again, if they're still due.
+- **Lost.** The reports, acknowledgements, silences, lifts and changes of rules since then are gone. An alert stays as it was saved until you report it again. Someone who first heard of an episode after the save gets no resolution, unless they're told of it again before it clears.
+- **Ids.** Those given out since are given out again, perhaps to other alerts and silences. So don't act on an id that's newer than the save.
+
+If you save before you deliver, a crash in between loses those messages instead. To lose none and keep every id, store the messages with the saved bytes in one write, and then deliver them from there.
+
+## Speed
 `report` takes about a microsecond, and `advance` returns at once if nothing is due. Otherwise it looks at every alert, as `acknowledge` does, so call it once after a batch of reports. With 100,000 alerts that all have news, and 100 silences, it takes about 0.2 s. Alerts that fire at different times fall due at different times, and calling at each of those is quadratic: 10,000 alerts a millisecond apart take about 8 s. So are blips that are never announced, since each is kept until its break has lasted `group_wait`. Pass the real time, or round `next_due` up to a second, and one call covers many.
+
+`save`, `restore` and `replace_rules` each look at every alert. With 100,000, each takes from 0.05 to 0.2 s, and the data is about 9 MB.
 
 ## What's proved, and what's tested
 These are proved, for any rules, labels and times:

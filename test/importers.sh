@@ -20,12 +20,13 @@ ships() {
   [ "$printed" = "$2" ] || { echo "It printed: $printed"; exit 1; }
 }
 
-readme_block() { sed -n "/^\`\`\`$1\$/,/^\`\`\`\$/p" "$package/README.md" | sed '/^```/d'; }
+# Prints README.md's first block in the language $1.
+readme_block() { sed "1,/^\`\`\`$1\$/d" "$package/README.md" | sed '/^```$/,$d'; }
 
 readme_block stet | ships "README.md's example" "$(readme_block text)"
 
-# Prints a program that makes every call with `Who` as its recipient. $1 defines `Who`, $2 is one of
-# them, and $3 is a claim about the second of two advances.
+# Prints a program that makes every call but `save` and `restore`, with `Who` as its recipient. $1
+# defines `Who`, $2 is one of them, and $3 is a claim about the second of two advances.
 program() {
   cat <<END
 import ops/alerts { Inhibition, Labels, Manager, Rule }
@@ -45,6 +46,7 @@ fn main() {
   var manager = Manager.new([rule], now, [Inhibition { source: [], target: [] }])
   disk = Labels.of([("alert", "disk")])
   manager.report(disk, :firing, now)
+  manager.replace_rules([rule], [], now)
   _ = manager.lift(manager.silence([], now, now + 1h))
   again = advance_again(edit manager, now)
   open = manager.acknowledge([disk].filter_map(alert => manager.open_episode(alert)))

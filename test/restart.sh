@@ -1,0 +1,55 @@
+#!/bin/sh
+# Releases programs that save a manager, and restores it in other processes.
+set -eu
+
+package=$PWD
+work=$(mktemp -d)
+trap 'rm -rf "$work"' EXIT
+cd "$work"
+stet new user tool empty > /dev/null
+cd user
+stet add "$package" ops/alerts > /dev/null
+
+# Prints the first block in the language $1 under README.md's "Restarting".
+readme_block() {
+  sed '1,/^## Restarting$/d' "$package/README.md" | sed "1,/^\`\`\`$1\$/d" | sed '/^```$/,$d'
+}
+
+echo "README.md's restart"
+readme_block stet > src/main.stet
+stet needs src/main.stet --fix
+stet release
+readme_block console > expected
+grep '^\$ pager ' expected | while read -r _ _ arguments; do
+  echo "\$ pager $arguments"
+  out/main $arguments
+done > printed
+[ -s printed ]
+diff expected printed
+
+echo "A recipient that holds itself, a Map and a float"
+cat > src/main.stet <<'END'
+import json { Json }
+import ops/alerts { Labels, Manager, Rule }
+
+type Who = phones(Map<Text, F64>) | team(List<Who>)
+Who is Json
+
+fn main() {
+  now = Moment.epoch()
+  who = Who.team([:phones(Map.of_pairs([("ann", 0.5)]))])
+  disk = Labels.of([("alert", "disk")])
+  var manager = Manager.new([Rule<Who> { name: "all", notify: [who] }], now)
+  manager.report(disk, :firing, now)
+  _ = manager.advance(now)
+
+  data = manager.save(it => json.encode_deep(it))
+  manager = Manager<Who>.restore(data, text => json.try_decode<Who>(text))
+  manager.report(disk, :clear, now)
+  for message in manager.advance(now) {
+    Console.print("{message.recipient == who} {message.notices[0].event}")
+  }
+}
+END
+stet release
+[ "$(out/main)" = "true resolved" ]
