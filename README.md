@@ -168,18 +168,24 @@ These are proved, for any rules, labels and times:
 - **Reports.** An alert counts as firing once it has waited out its pending period, and no sooner unless it counts already or its episode is open. A repeated report restarts no wait. After a clear it counts only while it flaps.
 - **Short breaks never put off an announcement.** Its wait begins when the alert counts as firing, unless one is still running. Only a break of `group_wait` or longer, or the announcement itself, ends it, and `advance` doesn't otherwise move or forget it. Once it has run, the alert is due whenever it counts.
 - **Flaps.** One starts exactly when a firing alert's clear makes enough of them within the window, and no clear is forgotten sooner. It holds the alert until that has been calm for long enough, and a notice's `is_flapping` says whether it does.
-- **Episodes.** Only a firing alert with no open episode is announced, and only an open episode that no longer fires is resolved. None opens, escalates or closes without a notice, and no id is used again.
+- **Episodes.** Only a firing alert with no open episode is announced, and only an open episode that no longer fires is resolved. None opens, escalates or closes without a notice, and a manager gives no id out twice.
 - **Escalation.** An episode goes up one step at a time, each `after` the one before, and then reminds. `acknowledge` marks just the episodes that it's given, and those never escalate or remind again.
-- **Recipients.** An escalation goes to its step's people, and any other notice to those of every step so far. Each gets one copy, and nobody else gets any.
+- **Recipients.** An announcement or a reminder goes to the people of every step so far, an escalation to its step's people and any newcomers, and a handover to newcomers alone. Each gets one copy, and nobody else gets any.
+- **Resolutions go to exactly those who were told.** An episode lists just the people who got a notice of it, no change of rules alters that list, and each of them gets one copy of its resolution.
+- **Handovers.** One is due exactly when a firing, unacknowledged episode has a newcomer and no escalation or reminder is due. It doesn't move either of those.
+- **New rules** are refused exactly when they'd go back in time or drop an alert that's reported as firing, counts as firing or has an open episode. Otherwise silences and episodes are kept, pending periods, calms, breaks and waits go on as described above, and the rest of this list holds for the new rules. The same rules again only move the time on.
+- **Whatever `restore` accepts** is a manager whose alerts follow its rules, and whose `next_due` is never late.
 - **Labels** hold just the pairs that they were given, and each kind of matcher accepts what's described above.
 - A call that fails changes nothing.
 
 Where the proofs stop:
 - They're about calls that return, so they don't rule out a panic. They take std's and the graph library's claims as given.
-- They're for the recipient types that this project uses: `Text`, `Int` and the demo's variant. Your release doesn't prove them again unless a claim of your own rests on them. Then it does so for your type, which mustn't hold a float, a Map or a Set.
+- They're for the recipient types that this project uses: `Text`, `Int` and the demo's variant, though `restore` and `replace_rules` are proved only for those that the project calls them with. Your release doesn't prove them again unless a claim of your own rests on them. Then it does so for your type, which mustn't hold a float, a Map or a Set.
 - Each is about one call, or about what holds between any two. That a person's messages pair up over a whole run, with one resolution for each episode that they heard of, is only tested.
 - The graph library's search for circles isn't proved. Its answer is checked on every call that uses it, and a wrong one would be a panic. That check is proved never to accept wrong circles, and only tested to accept the right ones.
 
-These are only tested: that a group's notices for one person come in a single notification, the count that `acknowledge` returns, that `next_due` becomes none once all is resolved, and that idle alerts are forgotten. Besides examples, the tests compare the manager with a plain model over random runs, which have several rules, recipients and labels.
+Saving and restoring are otherwise only tested. That a restored manager sends just what the original does is tested over random runs, with a restart after every step. That bad data is refused without a panic, repeated ids included, is tested on every cut of one save, on changes to each of its bytes, and on a list of contradictions.
+
+These are only tested too: which labels a refused change names, that a group's notices for one person come in a single notification, the count that `acknowledge` returns, that `next_due` becomes none once all is resolved, and that idle alerts are forgotten. Besides examples, the tests compare the manager with a plain model over random runs, which have several rules, recipients and labels, and changes of rules.
 
 It's checked at run time that a rule has recipients, that its delays aren't negative, and that an escalation's or a reminder's interval and a flap's `clears` are above 0. Breaking one is a panic, so check values from outside first, as with `Delay.of` and `Interval.of`.

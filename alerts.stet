@@ -7,12 +7,12 @@ part src/terms, src/proofs/manager
 
 import ./src/alert {
   Alert, Bulletin, Episode, Group, SavedAlert, deadline_is_kept, groups_tell_sharing, is_before,
-  share_group, upcoming,
+  knows_of, share_group, upcoming,
 }
 import ./src/circles { Path }
 import ./src/inhibition { Member, Role, find_inhibited, has_chain, is_chain, roles_tell_inhibition }
 import ./src/labels
-import ./src/notification { address, are_headed, copies, mentions }
+import ./src/notification { address, are_headed, copies, is_delivered, mentions }
 import ./src/rules
 import ./src/saved { Saved }
 import ./src/silence
@@ -162,6 +162,13 @@ pub fn Manager.restore(data: [u8], parse: fn(Str) -> R?) -> Manager<R> fails Bad
   rules = state.rules.map(rule => rule.map_people(text => read_recipient(text, parse)))
   var alerts = Map<Labels, Alert<R>>()
   for labels, alert in state.alerts {
+    invariant every key, kept in alerts {
+      kept.labels == key
+        and kept.follows(rules)
+        and kept.role.is_of(key, state.inhibitions)
+        and kept.signal.is_sound(state.now)
+    }
+
     position = rules.find_where(rule => labels.matches(rule.matchers)) else fail :inconsistent
     role = Role.new(labels, state.inhibitions)
     alerts[labels] = Alert.restore(
@@ -195,11 +202,19 @@ pub fn Manager.restore(data: [u8], parse: fn(Str) -> R?) -> Manager<R> fails Bad
 
 // Whether `due` could be its `next_due`, and nothing would be late.
 fn Manager.can_rest_until(self, due: Moment?) -> Bool {
+  claim if result and due is some(at) { at >= @now }
+  claim every at: Moment {
+    if result and @now <= at and is_before(at, due) {
+      is_quiet(@alerts, @rules, @inhibitions, @silences, at)
+    }
+  }
+
   if due is some(at) and at <= @now { return at == @now }
   if @alerts.any((_, alert) => alert.signal.is_behind(@now)) or @find_ready().has(true) {
     return false
   }
 
+  proof urgent_is_ready(self, @now)
   @find_next_due() is not some(first) or (due is some(at) and at <= first)
 }
 
@@ -314,6 +329,8 @@ pub fn Manager.report(edit self, labels: Labels, report: Report, now: Moment)
     :clear => alert.clear(now)
   }
 
+  // Without this, the claim on restarting a wait takes a long search.
+  prove alert.signal.keeps_time(was.signal, now)
   prove alert.continues_wait(was, now)
   proof deadline_is_kept(alert, was, @rules[alert.group.rule], now)
   if alert.signal.phase != phase { @next_due = now }
@@ -413,6 +430,39 @@ pub fn Manager.replace_rules(
   take inhibitions: List<Inhibition>,
   now: Moment,
 ) fails TimeWentBack | NoRule {
+  // It's refused just when it would go back in time, or drop an alert that matters.
+  claim fails
+    == (now < old @now or any key: Labels {
+      is_live(old @alerts, key, now) and not (old rules).any(rule => key.matches(rule.matchers))
+    })
+
+  claim if succeeds {
+    @now == now and @rules == old rules and @inhibitions == old inhibitions
+  }
+
+  // Just the alerts that a new rule matches are kept, and what's under way keeps its start.
+  claim if succeeds {
+    every key: Labels {
+      @alerts.has(key)
+        == ((old @alerts).has(key) and @rules.any(rule => key.matches(rule.matchers)))
+    }
+  }
+
+  claim if succeeds {
+    every key, alert in @alerts {
+      (old @alerts).get(key) is some(was) and alert.carries_on(was, now)
+    }
+  }
+
+  // The same ones again only move the time on.
+  claim if succeeds and old rules == old @rules and old inhibitions == old @inhibitions {
+    identical(self, Manager {
+      ..old self,
+      now,
+      next_due: (old @next_due).map(due => max(due, now)),
+    })
+  }
+
   if now < @now { fail TimeWentBack { latest: @now } }
 
   // An extra advance could forget an idle alert sooner, which can swap the ids of later episodes.
@@ -422,13 +472,32 @@ pub fn Manager.replace_rules(
   }
 
   var alerts = Map<Labels, Alert<R>>()
-  for labels, before in @alerts {
-    var alert = copy before
-    alert.catch_up(now)
+  for labels, alert in @alerts {
+    invariant every key, kept in alerts {
+      kept.labels == key
+        and kept.follows(rules)
+        and kept.role.is_of(key, inhibitions)
+        and kept.signal.is_sound(now)
+    }
+
+    invariant every key, kept in alerts {
+      @alerts.get(key) is some(was) and kept.carries_on(was, now) and kept.episode == was.episode
+    }
+
+    invariant every key, _ in @alerts {
+      _rest.has(key)
+        or if rules.any(rule => key.matches(rule.matchers)) {
+          alerts.has(key)
+        } else {
+          not is_live(@alerts, key, now)
+        }
+    }
+
     if rules.find_where(rule => labels.matches(rule.matchers)) is some(position) {
-      alert.follow(rules[position], position, Role.new(labels, inhibitions), now)
-      alerts[labels] = alert
-    } else if alert.needs_rule() {
+      var moved = copy alert
+      moved.follow(rules[position], position, Role.new(labels, inhibitions), now)
+      alerts[labels] = moved
+    } else if alert.needs_rule(now) {
       fail NoRule { labels }
     }
   }
@@ -536,13 +605,20 @@ pub fn Manager.advance(edit self, now: Moment) -> List<Notification<R>> fails Ti
     }
   }
 
-  // A notice goes once to each of the people that its own rule names, under that rule's heading.
+  // A notice goes once to each of the people whom it's for, under its own rule's heading.
   claim if succeeds { are_headed(result, @rules) }
   claim if succeeds {
     every notice: Notice {
       if mentions(result, notice) {
         @rule_for(notice.labels) is some(rule) and reaches(result, notice, old @alerts, rule)
       }
+    }
+  }
+
+  // Whoever gets a notice of an episode is remembered, and just those people get its resolution.
+  claim if succeeds {
+    every notice: Notice {
+      if mentions(result, notice) { keeps_count(result, notice, @alerts, old @alerts) }
     }
   }
 
@@ -620,6 +696,10 @@ fn Manager.announce(edit self) -> List<Notification<R>> {
   }
 
   claim every notice: Notice {
+    if mentions(result, notice) { keeps_count(result, notice, @alerts, old @alerts) }
+  }
+
+  claim every notice: Notice {
     if mentions(result, notice) {
       @bears_out(old self, notice)
         and has_told(@alerts, old @alerts, @rules, notice, @now)
@@ -634,6 +714,26 @@ fn Manager.announce(edit self) -> List<Notification<R>> {
   proof falls_quiet(old self, @alerts)
   proof ends_waits(old self, @alerts)
   notifications = address(bulletins, @rules)
+
+  prove every each in bulletins {
+    reaches(notifications, each.notice, old @alerts, @rules[each.group.rule])
+      and keeps_count(notifications, each.notice, @alerts, old @alerts)
+  } by {
+    prove is_delivered(notifications, each)
+    prove (old @alerts).get(each.notice.labels) is some(alert)
+      and alert.group.is_for(each.notice.labels, @rules)
+    prove (old @alerts)[each.notice.labels].group.rule == each.group.rule by {
+      groups_tell_sharing(
+        each.notice.labels,
+        each.group,
+        each.notice.labels,
+        (old @alerts)[each.notice.labels].group,
+        @rules,
+      )
+    }
+
+    delivers(notifications, each, @alerts, old @alerts, @rules, @now)
+  }
 
   prove every key: Labels {
     is_told(notifications, key) == bulletins.any(each => each.notice.labels == key)
@@ -762,6 +862,7 @@ fn Manager.tell(edit self, is_ready: [Bool]) -> List<Bulletin<R>> {
 
   claim every each in result { has_told(@alerts, old @alerts, @rules, each.notice, @now) }
   claim every each in result { each.group.is_for(each.notice.labels, @rules) }
+  claim every each in result { is_addressed(each, old @alerts, @rules) }
   claim every i, a in result {
     every j, b in result { i == j or a.notice.labels != b.notice.labels }
   }
@@ -792,6 +893,7 @@ fn Manager.tell(edit self, is_ready: [Bool]) -> List<Bulletin<R>> {
     }
 
     invariant every each in bulletins { each.group.is_for(each.notice.labels, @rules) }
+    invariant every each in bulletins { is_addressed(each, old @alerts, @rules) }
     invariant every i, a in bulletins {
       every j, b in bulletins { i == j or a.notice.labels != b.notice.labels }
     }

@@ -23,19 +23,21 @@ pub data Notice {
   is_flapping: Bool,
 }
 
-// Whether the notice goes to this person. `was_told` is whether they knew of its episode before.
-pub spec fn Notice.is_for<R: Owned + Copy + Equal>(
+// Whether its notice at `level` goes to this person. `was_told` is whether they knew of the
+// episode.
+pub spec fn Event.is_for<R: Owned + Copy + Equal>(
   self,
   person: R,
   was_told: Bool,
+  level: Int,
   rule: Rule<R>,
 ) -> Bool {
   opaque
 
-  is_newcomer = rule.names(person, @level) and not was_told
-  match @event {
-    :announced | :reminded => rule.names(person, @level)
-    :escalated => rule.tells(person, @level) or is_newcomer
+  is_newcomer = rule.names(person, level) and not was_told
+  match self {
+    :announced | :reminded => rule.names(person, level)
+    :escalated => rule.tells(person, level) or is_newcomer
     :handed_over => is_newcomer
     :resolved => was_told
   }
@@ -62,8 +64,44 @@ pub fn Episode.map_people<R: Owned, S: Owned, E>(self, convert: fn(R) -> S fails
   }
 }
 
+// Whether there's somebody in the list, and nobody is there twice.
+pub spec fn is_audience<R: Owned + Copy + Equal>(people: [R]) -> Bool {
+  opaque
+
+  people.size > 0 and every person: R { people.count_of(person) <= 1 }
+}
+
+// Whether the rule names someone for the steps up to `level` who isn't among those told.
+pub spec fn names_newcomer<R: Owned + Copy + Equal>(rule: Rule<R>, level: Int, told: [R]) -> Bool {
+  opaque
+
+  any person: R { rule.names(person, level) and not told.has(person) }
+}
+
 // A notice that has yet to be put into its recipients' messages.
 pub data Bulletin<R: Owned> { group: Group, notice: Notice, recipients: List<R> }
+
+// Whether it has just those whom its notice is for, once each. `before` is the episode until now.
+pub spec fn Bulletin.is_addressed<R: Owned + Copy + Equal>(
+  self,
+  before: Episode<R>?,
+  rule: Rule<R>,
+) -> Bool {
+  opaque
+
+  every person: R {
+    @recipients.count_of(person)
+      == if @notice.event.is_for(person, knows_of(before, person), @notice.level, rule) {
+        1
+      } else {
+        0
+      }
+  }
+}
+
+pub spec fn knows_of<R: Owned + Copy + Equal>(episode: Episode<R>?, person: R) -> Bool {
+  episode is some(open) and open.told.has(person)
+}
 
 // The alerts that share notifications. `rule` is a position in the manager's list.
 pub data Group { rule: Size, labels: Labels }
@@ -116,14 +154,24 @@ pub type Alert<R: Owned> {
   claim @episode is none or @signal.phase is not :pending
   claim @episode is none or @wait is none
 
-// Whether the alert is timed and grouped by the first of the rules that matches it.
-pub spec fn Alert.follows(self, rules: [Rule<R>]) -> Bool {
-  @group.is_for(@labels, rules)
-    and rules.get(@group.rule) is some(rule)
-    and @signal.pending == rule.pending
+// Whether the alert is timed, grouped and addressed by the first of the rules that matches it.
+pub spec fn Alert.follows<R: Owned + Copy + Equal>(self, rules: [Rule<R>]) -> Bool {
+  @group.is_for(@labels, rules) and rules.get(@group.rule) is some(rule) and @is_under(rule)
+}
+
+// Whether the alert is timed and addressed by this rule.
+pub spec fn Alert.is_under<R: Owned + Copy + Equal>(self, rule: Rule<R>) -> Bool {
+  @signal.pending == rule.pending
     and @signal.flap == rule.flap
     and @group_wait == rule.group_wait
     and @is_wait_current()
+    and @knows_people(rule)
+}
+
+// Whether any episode lists who was told, and `has_newcomers` is right for this rule.
+pub spec fn Alert.knows_people<R: Owned + Copy + Equal>(self, rule: Rule<R>) -> Bool {
+  episode = @episode else return not @has_newcomers
+  is_audience(episode.told) and @has_newcomers == names_newcomer(rule, episode.level, episode.told)
 }
 
 // Whether its wait has seen the latest change of its signal.
@@ -170,6 +218,15 @@ pub fn Alert.restore<R: Owned + Copy + Equal, E>(
   now: Moment,
   parse: fn(Text) -> R fails E,
 ) -> Alert<R>? fails E {
+  claim if succeeds and result is some(alert) {
+    alert.labels == labels
+      and identical(alert.role, old role)
+      and alert.group.rule == rule_position
+      and alert.group.labels.is_part_of(labels, rule.group_by)
+      and alert.is_under(rule)
+      and alert.signal.is_sound(now)
+  }
+
   signal = try Signal.restore(saved.signal, rule.pending, rule.flap, now)
   wait = saved.wait
   episode = saved.episode.map(it => it.map_people(parse))
@@ -195,6 +252,8 @@ pub fn Alert.restore<R: Owned + Copy + Equal, E>(
 
 // Whether somebody was told of it, and nobody is listed twice.
 fn Episode.has_audience<R: Owned + Copy + Equal>(self) -> Bool {
+  claim result == is_audience(@told)
+
   not @told.is_empty() and @told.all(person => @told.count(other => other == person) <= 1)
 }
 
@@ -259,6 +318,13 @@ pub fn Alert.catch_up(edit self, now: Moment) {
   @update_wait()
 }
 
+// Whether it has gone on from `was` as a change of rules at `now` should have it.
+pub spec fn Alert.carries_on(self, was: Alert<R>, now: Moment) -> Bool {
+  opaque
+
+  @signal.is_retimed(was.signal, now) and @continues_wait(was, now)
+}
+
 // Goes over to another rule at `now`. The time until then runs by the old one.
 pub fn Alert.follow<R: Owned + Copy + Equal>(
   edit self,
@@ -267,6 +333,13 @@ pub fn Alert.follow<R: Owned + Copy + Equal>(
   take role: Role,
   now: Moment,
 ) {
+  claim @labels == old @labels and identical(@episode, old @episode) and identical(@role, old role)
+  claim @group.rule == rule_position and @group.labels.is_part_of(@labels, rule.group_by)
+  claim if old @episode is not some(episode) or is_audience(episode.told) { @is_under(rule) }
+  claim if (old @signal).is_sound(now) and (old self).is_wait_current() {
+    @signal.is_sound(now) and @carries_on(old self, now)
+  }
+
   @catch_up(now)
 
   // A longer wait mustn't make a short break out of one that was already long.
@@ -279,8 +352,12 @@ pub fn Alert.follow<R: Owned + Copy + Equal>(
   @has_newcomers = @episode is some(episode) and not episode.newcomers(rule).is_empty()
 }
 
-// Whether it's reported as firing, counts as firing or has an open episode.
-pub fn Alert.needs_rule(self) -> Bool { @signal.phase is not :clear or @episode is not none }
+// Whether it's reported as firing, counts as firing at `now` or has an open episode.
+pub fn Alert.needs_rule(self, now: Moment) -> Bool {
+  var signal = copy @signal
+  signal.catch_up(now)
+  signal.phase is not :clear or @episode is not none
+}
 
 // The wait has to see each change of the signal, so a report catches up before it makes its own.
 fn Alert.update_wait(edit self) {
@@ -348,7 +425,7 @@ pub proof fn deadline_is_kept<R: Owned + Copy + Equal>(
 }
 
 // Whether the notice says what is owed, and `after` records that it went out at `now`.
-pub spec fn Alert.is_told_by(
+pub spec fn Alert.is_told_by<R: Owned + Copy + Equal>(
   self,
   notice: Notice,
   after: Episode<R>?,
@@ -369,6 +446,11 @@ pub spec fn Alert.is_told_by(
         and episode.level == notice.level
         and episode.told_at == if notice.event is :handed_over { @episode?.told_at } else { now }
         and not episode.is_acknowledged
+        and every person: R {
+          was_told = knows_of(@episode, person)
+          episode.told.has(person)
+            == (was_told or notice.event.is_for(person, was_told, notice.level, rule))
+        }
     }
 }
 
@@ -462,9 +544,16 @@ pub fn Alert.tell<R: Owned + Copy + Equal>(
       and episode.is_acknowledged == was.is_acknowledged
   }
 
-  claim if @signal.is_caught_up(now) and result?.notice is some(notice) {
-    (old self).is_told_by(notice, @episode, rule, now)
+  claim if @signal.is_caught_up(now)
+      and (old self).knows_people(rule)
+      and result is some(bulletin) {
+    (old self).is_told_by(bulletin.notice, @episode, rule, now)
+      and bulletin.is_addressed(old @episode, rule)
+      and bulletin.recipients.size > 0
+      and bulletin.group == @group
   }
+
+  claim if (old self).knows_people(rule) { @knows_people(rule) }
 
   // Whatever is told, no wait is carried over to a later announcement.
   claim @wait == if result is none { old @wait } else { none }
@@ -493,7 +582,18 @@ pub fn Alert.tell<R: Owned + Copy + Equal>(
   }
 
   if event is not :resolved {
-    for person in recipients { episode.told.push_unique(person) }
+    prove every person: R {
+      was_told = knows_of(old @episode, person)
+      episode.told.has(person) == was_told
+        and recipients.has(person) == event.is_for(person, was_told, episode.level, rule)
+    }
+
+    add_people(edit episode.told, recipients)
+    prove every person: R {
+      was_told = knows_of(old @episode, person)
+      episode.told.has(person) == (was_told or event.is_for(person, was_told, episode.level, rule))
+    }
+
     @episode = episode
   }
 
@@ -504,11 +604,18 @@ pub fn Alert.tell<R: Owned + Copy + Equal>(
 
 // Returns who hears of an event that leaves the episode at its present level.
 fn Episode.recipients<R: Owned + Copy + Equal>(self, event: Event, rule: Rule<R>) -> List<R> {
+  claim if event is not :resolved or is_audience(@told) {
+    every person: R {
+      result.count_of(person)
+        == if event.is_for(person, @told.has(person), @level, rule) { 1 } else { 0 }
+    }
+  }
+
   match event {
     :announced | :reminded => rule.audience_so_far(@level)
     :escalated => {
       var people = rule.audience(@level, @level)
-      for person in @newcomers(rule) { people.push_unique(person) }
+      add_people(edit people, @newcomers(rule))
       people
     }
     :handed_over => @newcomers(rule)
@@ -519,9 +626,33 @@ fn Episode.recipients<R: Owned + Copy + Equal>(self, event: Event, rule: Rule<R>
 // Returns those whom the rule names for the episode's steps so far, and who haven't been told of
 // it.
 fn Episode.newcomers<R: Owned + Copy + Equal>(self, rule: Rule<R>) -> List<R> {
+  claim result.is_empty() == not names_newcomer(rule, @level, @told)
+  claim every person: R {
+    result.count_of(person)
+      == if rule.names(person, @level) and not @told.has(person) { 1 } else { 0 }
+  }
+
   var people = rule.audience_so_far(@level)
   people.retain(person => not @told.has(person))
   people
+}
+
+fn add_people<R: Owned + Copy + Equal>(edit people: List<R>, more: [R]) {
+  claim people.size >= old people.size and (people.size > 0 or more.is_empty())
+  claim every person: R {
+    people.count_of(person)
+      == max((old people).count_of(person), if more.has(person) { 1 } else { 0 })
+  }
+
+  for at, added in more {
+    invariant people.size >= old people.size and (people.size > 0 or at == 0)
+    invariant every person: R {
+      people.count_of(person)
+        == max((old people).count_of(person), if more[..at].has(person) { 1 } else { 0 })
+    }
+
+    people.push_unique(added)
+  }
 }
 
 // Whether forgetting this alert would make no difference.

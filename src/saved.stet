@@ -44,9 +44,20 @@ pub fn Saved.has_sound_ids(self) -> Bool {
 
 // No manager gets near the end of a Size, and a count near the end of an Int would soon overflow.
 fn are_issued(ids: [Int], count: Int) -> Bool {
+  claim if result {
+    every i, id in ids {
+      id <= count and every j, other in ids { i == j or id != other }
+    }
+  }
+
   if Size.of(count) is none { return false }
   var seen = Set<Int>()
-  for id in ids {
+  for at, id in ids {
+    invariant every done in ids[..at] { seen.has(done) and done <= count }
+    invariant every i in 0..at {
+      every j in 0..i { ids[i] != ids[j] }
+    }
+
     if not (1 <= id <= count and seen.add(id)) { return false }
   }
 

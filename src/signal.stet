@@ -32,6 +32,10 @@ pub fn Signal.save(self) -> SavedSignal {
 
 // Returns none if it can't have been saved at `now` under these settings.
 pub fn Signal.restore(saved: SavedSignal, pending: Delay, flap: Flap?, now: Moment) -> Signal? {
+  claim if result is some(signal) {
+    signal.is_sound(now) and signal.pending == pending and signal.flap == flap
+  }
+
   SavedSignal { phase, since, clears } = saved
   is_possible = since <= now
     and clears.size <= (flap?.clears else 0)
@@ -122,6 +126,33 @@ pub spec fn Signal.keeps_time(self, was: Signal, now: Moment) -> Bool {
   @since == if is_same { was.since_at(now) } else { now }
 }
 
+pub spec fn Signal.is_reported_firing(self) -> Bool {
+  if @phase is :flapping(hold) { hold.is_reported_firing } else { @phase is not :clear }
+}
+
+// Whether it counts as `was` did until `now`, and from then on by its own settings, with any
+// pending period or calm that was under way keeping its start.
+pub spec fn Signal.is_retimed(self, was: Signal, now: Moment) -> Bool {
+  is_waiting = was.phase is :pending and not was.will_fire(now)
+  @is_reported_firing() == was.is_reported_firing()
+    and @since_at(now)
+      == (if @will_fire(now) == was.will_fire(now) { was.since_at(now) } else { now })
+    and every at: Moment {
+      is_held = was.is_held(now)
+        and was.phase is :flapping(hold)
+        and at - hold.changed_at < (@flap?.calm else 0s)
+      fires = if is_waiting {
+        at - was.since >= @pending
+      } else {
+        was.is_reported_firing() or is_held
+      }
+
+      clears = if @flap == was.flap { was.recent_clears(at) } else { 0 }
+      at < now
+        or (@is_held(at) == is_held and @will_fire(at) == fires and @recent_clears(at) == clears)
+    }
+}
+
 // Whether time alone has no change to make by `now`, in how the alert counts.
 pub spec fn Signal.is_caught_up(self, now: Moment) -> Bool {
   @is_firing() == @will_fire(now) and (@phase is :flapping(_)) == @is_held(now)
@@ -155,6 +186,8 @@ pub fn Signal.next_change(self) -> Moment? {
 
 // Whether `catch_up` has a change to make.
 pub fn Signal.is_behind(self, now: Moment) -> Bool {
+  claim result == not @is_caught_up(now)
+
   match @phase {
     :pending => now - @since >= @pending
     :flapping(hold) => now - hold.changed_at >= hold.calm
@@ -188,6 +221,10 @@ pub fn Signal.catch_up(edit self, now: Moment) {
 // Takes new settings at `now`. A pending period or a calm that's under way keeps its start, but
 // ends no earlier than `now`.
 pub fn Signal.retime(edit self, pending: Delay, flap: Flap?, now: Moment) {
+  claim @pending == pending and @flap == flap and @is_caught_up(now)
+  claim @phase is not :pending or old @phase is :pending
+  claim if (old self).is_sound(now) { @is_sound(now) and @is_retimed(old self, now) }
+
   @catch_up(now)
   if flap != @flap { @clears.clear() }
   @pending = pending

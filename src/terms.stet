@@ -14,7 +14,7 @@ spec fn episode_of<R: Owned>(alerts: Alerts<R>, labels: Labels) -> Episode<R>? {
 
 // Whether a person has heard of an alert's open episode.
 spec fn was_told<R: Owned + Copy + Equal>(alerts: Alerts<R>, labels: Labels, person: R) -> Bool {
-  episode_of(alerts, labels) is some(episode) and episode.told.has(person)
+  knows_of(episode_of(alerts, labels), person)
 }
 
 // Whether an alert counts as firing at `at`, if nothing more is reported.
@@ -46,6 +46,12 @@ spec fn counts_alike<R: Owned>(
   is_firing(alerts, labels, at) == is_firing(was, labels, at)
     and is_flapping(alerts, labels, at) == is_flapping(was, labels, at)
     and recent_clears(alerts, labels, at) == recent_clears(was, labels, at)
+}
+
+// Whether an alert is reported as firing, counts as firing at `at` or has an open episode.
+spec fn is_live<R: Owned>(alerts: Alerts<R>, labels: Labels, at: Moment) -> Bool {
+  is_in_play(alerts, labels, at)
+    or (alerts.get(labels) is some(alert) and alert.signal.is_reported_firing())
 }
 
 // Whether an alert can be part of a circle.
@@ -167,7 +173,7 @@ spec fn Manager.bears_out(self, was: Manager<R>, notice: Notice) -> Bool {
 }
 
 // Whether a notice says what its alert was owed in `was`, and its episode has moved on by that.
-spec fn has_told<R: Owned>(
+spec fn has_told<R: Owned + Copy + Equal>(
   alerts: Alerts<R>,
   was: Alerts<R>,
   rules: [Rule<R>],
@@ -190,7 +196,33 @@ spec fn reaches<R: Owned + Copy + Equal>(
 
   every person: R {
     copies(notifications, person, notice.labels)
-      == if notice.is_for(person, was_told(was, notice.labels, person), rule) { 1 } else { 0 }
+      == if notice.event.is_for(person, was_told(was, notice.labels, person), notice.level, rule) {
+        1
+      } else {
+        0
+      }
+  }
+}
+
+// Whether a resolution went once to just those who had been told, and any other notice has added
+// just its readers to them. This doesn't look at the rules.
+spec fn keeps_count<R: Owned + Copy + Equal>(
+  notifications: [Notification<R>],
+  notice: Notice,
+  alerts: Alerts<R>,
+  was: Alerts<R>,
+) -> Bool {
+  opaque
+
+  every person: R {
+    received = copies(notifications, person, notice.labels)
+    knew = was_told(was, notice.labels, person)
+    knows = was_told(alerts, notice.labels, person)
+    if notice.event is :resolved {
+      received == (if knew { 1 } else { 0 }) and not knows
+    } else {
+      knows == (knew or received > 0)
+    }
   }
 }
 

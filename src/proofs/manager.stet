@@ -13,6 +13,7 @@ spec fn are_alike<R: Owned + Copy + Equal>(alerts: Alerts<R>, was: Alerts<R>, no
     was.get(key) is some(before)
       and alert.group == before.group
       and alert.episode == before.episode
+      and alert.has_newcomers == before.has_newcomers
       and alert.signal.since_at(now) == before.signal.since_at(now)
       and every at: Moment {
         at < now
@@ -177,7 +178,7 @@ spec fn is_settled<R: Owned + Copy + Equal>(
       and alert.owes(rule, now) is none
       and (alert.episode is none or alert.signal.will_fire(now))
   } else {
-    alert.episode == was.episode
+    alert.episode == was.episode and alert.has_newcomers == was.has_newcomers
   }
 }
 
@@ -299,4 +300,34 @@ spec fn are_numbered<R: Owned>(bulletins: [Bulletin<R>], last: Int, count: Int) 
         b.notice.event is not :announced or i == j or a.notice.episode != b.notice.episode
       })
   }
+}
+
+// Whether a bulletin has somebody to go to, and just the people whom its notice is for.
+spec fn is_addressed<R: Owned + Copy + Equal>(
+  bulletin: Bulletin<R>,
+  was: Alerts<R>,
+  rules: [Rule<R>],
+) -> Bool {
+  bulletin.recipients.size > 0
+    and rules.get(bulletin.group.rule) is some(rule)
+    and bulletin.is_addressed(episode_of(was, bulletin.notice.labels), rule)
+}
+
+// What `tell` and `address` each say of a bulletin adds up to what people hear.
+proof fn delivers<R: Owned + Copy + Equal>(
+  notifications: [Notification<R>],
+  bulletin: Bulletin<R>,
+  alerts: Alerts<R>,
+  was: Alerts<R>,
+  rules: [Rule<R>],
+  now: Moment,
+) {
+  spec notice = bulletin.notice
+
+  require is_addressed(bulletin, was, rules), is_delivered(notifications, bulletin)
+  require has_told(alerts, was, rules, notice, now)
+  require was.get(notice.labels) is some(alert) and alert.group.rule == bulletin.group.rule
+
+  claim reaches(notifications, notice, was, rules[bulletin.group.rule])
+  claim keeps_count(notifications, notice, alerts, was)
 }
