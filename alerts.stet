@@ -214,7 +214,6 @@ fn Manager.can_rest_until(self, due: Moment?) -> Bool {
     return false
   }
 
-  proof urgent_is_ready(self, @now)
   @find_next_due() is not some(first) or (due is some(at) and at <= first)
 }
 
@@ -719,9 +718,6 @@ fn Manager.announce(edit self) -> List<Notification<R>> {
     reaches(notifications, each.notice, old @alerts, @rules[each.group.rule])
       and keeps_count(notifications, each.notice, @alerts, old @alerts)
   } by {
-    prove is_delivered(notifications, each)
-    prove (old @alerts).get(each.notice.labels) is some(alert)
-      and alert.group.is_for(each.notice.labels, @rules)
     prove (old @alerts)[each.notice.labels].group.rule == each.group.rule by {
       groups_tell_sharing(
         each.notice.labels,

@@ -644,15 +644,7 @@ fn add_people<R: Owned + Copy + Equal>(edit people: List<R>, more: [R]) {
       == max((old people).count_of(person), if more.has(person) { 1 } else { 0 })
   }
 
-  for at, added in more {
-    invariant people.size >= old people.size and (people.size > 0 or at == 0)
-    invariant every person: R {
-      people.count_of(person)
-        == max((old people).count_of(person), if more[..at].has(person) { 1 } else { 0 })
-    }
-
-    people.push_unique(added)
-  }
+  for added in more { people.push_unique(added) }
 }
 
 // Whether forgetting this alert would make no difference.

@@ -139,22 +139,7 @@ fn Outbox.post(edit self, recipients: [R], group: Group, notice: Notice, rules: 
     }
   }
 
-  for count, recipient in recipients {
-    invariant every other: Notice {
-      mentions(@notifications, other)
-        == (mentions(old @notifications, other) or (count > 0 and other == notice))
-    }
-
-    invariant every person: R {
-      every labels: Labels {
-        copies(@notifications, person, labels)
-          == copies(old @notifications, person, labels)
-            + if labels == notice.labels { recipients[..count].count_of(person) } else { 0 }
-      }
-    }
-
-    @add(recipient, group, notice, rules)
-  }
+  for recipient in recipients { @add(recipient, group, notice, rules) }
 }
 
 fn Outbox.add(edit self, recipient: R, group: Group, notice: Notice, rules: [Rule<R>]) {
