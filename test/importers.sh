@@ -26,7 +26,7 @@ readme_block() { sed "1,/^\`\`\`$1\$/d" "$package/README.md" | sed '/^```$/,$d';
 readme_block stet | ships "README.md's example" "$(readme_block text)"
 
 # Prints a program that makes every call but `save` and `restore`, with `Who` as its recipient. $1
-# defines `Who`, $2 is one of them, and $3 is a claim about the second of two advances.
+# defines `Who`, and $2 is one of them.
 program() {
   cat <<END
 import ops/alerts { Inhibition, Labels, Manager, Rule }
@@ -34,8 +34,6 @@ import ops/alerts { Inhibition, Labels, Manager, Rule }
 $1
 
 fn advance_again(edit manager: Manager<Who>, now: Moment) -> Int {
-  ${3-}
-
   _ = manager.advance(now)
   manager.advance(now).size
 }
@@ -55,7 +53,7 @@ fn main() {
 END
 }
 
-takes_recipient() { program "$@" | ships "$1 ${3-}" "1 open, 0 new"; }
+takes_recipient() { program "$@" | ships "$1" "1 open, 0 new"; }
 
 # A recipient is any type that can be compared and copied.
 takes_recipient 'type Who = Text' '"ann"'
@@ -63,7 +61,3 @@ takes_recipient 'type Who = mail(Text) | team(List<Who>)' ':team([:mail("ann")])
 takes_recipient 'data Who { phones: Map<Text, Text> }' 'Who { phones: Map() }'
 takes_recipient 'data Who { teams: Set<Text> }' 'Who { teams: Set() }'
 takes_recipient 'data Who { share: F64 }' 'Who { share: 0.5 }'
-
-# A user's own claim can rest on the package's.
-takes_recipient 'data Who { phones: List<Text> }' 'Who { phones: [] }' \
-  'claim if succeeds { result == 0 }'

@@ -1,0 +1,41 @@
+#!/bin/sh
+# Releases a program whose own claim rests on the package's, which proves those again for its type.
+# It takes over a minute on an empty cache. Run it from the top of the package.
+set -eu
+
+package=$PWD
+work=$(mktemp -d)
+trap 'rm -rf "$work"' EXIT
+cd "$work"
+stet new user tool empty > /dev/null
+cd user
+stet add "$package" ops/alerts > /dev/null
+
+cat > src/main.stet <<'END'
+import ops/alerts { Inhibition, Labels, Manager, Rule }
+
+data Who { phones: List<Text> }
+
+fn advance_again(edit manager: Manager<Who>, now: Moment) -> Int {
+  claim if succeeds { result == 0 }
+
+  _ = manager.advance(now)
+  manager.advance(now).size
+}
+
+fn main() {
+  now = Moment.epoch()
+  rule = Rule<Who> { name: "all", notify: [Who { phones: [] }] }
+  var manager = Manager.new([rule], now, [Inhibition { source: [], target: [] }])
+  disk = Labels.of([("alert", "disk")])
+  manager.report(disk, :firing, now)
+  manager.replace_rules([rule], [], now)
+  manager = Manager<Who>.restore(manager.save(_ => "ann"), _ => Who { phones: [] })
+  _ = manager.lift(manager.silence([], now, now + 1h))
+  again = advance_again(edit manager, now)
+  open = manager.acknowledge([disk].filter_map(alert => manager.open_episode(alert)))
+  Console.print("{open} open, {again} new")
+}
+END
+stet release
+[ "$(out/main)" = "1 open, 0 new" ]
