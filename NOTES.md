@@ -1,28 +1,30 @@
 # Notes
 
 ## Open questions
-- **Does news that's overdue but unsent take a new rule's longer wait?** Say that an escalation fell due at 100 under a silence that lasts until 200, and at 150 its `after` becomes 300. Today a wait is under way until its news has gone out, so it escalates at 300 and not at 200. The same goes for a reminder and for a group's wait, and for a caller who changes the rules without first advancing. A pending period, a calm or a break that had run out by the old rules stays over.
+None.
 
 ## Rules that must always hold
 1. I never hear of an alert while it's silenced or inhibited, even as part of a group.
 2. However the rules change, if I was told of an episode, I get exactly one resolution, once its alert has cleared and isn't muted. If I wasn't told, I get none.
 3. An alert that clears while muted and fires again is the same episode: I get no resolution and no second announcement.
-4. I'm not woken by an alert that hasn't waited out its pending period, or told that a flapping one is over.
+4. I'm not woken by an alert that hasn't waited out its pending period, or told that a flapping one is over. Retiring an alert ends its flap.
 5. An alert escalates until someone acknowledges it, and never after.
 6. Advancing twice to the same time tells me nothing new, and if I call when I'm told to, nothing is late, even after a restore or a change of rules.
 7. Alerts that inhibit each other in a circle never hide a fault from me.
-8. Breaks that are shorter than the group's wait never put off an announcement. Once that wait has run from when the alert first counted as firing, it's due whenever it counts and isn't muted.
+8. Breaks that are shorter than the group's wait never put off an announcement. Once that wait has run from when the alert first counted as firing, it's due whenever it counts and isn't muted. Retiring an alert isn't a break: it ends the wait.
 9. I'm never told of an alert that isn't counting as firing, except by its resolution.
 10. A restored manager sends exactly what the original would have, at the same times and with the same ids.
 11. Saved data that's cut short, isn't a saved manager or contradicts itself is refused with an error, and never a panic.
 12. A change of rules never drops an alert that's reported as firing, counts as firing or has an open episode. Giving the same rules again changes nothing that anyone hears.
+13. Until it's reported as firing again, a retired alert is never announced, escalated, reminded of or handed over, and inhibits nothing.
+14. Retiring leaves the state of every other alert as it was.
 
 ## Other rules
 - Only the clears of an alert that counts as firing count toward a flap. A blip that's shorter than the pending period doesn't, unless the alert's episode is open or it's flapping already.
 - An alert that clears before it's announced is remembered until its break has lasted `group_wait`. `next_due` asks for a call then, which says nothing of the alert and lets it be forgotten.
 - An alert that lacks a `group_by` label is grouped with the others that lack it. Alerts of different rules never share a group.
 - A notification holds a group's news, and not the alerts of which there's nothing new to say. The order of notifications, and of their notices, is the same on every run but means nothing.
-- An escalation, a reminder or a handover doesn't wait for its group, and takes the group's waiting news with it.
+- An escalation, a reminder, a handover or a retired alert's resolution doesn't wait for its group, and takes the group's waiting news with it.
 - An acknowledgement lasts for its whole episode, and doesn't touch a later one of the same alert. So it still holds if the alert clears and fires again before its resolution has gone out, muted or not.
 - A late caller hears what is true at the time of the call. An alert that fired and cleared between two calls of `advance` isn't announced, and an overdue escalation moves up one step, not several.
 - An alert that is itself muted still inhibits others.
@@ -35,3 +37,8 @@
 - An episode keeps its level under a rule with fewer escalations. If a later rule has more, it goes on from that level.
 - A flap that's under way goes on under different flap settings, with their calm, though its clears no longer count.
 - A break that a shorter `group_wait` ends at the change is a long one, even if the alert counts again at that very time.
+- A wait is under way until its news has gone out, so news that's overdue but unsent takes a new rule's longer wait. That goes for an escalation, a reminder and a group's wait, whether a mute or a late caller held it. A pending period, a calm or a break that had run out by the old rules stays over.
+- A retired alert's resolution waits for a silence or an inhibition, as any other does (rule 1). It goes out as soon as that lifts, still marked, and with the time of retiring as its `since`.
+- Until its resolution has gone out, a retired alert has an open episode. So it completes a circle, and new rules have to match it.
+- A matching alert that has already cleared, and isn't held by a flap, isn't retired. Its clears still count toward a flap, and any break runs on.
+- A call that retires nothing still moves the manager's time on, but asks for no advance.
