@@ -1,6 +1,7 @@
 // Saving a manager, and carrying on with the one that's restored.
 
 import alerts { Flap, Manager, Rule, SilenceId, TimeWentBack }
+import codec
 import ./caller { Caller, restore, rota }
 import ./helpers { Desk, at }
 
@@ -93,4 +94,25 @@ test "a manager can be restored at the end of time, and before 1970" {
   (data, due) = (caller.save(), caller.desk.next_due())
   caller.restart()
   expect caller.save() == data and caller.desk.next_due() == due
+}
+
+// The first version that could save wrote this at 50, under the rota with a pending period of 10, a
+// group wait of 30 and a calm of 60. disk is firing, fan flapping, pump clear and link pending.
+const first_save = """
+  iOQPgx0vJwAyRrK6s1i40vsAYKEJ3zDfN3dEm0qkdw6yUd6D5gjxQ2FsbKECp2ZR3hsA4fUFYUNsZWVgG4DDyQGDxQevFucx
+  AhsAypo7GwCHkwMbAMLrC2FDYW5uGoCWmGADG4Dw+gJogeFYoQLfMJSRRG5hbWVEZGlza4NyB9VKjsWDxQerHHjoQBqAlpjA
+  AiOFOivYXUR8GJ6q5xsAWmICAQBhQ2FubgDggeFYoQLfMJSRRG5hbWVDZmFug3IH1UqOxYPFB6sceOjqAkCccQLAIJACG4De
+  gALBiFyDyDHnMVepG8AgkAIbAIeTAwCFOivYXUR8GJ6q5xsAWmICAgBhQ2FubgDggeFYoQLfMJSRRG5hbWVEcHVtcINyB9VK
+  jsWDxQerHHjo6gFApa4CG0ClrgLATE6FOivYXUR8GJ6q5xsAWmICAwBhQ2FubgDggeFYoQLfMJSRRG5hbWVEbGlua4NyB9VK
+  jsWDxQerHHjoQBuA8PoCwIPm4OAbAIeTA2D/bS0b
+  """
+
+test "what an earlier version saved carries on" {
+  var caller = Caller()
+  caller.desk.manager = restore(codec.from_base64(first_save) else panic("it's base64"))
+  expect caller.heard_by(140s) == [
+    "75 ann: resolved pump #3 since 45, announced link #4 since 60",
+    "133 ann: resolved fan #2 since 103",
+    "140 lee: escalated disk #1 level 1 since 10",
+  ]
 }
