@@ -96,11 +96,11 @@ pub type Manager<R: Owned + Copy + Equal> {
     every key: Labels { @open_episode(key) == (old self).open_episode(key) }
   }
   claim every pub method except [advance] { @episode_count == old @episode_count }
-  claim every pub method except [report, advance, replace_rules] { @now == old @now }
+  claim every pub method except [report, retire, advance, replace_rules] { @now == old @now }
   claim every pub method except [advance, acknowledge] {
     every key: Labels { episode_of(@alerts, key) == episode_of(old @alerts, key) }
   }
-  claim every pub method except [report, advance, acknowledge, replace_rules] {
+  claim every pub method except [report, retire, advance, acknowledge, replace_rules] {
     identical(@alerts, old @alerts)
   }
   // A silence stays, as it was given, until it ends or is lifted, and only `silence` adds one.
@@ -356,6 +356,25 @@ fn Manager.admit(edit self, labels: Labels, report: Report) fails NoRule {
     @alerts[labels] = Alert.new(labels, @rules[rule], rule, Role.new(labels, @inhibitions), @now)
     proof stays_quiet_throughout(old @alerts, @alerts, @rules, @inhibitions, @silences)
   }
+}
+
+// Clears the alerts that `matchers` accept and that are reported as firing or count as firing, and
+// returns how many there were. With no matchers, that's every such alert. Their resolutions are
+// marked `is_retired` and don't wait for their groups, though they do wait for a mute.
+pub fn Manager.retire(edit self, matchers: [Matcher], now: Moment) -> Int fails TimeWentBack {
+  if now < @now { fail TimeWentBack { latest: @now } }
+  @move_to(now)
+
+  var count = 0
+  for labels, edit alert in @alerts {
+    if labels.matches(matchers) and alert.signal.is_active(now) {
+      alert.retire(now)
+      count += 1
+    }
+  }
+
+  if count > 0 { @next_due = now }
+  count
 }
 
 // Stops these episodes from escalating. Their resolutions still go out. Returns how many of them

@@ -21,6 +21,8 @@ pub data Notice {
   // When the alert began to count as firing or, for a resolution, as clear.
   since: Moment,
   is_flapping: Bool,
+  // Whether it's the resolution of a retired alert, whose fault may never have been mended.
+  is_retired: Bool = false,
 }
 
 // Whether its notice at `level` goes to this person. `was_told` is whether they knew of the
@@ -309,6 +311,11 @@ pub fn Alert.clear(edit self, now: Moment) {
   @update_wait()
 }
 
+pub fn Alert.retire(edit self, now: Moment) {
+  @signal.retire(now)
+  @wait = none
+}
+
 pub fn Alert.catch_up(edit self, now: Moment) {
   claim if (old self).is_wait_current() {
     every at: Moment { at < now or @wait_at(at) == (old self).wait_at(at) }
@@ -354,9 +361,7 @@ pub fn Alert.follow<R: Owned + Copy + Equal>(
 
 // Whether it's reported as firing, counts as firing at `now` or has an open episode.
 pub fn Alert.needs_rule(self, now: Moment) -> Bool {
-  var signal = copy @signal
-  signal.catch_up(now)
-  signal.phase is not :clear or @episode is not none
+  @signal.is_active(now) or @episode is not none
 }
 
 // The wait has to see each change of the signal, so a report catches up before it makes its own.
@@ -395,7 +400,7 @@ pub spec fn Alert.is_due(self, rule: Rule<R>, now: Moment) -> Bool {
   event = @owes(rule, now) else return false
   match event {
     :announced => @wait_at(now) is some(wait) and now - wait.began >= rule.group_wait
-    :resolved => now - @signal.since_at(now) >= rule.group_wait
+    :resolved => @signal.phase is :retired or now - @signal.since_at(now) >= rule.group_wait
     :escalated | :reminded | :handed_over => true
   }
 }
@@ -474,6 +479,7 @@ pub fn Alert.is_overdue(self, rule: Rule<R>, now: Moment) -> Bool {
 
   event = @news(rule, now) else return false
   match event {
+    :resolved if @signal.phase is :retired => true
     :announced | :resolved => now - @waiting_since() >= rule.group_wait
     :escalated | :reminded | :handed_over => true
   }
@@ -579,6 +585,7 @@ pub fn Alert.tell<R: Owned + Copy + Equal>(
     level: episode.level,
     since: @signal.since,
     is_flapping: @signal.phase is :flapping(_),
+    is_retired: @signal.phase is :retired,
   }
 
   if event is not :resolved {

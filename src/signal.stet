@@ -3,8 +3,8 @@
 
 import ./rules { Delay, Flap }
 
-// A flapping alert counts as firing, whatever was last reported.
-pub type Phase = clear | pending | firing | flapping(Hold)
+// A flapping alert counts as firing, whatever was last reported. A retired one is clear.
+pub type Phase = clear | pending | firing | flapping(Hold) | retired
 
 // What a flapping alert last reported, and when it will be believed if nothing changes first.
 pub data Hold { is_reported_firing: Bool, changed_at: Moment, calm: Delay }
@@ -47,6 +47,9 @@ pub fn Signal.restore(saved: SavedSignal, pending: Delay, flap: Flap?, now: Mome
 }
 
 pub fn Signal.is_firing(self) -> Bool { @phase is :firing | :flapping(_) }
+
+// Whether it's neither reported as firing nor held by a flap.
+pub fn Signal.is_clear(self) -> Bool { @phase is :clear | :retired }
 
 // Whether nothing in it is later than `now`, its clears are in order, and any hold is for its own
 // flap's calm.
@@ -102,7 +105,7 @@ pub spec fn Signal.continues_flap(
 // Whether the alert counts as firing at `now`, if nothing more is reported.
 pub spec fn Signal.will_fire(self, now: Moment) -> Bool {
   match @phase {
-    :clear => false
+    :clear | :retired => false
     :pending => now - @since >= @pending
     :firing => true
     :flapping(hold) => hold.is_reported_firing or @is_held(now)
@@ -114,7 +117,7 @@ pub spec fn Signal.since_at(self, now: Moment) -> Moment {
   match @phase {
     :pending if @will_fire(now) => @since + @pending
     :flapping(hold) if not @will_fire(now) => hold.changed_at + hold.calm
-    :clear | :pending | :firing | :flapping(_) => @since
+    :clear | :retired | :pending | :firing | :flapping(_) => @since
   }
 }
 
@@ -127,7 +130,7 @@ pub spec fn Signal.keeps_time(self, was: Signal, now: Moment) -> Bool {
 }
 
 pub spec fn Signal.is_reported_firing(self) -> Bool {
-  if @phase is :flapping(hold) { hold.is_reported_firing } else { @phase is not :clear }
+  if @phase is :flapping(hold) { hold.is_reported_firing } else { @phase is :pending | :firing }
 }
 
 // Whether it counts as `was` did until `now`, and from then on by its own settings, with any
@@ -170,7 +173,7 @@ pub fn Signal.is_at_rest(self, now: Moment) -> Bool {
     if result and at >= now { @recent_clears(at) == 0 }
   }
 
-  if @phase is not :clear { return false }
+  if not @is_clear() { return false }
   flap = @flap else return true
   @clears.all(at => now - at >= flap.window)
 }
@@ -180,7 +183,7 @@ pub fn Signal.next_change(self) -> Moment? {
   match @phase {
     :pending => @since + @pending
     :flapping(hold) => hold.changed_at + hold.calm
-    :clear | :firing => none
+    :clear | :retired | :firing => none
   }
 }
 
@@ -191,7 +194,7 @@ pub fn Signal.is_behind(self, now: Moment) -> Bool {
   match @phase {
     :pending => now - @since >= @pending
     :flapping(hold) => now - hold.changed_at >= hold.calm
-    :clear | :firing => false
+    :clear | :retired | :firing => false
   }
 }
 
@@ -214,8 +217,15 @@ pub fn Signal.catch_up(edit self, now: Moment) {
         @enter(:clear, hold.changed_at + hold.calm)
       }
     }
-    :clear | :pending | :firing | :flapping(_) => {}
+    :clear | :retired | :pending | :firing | :flapping(_) => {}
   }
+}
+
+// Whether the alert is reported as firing, or counts as firing at `now`.
+pub fn Signal.is_active(self, now: Moment) -> Bool {
+  var signal = copy self
+  signal.catch_up(now)
+  not signal.is_clear()
 }
 
 // Takes new settings at `now`. A pending period or a calm that's under way keeps its start, but
@@ -240,7 +250,7 @@ pub fn Signal.retime(edit self, pending: Delay, flap: Flap?, now: Moment) {
         @enter(:clear, now)
       }
     }
-    :clear | :pending | :firing => {}
+    :clear | :retired | :pending | :firing => {}
   }
 }
 
@@ -262,7 +272,7 @@ pub fn Signal.fire(edit self, is_announced: Bool, now: Moment) {
 
   @catch_up(now)
   match @phase {
-    :clear => @enter(if is_announced { :firing } else { :pending }, now)
+    :clear | :retired => @enter(if is_announced { :firing } else { :pending }, now)
     :flapping(hold) if not hold.is_reported_firing => {
       @phase = :flapping(Hold { ..hold, is_reported_firing: true, changed_at: now })
     }
@@ -272,7 +282,7 @@ pub fn Signal.fire(edit self, is_announced: Bool, now: Moment) {
 
 pub fn Signal.clear(edit self, now: Moment) {
   // Only a flap keeps an alert firing, and a flap never raises one that wasn't.
-  claim @phase is :clear or (@phase is :flapping(_) and (old self).will_fire(now))
+  claim @is_clear() or (@phase is :flapping(_) and (old self).will_fire(now))
   claim if (old self).is_held(now) { @continues_flap(old self, false, now) }
   claim if @phase is :flapping(hold) { hold.changed_at == now or (old self).is_held(now) }
   claim @keeps_time(old self, now)
@@ -308,8 +318,14 @@ pub fn Signal.clear(edit self, now: Moment) {
       @count_clear(now)
       @phase = :flapping(Hold { ..hold, is_reported_firing: false, changed_at: now })
     }
-    :clear | :flapping(_) => {}
+    :clear | :retired | :flapping(_) => {}
   }
+}
+
+// Unlike a clear, this ends a flap, and leaves nothing to count toward another.
+pub fn Signal.retire(edit self, now: Moment) {
+  @enter(:retired, now)
+  @clears.clear()
 }
 
 // Keeps the clears that are in the flap window, but no more of them than it takes to flap.

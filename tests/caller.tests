@@ -49,6 +49,13 @@ pub fn Caller.clear(edit self, alert: Str, time: Duration) {
   if @restarts_after_each_call { @restart() }
 }
 
+pub fn Caller.retire(edit self, alerts: Str, time: Duration) -> Int {
+  @wait_until(time)
+  count = @desk.retire(alerts, time)
+  if @restarts_after_each_call { @restart() }
+  count
+}
+
 pub fn Caller.change(
   edit self,
   take rules: List<Rule<Text>>,
@@ -71,5 +78,6 @@ fn describe(notice: Notice) -> Text {
   if notice.level > 0 { text.add(" level {notice.level}") }
   text.add(" since {(notice.since - at(0s)) / 1s}")
   if notice.is_flapping { text.add(" flapping") }
+  if notice.is_retired { text.add(" retired") }
   text
 }

@@ -32,6 +32,10 @@ pub fn Desk.clear(edit self, alert: Str, time: Duration) {
   @manager.report(labels(alert), :clear, at(time))
 }
 
+pub fn Desk.retire(edit self, alerts: Str, time: Duration) -> Int {
+  @manager.retire(matching(alerts), at(time))
+}
+
 pub fn Desk.acknowledge(edit self, episode: Int) -> Bool {
   @manager.acknowledge([EpisodeId(episode)]) == 1
 }

@@ -1,0 +1,139 @@
+// Retiring the alerts of equipment that's gone. A call on `caller.desk` has no advance before it.
+
+import alerts { Flap, Inhibition, Rule, TimeWentBack }
+import ./caller { Caller, rota }
+import ./helpers { Desk, at, matching }
+
+const a_disk = "a_disk host=a kind=disk"
+const a_fan = "a_fan host=a kind=fan"
+const a_power = "a_power host=a kind=power"
+const b_disk = "b_disk host=b kind=disk"
+const flap = Flap { clears: 2, window: 1000s, calm: 300s }
+
+fn grouped() -> Rule<Text> { Rule { ..rota(), group_wait: 30s } }
+
+// Returns a caller who has announced a's disk at 30.
+fn announced(take rule: Rule<Text> = grouped()) -> Caller {
+  var caller = Caller(rule)
+  caller.fire(a_disk, 0s)
+  expect caller.heard_by(30s) == ["30 ann: announced a_disk #1 since 0"]
+  caller
+}
+
+// As above, and the disk has been flapping since it cleared at 50.
+fn flapping() -> Caller {
+  var caller = announced(Rule { ..grouped(), flap })
+  caller.clear(a_disk, 40s)
+  caller.fire(a_disk, 45s)
+  caller.clear(a_disk, 50s)
+  caller
+}
+
+test "a retired host's alerts are resolved at once, and other hosts' go on" {
+  var caller = Caller(grouped())
+  for alert in [a_disk, a_fan, b_disk] { caller.desk.fire(alert, 0s) }
+  expect caller.retire("host=a", 150s) == 2
+  expect caller.retire("host=a", 160s) == 0
+
+  resolutions =
+    "resolved a_disk #1 level 1 since 150 retired, " + "resolved a_fan #2 level 1 since 150 retired"
+  expect caller.heard_by(330s) == [
+    "30 ann: announced a_disk #1 since 0, announced a_fan #2 since 0, announced b_disk #3 since 0",
+    "130 lee: escalated a_disk #1 level 1 since 0, escalated a_fan #2 level 1 since 0, "
+      + "escalated b_disk #3 level 1 since 0",
+    "150 ann: {resolutions}",
+    "150 lee: {resolutions}",
+    "330 ann: reminded b_disk #3 level 1 since 0",
+    "330 lee: reminded b_disk #3 level 1 since 0",
+  ]
+}
+
+test "retiring ends a pending period, and the wait for an announcement" {
+  var caller = Caller(Rule { ..grouped(), pending: 10s })
+  caller.fire(a_disk, 0s)
+  caller.fire(a_fan, 15s)
+  expect caller.retire("host=a", 20s) == 2
+
+  // An advance forgets both alerts, so it's tried without one too.
+  if each(true, false) { caller.advance(20s) }
+  caller.desk.fire(a_disk, 25s)
+  expect caller.heard_by(100s) == ["65 ann: announced a_disk #1 since 35"]
+}
+
+test "retiring ends a flap, and leaves no clear to count toward another" {
+  var caller = flapping()
+  expect caller.retire("host=a", 60s) == 1
+  caller.fire(a_disk, 70s)
+  caller.clear(a_disk, 110s)
+  expect caller.heard_by(1h) == [
+    "60 ann: resolved a_disk #1 since 60 retired",
+    "100 ann: announced a_disk #2 since 70",
+    "140 ann: resolved a_disk #2 since 110",
+  ]
+}
+
+test "a retired alert's resolution takes its group's news with it, and only it is marked" {
+  var caller = Caller(grouped())
+  for alert in [a_disk, a_fan] { caller.desk.fire(alert, 0s) }
+  caller.clear(a_fan, 40s)
+  caller.fire(b_disk, 45s)
+  expect caller.retire("host=a", 50s) == 1
+  expect caller.heard_by(100s) == [
+    "30 ann: announced a_disk #1 since 0, announced a_fan #2 since 0",
+    "50 ann: resolved a_disk #1 since 50 retired, resolved a_fan #2 since 40, "
+      + "announced b_disk #3 since 45",
+  ]
+}
+
+test "a retired alert inhibits nothing" {
+  inhibition = Inhibition { source: matching("kind=power"), target: matching("kind=disk") }
+  var caller = Caller()
+  caller.desk = Desk([grouped()], [inhibition])
+  for alert in [a_power, b_disk] { caller.desk.fire(alert, 0s) }
+  expect caller.retire("host=a", 50s) == 1
+  expect caller.heard_by(100s) == [
+    "30 ann: announced a_power #1 since 0",
+    "50 ann: resolved a_power #1 since 50 retired, announced b_disk #2 since 0",
+  ]
+}
+
+test "an alert stays retired until it's reported as firing" {
+  var caller = announced()
+  expect caller.retire("host=a", 50s) == 1
+  match each("a restart", "a clear", "a new rule", "retiring again") {
+    "a restart" => caller.restart()
+    "a clear" => caller.desk.clear(a_disk, 50s)
+    "a new rule" => {
+      caller.desk.manager.replace_rules([Rule { ..grouped(), flap, notify: ["bo"] }], [], at(50s))
+    }
+    else => expect caller.desk.retire("host=a", 50s) == 0
+  }
+
+  expect caller.heard_by(1h) == ["50 ann: resolved a_disk #1 since 50 retired"]
+  expect caller.desk.next_due() is none
+}
+
+test "an episode goes on if its retired alert fires before the resolution has gone out" {
+  var caller = announced()
+  expect caller.retire("host=a", 50s) == 1
+  caller.desk.fire(a_disk, 50s)
+  caller.clear(a_disk, 140s)
+  expect caller.heard_by(1h) == [
+    "130 lee: escalated a_disk #1 level 1 since 50",
+    "170 ann: resolved a_disk #1 level 1 since 140",
+    "170 lee: resolved a_disk #1 level 1 since 140",
+  ]
+}
+
+test "retiring can't go back in time, and takes every alert if it has no matchers" {
+  var caller = announced()
+  caller.advance(50s)
+  expect caller.retire("host=a", 49s) fails TimeWentBack { latest: at(50s) }
+  expect caller.retire("host=c", 50s) == 0
+  expect caller.retire("", 140s) == 1
+  expect caller.heard_by(1h) == [
+    "130 lee: escalated a_disk #1 level 1 since 0",
+    "140 ann: resolved a_disk #1 level 1 since 140 retired",
+    "140 lee: resolved a_disk #1 level 1 since 140 retired",
+  ]
+}
