@@ -45,6 +45,21 @@ fn second(n: Int) -> Moment { Moment.epoch() + n * 1s }
 
 fn named(name: Str) -> Labels { Labels.of([("name", name)]) }
 
+test "a retired alert is forgotten at the next advance, whether or not it was announced" {
+  flap = Flap { clears: 2, window: 10m, calm: 5m }
+  rule = Rule<Text> { name: "all", flap, group_wait: 30s, notify: ["ann"] }
+  var manager = Manager.new([rule], second(0))
+  for report in [Report.firing, :clear, :firing] {
+    manager.report(named("disk"), report, second(0))
+  }
+
+  now = second(each(10, 30))
+  _ = manager.advance(now)
+  expect manager.retire([], now) == 1
+  _ = manager.advance(now)
+  expect manager.alerts.is_empty() and manager.next_due is none
+}
+
 // Returns what's saved at 50. disk is episode 1, and acknowledged. fan is episode 2, and flapping.
 // pump is silenced, and link is pending.
 fn sample() -> Saved {

@@ -137,3 +137,60 @@ test "retiring can't go back in time, and takes every alert if it has no matcher
     "140 lee: resolved a_disk #1 level 1 since 140 retired",
   ]
 }
+
+test "a retired alert's resolution waits for a silence, and keeps its mark" {
+  var caller = announced()
+  caller.restarts_after_each_call = each(false, true)
+  caller.desk.silence("host=a", 40s, 60s)
+  expect caller.retire("host=a", 50s) == 1
+  caller.clear(a_disk, 55s)
+  expect caller.heard_by(1h) == ["60 ann: resolved a_disk #1 since 50 retired"]
+}
+
+test "a retired alert's resolution waits for an inhibition" {
+  inhibition = Inhibition { source: matching("kind=power"), target: matching("kind=disk") }
+  var caller = announced()
+  caller.change([grouped()], 35s, [inhibition])
+  caller.fire(a_power, 40s)
+  expect caller.retire("kind=disk", 50s) == 1
+  caller.clear(a_power, 60s)
+  expect caller.heard_by(1h) == ["60 ann: resolved a_disk #1 since 50 retired"]
+}
+
+test "the rest of its circle doesn't hold back a retired alert's resolution" {
+  var caller = Caller()
+  caller.desk = Desk([grouped()], [Inhibition { source: [], target: [] }])
+  for alert in [a_disk, b_disk] { caller.desk.fire(alert, 0s) }
+  expect caller.retire("host=a", 50s) == 1
+  expect caller.heard_by(100s) == [
+    "30 ann: announced a_disk #1 since 0, announced b_disk #2 since 0",
+    "50 ann: resolved a_disk #1 since 50 retired",
+  ]
+}
+
+test "an alert whose calm has run out isn't retired, even if the caller hasn't advanced" {
+  var caller = flapping()
+  expect caller.desk.acknowledge(1)
+  (time, count, heard) = each(
+    (349s, 1, "349 ann: resolved a_disk #1 since 349 retired"),
+    (350s, 0, "380 ann: resolved a_disk #1 since 350"),
+  )
+  expect caller.desk.retire("host=a", time) == count
+  expect caller.heard_by(1h) == [heard]
+}
+
+test "an alert that had already cleared keeps its clears and its wait" {
+  var caller = Caller(Rule { ..grouped(), flap })
+  caller.fire(a_disk, 0s)
+  caller.clear(a_disk, 5s)
+  expect caller.retire("host=a", 10s) == 0
+  caller.fire(a_disk, 15s)
+  caller.clear(a_disk, 20s)
+  expect caller.heard_by(100s) == ["30 ann: announced a_disk #1 since 15 flapping"]
+}
+
+test "retiring nothing only moves the time on" {
+  var caller = announced()
+  expect caller.retire("host=c", 50s) == 0
+  expect caller.desk.manager.now == at(50s) and caller.desk.next_due() == 130s
+}
