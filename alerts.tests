@@ -114,6 +114,8 @@ type Contradiction =
   | too_many_clears
   | calm_in_future
   | other_calm
+  | retired_with_clears
+  | retired_and_waiting
   | due_in_past
   | due_too_late
   | never_due
@@ -151,6 +153,11 @@ fn Saved.contradict(edit self, how: Contradiction) {
     :too_many_clears => fan.signal.clears.push(second(30))
     :calm_in_future => fan.signal.phase = :flapping(Hold { ..hold, changed_at: second(51) })
     :other_calm => fan.signal.phase = :flapping(Hold { ..hold, calm: 1h })
+    :retired_with_clears => fan.signal.phase = :retired
+    :retired_and_waiting => {
+      pump.signal.phase = :retired
+      pump.wait = Wait { began: second(10), break_began: second(10) }
+    }
     :due_in_past => @next_due = second(49)
     :due_too_late => @next_due = second(60) + 1us
     :never_due => @next_due = none

@@ -236,6 +236,7 @@ pub fn Alert.restore<R: Owned + Copy + Equal, E>(
     wait is none and signal.phase is not :pending and open.told_at <= now and open.has_audience()
   } else if wait is some(it) {
     (it.break_began is none) == signal.is_firing()
+      and signal.phase is not :retired
       and it.began <= (it.break_began else signal.since) <= signal.since
   } else {
     not signal.is_firing()

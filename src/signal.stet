@@ -39,6 +39,7 @@ pub fn Signal.restore(saved: SavedSignal, pending: Delay, flap: Flap?, now: Mome
   SavedSignal { phase, since, clears } = saved
   is_possible = since <= now
     and clears.size <= (flap?.clears else 0)
+    and (phase is not :retired or clears.is_empty())
     and clears.is_sorted()
     and clears.all(at => at <= now)
     and (phase is not :flapping(hold)
