@@ -46,6 +46,7 @@ pub data Told {
   level: Int,
   since: Int,
   is_flapping: Bool,
+  is_retired: Bool,
 }
 
 data Spell { from: Int, until: Int }
@@ -56,11 +57,12 @@ type Track {
   is_reported: Bool = false,
   is_firing: Bool = false,
   is_flapping: Bool = false,
+  is_retired: Bool = false,
   unchanged_for: Int = 0,
   since: Int = 0,
   clears: List<Int> = [],
-  // Each stretch for which it counted as firing and then stopped, since its last resolution or
-  // long break.
+  // Each stretch for which it counted as firing and then stopped, since its last resolution, long
+  // break or retirement.
   spells: List<Spell> = [],
   // Who has heard of its episode. It's empty between episodes.
   informed: Set<Person> = Set(),
@@ -99,6 +101,7 @@ pub fn Model.report(edit self, name: Name, is_reported: Bool) -> Bool {
   edit track = @tracks.get_or_insert(name, Track { policy, policy_number })
   if track.is_reported == is_reported { return true }
   track.is_reported = is_reported
+  if is_reported { track.is_retired = false }
   track.unchanged_for = 0
   if not is_reported and track.is_firing and policy.flapping is some(flapping) {
     recent = 1 + track.clears.count(minute => minute > @now - flapping.window)
@@ -108,6 +111,26 @@ pub fn Model.report(edit self, name: Name, is_reported: Bool) -> Bool {
 
   track.settle(@now)
   true
+}
+
+// Returns the alerts that were retired.
+pub fn Model.retire(edit self, gone: Pattern) -> List<Name> {
+  retired = @tracks.filter_map((name, track) => {
+    if gone.fits(name) and (track.is_reported or track.is_firing) { name } else { none }
+  })
+
+  for name in retired {
+    edit track = @tracks[name]
+    track.is_retired = true
+    track.is_reported = false
+    track.is_firing = false
+    track.is_flapping = false
+    track.since = @now
+    track.clears.clear()
+    track.spells.clear()
+  }
+
+  retired
 }
 
 // Returns the alerts that the new setup has to take and doesn't. If there are any, nothing changes.
@@ -224,7 +247,9 @@ pub fn Model.due(self) -> List<(Name, Text)> {
     is_urgent = event == "escalated" or event == "reminded" or event == "handed_over"
     track = @tracks[other]
     @group_of(other) == @group_of(name)
-      and (is_urgent or @now >= track.waits_from(event) + track.policy.group_wait)
+      and (is_urgent
+        or track.is_retired
+        or @now >= track.waits_from(event) + track.policy.group_wait)
   }))
 }
 
@@ -243,9 +268,10 @@ pub fn Model.advance(edit self) -> Set<Told> {
       else => track.named()
     }
 
-    (level, since, is_flapping) = (track.level, track.since, track.is_flapping)
+    (level, since) = (track.level, track.since)
+    (is_flapping, is_retired) = (track.is_flapping, track.is_retired)
     for to in people {
-      told.add(Told { to, policy, group, name, event, level, since, is_flapping })
+      told.add(Told { to, policy, group, name, event, level, since, is_flapping, is_retired })
     }
 
     track.informed.add_all(people)

@@ -14,6 +14,7 @@ import ./model {
 type Step =
   | fire(Name)
   | clear(Name)
+  | retire(Pattern)
   | acknowledge(Name)
   | silence(Plan)
   | lift(Position)
@@ -32,6 +33,8 @@ type Run {
   // The ids of the model's silences.
   silences: List<SilenceId> = [],
   reported: Set<Name> = Set(),
+  // The alerts that haven't been reported as firing since they were retired.
+  retired: Set<Name> = Set(),
   // What each person believes is firing, from their messages alone.
   believed: Map<(Person, Name), EpisodeId> = Map(),
   // No id is used for two alerts, or announced to anyone twice.
@@ -132,9 +135,15 @@ fn Run.step(edit self, step: Step) {
       if @model.report(name, report is :firing) {
         @manager.report(labels_of(name), report, @now())
         _ = @reported.add(name)
+        if report is :firing { _ = @retired.swap_remove(name) }
       } else {
         expect @manager.report(labels_of(name), report, @now()) fails NoRule { .. }
       }
+    }
+    :retire(gone) => {
+      retired = @model.retire(gone)
+      expect @manager.retire(matchers_of(gone), @now()) == retired.size
+      @retired.extend(retired)
     }
     :acknowledge(name) => if @believed_episode(name) is some(episode) {
       expect @manager.acknowledge([episode]) == 1
@@ -195,6 +204,7 @@ fn Run.advance(edit self) {
         level: notice.level,
         since,
         is_flapping: notice.is_flapping,
+        is_retired: notice.is_retired,
       })
     }
   }
@@ -214,6 +224,8 @@ fn Run.advance(edit self) {
 // Checks that a notice makes sense to its reader, whatever the model says.
 fn Run.believe(edit self, person: Person, notice: Notice) {
   key = (person, name_of(notice))
+  expect notice.is_retired == @retired.has(key.1)
+  expect notice.event is :resolved or not notice.is_retired
   match notice.event {
     :announced => {
       expect @announcements.add((person, notice.episode))
@@ -395,7 +407,7 @@ fn draw_change(edit rng: random.Rng, take setup: Setup) -> Setup {
 
 fn draw_step(edit rng: random.Rng, names: [Name]) -> Step {
   name = pick(edit rng, names)
-  match rng.below(40) {
+  match rng.below(41) {
     0..=12 => :fire(name)
     13..=23 => :clear(name)
     24..=25 => :acknowledge(name)
@@ -406,6 +418,7 @@ fn draw_step(edit rng: random.Rng, names: [Name]) -> Step {
     })
     27 => :lift(rng.below(3))
     28..=33 => :wait
+    34 => :retire(draw_pattern(edit rng))
     else => :advance
   }
 }
