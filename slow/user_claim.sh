@@ -34,8 +34,9 @@ fn main() {
   _ = manager.lift(manager.silence([], now, now + 1h))
   again = advance_again(edit manager, now)
   open = manager.acknowledge([disk].filter_map(alert => manager.open_episode(alert)))
-  Console.print("{open} open, {again} new")
+  retired = manager.retire([], now)
+  Console.print("{open} open, {again} new, {retired} retired")
 }
 END
 stet release
-[ "$(out/main)" = "1 open, 0 new" ]
+[ "$(out/main)" = "1 open, 0 new, 1 retired" ]

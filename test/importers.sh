@@ -48,12 +48,13 @@ fn main() {
   _ = manager.lift(manager.silence([], now, now + 1h))
   again = advance_again(edit manager, now)
   open = manager.acknowledge([disk].filter_map(alert => manager.open_episode(alert)))
-  Console.print("{open} open, {again} new")
+  retired = manager.retire([], now)
+  Console.print("{open} open, {again} new, {retired} retired")
 }
 END
 }
 
-takes_recipient() { program "$@" | ships "$1" "1 open, 0 new"; }
+takes_recipient() { program "$@" | ships "$1" "1 open, 0 new, 1 retired"; }
 
 # A recipient is any type that can be compared and copied.
 takes_recipient 'type Who = Text' '"ann"'

@@ -41,6 +41,13 @@ fn restart_with(
   timed("hand over", heard, () => count_notices(edit restored, 12m))
 }
 
+// Retires one host, and then all the others, of a manager whose episodes have escalated.
+fn retire_all(take manager: Manager<Text>, heard: Int) {
+  timed("retire one host", 2, () => manager.retire([Matcher.equals("host", "host7")], start + 12m))
+  timed("retire the rest", size - 2, () => manager.retire([], start + 12m))
+  timed("resolve the retired, to two people", 2 * heard, () => count_notices(edit manager, 12m))
+}
+
 // `heard` is how many of the alerts aren't inhibited.
 fn storm(title: Str, group_by: Str, take inhibitions: List<Inhibition>, heard: Int) {
   Console.print(title)
@@ -81,6 +88,7 @@ fn storm(title: Str, group_by: Str, take inhibitions: List<Inhibition>, heard: I
 
   timed("escalate", heard, () => count_notices(edit manager, 11m))
   restart_with(manager, Rule { ..rule, notify: ["cy"] }, inhibitions, heard)
+  retire_all(manager, heard)
   timed(
     "acknowledge",
     heard,
