@@ -103,6 +103,12 @@ pub type Manager<R: Owned + Copy + Equal> {
   claim every pub method except [report, retire, advance, acknowledge, replace_rules] {
     identical(@alerts, old @alerts)
   }
+  // No other call retires an alert, ends its retirement or brings it back once it's forgotten.
+  claim every pub method except [report, retire] {
+    every key, _ in @alerts {
+      (old @alerts).has(key) and retired_at(@alerts, key) == retired_at(old @alerts, key)
+    }
+  }
   // A silence stays, as it was given, until it ends or is lifted, and only `silence` adds one.
   claim every pub method except [lift] {
     every each in old @silences { @silences.has(each) or each.ends <= @now }
@@ -311,6 +317,12 @@ pub fn Manager.report(edit self, labels: Labels, report: Report, now: Moment)
     @alerts.get(labels) is some(alert) and alert.keeps_deadline(wait, rule, now)
   }
 
+  // A retired alert stays so until it's reported as firing, and no report retires one.
+  claim if succeeds {
+    retired_at(@alerts, labels)
+      == if report is :firing { none } else { retired_at(old @alerts, labels) }
+  }
+
   if now < @now { fail TimeWentBack { latest: @now } }
   @admit(labels, report)
   @move_to(now)
@@ -362,12 +374,42 @@ fn Manager.admit(edit self, labels: Labels, report: Report) fails NoRule {
 // returns how many there were. With no matchers, that's every such alert. Their resolutions are
 // marked `is_retired` and don't wait for their groups, though they do wait for a mute.
 pub fn Manager.retire(edit self, matchers: [Matcher], now: Moment) -> Int fails TimeWentBack {
+  claim fails == (now < old @now)
+  claim if succeeds { @now == now }
+  claim if succeeds {
+    result == (old @alerts).values().count(was => is_retiring(was, matchers, now))
+  }
+
+  claim if succeeds and result > 0 { @next_due == now }
+
+  // Nothing that was under way outlasts a retirement, and every other alert is just as it was.
+  claim @alerts.keys() == (old @alerts).keys()
+  claim if succeeds {
+    every key, was in old @alerts {
+      if is_retiring(was, matchers, now) {
+        retired_at(@alerts, key) == now and is_blank(@alerts, key)
+      } else {
+        identical(@alerts.get(key), was)
+      }
+    }
+  }
+
   if now < @now { fail TimeWentBack { latest: @now } }
   @move_to(now)
 
   var count = 0
-  for labels, edit alert in @alerts {
-    if labels.matches(matchers) and alert.signal.is_active(now) {
+  for position in 0..@alerts.size {
+    invariant every at in 0..@alerts.size {
+      (each, was) = (@alerts.value_at(at), (old @alerts).value_at(at))
+      if at < position and is_retiring(was, matchers, now) {
+        each.is_retired_at(now)
+      } else {
+        identical(each, was)
+      }
+    }
+
+    edit alert = @alerts.value_at(position)
+    if alert.labels.matches(matchers) and alert.signal.is_active(now) {
       alert.retire(now)
       count += 1
     }
@@ -600,6 +642,30 @@ pub fn Manager.advance(edit self, now: Moment) -> List<Notification<R>> fails Ti
         }
       }
     }
+  }
+
+  // All that's said of a retired alert is its resolution, and just that has the mark.
+  claim if succeeds {
+    every notice: Notice {
+      if mentions(result, notice) {
+        if retired_at(old @alerts, notice.labels) is some(at) {
+          notice.is_retired and notice.event is :resolved and notice.since == at
+        } else {
+          not notice.is_retired
+        }
+      }
+    }
+  }
+
+  // Only a mute keeps a retired alert's episode open.
+  claim if succeeds {
+    every key: Labels {
+      if retired_at(old @alerts, key) is not none and @open_episode(key) is not none {
+        is_muted(old @alerts, @inhibitions, old @silences, key, now)
+      }
+    }
+  } by {
+    urgent_is_ready(old self, now)
   }
 
   // Advancing doesn't change when an alert counts as firing or as flapping, or since when, and

@@ -312,6 +312,10 @@ pub fn Alert.clear(edit self, now: Moment) {
   @update_wait()
 }
 
+pub spec fn Alert.is_retired_at(self, now: Moment) -> Bool {
+  @signal.retired_at() == now and @signal.has_no_clears() and @wait is none
+}
+
 pub fn Alert.retire(edit self, now: Moment) {
   @signal.retire(now)
   @wait = none
@@ -444,6 +448,7 @@ pub spec fn Alert.is_told_by<R: Owned + Copy + Equal>(
     and notice.level == (@episode?.level else 0) + (if notice.event is :escalated { 1 } else { 0 })
     and notice.since == @signal.since_at(now)
     and notice.is_flapping == @signal.is_held(now)
+    and notice.is_retired == (@signal.phase is :retired)
     and if notice.event is :resolved {
       after is none
     } else {

@@ -72,6 +72,8 @@ pub spec fn Signal.recent_clears(self, at: Moment) -> Int {
   min(flap.clears, @clears.count(cleared => at - cleared < flap.window))
 }
 
+pub spec fn Signal.has_no_clears(self) -> Bool { @clears.is_empty() }
+
 // Whether a clear at `now` counts for the whole of the flap's window, beside those of `was`.
 pub spec fn Signal.adds_clear(self, was: Signal, now: Moment) -> Bool {
   flap = @flap else return true
@@ -134,11 +136,16 @@ pub spec fn Signal.is_reported_firing(self) -> Bool {
   if @phase is :flapping(hold) { hold.is_reported_firing } else { @phase is :pending | :firing }
 }
 
+pub spec fn Signal.retired_at(self) -> Moment? {
+  if @phase is :retired { @since } else { none }
+}
+
 // Whether it counts as `was` did until `now`, and from then on by its own settings, with any
 // pending period or calm that was under way keeping its start.
 pub spec fn Signal.is_retimed(self, was: Signal, now: Moment) -> Bool {
   is_waiting = was.phase is :pending and not was.will_fire(now)
   @is_reported_firing() == was.is_reported_firing()
+    and @retired_at() == was.retired_at()
     and @since_at(now)
       == (if @will_fire(now) == was.will_fire(now) { was.since_at(now) } else { now })
     and every at: Moment {
@@ -224,6 +231,8 @@ pub fn Signal.catch_up(edit self, now: Moment) {
 
 // Whether the alert is reported as firing, or counts as firing at `now`.
 pub fn Signal.is_active(self, now: Moment) -> Bool {
+  claim result == (@is_reported_firing() or @will_fire(now))
+
   var signal = copy self
   signal.catch_up(now)
   not signal.is_clear()

@@ -54,6 +54,28 @@ spec fn is_live<R: Owned>(alerts: Alerts<R>, labels: Labels, at: Moment) -> Bool
     or (alerts.get(labels) is some(alert) and alert.signal.is_reported_firing())
 }
 
+// When an alert was retired, if it still is.
+spec fn retired_at<R: Owned>(alerts: Alerts<R>, labels: Labels) -> Moment? {
+  (try alerts.get(labels)).signal.retired_at()
+}
+
+// Whether retiring what `matchers` accept, at `at`, should take this alert.
+spec fn is_retiring<R: Owned>(alert: Alert<R>, matchers: [Matcher], at: Moment) -> Bool {
+  alert.labels.matches(matchers)
+    and (alert.signal.is_reported_firing() or alert.signal.will_fire(at))
+}
+
+// Whether an alert will never fire or flap if nothing more is reported, and has no clears or wait
+// that a later report could build on.
+spec fn is_blank<R: Owned>(alerts: Alerts<R>, labels: Labels) -> Bool {
+  every at: Moment {
+    not is_firing(alerts, labels, at)
+      and not is_flapping(alerts, labels, at)
+      and recent_clears(alerts, labels, at) == 0
+      and wait_of(alerts, labels, at) is none
+  }
+}
+
 // Whether an alert can be part of a circle.
 spec fn is_in_play<R: Owned>(alerts: Alerts<R>, labels: Labels, at: Moment) -> Bool {
   alerts.get(labels) is some(alert) and (alert.signal.will_fire(at) or alert.episode is not none)

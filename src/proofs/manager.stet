@@ -14,6 +14,7 @@ spec fn are_alike<R: Owned + Copy + Equal>(alerts: Alerts<R>, was: Alerts<R>, no
       and alert.group == before.group
       and alert.episode == before.episode
       and alert.has_newcomers == before.has_newcomers
+      and alert.signal.retired_at() == before.signal.retired_at()
       and alert.signal.since_at(now) == before.signal.since_at(now)
       and every at: Moment {
         at < now
