@@ -54,13 +54,14 @@ demo/main.stet is a night at a cold store, with a silence, an inhibition and a f
 | `advance(now)` | Returns the notifications that are due, one for each group and recipient. It counts them as delivered, so retrying is up to you. |
 | `next_due` | When to call `advance` next, or none. Read it again after every call. It may be early, but is never late. |
 | `acknowledge(episodes)` | Stops those episodes from escalating. Ids come from notices, or from `open_episode(labels)`. |
+| `retire(matchers, now)` | Clears the matching alerts of equipment that's gone, returns how many, and sends nothing itself. |
 | `silence(matchers, starts, ends)` | Mutes matching alerts until just before `ends`, and returns an id. `silences` lists them. |
 | `lift(id)` | Ends a silence early. |
 | `replace_rules(rules, inhibitions, now)` | Replaces all of both, and sends nothing itself. It fails with `NoRule` if no new rule matches an alert that's reported as firing, counts as firing or has an open episode. Other unmatched alerts are forgotten. |
 | `save(write)` | Returns the whole manager as bytes, and changes nothing. `write` gives a recipient as text. |
 | `Manager<R>.restore(data, parse)` | Returns the manager that was saved, at its saved time. `parse` undoes `write`, or returns none. |
 
-`report`, `advance` and `replace_rules` fail with `TimeWentBack` if `now` is before `manager.now`. So take `now` from your own clock and not from a sensor's, since one time far in the future would have every later call refused.
+`report`, `retire`, `advance` and `replace_rules` fail with `TimeWentBack` if `now` is before `manager.now`. So take `now` from your own clock and not from a sensor's, since one time far in the future would have every later call refused.
 
 ## How it decides
 - **Matching.** An alert is its set of labels, and follows the first rule whose matchers all accept it. A `Matcher` asks that a label be `:one_of` some values, be `:none_of` them, `:starts_with` a prefix, or be `:present` or `:absent`. Only `:none_of` and `:absent` accept a missing label. Text is compared exactly, and an empty list of matchers accepts everything.
@@ -75,6 +76,13 @@ demo/main.stet is a night at a cold store, with a silence, an inhibition and a f
 Some faults that come and go are still never announced:
 - **One that never fires for the whole of `pending`.** Only a shorter `pending` helps, since such blips don't count toward a flap.
 - **One that always stops before its wait has run, and then has a break of `group_wait` or longer,** such as 10 s of firing in every minute under a wait of 30 s. If `pending` is as long as `group_wait`, every break is that long. Such a fault inhibits others whenever it counts, but is heard only if its group's other news goes out just then. To hear of it, make `group_wait` shorter than the time for which it counts. Or give the rule a `flap` whose `window` is long enough to hold `clears` of its clears, and whose `calm` is longer than `group_wait`.
+
+## Retiring equipment
+Nothing reports a host's alerts clear once it's out of service. `manager.retire([Matcher.equals("host", "a")], now)` retires each matching alert that's reported as firing or counts as firing. With no matchers, that's all of them.
+- **It's clear from `now`.** Any pending period, flap or wait for its announcement ends there. Neither its earlier clears nor the retiring count toward a flap.
+- **If it was announced,** its resolution goes out at the next `advance`, which is due at once. It doesn't wait for its group, and takes the group's waiting news with it. That notice has `is_retired`, and no other does, so you can tell people that the equipment is gone and not that it was mended.
+- **A mute still holds the resolution back** until it lifts. If you silenced the host first, `lift` that silence to have people told now.
+- **It isn't a ban.** A later report that the alert is firing is taken as it would be after a clear, and the alert is no longer retired. So stop the source first.
 
 ## Changing the rules
 Each alert goes over to the first new rule that matches it, name and group included. Silences, episodes, ids, levels and acknowledgements are kept. Giving the same rules and inhibitions again changes nothing that anyone hears.
@@ -143,11 +151,13 @@ For a recipient with more to it than a name, `write` and `parse` can call `json.
 - `:inconsistent` if it contradicts itself.
 - `:unknown_recipient(text)` if `parse` returns none. So `parse` has to go on reading someone who has left, until no saved rule names them and their episodes are resolved.
 
-**When to save.** Save after you've delivered what an `advance` returned, after `acknowledge`, `silence`, `lift` and `replace_rules`, and before you stop. Reports can wait for the next save, if your sources will repeat them. Replace the last save in one step, as `io.save` does, and run only one manager from it.
+What earlier versions saved can still be restored. A version from before `retire` refuses a save that holds a retired alert, which is kept until the next `advance`, or until a mute lets its resolution out.
+
+**When to save.** Save after you've delivered what an `advance` returned, after `acknowledge`, `retire`, `silence`, `lift` and `replace_rules`, and before you stop. Reports can wait for the next save, if your sources will repeat them. Replace the last save in one step, as `io.save` does, and run only one manager from it.
 
 **If you crash between saves,** the manager goes back to the last one:
 - **Repeated.** Announcements, escalations, reminders, handovers and resolutions that went out since are sent again, if they're still due.
-- **Lost.** The reports, acknowledgements, silences, lifts and changes of rules since then are gone. An alert stays as it was saved until you report it again. Someone who first heard of an episode after the save gets no resolution, unless they're told of it again before it clears.
+- **Lost.** The reports, acknowledgements, retirements, silences, lifts and changes of rules since then are gone. An alert stays as it was saved until you report it again. Someone who first heard of an episode after the save gets no resolution, unless they're told of it again before it clears.
 - **Ids.** Those given out since are given out again, perhaps to other alerts and silences. So don't act on an id that's newer than the save.
 
 If you save before you deliver, a crash in between loses those messages instead. To lose none and keep every id, store the messages with the saved bytes in one write, and then deliver them from there.
@@ -155,7 +165,7 @@ If you save before you deliver, a crash in between loses those messages instead.
 ## Speed
 `report` takes about a microsecond, and `advance` returns at once if nothing is due. Otherwise it looks at every alert, as `acknowledge` does, so call it once after a batch of reports. With 100,000 alerts that all have news, and 100 silences, it takes about 0.2 s. Alerts that fire at different times fall due at different times, and calling at each of those is quadratic: 10,000 alerts a millisecond apart take about 8 s. So are blips that are never announced, since each is kept until its break has lasted `group_wait`. Pass the real time, or round `next_due` up to a second, and one call covers many.
 
-`save`, `restore` and `replace_rules` each look at every alert. With 100,000, each takes from 0.05 to 0.2 s, and the data is about 9 MB.
+`save`, `restore` and `replace_rules` each look at every alert. With 100,000, each takes from 0.05 to 0.2 s, and the data is about 9 MB. `retire` looks at every alert too, and takes about 5 ms with one matcher.
 
 ## What's proved, and what's tested
 These are proved, for any rules, labels and times:
@@ -166,13 +176,15 @@ These are proved, for any rules, labels and times:
 - **Circles hide nothing.** Alerts of one circle don't mute each other, and if any alert is firing, at least one firing alert isn't inhibited.
 - **Each alert follows the first rule that matches it,** in its times, its group, its recipients and the name on its notifications. Alerts share a group, or meet an inhibition's `equal`, only if they agree on every one of those labels.
 - **Reports.** An alert counts as firing once it has waited out its pending period, and no sooner unless it counts already or its episode is open. A repeated report restarts no wait. After a clear it counts only while it flaps.
-- **Short breaks never put off an announcement.** Its wait begins when the alert counts as firing, unless one is still running. Only a break of `group_wait` or longer, or the announcement itself, ends it, and `advance` doesn't otherwise move or forget it. Once it has run, the alert is due whenever it counts.
-- **Flaps.** One starts exactly when a firing alert's clear makes enough of them within the window, and no clear is forgotten sooner. It holds the alert until that has been calm for long enough, and a notice's `is_flapping` says whether it does.
+- **Short breaks never put off an announcement.** Its wait begins when the alert counts as firing, unless one is still running. Only a break of `group_wait` or longer, retiring the alert, or the announcement itself, ends it, and `advance` doesn't otherwise move or forget it. Once it has run, the alert is due whenever it counts.
+- **Flaps.** One starts exactly when a firing alert's clear makes enough of them within the window, and no clear is forgotten sooner. It holds the alert until that has been calm for long enough, and a notice's `is_flapping` says whether it does. Retiring an alert ends its flap, and forgets its clears.
 - **Episodes.** Only a firing alert with no open episode is announced, and only an open episode that no longer fires is resolved. None opens, escalates or closes without a notice, and a manager gives no id out twice.
 - **Escalation.** An episode goes up one step at a time, each `after` the one before, and then reminds. `acknowledge` marks just the episodes that it's given, and those never escalate or remind again.
 - **Recipients.** An announcement or a reminder goes to the people of every step so far, an escalation to its step's people and any newcomers, and a handover to newcomers alone. Each gets one copy, and nobody else gets any.
 - **Resolutions go to exactly those who were told.** An episode lists just the people who got a notice of it, no change of rules alters that list, and each of them gets one copy of its resolution.
 - **Handovers.** One is due exactly when a firing, unacknowledged episode has a newcomer and no escalation or reminder is due. It doesn't move either of those.
+- **Retiring** takes just the matching alerts that are reported as firing or count as firing, and returns their number. It leaves them no pending period, flap, wait or clears, and every other alert just as it was.
+- **A retired alert** doesn't count as firing until it's reported as firing again, so it inhibits nothing. All that's said of it is its resolution, which only a mute keeps from the next `advance`. That has `is_retired`, and the time of retiring as its `since`. No other notice has the mark.
 - **New rules** are refused exactly when they'd go back in time or drop an alert that's reported as firing, counts as firing or has an open episode. Otherwise silences and episodes are kept, pending periods, calms, breaks and waits go on as described above, and the rest of this list holds for the new rules. The same rules again only move the time on.
 - **Whatever `restore` accepts** is a manager whose alerts follow its rules, and whose `next_due` is never late.
 - **Labels** hold just the pairs that they were given, and each kind of matcher accepts what's described above.
@@ -180,12 +192,12 @@ These are proved, for any rules, labels and times:
 
 Where the proofs stop:
 - They're about calls that return, so they don't rule out a panic. They take std's and the graph library's claims as given.
-- They're for the recipient types that this project uses: `Text`, `Int` and the demo's variant, though `restore` and `replace_rules` are proved only for those that the project calls them with. Your release doesn't prove them again unless a claim of your own rests on them. Then it does so for your type, which mustn't hold a float, a Map or a Set.
+- They're for the recipient types that this project uses: `Text`, `Int` and the demo's variant, though `retire`, `restore` and `replace_rules` are proved only for those that the project calls them with. Your release doesn't prove them again unless a claim of your own rests on them. Then it does so for your type, which mustn't hold a float, a Map or a Set.
 - Each is about one call, or about what holds between any two. That a person's messages pair up over a whole run, with one resolution for each episode that they heard of, is only tested.
 - The graph library's search for circles isn't proved. Its answer is checked on every call that uses it, and a wrong one would be a panic. That check is proved never to accept wrong circles, and only tested to accept the right ones.
 
 Saving and restoring are otherwise only tested. That a restored manager sends just what the original does is tested over random runs, with a restart after every step. That bad data is refused without a panic, repeated ids included, is tested on every cut of one save, on changes to each of its bytes, and on a list of contradictions.
 
-These are only tested too: which labels a refused change names, that a group's notices for one person come in a single notification, the count that `acknowledge` returns, that `next_due` becomes none once all is resolved, and that idle alerts are forgotten. Besides examples, the tests compare the manager with a plain model over random runs, which have several rules, recipients and labels, and changes of rules.
+These are only tested too: which labels a refused change names, that a group's notices for one person come in a single notification, the count that `acknowledge` returns, that `next_due` becomes none once all is resolved, and that idle alerts are forgotten. Besides examples, the tests compare the manager with a plain model over random runs, which have several rules, recipients and labels, retirements, and changes of rules.
 
 It's checked at run time that a rule has recipients, that its delays aren't negative, and that an escalation's or a reminder's interval and a flap's `clears` are above 0. Breaking one is a panic, so check values from outside first, as with `Delay.of` and `Interval.of`.
