@@ -664,8 +664,6 @@ pub fn Manager.advance(edit self, now: Moment) -> List<Notification<R>> fails Ti
         is_muted(old @alerts, @inhibitions, old @silences, key, now)
       }
     }
-  } by {
-    urgent_is_ready(old self, now)
   }
 
   // Advancing doesn't change when an alert counts as firing or as flapping, or since when, and
@@ -753,6 +751,8 @@ fn Manager.catch_up(edit self) {
 
   for _, edit alert in @alerts { alert.catch_up(@now) }
   proof stays_inhibited(old @alerts, @alerts, @inhibitions, @now, @now)
+
+  // Just as no inhibition lifts, none begins.
   proof stays_inhibited(@alerts, old @alerts, @inhibitions, @now, @now)
 }
 
