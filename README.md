@@ -168,16 +168,16 @@ If you save before you deliver, a crash in between loses those messages instead.
 `save`, `restore` and `replace_rules` each look at every alert. With 100,000, each takes from 0.05 to 0.2 s, and the data is about 9 MB. `retire` looks at every alert too, and takes about 5 ms with one matcher.
 
 ## What's proved, and what's tested
-These are proved, for any rules, labels and times:
+These are proved, for any rules, labels and times. A "firing" alert here is one that counts as firing, so not one that's still pending.
 - **A muted alert never notifies.** An alert is in no notification while a silence that matches it is in force, or while a firing alert outside its circle inhibits it.
 - **A silence lasts.** It stays as it was given until it ends or its own id is lifted, and nothing but `silence` adds one.
 - **Nothing else holds news back.** `advance` tells of an alert exactly when it has news, isn't muted, and it or another unmuted alert of its group can wait no longer. So a held resolution goes out once its mute has lifted and its group's wait is over.
 - **`next_due` is never late.** Before it, no unmuted alert has news that's due. After `advance` it's in the future or is none, and advancing twice to the same time produces nothing new.
-- **Circles hide nothing.** Alerts of one circle don't mute each other, and if any alert is firing, at least one firing alert isn't inhibited.
+- **Circles hide nothing.** Alerts of one circle don't mute each other. If any alert is firing, at least one firing alert isn't inhibited, though a silence may still mute it.
 - **Each alert follows the first rule that matches it,** in its times, its group, its recipients and the name on its notifications. Alerts share a group, or meet an inhibition's `equal`, only if they agree on every one of those labels.
 - **Reports.** An alert counts as firing once it has waited out its pending period, and no sooner unless it counts already or its episode is open. A repeated report restarts no wait. After a clear it counts only while it flaps.
-- **Short breaks never put off an announcement.** Its wait begins when the alert counts as firing, unless one is still running. Only a break of `group_wait` or longer, retiring the alert, or the announcement itself, ends it, and `advance` doesn't otherwise move or forget it. Once it has run, the alert is due whenever it counts.
-- **Flaps.** One starts exactly when a firing alert's clear makes enough of them within the window, and no clear is forgotten sooner. It holds the alert until that has been calm for long enough, and a notice's `is_flapping` says whether it does. Retiring an alert ends its flap, and forgets its clears.
+- **Short breaks never put off an announcement.** The wait for it begins when the alert counts as firing, unless an earlier wait is still running. Only three things end a wait: the announcement, a break of `group_wait` or longer, and retiring the alert. Once it has lasted `group_wait`, the announcement is due whenever the alert is firing.
+- **Flaps.** A flap starts exactly when a firing alert clears, and that makes `clears` clears within `window`. It holds the alert as firing until its reports have gone unchanged for `calm`, and a notice's `is_flapping` says whether the alert is held. Only retiring the alert, or changing its flap settings, can end a flap or forget a clear sooner.
 - **Episodes.** Only a firing alert with no open episode is announced, and only an open episode that no longer fires is resolved. None opens, escalates or closes without a notice, and a manager gives no id out twice.
 - **Escalation.** An episode goes up one step at a time, each `after` the one before, and then reminds. `acknowledge` marks just the episodes that it's given, and those never escalate or remind again.
 - **Recipients.** An announcement or a reminder goes to the people of every step so far, an escalation to its step's people and any newcomers, and a handover to newcomers alone. Each gets one copy, and nobody else gets any.
@@ -185,19 +185,19 @@ These are proved, for any rules, labels and times:
 - **Handovers.** One is due exactly when a firing, unacknowledged episode has a newcomer and no escalation or reminder is due. It doesn't move either of those.
 - **Retiring** takes just the matching alerts that are reported as firing or count as firing, and returns their number. It leaves them no pending period, flap, wait or clears, and every other alert just as it was.
 - **A retired alert** doesn't count as firing until it's reported as firing again, so it inhibits nothing. All that's said of it is its resolution, which only a mute keeps from the next `advance`. That has `is_retired`, and the time of retiring as its `since`. No other notice has the mark.
-- **New rules** are refused exactly when they'd go back in time or drop an alert that's reported as firing, counts as firing or has an open episode. Otherwise silences and episodes are kept, pending periods, calms, breaks and waits go on as described above, and the rest of this list holds for the new rules. The same rules again only move the time on.
+- **New rules** are refused exactly when they'd go back in time or drop an alert that's reported as firing, counts as firing or has an open episode. Otherwise silences and episodes are kept. Pending periods, calms, breaks and waits go on as described above, and the rest of this list holds for the new rules. The same rules and inhibitions again only move the time on.
 - **Whatever `restore` accepts** is a manager whose alerts follow its rules, and whose `next_due` is never late.
 - **Labels** hold just the pairs that they were given, and each kind of matcher accepts what's described above.
 - A call that fails changes nothing.
 
 Where the proofs stop:
 - They're about calls that return, so they don't rule out a panic. They take std's and the graph library's claims as given.
-- They're for the recipient types that this project uses: `Text`, `Int` and the demo's variant, though `retire`, `restore` and `replace_rules` are proved only for those that the project calls them with. Your release doesn't prove them again unless a claim of your own rests on them. Then it does so for your type, which mustn't hold a float, a Map or a Set.
+- They're for the recipient types that this project uses: `Text`, `Int` and the demo's variant. `retire`, `restore` and `replace_rules` are proved for `Text`, but not for all three. Your release doesn't run the proofs again unless a claim of your own rests on them. Then it does so for your type, which mustn't hold a float, a Map or a Set.
 - Each is about one call, or about what holds between any two. That a person's messages pair up over a whole run, with one resolution for each episode that they heard of, is only tested.
 - The graph library's search for circles isn't proved. Its answer is checked on every call that uses it, and a wrong one would be a panic. That check is proved never to accept wrong circles, and only tested to accept the right ones.
 
-Saving and restoring are otherwise only tested. That a restored manager sends just what the original does is tested over random runs, with a restart after every step. That bad data is refused without a panic, repeated ids included, is tested on every cut of one save, on changes to each of its bytes, and on a list of contradictions.
+**Nothing is proved to survive a restart.** It's only tested that `restore` accepts what `save` wrote, and that silences, episodes, acknowledgements, retirements and ids carry over. Random runs, with a restart after every step, check that a restored manager sends just what the original does. That bad data is refused without a panic, repeated ids included, is tested on every cut of one save, on changes to each of its bytes, and on a list of contradictions.
 
-These are only tested too: which labels a refused change names, that a group's notices for one person come in a single notification, the count that `acknowledge` returns, that `next_due` becomes none once all is resolved, and that idle alerts are forgotten. Besides examples, the tests compare the manager with a plain model over random runs, which have several rules, recipients and labels, retirements, and changes of rules.
+These are only tested too: that `Matcher.equals` builds the right matcher, which labels a refused change names, that a group's notices for one person come in a single notification, the count that `acknowledge` returns, that `next_due` becomes none once all is resolved, and that idle alerts are forgotten. Besides examples, the tests compare the manager with a plain model over random runs, which have several rules, recipients and labels, retirements, and changes of rules.
 
 It's checked at run time that a rule has recipients, that its delays aren't negative, and that an escalation's or a reminder's interval and a flap's `clears` are above 0. Breaking one is a panic, so check values from outside first, as with `Delay.of` and `Interval.of`.
