@@ -1,0 +1,136 @@
+// When an acknowledgement ends. A call on `caller.desk` has no advance before it.
+
+import alerts { Flap, Inhibition, Rule }
+import ./caller { Caller, rota }
+import ./helpers { Desk, matching }
+
+const disk = "disk host=a"
+const power = "power host=b"
+
+fn grouped() -> Rule<Text> { Rule { ..rota(), group_wait: 30s } }
+
+// Returns a caller who has announced the disk at 30. It's tried with and without restarts.
+fn announced(take rule: Rule<Text> = grouped()) -> Caller {
+  var caller = Caller()
+  caller.desk = Desk([rule], [Inhibition { source: matching("power"), target: matching("disk") }])
+  caller.restarts_after_each_call = each(false, true)
+  caller.fire(disk, 0s)
+  expect caller.heard_by(31s) == ["30 ann: announced disk #1 since 0"]
+  caller
+}
+
+fn acknowledged(take rule: Rule<Text> = grouped()) -> Caller {
+  var caller = announced(rule)
+  expect caller.desk.acknowledge(1)
+  caller
+}
+
+test "a replacement's fault escalates, and can be acknowledged again" {
+  var caller = acknowledged()
+  caller.desk.silence("host=a", 40s, 3600s)
+  expect caller.retire("host=a", 50s) == 1
+  caller.fire(disk, 3000s)
+  expect caller.heard_by(3810s) == [
+    "3600 lee: escalated disk #1 level 1 since 3000",
+    "3800 ann: reminded disk #1 level 1 since 3000",
+    "3800 lee: reminded disk #1 level 1 since 3000",
+  ]
+
+  expect caller.desk.acknowledge(1)
+  caller.clear(disk, 5000s)
+  expect caller.heard_by(9h) == [
+    "5030 ann: resolved disk #1 level 1 since 5000",
+    "5030 lee: resolved disk #1 level 1 since 5000",
+  ]
+}
+
+test "a fault that comes back under a long inhibition escalates when that lifts" {
+  var caller = acknowledged()
+  caller.fire(power, 40s)
+  caller.clear(disk, 50s)
+  expect caller.heard_by(71s) == ["70 ann: announced power #2 since 40"]
+  expect caller.desk.acknowledge(2)
+  caller.fire(disk, 80_000s)
+  caller.clear(power, 86_400s)
+  expect caller.heard_by(86_400s) == [
+    "86400 lee: escalated disk #1 level 1 since 80000",
+    "86400 ann: resolved power #2 since 86400",
+  ]
+}
+
+test "a break of the group's wait ends an acknowledgement, even one given during it" {
+  var caller = announced()
+  is_given_in_break = each(false, true)
+  if not is_given_in_break { expect caller.desk.acknowledge(1) }
+  caller.desk.silence("host=a", 40s, 100s)
+  caller.clear(disk, 50s)
+  caller.advance(60s)
+  if is_given_in_break { expect caller.desk.acknowledge(1) }
+
+  var sooner = copy caller
+  sooner.fire(disk, each(79s, 80s - 1us))
+  expect sooner.heard_by(1000s) == []
+  caller.fire(disk, 80s)
+  expect caller.heard_by(180s) == ["180 lee: escalated disk #1 level 1 since 80"]
+}
+
+test "an unacknowledged episode keeps its times through a long break" {
+  var caller = announced()
+  caller.desk.silence("host=a", 40s, 100s)
+  caller.clear(disk, 50s)
+  caller.fire(disk, 80s)
+  expect caller.heard_by(180s) == ["130 lee: escalated disk #1 level 1 since 80"]
+}
+
+test "newcomers are handed an episode when its acknowledgement ends" {
+  var caller = acknowledged()
+  caller.change([Rule { ..grouped(), notify: ["cy"] }], 40s)
+  expect caller.retire("host=a", 50s) == 1
+  caller.restart()
+  caller.desk.fire(disk, 50s)
+  expect caller.heard_by(150s)
+    == ["50 cy: handed_over disk #1 since 50", "150 lee: escalated disk #1 level 1 since 50"]
+}
+
+test "a late caller's long break ends an acknowledgement, and the episode keeps its level" {
+  var caller = announced()
+  expect caller.heard_by(130s).size == 1 and caller.desk.acknowledge(1)
+  for time in [140s, 490s] { caller.desk.clear(disk, time) }
+  for time in [500s, 600s] { caller.desk.fire(disk, time) }
+  expect caller.heard_by(700s) == [
+    "700 ann: reminded disk #1 level 1 since 500",
+    "700 lee: reminded disk #1 level 1 since 500",
+  ]
+}
+
+test "a break is measured by the rule in force when the alert fires" {
+  var caller = acknowledged()
+  caller.desk.silence("host=a", 40s, 100s)
+  caller.clear(disk, 50s)
+
+  var longer = copy caller
+  longer.change([Rule { ..rota(), group_wait: 60s }], 90s)
+  longer.fire(disk, 95s)
+  expect longer.heard_by(1000s) == []
+  caller.change([Rule { ..rota(), group_wait: 10s }], 55s)
+  caller.fire(disk, 60s)
+  expect caller.heard_by(160s) == ["160 lee: escalated disk #1 level 1 since 60"]
+}
+
+test "a flapping alert's break begins when its calm is over" {
+  var caller = acknowledged(Rule { ..grouped(), flap: Flap { clears: 1, window: 1h, calm: 300s } })
+  caller.desk.clear(disk, 50s)
+
+  var sooner = copy caller
+  sooner.desk.fire(disk, each(349s, 379s))
+  expect sooner.heard_by(1h) == []
+  caller.desk.fire(disk, 380s)
+  expect caller.heard_by(480s) == ["480 lee: escalated disk #1 level 1 since 380"]
+}
+
+test "a fault that comes back goes unheard with no escalation, reminder or newcomer" {
+  var caller = acknowledged(Rule { ..grouped(), escalations: [], remind_every: none })
+  expect caller.retire("host=a", 50s) == 1
+  caller.desk.fire(disk, 50s)
+  expect caller.heard_by(9h) == [] and caller.desk.next_due() is none
+}
