@@ -100,6 +100,14 @@ pub type Manager<R: Owned + Copy + Equal> {
   claim every pub method except [advance, acknowledge] {
     every key: Labels { episode_of(@alerts, key) == episode_of(old @alerts, key) }
   }
+  // Whichever call brings an alert back, no old acknowledgement hides a new fault.
+  claim every pub method {
+    every key: Labels {
+      if is_fault_over(old @alerts, key, @now) and is_firing(@alerts, key, @now) {
+        episode_of(@alerts, key)?.is_acknowledged != true
+      }
+    }
+  }
   claim every pub method except [report, retire, advance, acknowledge, replace_rules] {
     identical(@alerts, old @alerts)
   }

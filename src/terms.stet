@@ -76,6 +76,14 @@ spec fn is_blank<R: Owned>(alerts: Alerts<R>, labels: Labels) -> Bool {
   }
 }
 
+// Whether an alert that fired at `at` would be a new fault, since it's retired or has been in a
+// break for its group's wait.
+spec fn is_fault_over<R: Owned>(alerts: Alerts<R>, labels: Labels, at: Moment) -> Bool {
+  alerts.get(labels) is some(alert)
+    and not alert.signal.will_fire(at)
+    and (alert.signal.phase is :retired or at - alert.signal.since_at(at) >= alert.group_wait)
+}
+
 // Whether an alert can be part of a circle.
 spec fn is_in_play<R: Owned>(alerts: Alerts<R>, labels: Labels, at: Moment) -> Bool {
   alerts.get(labels) is some(alert) and (alert.signal.will_fire(at) or alert.episode is not none)

@@ -101,7 +101,6 @@ pub fn Model.report(edit self, name: Name, is_reported: Bool) -> Bool {
   edit track = @tracks.get_or_insert(name, Track { policy, policy_number })
   if track.is_reported == is_reported { return true }
   track.is_reported = is_reported
-  if is_reported { track.is_retired = false }
   track.unchanged_for = 0
   if not is_reported and track.is_firing and policy.flapping is some(flapping) {
     recent = 1 + track.clears.count(minute => minute > @now - flapping.window)
@@ -110,6 +109,7 @@ pub fn Model.report(edit self, name: Name, is_reported: Bool) -> Bool {
   }
 
   track.settle(@now)
+  if is_reported { track.is_retired = false }
   true
 }
 
@@ -163,6 +163,12 @@ fn Track.settle(edit self, now: Int) {
   is_in_break = not (@is_firing and is_firing)
   if is_in_break and @spells.last() is some(last) and now - last.until >= @policy.group_wait {
     @spells.clear()
+  }
+
+  is_back = is_firing and not @is_firing
+  if is_back and @is_acknowledged and (@is_retired or now >= @since + @policy.group_wait) {
+    @is_acknowledged = false
+    @told_at = now
   }
 
   if is_firing != @is_firing { @since = now }
