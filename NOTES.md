@@ -8,7 +8,7 @@ None.
 2. However the rules change, if I was told of an episode, I get exactly one resolution, once its alert has cleared and isn't muted. If I wasn't told, I get none.
 3. An alert that clears while muted and fires again is the same episode: I get no resolution and no second announcement.
 4. I'm not woken by an alert that hasn't waited out its pending period, or told that a flapping one is over. Retiring an alert ends its flap.
-5. An alert escalates until someone acknowledges it, and never after.
+5. An alert escalates until someone acknowledges it, and never after, unless it fires again after being retired or after a break of the group's wait or longer.
 6. Advancing twice to the same time tells me nothing new, and if I call when I'm told to, nothing is late, even after a restore or a change of rules.
 7. Alerts that inhibit each other in a circle never hide a fault from me.
 8. Breaks that are shorter than the group's wait never put off an announcement. Once that wait has run from when the alert first counted as firing, it's due whenever it counts and isn't muted. Retiring an alert isn't a break: it ends the wait.
@@ -25,7 +25,7 @@ None.
 - An alert that lacks a `group_by` label is grouped with the others that lack it. Alerts of different rules never share a group.
 - A notification holds a group's news, and not the alerts of which there's nothing new to say. The order of notifications, and of their notices, is the same on every run but means nothing.
 - An escalation, a reminder, a handover or a retired alert's resolution doesn't wait for its group, and takes the group's waiting news with it.
-- An acknowledgement lasts for its whole episode, and doesn't touch a later one of the same alert. So it still holds if the alert clears and fires again before its resolution has gone out, muted or not.
+- An acknowledgement doesn't touch a later episode of the same alert. One that's given after its alert has fired again holds for the new fault, whichever of the episode's notices it answers.
 - A late caller hears what is true at the time of the call. An alert that fired and cleared between two calls of `advance` isn't announced, and an overdue escalation moves up one step, not several.
 - An alert that is itself muted still inhibits others.
 - A flapping alert goes on escalating.
@@ -37,7 +37,7 @@ None.
 - An episode keeps its level under a rule with fewer escalations. If a later rule has more, it goes on from that level.
 - A flap that's under way goes on under different flap settings, with their calm, though its clears no longer count.
 - A break that a shorter `group_wait` ends at the change is a long one, even if the alert counts again at that very time.
-- A wait is under way until its news has gone out, so news that's overdue but unsent takes a new rule's longer wait. That goes for an escalation, a reminder and a group's wait, whether a mute or a late caller held it. A pending period, a calm or a break that had run out by the old rules stays over.
+- A wait is under way until its news has gone out, so news that's overdue but unsent takes a new rule's longer wait. That goes for an escalation, a reminder and a group's wait, whether a mute or a late caller held it. A pending period, a calm or a break that had run out by the old rules stays over. But whether a break ends an acknowledgement goes only by the rule in force when the alert fires.
 - A retired alert's resolution waits for a silence or an inhibition, as any other does (rule 1). It goes out as soon as that lifts, still marked, and with the time of retiring as its `since`.
 - Until its resolution has gone out, a retired alert has an open episode. So it completes a circle, and new rules have to match it.
 - A matching alert that has already cleared, and isn't held by a flap, isn't retired. Its clears still count toward a flap, and any break runs on.

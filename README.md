@@ -53,7 +53,7 @@ demo/main.stet is a night at a cold store, with a silence, an inhibition and a f
 | `report(labels, :firing or :clear, now)` | Records an alert's state, which lasts until you report the opposite. It fails with `NoRule` if no rule matches. |
 | `advance(now)` | Returns the notifications that are due, one for each group and recipient. It counts them as delivered, so retrying is up to you. |
 | `next_due` | When to call `advance` next, or none. Read it again after every call. It may be early, but is never late. |
-| `acknowledge(episodes)` | Stops those episodes from escalating. Ids come from notices, or from `open_episode(labels)`. |
+| `acknowledge(episodes)` | Stops those episodes from escalating, until there's a new fault. Ids come from notices, or from `open_episode(labels)`. |
 | `retire(matchers, now)` | Clears the matching alerts of equipment that's gone, returns how many, and sends nothing itself. |
 | `silence(matchers, starts, ends)` | Mutes matching alerts until just before `ends`, and returns an id. `silences` lists them. |
 | `lift(id)` | Ends a silence early. |
@@ -71,7 +71,10 @@ demo/main.stet is a night at a cold store, with a silence, an inhibition and a f
 - **Breaks.** A break runs from when an alert stops counting as firing until it counts again, so it includes any new pending period. Breaks that are shorter than `group_wait` don't restart the wait for an announcement, however many there are, even under a mute. A longer one does, as does one of exactly `group_wait`, or a resolution. During a break the alert isn't announced and hurries nobody. If its wait ran out meanwhile, it's due as soon as it counts again, and if it never does, nothing is said. A notice's `since` is when the alert last began to count as firing, or as clear.
 - **Escalation.** Each step goes out `after` the one before it did. After the last, `remind_every` reminds everyone whom the rule names. Without it, nothing more is said until the resolution.
 - **Episodes.** An episode runs from an announcement to its resolution, which goes to everyone who was told. If the alert fires again before that has gone out, the episode continues, with no new pending period.
+- **Acknowledgements.** One ends when there's a new fault: its alert counts as firing again after being retired, or after a break of `group_wait` or longer, by the rule in force when it fires. That goes for one given during the break too, muted or not. It's still the same episode, with its id, level and people. The wait for its next escalation or reminder begins at that firing, any newcomers are handed it, and it can be acknowledged again. A shorter break keeps the acknowledgement, though with a `group_wait` of 0 no break is shorter. An unacknowledged episode keeps its times.
 - **Inhibition.** An `Inhibition { source, target, equal }` mutes each target while a source counts as firing, if both have the `equal` labels and agree on them. Alerts that inhibit each other in a circle don't mute each other, so all of them are heard. They still mute alerts outside the circle, and can be muted from outside it. An alert that has cleared inhibits nothing, but completes a circle until its resolution has gone out.
+
+**A new fault in an open episode can go unheard,** since there's no second announcement. With no escalation left, no reminders and no newcomers, nothing is sent until its resolution. To hear of it, give the rule a `remind_every`.
 
 Some faults that come and go are still never announced:
 - **One that never fires for the whole of `pending`.** Only a shorter `pending` helps, since such blips don't count toward a flap.
@@ -82,14 +85,14 @@ Nothing reports a host's alerts clear once it's out of service. `manager.retire(
 - **It's clear from `now`.** Any pending period, flap or wait for its announcement ends there. Neither its earlier clears nor the retiring count toward a flap.
 - **If it was announced,** its resolution goes out at the next `advance`, which is due at once. It doesn't wait for its group, and takes the group's waiting news with it. That notice has `is_retired`, and no other does, so you can tell people that the equipment is gone and not that it was mended.
 - **A mute still holds the resolution back** until it lifts. If you silenced the host first, `lift` that silence to have people told now.
-- **It isn't a ban.** A later report that the alert is firing is taken as it would be after a clear, and the alert is no longer retired. So stop the source first.
+- **It isn't a ban.** A later report that the alert is firing is taken as it would be after a clear, except that it always ends an acknowledgement. The alert is then no longer retired. So stop the source first.
 
 ## Changing the rules
 Each alert goes over to the first new rule that matches it, name and group included. Silences, episodes, ids, levels and acknowledgements are kept. Giving the same rules and inhibitions again changes nothing that anyone hears.
 - **Times.** Time up to the change runs by the old rules. Each pending period, calm, break, wait of unsent news, and time to an escalation or a reminder that's under way keeps its start and takes its new length, but ends no earlier than the change. If the rule has fewer escalations than an episode's level, the episode has been through them all.
 - **Flaps.** If an alert's flap settings differ, its earlier clears no longer count. With none, it stops flapping at the change.
 - **People who leave.** Escalations and reminders go to those whom the current rule names. Anyone else who was told of the episode gets only its resolution.
-- **Newcomers.** Those whom the rule names for the episode's steps so far, and who haven't been told of it, get a `:handed_over` notice with its id and level. That waits until the alert counts as firing and isn't muted, and is never sent once the episode is acknowledged. It doesn't wait for its group, or move the next escalation or reminder. If one of those is due in the same advance, newcomers get that instead.
+- **Newcomers.** Those whom the rule names for the episode's steps so far, and who haven't been told of it, get a `:handed_over` notice with its id and level. That waits until the alert counts as firing and isn't muted, and is never sent while the episode is acknowledged. It doesn't wait for its group, or move the next escalation or reminder. If one of those is due in the same advance, newcomers get that instead.
 
 ## Restarting
 This program starts afresh for each report, and keeps its manager in a file. Its first argument says who is on duty.
@@ -179,7 +182,8 @@ These are proved, for any rules, labels and times. A "firing" alert here is one 
 - **Short breaks never put off an announcement.** The wait for it begins when the alert counts as firing, unless an earlier wait is still running. Only three things end a wait: the announcement, a break of `group_wait` or longer, and retiring the alert. Once it has lasted `group_wait`, the announcement is due whenever the alert is firing.
 - **Flaps.** A flap starts exactly when a firing alert clears, and that makes `clears` clears within `window`. It holds the alert as firing until its reports have gone unchanged for `calm`, and a notice's `is_flapping` says whether the alert is held. Only retiring the alert, or changing its flap settings, can end a flap or forget a clear sooner.
 - **Episodes.** Only a firing alert with no open episode is announced, and only an open episode that no longer fires is resolved. None opens, escalates or closes without a notice, and a manager gives no id out twice.
-- **Escalation.** An episode goes up one step at a time, each `after` the one before, and then reminds. `acknowledge` marks just the episodes that it's given, and those never escalate or remind again.
+- **Escalation.** An episode goes up one step at a time, each `after` the one before, and then reminds. `acknowledge` marks just the episodes that it's given, and those don't escalate or remind while they're marked.
+- **No old acknowledgement hides a new fault.** An open episode's acknowledgement ends exactly when its alert is reported as firing after being retired, or after a break of `group_wait` or longer. The wait for its next escalation or reminder begins then, and a report changes nothing else of an episode.
 - **Recipients.** An announcement or a reminder goes to the people of every step so far, an escalation to its step's people and any newcomers, and a handover to newcomers alone. Each gets one copy, and nobody else gets any.
 - **Resolutions go to exactly those who were told.** An episode lists just the people who got a notice of it, no change of rules alters that list, and each of them gets one copy of its resolution.
 - **Handovers.** One is due exactly when a firing, unacknowledged episode has a newcomer and no escalation or reminder is due. It doesn't move either of those.

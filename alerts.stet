@@ -97,7 +97,7 @@ pub type Manager<R: Owned + Copy + Equal> {
   }
   claim every pub method except [advance] { @episode_count == old @episode_count }
   claim every pub method except [report, retire, advance, replace_rules] { @now == old @now }
-  claim every pub method except [advance, acknowledge] {
+  claim every pub method except [report, advance, acknowledge] {
     every key: Labels { episode_of(@alerts, key) == episode_of(old @alerts, key) }
   }
   // Whichever call brings an alert back, no old acknowledgement hides a new fault.
@@ -331,6 +331,18 @@ pub fn Manager.report(edit self, labels: Labels, report: Report, now: Moment)
       == if report is :firing { none } else { retired_at(old @alerts, labels) }
   }
 
+  // A new fault ends an acknowledgement, and begins the wait for the next escalation or reminder.
+  // A report does nothing else to an episode.
+  claim if succeeds {
+    before = episode_of(old @alerts, labels)
+    is_new_fault = report is :firing and is_fault_over(old @alerts, labels, now)
+    if is_new_fault and before is some(was) and was.is_acknowledged {
+      episode_of(@alerts, labels) == Episode { ..was, is_acknowledged: false, told_at: now }
+    } else {
+      episode_of(@alerts, labels) == before
+    }
+  }
+
   if now < @now { fail TimeWentBack { latest: @now } }
   @admit(labels, report)
   @move_to(now)
@@ -427,7 +439,8 @@ pub fn Manager.retire(edit self, matchers: [Matcher], now: Moment) -> Int fails 
   count
 }
 
-// Stops these episodes from escalating. Their resolutions still go out. Returns how many of them
+// Stops each of these episodes from escalating, until its alert fires again after being retired or
+// after a break of `group_wait` or longer. Their resolutions still go out. Returns how many of them
 // are open, since an acknowledgement can arrive after the resolution.
 pub fn Manager.acknowledge(edit self, episodes: [EpisodeId]) -> Int {
   claim have_same_signals(@alerts, old @alerts)

@@ -269,7 +269,7 @@ pub spec fn Alert.continues_wait(self, was: Alert<R>, now: Moment) -> Bool {
 pub fn Alert.fire(edit self, now: Moment) {
   spec was = old @signal
 
-  claim identical(self, Alert { ..old self, signal: @signal, wait: @wait })
+  claim identical(self, Alert { ..old self, signal: @signal, wait: @wait, episode: @episode })
   claim if was.is_sound(now) {
     every at: Moment {
       at < now
@@ -288,6 +288,15 @@ pub fn Alert.fire(edit self, now: Moment) {
   claim if was.is_sound(now) and (old self).is_wait_current() { @continues_wait(old self, now) }
 
   @catch_up(now)
+
+  // An acknowledgement was of the last fault, though a new one shares its episode.
+  is_new_fault =
+    @signal.phase is :retired or (@signal.phase is :clear and now - @signal.since >= @group_wait)
+  if is_new_fault and edit @episode is some(episode) and episode.is_acknowledged {
+    episode.is_acknowledged = false
+    episode.told_at = now
+  }
+
   @signal.fire(@episode is not none, now)
   @update_wait()
 }

@@ -24,7 +24,8 @@ pub data Rule<R: Owned> {
   // Alerts that agree on these labels share a notification. With none, all of the rule's do.
   group_by: List<Text> = [],
   // The longest that an announcement or a resolution waits for others of its group. A break in an
-  // alert's firing that's shorter than this doesn't restart the wait for its announcement.
+  // alert's firing that's shorter than this doesn't restart the wait for its announcement, or end
+  // an acknowledgement.
   group_wait: Delay = 0s,
   // Who is told first.
   notify: List<R>,

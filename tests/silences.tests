@@ -58,9 +58,10 @@ test "firing again under a silence continues the episode, even at the last momen
   desk.clear("disk", 15m)
   expect desk.advance(15m) == []
   desk.fire("disk", 59m)
-  expect desk.advance(1h) == [] and desk.advance(2h) == []
+  expect desk.advance(1h) == [] and desk.next_due() == 79m
+  expect desk.advance(79m) == ["bo: escalated disk #1"]
   desk.clear("disk", 2h)
-  expect desk.advance(2h) == ["ann: resolved disk #1"]
+  expect desk.advance(2h) == ["ann: resolved disk #1", "bo: resolved disk #1"]
 }
 
 test "an escalation waits for the silence to end" {
