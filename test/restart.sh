@@ -27,6 +27,27 @@ done > printed
 [ -s printed ]
 diff expected printed
 
+# Starts a run for each line of arguments on standard input, all at once, and fails if any does.
+together() {
+  runs=
+  while read -r arguments; do
+    out/main $arguments &
+    runs="$runs $!"
+  done
+  status=0
+  for run in $runs; do wait "$run" || status=1; done
+  return $status
+}
+
+echo "Twenty runs at once, from no save"
+rm alerts.saved
+seq -f 'on_call disk%g firing' 20 | together >> announced
+seq -f 'on_call disk%g clear' 20 | together >> resolved
+for event in announced resolved; do
+  seq -f "on_call: $event alert=disk%g" 20 | sort > expected
+  sort $event | diff expected -
+done
+
 echo "A recipient that holds itself, a Map and a float"
 cat > src/main.stet <<'END'
 import json { Json }
