@@ -48,6 +48,39 @@ for event in announced resolved; do
   sort $event | diff expected -
 done
 
+# In whatever order they take turns, an alert is announced only while nobody has been told of it,
+# everyone who reported it as firing is told, and each telling gets one resolution.
+echo "Random runs at once, which share their alerts"
+for seed in $(seq 10); do
+  rm -f alerts.saved heard
+  awk -v seed="$seed" 'BEGIN {
+    srand(seed)
+    for (n = 0; n < 30; n++) {
+      who = rand() < 0.5 ? "on_call" : "lead"
+      print who, "disk" int(rand() * 4), (rand() < 0.6 ? "firing" : "clear")
+    }
+  }' > drawn
+  head -n 15 drawn | together >> heard
+  tail -n 15 drawn | together >> heard
+  seq -f 'lead disk%g clear' 0 3 | together >> heard
+  awk -v seed="$seed" -F '[ :=]+' '
+    function refuse(what) { print "Seed " seed ": " what; is_wrong = 1 }
+    FILENAME == "drawn" { if ($3 == "firing") unheard[$1 " " $2] = 1; next }
+    {
+      key = $1 " " $4
+      is_resolution = $2 == "resolved"
+      if (knows[key] != is_resolution || ($2 == "announced") != (told[$4] == 0)) refuse($0)
+      knows[key] = !is_resolution
+      told[$4] += is_resolution ? -1 : 1
+      delete unheard[key]
+    }
+    END {
+      for (key in unheard) refuse(key " was never told")
+      for (key in knows) if (knows[key]) refuse(key " was never resolved")
+      exit is_wrong
+    }' drawn heard
+done
+
 echo "A recipient that holds itself, a Map and a float"
 cat > src/main.stet <<'END'
 import json { Json }
