@@ -95,7 +95,7 @@ Each alert goes over to the first new rule that matches it, name and group inclu
 - **Newcomers.** Those whom the rule names for the episode's steps so far, and who haven't been told of it, get a `:handed_over` notice with its id and level. That waits until the alert counts as firing and isn't muted, and is never sent while the episode is acknowledged. It doesn't wait for its group, or move the next escalation or reminder. If one of those is due in the same advance, newcomers get that instead.
 
 ## Restarting
-This program starts afresh for each report, and keeps its manager in a file. Its first argument says who is on duty.
+This program starts afresh for each report, and keeps its manager in a file. Its first argument says who is on duty. Runs that overlap wait for each other.
 
 ```stet
 import io
@@ -118,6 +118,9 @@ fn main() {
   report = Report.from_name(state) else panic("no such state")
   rules: List<Rule<Team>> = [Rule { name: "all", notify: [team] }]
 
+  // Runs take turns from here to the end, or each would save over what the others did. The lock
+  // has its own file, since every save replaces the other one.
+  _lock = io.lock("alerts.lock")
   var manager = load(rules)
   now = max(Clock.now(), manager.now)
 
@@ -156,7 +159,7 @@ For a recipient with more to it than a name, `write` and `parse` can call `json.
 
 What earlier versions saved can still be restored. A version from before `retire` refuses a save that holds a retired alert, which is kept until the next `advance`, or until a mute lets its resolution out.
 
-**When to save.** Save after you've delivered what an `advance` returned, after `acknowledge`, `retire`, `silence`, `lift` and `replace_rules`, and before you stop. Reports can wait for the next save, if your sources will repeat them. Replace the last save in one step, as `io.save` does, and run only one manager from it.
+**When to save.** Save after you've delivered what an `advance` returned, after `acknowledge`, `retire`, `silence`, `lift` and `replace_rules`, and before you stop. Reports can wait for the next save, if your sources will repeat them. Replace the last save in one step, as `io.save` does, and run only one manager from it at a time. If runs can overlap, hold a lock from before you read the save until you've replaced it, as the pager does.
 
 **If you crash between saves,** the manager goes back to the last one:
 - **Repeated.** Announcements, escalations, reminders, handovers and resolutions that went out since are sent again, if they're still due.
