@@ -74,6 +74,11 @@ demo/main.stet is a night at a cold store, with a silence, an inhibition and a f
 - **Acknowledgements.** One ends when there's a new fault: its alert counts as firing again after being retired, or after a break of `group_wait` or longer, by the rule in force when it fires. That goes for one given during the break too, muted or not. It's still the same episode, with its id, level and people. The wait for its next escalation or reminder begins at that firing, any newcomers are handed it, and it can be acknowledged again. A shorter break keeps the acknowledgement, though with a `group_wait` of 0 no break is shorter. An unacknowledged episode keeps its times.
 - **Inhibition.** An `Inhibition { source, target, equal }` mutes each target while a source counts as firing, if both have the `equal` labels and agree on them. Alerts that inhibit each other in a circle don't mute each other, so all of them are heard. They still mute alerts outside the circle, and can be muted from outside it. An alert that has cleared inhibits nothing, but completes a circle until its resolution has gone out.
 
+**Inhibition can hide a steady fault for good, with nothing silenced.** A source inhibits as soon as it counts as firing, even if it's never announced. So if three power alerts take turns to fire for 20 s each under a `group_wait` of 30 s, nobody hears of them, or of a disk that they inhibit. Any one of these avoids it:
+- **Have the sources announced.** Give their rule a `group_wait` that's shorter than a turn. Or give it a `flap` whose `window` holds `clears` of one source's clears, and whose `calm` is longer than `group_wait`, such as 3 clears in 30 minutes with a calm of 10. The disk stays muted, but someone hears of the power.
+- **Keep them from counting.** Give their rule a `pending` that's longer than a turn, and they inhibit nothing.
+- **Narrow the inhibition.** With `equal: ["host"]`, other hosts' power can't mute the disk.
+
 **A new fault in an open episode can go unheard,** since there's no second announcement. With no escalation left, no reminders and no newcomers, nothing is sent until its resolution. To hear of it, give the rule a `remind_every`.
 
 Some faults that come and go are still never announced:

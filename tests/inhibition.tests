@@ -1,4 +1,5 @@
 import alerts { Flap, Inhibition, Rule }
+import ./caller { Caller, rota }
 import ./helpers { Desk, matching }
 
 fn mutes(source: Str, target: Str, take equal: List<Text> = []) -> Inhibition {
@@ -102,4 +103,39 @@ test "a cleared alert completes a circle for as long as its resolution is held" 
   desk.clear("c", 1m)
   for alert in ["a", "b"] { desk.fire(alert, 5h) }
   expect desk.advance(5h) == ["ann: announced a #2, announced b #3"]
+}
+
+// Returns what's heard up to `end`, while a disk fires and three hosts' power alerts take turns to
+// fire for 20 s each. The caller advances whenever asked, after the other calls of that second.
+fn behind_blips(take rule: Rule<Text>, end: Int, take equal: List<Text> = []) -> List<Text> {
+  var caller = Caller()
+  caller.desk = Desk([rule], [mutes("kind=power", "disk", equal)])
+  caller.desk.fire("disk host=a", 0s)
+  sources = ["b", "c", "d"].map(host => "{host}_power host={host} kind=power")
+  var heard = List<Text>()
+  for second in 0..=end {
+    if second % 20 == 0 {
+      caller.desk.clear(sources[(second / 20 + 2) % 3], second * 1s)
+      caller.desk.fire(sources[second / 20 % 3], second * 1s)
+    }
+
+    heard += caller.heard_by(second * 1s)
+  }
+
+  heard
+}
+
+test "sources that take turns to blip hide a steady fault, and are never announced" {
+  expect behind_blips(Rule { ..rota(), group_wait: 30s }, 3600) == []
+}
+
+test "each of README.md's settings has somebody hear of the blips, or of the fault behind them" {
+  rule = Rule { ..rota(), group_wait: 30s }
+  expect behind_blips(Rule { ..rule, flap: Flap { clears: 3, window: 1800s, calm: 600s } }, 150)
+    == ["150 ann: announced b_power #1 since 120 flapping, announced c_power #2 since 140"]
+  expect behind_blips(Rule { ..rule, group_wait: 19s }, 19)
+    == ["19 ann: announced b_power #1 since 0"]
+  expect behind_blips(Rule { ..rule, pending: 21s }, 51) == ["51 ann: announced disk #1 since 21"]
+  expect behind_blips(rule, 30, ["host"])
+    == ["30 ann: announced disk #1 since 0, announced c_power #2 since 20"]
 }
