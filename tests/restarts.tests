@@ -72,6 +72,20 @@ test "a recipient who can't be read back is named" {
   expect Manager<Int>.restore(three_alerts(), text => text.to_int()) fails :unknown_recipient("ann")
 }
 
+fn Caller.restart_with_ann_as_lee(edit self) {
+  @desk.manager = Manager<Text>.restore(@save(), name => if name == "ann" { "lee" } else { name })
+}
+
+test "two saved names that are read as one person get one copy of each notice" {
+  var caller = Caller(Rule { ..rota(), group_wait: 30s })
+  caller.fire("disk", 0s)
+  expect caller.heard_by(130s).size == 2
+  caller.restart_with_ann_as_lee()
+  caller.clear("disk", 340s)
+  expect caller.heard_by(1h)
+    == ["330 lee: reminded disk #1 level 1 since 0", "370 lee: resolved disk #1 level 1 since 340"]
+}
+
 // At 50 disk is idle, and an advance would forget it, which would put it after fan.
 test "a restart doesn't change which alert gets which id" {
   var caller = Caller(Rule { ..rota(), flap: Flap { clears: 2, window: 20s, calm: 1m } })
