@@ -35,6 +35,9 @@ pub data Policy {
 
 pub data Setup { policies: List<Policy>, inhibitions: List<Mutes> }
 
+// A name that's read as another person's from now on.
+pub data Merger { leaver: Person, successor: Person }
+
 pub data Quiet { covers: Pattern, starts: Int, ends: Int }
 
 pub data Told {
@@ -153,6 +156,25 @@ pub fn Model.change(edit self, setup: Setup) -> List<Name> {
   }
 
   []
+}
+
+pub fn Merger.rename(self, person: Person) -> Person {
+  if person == @leaver { @successor } else { person }
+}
+
+pub fn Model.merge(edit self, merger: Merger) {
+  for edit policy in @setup.policies { policy.merge(merger) }
+  for _, edit track in @tracks {
+    track.policy.merge(merger)
+    track.informed = Set.of(track.informed.map(person => merger.rename(person)))
+  }
+}
+
+fn Policy.merge(edit self, merger: Merger) {
+  @first_told = @first_told.map(person => merger.rename(person))
+  for edit rung in @ladder {
+    rung.people = rung.people.map(person => merger.rename(person))
+  }
 }
 
 fn Track.settle(edit self, now: Int) {

@@ -7,8 +7,8 @@ import alerts {
 import random
 import ./helpers { at, labels, matching }
 import ./model {
-  Flapping, Keys, Kind, Minutes, Model, Mutes, Name, Pattern, People, Person, Place, Policy, Quiet,
-  Rack, Rung, Setup, Site, Told,
+  Flapping, Keys, Kind, Merger, Minutes, Model, Mutes, Name, Pattern, People, Person, Place, Policy,
+  Quiet, Rack, Rung, Setup, Site, Told,
 }
 
 type Step =
@@ -19,6 +19,7 @@ type Step =
   | silence(Plan)
   | lift(Position)
   | change(Setup)
+  | merge(Merger)
   | wait
   | advance
 
@@ -162,6 +163,7 @@ fn Run.step(edit self, step: Step) {
       expect @manager.lift(@silences.remove(position)) == not has_ended
     }
     :change(setup) => @change(setup)
+    :merge(merger) => @merge(merger)
     :wait => @model.tick()
     :advance => @advance()
   }
@@ -179,6 +181,15 @@ fn Run.change(edit self, setup: Setup) {
 
   expect dropped.is_empty()
   @has_changed = true
+}
+
+// Restarts, and reads one person's name as another's, who then knows all that either did.
+fn Run.merge(edit self, merger: Merger) {
+  data = @manager.save(it => it.name)
+  @manager = Manager<Person>.restore(data, text => merger.rename(try Person.from_name(text)))
+  @model.merge(merger)
+  @believed =
+    Map.of_pairs(@believed.map((key, episode) => ((merger.rename(key.0), key.1), episode)))
 }
 
 fn Run.advance(edit self) {
@@ -282,6 +293,27 @@ test "a manager agrees with the model over long runs whose rules change" {
     }
 
     run.step(draw_step(edit rng, names))
+  }
+
+  run.finish()
+}
+
+test "a manager agrees with the model over long runs in which saved names become one person" {
+  var rng = random.new(each(0..200))
+  var setup = draw_setup(edit rng)
+  var run = Run(setup)
+  names = draw_names(edit rng)
+  for _ in 0..400 {
+    if rng.below(12) == 0 {
+      setup = draw_change(edit rng, setup)
+      run.step(:change(setup))
+    }
+
+    run.step(draw_step(edit rng, names))
+    if rng.below(12) == 0 {
+      leaver = pick(edit rng, Person.all)
+      run.step(:merge(Merger { leaver, successor: pick(edit rng, Person.all) }))
+    }
   }
 
   run.finish()
