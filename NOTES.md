@@ -5,7 +5,7 @@ None.
 
 ## Rules that must always hold
 1. I never hear of an alert while it's silenced or inhibited, even as part of a group.
-2. However the rules change, if I was told of an episode, I get exactly one resolution, once its alert has cleared and isn't muted. If I wasn't told, I get none.
+2. However the rules change, if I was told of an episode, under however many saved names, I get exactly one resolution, once its alert has cleared and isn't muted. If I wasn't told, I get none.
 3. An alert that clears while muted and fires again is the same episode: I get no resolution and no second announcement.
 4. I'm not woken by an alert that hasn't waited out its pending period, or told that a flapping one is over. Retiring an alert ends its flap.
 5. An alert escalates until someone acknowledges it, and never after, unless it fires again after being retired or after a break of the group's wait or longer.
@@ -42,3 +42,4 @@ None.
 - Until its resolution has gone out, a retired alert has an open episode. So it completes a circle, and new rules have to match it.
 - A matching alert that has already cleared, and isn't held by a flap, isn't retired. Its clears still count toward a flap, and any break runs on.
 - A call that retires nothing still moves the manager's time on, but asks for no advance.
+- If a newcomer and someone who was told are restored as one person, there's no handover, and the manager may ask for an advance at its saved time.

@@ -59,7 +59,7 @@ demo/main.stet is a night at a cold store, with a silence, an inhibition and a f
 | `lift(id)` | Ends a silence early. |
 | `replace_rules(rules, inhibitions, now)` | Replaces all of both, and sends nothing itself. It fails with `NoRule` if no new rule matches an alert that's reported as firing, counts as firing or has an open episode. Other unmatched alerts are forgotten. |
 | `save(write)` | Returns the whole manager as bytes, and changes nothing. `write` gives a recipient as text. |
-| `Manager<R>.restore(data, parse)` | Returns the manager that was saved, at its saved time. `parse` undoes `write`, or returns none. |
+| `Manager<R>.restore(data, parse)` | Returns the manager that was saved, at its saved time. `parse` gives the recipient for a text, or none. |
 
 `report`, `retire`, `advance` and `replace_rules` fail with `TimeWentBack` if `now` is before `manager.now`. So take `now` from your own clock and not from a sensor's, since one time far in the future would have every later call refused.
 
@@ -161,6 +161,8 @@ For a recipient with more to it than a name, `write` and `parse` can call `json.
 - `:unreadable` if the data is cut short, damaged or not a saved manager.
 - `:inconsistent` if it contradicts itself.
 - `:unknown_recipient(text)` if `parse` returns none. So `parse` has to go on reading someone who has left, until no saved rule names them and their episodes are resolved.
+
+`parse` may read someone who has left as their successor. Saved names that it reads as the same person become one person, who has been told of an episode if any of them was, and gets one copy of each notice. A save that itself lists one name twice among those told is `:inconsistent`, so have `write` give each recipient a text of their own.
 
 What earlier versions saved can still be restored. A version from before `retire` refuses a save that holds a retired alert, which is kept until the next `advance`, or until a mute lets its resolution out.
 

@@ -166,9 +166,27 @@ pub fn Manager.save<R: Owned + Copy + Equal, E>(self, write: fn(R) -> Text fails
 }
 
 // Returns the manager that was saved, at its saved time. `parse` has to undo the `write` that
-// `save` was given.
+// `save` was given, but may read several names as one person, who has been told if any of them was.
 pub fn Manager.restore(data: [u8], parse: fn(Str) -> R?) -> Manager<R> fails BadSave {
   state = Saved.decode(data) else fail :unreadable
+  var manager = Manager<R>.from_saved(state, parse)
+
+  // It asks for the very advances that the original would. An extra one could forget an idle alert
+  // sooner, which can swap the ids of later episodes.
+  if manager.can_rest_until(state.next_due) {
+    manager.next_due = state.next_due
+    return manager
+  }
+
+  // If `parse` has made a newcomer one with somebody who was told, other times can fall due. So the
+  // save only contradicts itself if its time is wrong for its own names too.
+  as_saved = Manager<Text>.from_saved(state, name => name)
+  if not as_saved.can_rest_until(state.next_due) { fail :inconsistent }
+  manager
+}
+
+// Returns the saved manager, except that it asks for an advance at once.
+fn Manager.from_saved(state: Saved, parse: fn(Str) -> R?) -> Manager<R> fails BadSave {
   if not state.has_sound_ids() or state.silences.any(each => each.ends <= each.starts) {
     fail :inconsistent
   }
@@ -196,7 +214,7 @@ pub fn Manager.restore(data: [u8], parse: fn(Str) -> R?) -> Manager<R> fails Bad
     ) else fail :inconsistent
   }
 
-  var manager = Manager {
+  Manager {
     rules,
     inhibitions: state.inhibitions,
     alerts,
@@ -206,12 +224,6 @@ pub fn Manager.restore(data: [u8], parse: fn(Str) -> R?) -> Manager<R> fails Bad
     now: state.now,
     next_due: state.now,
   }
-
-  // It asks for the very advances that the original would. An extra one could forget an idle alert
-  // sooner, which can swap the ids of later episodes.
-  if not manager.can_rest_until(state.next_due) { fail :inconsistent }
-  manager.next_due = state.next_due
-  manager
 }
 
 // Whether `due` could be its `next_due`, and nothing would be late.

@@ -210,7 +210,8 @@ pub fn Alert.save<R: Owned, E>(self, write: fn(R) -> Text fails E) -> SavedAlert
   }
 }
 
-// Returns none if it can't have been saved at `now` under this rule.
+// Returns none if it can't have been saved at `now` under this rule. Names that `parse` reads as
+// the same person become one.
 pub fn Alert.restore<R: Owned + Copy + Equal, E>(
   saved: SavedAlert,
   labels: Labels,
@@ -231,8 +232,8 @@ pub fn Alert.restore<R: Owned + Copy + Equal, E>(
 
   signal = try Signal.restore(saved.signal, rule.pending, rule.flap, now)
   wait = saved.wait
-  episode = saved.episode.map(it => it.map_people(parse))
-  is_possible = if episode is some(open) {
+  episode = saved.episode.map(it => it.map_people(parse).without_repeats())
+  is_possible = if saved.episode is some(open) {
     wait is none and signal.phase is not :pending and open.told_at <= now and open.has_audience()
   } else if wait is some(it) {
     (it.break_began is none) == signal.is_firing()
@@ -258,6 +259,12 @@ fn Episode.has_audience<R: Owned + Copy + Equal>(self) -> Bool {
   claim result == is_audience(@told)
 
   not @told.is_empty() and @told.all(person => @told.count(other => other == person) <= 1)
+}
+
+fn Episode.without_repeats<R: Owned + Copy + Equal>(self) -> Episode<R> {
+  var told = List<R>()
+  add_people(edit told, @told)
+  Episode { ..self, told }
 }
 
 // Whether a report at `now` has done to the wait of `was` just what a change then should.

@@ -86,6 +86,18 @@ test "two saved names that are read as one person get one copy of each notice" {
     == ["330 lee: reminded disk #1 level 1 since 0", "370 lee: resolved disk #1 level 1 since 340"]
 }
 
+// While lee waits for a handover, the saved manager asks for no advance before 1000.
+test "a newcomer under a mute has been told, if a name that's read as theirs was" {
+  var caller = Caller()
+  caller.fire("disk", 0s)
+  caller.desk.silence("disk", 10s, 1000s)
+  caller.change([Rule { ..rota(), notify: ["lee"] }], 20s)
+  expect caller.heard_by(20s).size == 1 and caller.desk.next_due() == 1000s
+  caller.restart_with_ann_as_lee()
+  caller.clear("disk", 500s)
+  expect caller.heard_by(1h) == ["1000 lee: resolved disk #1 since 500"]
+}
+
 // At 50 disk is idle, and an advance would forget it, which would put it after fan.
 test "a restart doesn't change which alert gets which id" {
   var caller = Caller(Rule { ..rota(), flap: Flap { clears: 2, window: 20s, calm: 1m } })
