@@ -1,7 +1,7 @@
 // A caller who advances whenever asked, and logs who heard what. Its times are in seconds.
 
-import alerts { Escalation, Inhibition, Manager, Notice, Rule }
-import ./helpers { Desk, at }
+import alerts { Escalation, Inhibition, Manager, Notice, Rule, SilenceId }
+import ./helpers { Desk, at, matching }
 
 // Tells ann, escalates to lee after 100, and then reminds every 200.
 pub fn rota() -> Rule<Text> {
@@ -54,6 +54,26 @@ pub fn Caller.retire(edit self, alerts: Str, time: Duration) -> Int {
   count = @desk.retire(alerts, time)
   if @restarts_after_each_call { @restart() }
   count
+}
+
+pub fn Caller.silence(
+  edit self,
+  alerts: Str,
+  starts: Duration,
+  ends: Duration,
+  time: Duration,
+) -> ignorable SilenceId {
+  @wait_until(time)
+  id = @desk.manager.silence(matching(alerts), at(starts), at(ends))
+  if @restarts_after_each_call { @restart() }
+  id
+}
+
+pub fn Caller.lift(edit self, id: SilenceId, time: Duration) -> Bool {
+  @wait_until(time)
+  was_lifted = @desk.manager.lift(id)
+  if @restarts_after_each_call { @restart() }
+  was_lifted
 }
 
 pub fn Caller.change(

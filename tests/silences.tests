@@ -1,5 +1,6 @@
-import alerts { EmptySilence, Escalation, Rule }
-import ./helpers { Desk }
+import alerts { EmptySilence, Escalation, Rule, SilenceId }
+import ./caller { Caller, rota }
+import ./helpers { Desk, at }
 
 fn plain_desk() -> Desk { Desk([Rule { name: "all", notify: ["ann"] }]) }
 
@@ -106,4 +107,27 @@ test "a silence that muted nothing still leaves the list when it ends" {
   var desk = plain_desk()
   desk.silence("disk", 0m, 1h)
   expect desk.advance(1h) == [] and desk.manager.silences.is_empty()
+}
+
+// Returns a caller whose disk has fired since 0, under silence 1, which ends at 10,000.
+fn long_silenced() -> Caller {
+  var caller = Caller(Rule { ..rota(), group_wait: 30s })
+  caller.restarts_after_each_call = each(false, true)
+  caller.silence("host=a", 0s, 10_000s, 0s)
+  caller.fire("disk host=a", 0s)
+  caller
+}
+
+test "what a silence held back is due when it's lifted, and no earlier" {
+  var caller = long_silenced()
+  expect caller.lift(SilenceId(1), 3600s) and caller.desk.next_due() == 3600s
+  expect not caller.lift(SilenceId(1), 3650s) and caller.desk.manager.now == at(3650s)
+  expect caller.heard_by(3700s)
+    == ["3600 ann: announced disk #1 since 0", "3700 lee: escalated disk #1 level 1 since 0"]
+}
+
+test "a silence that has ended by the time of the call is refused" {
+  var caller = long_silenced()
+  expect caller.silence("host=a", 1000s, each(2000s, 3600s), 3600s) fails EmptySilence {}
+  expect caller.desk.manager.now == at(30s)
 }
