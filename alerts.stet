@@ -96,7 +96,10 @@ pub type Manager<R: Owned + Copy + Equal> {
     every key: Labels { @open_episode(key) == (old self).open_episode(key) }
   }
   claim every pub method except [advance] { @episode_count == old @episode_count }
-  claim every pub method except [report, retire, advance, replace_rules] { @now == old @now }
+  // A call that isn't given the time asks for no advance, since `now` may be long past.
+  claim every pub method except [report, retire, advance, replace_rules] {
+    @now == old @now and @next_due == old @next_due
+  }
   claim every pub method except [report, advance, acknowledge] {
     every key: Labels { episode_of(@alerts, key) == episode_of(old @alerts, key) }
   }

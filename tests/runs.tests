@@ -1,8 +1,8 @@
 // Runs a manager and the model through the same steps.
 
 import alerts {
-  EpisodeId, Escalation, Flap, Inhibition, Labels, Manager, Matcher, NoRule, Notice, Notification,
-  Report, Rule, SilenceId,
+  EmptySilence, EpisodeId, Escalation, Flap, Inhibition, Labels, Manager, Matcher, NoRule, Notice,
+  Notification, Report, Rule, SilenceId,
 }
 import random
 import ./helpers { at, labels, matching }
@@ -26,7 +26,10 @@ type Step =
 // Counts back from the latest silence.
 type Position = Int where 0 <= it <= 2
 
-data Plan { covers: Pattern, delay: Minutes, length: Minutes }
+// A silence may have started, or even ended, before it's added.
+type Offset = Int where -4 <= it <= 4
+
+data Plan { covers: Pattern, delay: Offset, length: Minutes }
 
 type Run {
   manager: Manager<Person>,
@@ -130,6 +133,7 @@ fn Run.believed_episode(self, name: Name) -> EpisodeId? {
 }
 
 fn Run.step(edit self, step: Step) {
+  was_due = @manager.next_due
   match step {
     :fire(name) | :clear(name) => {
       report: Report = if step is :fire(_) { :firing } else { :clear }
@@ -150,18 +154,8 @@ fn Run.step(edit self, step: Step) {
       expect @manager.acknowledge([episode]) == 1
       @model.acknowledge(name)
     }
-    :silence(Plan { covers, delay, length }) => {
-      starts = @model.now + delay
-      ends = starts + 1 + 3 * length
-      @model.silences.push(Quiet { covers, starts, ends })
-      @silences.push(@manager.silence(matchers_of(covers), at(starts * 1m), at(ends * 1m)))
-    }
-    :lift(back) => if back < @silences.size {
-      position = @silences.size - 1 - back
-      ends = at(@model.silences.remove(position).ends * 1m)
-      has_ended = ends <= @manager.now
-      expect @manager.lift(@silences.remove(position)) == not has_ended
-    }
+    :silence(plan) => @silence(plan)
+    :lift(back) => if back < @silences.size { @lift(@silences.size - 1 - back) }
     :change(setup) => @change(setup)
     :merge(merger) => @merge(merger)
     :wait => @model.tick()
@@ -170,6 +164,34 @@ fn Run.step(edit self, step: Step) {
 
   // A caller who waits for next_due misses nothing.
   if not @model.due().is_empty() { expect @manager.next_due is some(due) and due <= @now() }
+
+  // No call asks for an advance to a time that has passed.
+  expect @manager.next_due == was_due or not @is_asked_to_go_back()
+}
+
+fn Run.is_asked_to_go_back(self) -> Bool { @manager.next_due is some(due) and due < @now() }
+
+fn Run.silence(edit self, plan: Plan) {
+  starts = @model.now + plan.delay
+  ends = starts + 1 + 3 * plan.length
+  id = @manager.silence(
+    matchers_of(plan.covers),
+    at(starts * 1m),
+    at(ends * 1m),
+  ) catch EmptySilence(_) {
+    expect ends <= @model.now
+    return
+  }
+
+  expect ends > @model.now and not @is_asked_to_go_back()
+  @model.silences.push(Quiet { covers: plan.covers, starts, ends })
+  @silences.push(id)
+}
+
+fn Run.lift(edit self, position: Int) {
+  has_ended = @model.silences.remove(position).ends <= @model.now
+  expect @manager.lift(@silences.remove(position)) == not has_ended
+  expect not @is_asked_to_go_back()
 }
 
 fn Run.change(edit self, setup: Setup) {
@@ -445,7 +467,7 @@ fn draw_step(edit rng: random.Rng, names: [Name]) -> Step {
     24..=25 => :acknowledge(name)
     26 => :silence(Plan {
       covers: draw_pattern(edit rng),
-      delay: rng.below(3),
+      delay: rng.below(6) - 3,
       length: rng.below(5),
     })
     27 => :lift(rng.below(3))
