@@ -18,6 +18,7 @@ None.
 12. A change of rules never drops an alert that's reported as firing, counts as firing or has an open episode. Giving the same rules again changes nothing that anyone hears.
 13. Until it's reported as firing again, a retired alert is never announced, escalated, reminded of or handed over, and inhibits nothing.
 14. Retiring leaves the state of every other alert as it was.
+15. After I add or lift a silence, I'm never asked to advance to an earlier time.
 
 ## Other rules
 - Only the clears of an alert that counts as firing count toward a flap. A blip that's shorter than the pending period doesn't, unless the alert's episode is open or it's flapping already.
@@ -31,7 +32,7 @@ None.
 - A flapping alert goes on escalating.
 - Pending periods, flaps and escalation times all run on under a mute. When it lifts, whatever is overdue goes out at once.
 - A resolution waits for any mute that covers its alert, even one that began after the alert cleared.
-- A silence that ends no later than it starts, or has already ended, is refused with `EmptySilence`.
+- A silence that ends no later than it starts, or has ended by the time of the call, is refused with `EmptySilence`.
 - Labels that give one name two values are refused with `ConflictingLabel`. An empty value isn't the same as a missing label.
 - Someone who was told of an episode is never a newcomer to it, even if one rule drops them and a later one names them again.
 - An episode keeps its level under a rule with fewer escalations. If a later rule has more, it goes on from that level.

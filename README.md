@@ -55,13 +55,13 @@ demo/main.stet is a night at a cold store, with a silence, an inhibition and a f
 | `next_due` | When to call `advance` next, or none. Read it again after every call. It may be early, but is never late. |
 | `acknowledge(episodes)` | Stops those episodes from escalating, until there's a new fault. Ids come from notices, or from `open_episode(labels)`. |
 | `retire(matchers, now)` | Clears the matching alerts of equipment that's gone, returns how many, and sends nothing itself. |
-| `silence(matchers, starts, ends)` | Mutes matching alerts until just before `ends`, and returns an id. `silences` lists them. |
-| `lift(id)` | Ends a silence early. |
+| `silence(matchers, starts, ends, now)` | Mutes matching alerts until just before `ends`, and returns an id. `silences` lists them. |
+| `lift(id, now)` | Ends a silence early. If it's unknown or has ended by `now`, this returns false and asks for no further advance. |
 | `replace_rules(rules, inhibitions, now)` | Replaces all of both, and sends nothing itself. It fails with `NoRule` if no new rule matches an alert that's reported as firing, counts as firing or has an open episode. Other unmatched alerts are forgotten. |
 | `save(write)` | Returns the whole manager as bytes, and changes nothing. `write` gives a recipient as text. |
 | `Manager<R>.restore(data, parse)` | Returns the manager that was saved, at its saved time. `parse` gives the recipient for a text, or none. |
 
-`report`, `retire`, `advance` and `replace_rules` fail with `TimeWentBack` if `now` is before `manager.now`. So take `now` from your own clock and not from a sensor's, since one time far in the future would have every later call refused.
+`report`, `retire`, `silence`, `lift`, `advance` and `replace_rules` move `manager.now` on to `now`. If it would go back, they fail with `TimeWentBack`, ahead of any other error. So take `now` from your own clock and not from a sensor's, since one time far in the future would have every later call refused.
 
 ## How it decides
 - **Matching.** An alert is its set of labels, and follows the first rule whose matchers all accept it. A `Matcher` asks that a label be `:one_of` some values, be `:none_of` them, `:starts_with` a prefix, or be `:present` or `:absent`. Only `:none_of` and `:absent` accept a missing label. Text is compared exactly, and an empty list of matchers accepts everything.
@@ -184,6 +184,7 @@ If you save before you deliver, a crash in between loses those messages instead.
 These are proved, for any rules, labels and times. A "firing" alert here is one that counts as firing, so not one that's still pending.
 - **A muted alert never notifies.** An alert is in no notification while a silence that matches it is in force, or while a firing alert outside its circle inhibits it.
 - **A silence lasts.** It stays as it was given until it ends or its own id is lifted, and nothing but `silence` adds one.
+- **Silencing and lifting go by your time.** It decides whether a silence has ended, and after either call `next_due` is no earlier. A lift that returns false only moves the time on.
 - **Nothing else holds news back.** `advance` tells of an alert exactly when it has news, isn't muted, and it or another unmuted alert of its group can wait no longer. So a held resolution goes out once its mute has lifted and its group's wait is over.
 - **`next_due` is never late.** Before it, no unmuted alert has news that's due. After `advance` it's in the future or is none, and advancing twice to the same time produces nothing new.
 - **Circles hide nothing.** Alerts of one circle don't mute each other. If any alert is firing, at least one firing alert isn't inhibited, though a silence may still mute it.

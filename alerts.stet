@@ -97,7 +97,7 @@ pub type Manager<R: Owned + Copy + Equal> {
   }
   claim every pub method except [advance] { @episode_count == old @episode_count }
   // A call that isn't given the time asks for no advance, since `now` may be long past.
-  claim every pub method except [report, retire, advance, replace_rules] {
+  claim every pub method except [report, retire, silence, lift, advance, replace_rules] {
     @now == old @now and @next_due == old @next_due
   }
   claim every pub method except [report, advance, acknowledge] {
@@ -493,28 +493,47 @@ pub fn Manager.silence(
   take matchers: List<Matcher>,
   starts: Moment,
   ends: Moment,
-) -> SilenceId fails EmptySilence {
-  claim fails == (ends <= starts or ends <= @now)
+  now: Moment,
+) -> SilenceId fails TimeWentBack | EmptySilence {
+  claim fails == (now < old @now or ends <= starts or ends <= now)
+  claim (fails TimeWentBack) == (now < old @now)
+  claim if succeeds { @now == now and @next_due is some(due) and due >= now }
   claim if succeeds {
     @silences == old @silences + [Silence { id: result, matchers: old matchers, starts, ends }]
   }
 
-  if ends <= max(starts, @now) { fail EmptySilence {} }
+  if now < @now { fail TimeWentBack { latest: @now } }
+  if ends <= max(starts, now) { fail EmptySilence {} }
+  @move_to(now)
   @silence_count += 1
   id = SilenceId(@silence_count)
   @silences.push(Silence { id, matchers, starts, ends })
-  @next_due = upcoming(@next_due, ends, @now)
+  @next_due = upcoming(@next_due, ends, now)
   id
 }
 
-// Ends a silence early. Returns false if it had already ended or been lifted.
-pub fn Manager.lift(edit self, id: SilenceId) -> Bool {
-  claim result == (old @silences).any(each => each.id == id and @now < each.ends)
-  claim every each in old @silences { @silences.has(each) == (each.id != id or not result) }
+// Ends a silence early. If it's unknown, or has ended or been lifted by `now`, this returns false
+// and only moves the time on.
+pub fn Manager.lift(edit self, id: SilenceId, now: Moment) -> Bool fails TimeWentBack {
+  claim fails == (now < old @now)
+  claim if succeeds { @now == now }
+  claim if succeeds {
+    result == (old @silences).any(each => each.id == id and now < each.ends)
+  }
 
-  position = @silences.find_where(each => each.id == id and @now < each.ends) else return false
+  claim if succeeds {
+    every each in old @silences { @silences.has(each) == (each.id != id or not result) }
+  }
+
+  claim if succeeds {
+    @next_due == if result { now } else { (old @next_due).map(due => max(due, now)) }
+  }
+
+  if now < @now { fail TimeWentBack { latest: @now } }
+  @move_to(now)
+  position = @silences.find_where(each => each.id == id and now < each.ends) else return false
   _ = @silences.remove(position)
-  @next_due = @now
+  @next_due = now
   true
 }
 

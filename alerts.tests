@@ -74,7 +74,7 @@ fn sample() -> Saved {
 
   var manager = Manager.new([rule], second(0))
   for name in ["pump", "spare"] {
-    _ = manager.silence([Matcher.equals("name", name)], second(0), second(200))
+    _ = manager.silence([Matcher.equals("name", name)], second(0), second(200), second(0))
   }
 
   for name in ["disk", "fan", "pump"] { manager.report(named(name), :firing, second(0)) }

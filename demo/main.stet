@@ -67,7 +67,7 @@ fn main() {
 
   now = reach(edit manager, 50m, "The supervisor acknowledges both, and silences 2.")
   _ = manager.acknowledge([one, two].filter_map(unit => manager.open_episode(unit)))
-  _ = manager.silence([Matcher.equals("unit", "2")], now, now + 1h)
+  _ = manager.silence([Matcher.equals("unit", "2")], now, now + 1h, now)
   now = reach(edit manager, 60m, "Both are cold again.")
   for unit in [one, two] { manager.report(unit, :clear, now) }
 

@@ -31,7 +31,7 @@ fn main() {
   manager.report(disk, :firing, now)
   manager.replace_rules([rule], [], now)
   manager = Manager<Who>.restore(manager.save(_ => "ann"), _ => Who { phones: [] })
-  _ = manager.lift(manager.silence([], now, now + 1h))
+  _ = manager.lift(manager.silence([], now, now + 1h, now), now)
   again = advance_again(edit manager, now)
   open = manager.acknowledge([disk].filter_map(alert => manager.open_episode(alert)))
   retired = manager.retire([], now)

@@ -45,7 +45,7 @@ fn main() {
   disk = Labels.of([("alert", "disk")])
   manager.report(disk, :firing, now)
   manager.replace_rules([rule], [], now)
-  _ = manager.lift(manager.silence([], now, now + 1h))
+  _ = manager.lift(manager.silence([], now, now + 1h, now), now)
   again = advance_again(edit manager, now)
   open = manager.acknowledge([disk].filter_map(alert => manager.open_episode(alert)))
   retired = manager.retire([], now)

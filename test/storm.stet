@@ -62,7 +62,7 @@ fn storm(title: Str, group_by: Str, take inhibitions: List<Inhibition>, heard: I
 
   var manager = Manager.new([rule], start, inhibitions)
   for n in 0..100 {
-    _ = manager.silence([Matcher.equals("host", "spare{n}")], start, start + 9h)
+    _ = manager.silence([Matcher.equals("host", "spare{n}")], start, start + 9h, start)
   }
 
   all = List.filled_by(size, n => {

@@ -64,14 +64,14 @@ pub fn Caller.silence(
   time: Duration,
 ) -> ignorable SilenceId {
   @wait_until(time)
-  id = @desk.manager.silence(matching(alerts), at(starts), at(ends))
+  id = @desk.manager.silence(matching(alerts), at(starts), at(ends), at(time))
   if @restarts_after_each_call { @restart() }
   id
 }
 
 pub fn Caller.lift(edit self, id: SilenceId, time: Duration) -> Bool {
   @wait_until(time)
-  was_lifted = @desk.manager.lift(id)
+  was_lifted = @desk.manager.lift(id, at(time))
   if @restarts_after_each_call { @restart() }
   was_lifted
 }

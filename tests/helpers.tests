@@ -40,13 +40,14 @@ pub fn Desk.acknowledge(edit self, episode: Int) -> Bool {
   @manager.acknowledge([EpisodeId(episode)]) == 1
 }
 
+// Adds it at the manager's own time.
 pub fn Desk.silence(
   edit self,
   alerts: Str,
   starts: Duration,
   ends: Duration,
 ) -> ignorable SilenceId {
-  @manager.silence(matching(alerts), at(starts), at(ends))
+  @manager.silence(matching(alerts), at(starts), at(ends), @manager.now)
 }
 
 // Returns a line for each notification, such as "ann: announced disk #1".

@@ -178,6 +178,7 @@ fn Run.silence(edit self, plan: Plan) {
     matchers_of(plan.covers),
     at(starts * 1m),
     at(ends * 1m),
+    @now(),
   ) catch EmptySilence(_) {
     expect ends <= @model.now
     return
@@ -190,7 +191,7 @@ fn Run.silence(edit self, plan: Plan) {
 
 fn Run.lift(edit self, position: Int) {
   has_ended = @model.silences.remove(position).ends <= @model.now
-  expect @manager.lift(@silences.remove(position)) == not has_ended
+  expect @manager.lift(@silences.remove(position), @now()) == not has_ended
   expect not @is_asked_to_go_back()
 }
 

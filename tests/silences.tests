@@ -1,4 +1,4 @@
-import alerts { EmptySilence, Escalation, Rule, SilenceId }
+import alerts { EmptySilence, Escalation, Rule, SilenceId, TimeWentBack }
 import ./caller { Caller, rota }
 import ./helpers { Desk, at }
 
@@ -77,7 +77,7 @@ test "a silence can be lifted early, once" {
   desk.silence("fan", 0m, 1h)
   for alert in ["disk", "fan"] { desk.fire(alert, 5m) }
   expect desk.advance(5m) == []
-  expect desk.manager.lift(disks) and not desk.manager.lift(disks)
+  expect desk.manager.lift(disks, at(5m)) and not desk.manager.lift(disks, at(5m))
   expect desk.next_due() == 5m
   expect desk.advance(5m) == ["ann: announced disk #1"]
 }
@@ -89,7 +89,7 @@ test "a silence outlasts other calls, and the end or lifting of other silences" 
   desk.silence("disk", 30m, 1h)
   expect desk.advance(5m) == []
   desk.silence("fan", 5m, 9h)
-  expect not desk.manager.lift(ended) and desk.manager.lift(lifted)
+  expect not desk.manager.lift(ended, at(5m)) and desk.manager.lift(lifted, at(5m))
   expect desk.advance(10m) == []
   desk.fire("disk", 30m)
   expect desk.advance(30m) == [] and desk.next_due() == 1h
@@ -130,4 +130,30 @@ test "a silence that has ended by the time of the call is refused" {
   var caller = long_silenced()
   expect caller.silence("host=a", 1000s, each(2000s, 3600s), 3600s) fails EmptySilence {}
   expect caller.desk.manager.now == at(30s)
+}
+
+test "silencing and lifting refuse a time that goes back, ahead of any other error" {
+  var caller = long_silenced()
+  expect caller.lift(SilenceId(1), 3600s)
+  expect caller.lift(SilenceId(1), 3599s) fails TimeWentBack { .. }
+  expect caller.silence("host=a", 1000s, each(1000s, 2000s, 9000s), 3599s) fails TimeWentBack { .. }
+  expect caller.heard_by(3600s) == ["3600 ann: announced disk #1 since 0"]
+}
+
+test "a late caller who adds a silence isn't asked to advance to an earlier time" {
+  var desk = plain_desk()
+  desk.fire("disk", 0m)
+  _ = desk.manager.silence([], at(2h), at(3h), at(1h))
+  expect desk.manager.now == at(1h) and desk.next_due() == 1h
+}
+
+test "lifting a silence that has ended, or is unknown, only moves the time on" {
+  var desk = plain_desk()
+  expect not desk.manager.lift(SilenceId(1), at(5m))
+  expect desk.manager.now == at(5m) and desk.next_due() is none
+  id = desk.silence("disk", 5m, 1h)
+  expect not desk.manager.lift(SilenceId(2), at(10m)) and desk.next_due() == 1h
+  time = each(1h, 2h)
+  expect not desk.manager.lift(id, at(time))
+  expect desk.manager.now == at(time) and desk.next_due() == time
 }
