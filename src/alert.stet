@@ -444,7 +444,7 @@ pub proof fn deadline_is_kept<R: Owned + Copy + Equal>(
   rule: Rule<R>,
   now: Moment,
 ) {
-  require alert.continues_wait(was, now), alert.episode == was.episode
+  require alert.continues_wait(was, now), (alert.episode is none) == (was.episode is none)
   require alert.is_wait_current(), alert.group_wait == was.group_wait == rule.group_wait
 
   claim if was.wait_at(now) is some(wait) { alert.keeps_deadline(wait, rule, now) }
