@@ -44,3 +44,4 @@ None.
 - A matching alert that has already cleared, and isn't held by a flap, isn't retired. Its clears still count toward a flap, and any break runs on.
 - A call that retires nothing still moves the manager's time on, but asks for no advance.
 - If a newcomer and someone who was told are restored as one person, there's no handover, and the manager may ask for an advance at its saved time.
+- If an earlier version saved an acknowledged alert that had already fired again, it stays acknowledged, since the save doesn't record the break.

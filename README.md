@@ -211,8 +211,8 @@ Where the proofs stop:
 - Each is about one call, or about what holds between any two. That a person's messages pair up over a whole run, with one resolution for each episode that they heard of, is only tested.
 - The graph library's search for circles isn't proved. Its answer is checked on every call that uses it, and a wrong one would be a panic. That check is proved never to accept wrong circles, and only tested to accept the right ones.
 
-**Nothing is proved to survive a restart.** It's only tested that `restore` accepts what `save` wrote, and that silences, episodes, acknowledgements, retirements and ids carry over. Random runs, with a restart after every step, check that a restored manager sends just what the original does. That bad data is refused without a panic, repeated ids included, is tested on every cut of one save, on changes to each of its bytes, and on a list of contradictions.
+**Nothing is proved to survive a restart.** It's only tested that `restore` accepts what `save` wrote, and that silences, episodes, acknowledgements, retirements and ids carry over. Random runs, with a restart after every step, check that a restored manager sends just what the original does. Others check that a save opens when two of its names are read as one person, who then gets one copy of each notice. That bad data is refused without a panic, repeated ids included, is tested on every cut of one save, on changes to each of its bytes, and on a list of contradictions.
 
-These are only tested too: that `Matcher.equals` builds the right matcher, which labels a refused change names, that a group's notices for one person come in a single notification, the count that `acknowledge` returns, that `next_due` becomes none once all is resolved, and that idle alerts are forgotten. Besides examples, the tests compare the manager with a plain model over random runs, which have several rules, recipients and labels, retirements, and changes of rules.
+These are only tested too: that `Matcher.equals` builds the right matcher, which labels a refused change names, that a group's notices for one person come in a single notification, the count that `acknowledge` returns, that `next_due` becomes none once all is resolved, that idle alerts are forgotten, the settings that keep blips from hiding a fault, and that the pager's overlapping runs take turns. Besides examples, the tests compare the manager with a plain model over random runs, which have several rules, recipients and labels, retirements, and changes of rules.
 
 It's checked at run time that a rule has recipients, that its delays aren't negative, and that an escalation's or a reminder's interval and a flap's `clears` are above 0. Breaking one is a panic, so check values from outside first, as with `Delay.of` and `Interval.of`.

@@ -1,4 +1,5 @@
 # Reviews
+The owner has decided every question below. The first review's 1 and the second's 2, 3, 4 and 6 are mended, and README.md warns of the second's 1. The rest stand as built.
 
 ## 2027-01-06, at 2d81bf2
 **No bug found.**
