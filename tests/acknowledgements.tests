@@ -27,7 +27,7 @@ fn acknowledged(take rule: Rule<Text> = grouped()) -> Caller {
 
 test "a replacement's fault escalates, and can be acknowledged again" {
   var caller = acknowledged()
-  caller.desk.silence("host=a", 40s, 3600s)
+  caller.desk.silence("host=a", 40s, 3600s, 30s)
   expect caller.retire("host=a", 50s) == 1
   caller.fire(disk, 3000s)
   expect caller.heard_by(3810s) == [
@@ -62,7 +62,7 @@ test "a break of the group's wait ends an acknowledgement, even one given during
   var caller = announced()
   is_given_in_break = each(false, true)
   if not is_given_in_break { expect caller.desk.acknowledge(1) }
-  caller.desk.silence("host=a", 40s, 100s)
+  caller.desk.silence("host=a", 40s, 100s, 30s)
   caller.clear(disk, 50s)
   caller.advance(60s)
   if is_given_in_break { expect caller.desk.acknowledge(1) }
@@ -76,7 +76,7 @@ test "a break of the group's wait ends an acknowledgement, even one given during
 
 test "an unacknowledged episode keeps its times through a long break" {
   var caller = announced()
-  caller.desk.silence("host=a", 40s, 100s)
+  caller.desk.silence("host=a", 40s, 100s, 30s)
   caller.clear(disk, 50s)
   caller.fire(disk, 80s)
   expect caller.heard_by(180s) == ["130 lee: escalated disk #1 level 1 since 80"]
@@ -105,7 +105,7 @@ test "a late caller's long break ends an acknowledgement, and the episode keeps 
 
 test "a break is measured by the rule in force when the alert fires" {
   var caller = acknowledged()
-  caller.desk.silence("host=a", 40s, 100s)
+  caller.desk.silence("host=a", 40s, 100s, 30s)
   caller.clear(disk, 50s)
 
   var longer = copy caller

@@ -128,7 +128,7 @@ test "a flapping alert's break begins when its calm ends" {
 
 test "the wait runs on through a short break under a silence" {
   var caller = Caller()
-  caller.desk.silence("disk", 0s, 115s)
+  caller.desk.silence("disk", 0s, 115s, 0s)
   caller.alternate([0s, 100s, 110s])
   expect caller.finish() == ["115: announced disk #1 since 110"]
 }
@@ -191,7 +191,7 @@ test "no run of short breaks puts off an announcement" {
   group_wait = pending + 1 + rng.below(30)
   muted_until = rng.below(2) * rng.below(90)
   var caller = Caller(group_wait * 1s, pending * 1s)
-  if muted_until > 0 { caller.desk.silence("disk", 0s, muted_until * 1s) }
+  if muted_until > 0 { caller.desk.silence("disk", 0s, muted_until * 1s, 0s) }
 
   var counts_at = List<Int>(), time = 0
   while time < 300 {

@@ -1,7 +1,7 @@
 // A caller who advances whenever asked, and logs who heard what. Its times are in seconds.
 
 import alerts { Escalation, Inhibition, Manager, Notice, Rule, SilenceId }
-import ./helpers { Desk, at, matching }
+import ./helpers { Desk, at }
 
 // Tells ann, escalates to lee after 100, and then reminds every 200.
 pub fn rota() -> Rule<Text> {
@@ -64,7 +64,7 @@ pub fn Caller.silence(
   time: Duration,
 ) -> ignorable SilenceId {
   @wait_until(time)
-  id = @desk.manager.silence(matching(alerts), at(starts), at(ends), at(time))
+  id = @desk.silence(alerts, starts, ends, time)
   if @restarts_after_each_call { @restart() }
   id
 }

@@ -75,7 +75,7 @@ test "an escalation that's overdue by the new rule goes out at the change" {
 
 test "an escalation that a silence holds back takes the new length too" {
   var caller = Caller()
-  caller.desk.silence("disk", 50s, 200s)
+  caller.desk.silence("disk", 50s, 200s, 0s)
   caller.fire("disk", 0s)
   caller.change(
     [Rule { ..rota(), escalations: [Escalation { after: 300s, notify: ["lee"] }] }],

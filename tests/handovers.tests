@@ -49,7 +49,7 @@ test "an acknowledged episode isn't handed over" {
 // Returns a caller for whom bo replaced ann at 40, under a silence.
 fn replaced_under_silence(ends: Duration) -> Caller {
   var caller = announced()
-  caller.desk.silence("disk", 30s, ends)
+  caller.desk.silence("disk", 30s, ends, 0s)
   caller.change([rota_of("bo")], 40s)
   caller
 }

@@ -40,14 +40,14 @@ pub fn Desk.acknowledge(edit self, episode: Int) -> Bool {
   @manager.acknowledge([EpisodeId(episode)]) == 1
 }
 
-// Adds it at the manager's own time.
 pub fn Desk.silence(
   edit self,
   alerts: Str,
   starts: Duration,
   ends: Duration,
+  time: Duration,
 ) -> ignorable SilenceId {
-  @manager.silence(matching(alerts), at(starts), at(ends), @manager.now)
+  @manager.silence(matching(alerts), at(starts), at(ends), at(time))
 }
 
 // Returns a line for each notification, such as "ann: announced disk #1".

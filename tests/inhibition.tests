@@ -68,7 +68,7 @@ test "firing again while inhibited continues the episode" {
 
 test "a source that is itself muted still inhibits" {
   var desk = desk_with([mutes("a", "b"), mutes("b", "c")], ["a", "b", "c"])
-  desk.silence("a", 0m, 1h)
+  desk.silence("a", 0m, 1h, 0m)
   expect desk.advance(0m) == []
   expect desk.advance(1h) == ["ann: announced a #1"]
 }
@@ -99,7 +99,7 @@ test "a circle doesn't hold back the resolution of one of its own" {
 test "a cleared alert completes a circle for as long as its resolution is held" {
   var desk = desk_with([mutes("a", "b"), mutes("b", "c"), mutes("c", "a")], ["c"])
   expect desk.advance(0m) == ["ann: announced c #1"]
-  desk.silence("c", 0m, 9h)
+  desk.silence("c", 0m, 9h, 0m)
   desk.clear("c", 1m)
   for alert in ["a", "b"] { desk.fire(alert, 5h) }
   expect desk.advance(5h) == ["ann: announced a #2, announced b #3"]

@@ -8,7 +8,7 @@ import ./helpers { Desk, at }
 // Returns what's saved at 50, when disk is acknowledged, fan isn't, and pump is silenced.
 fn three_alerts() -> List<u8> {
   var caller = Caller()
-  expect caller.desk.silence("pump", 0s, 200s) == SilenceId(1)
+  expect caller.desk.silence("pump", 0s, 200s, 0s) == SilenceId(1)
   caller.fire("disk", 0s)
   expect caller.heard_by(0s) == ["0 ann: announced disk #1 since 0"] and caller.desk.acknowledge(1)
   caller.fire("fan", 10s)
@@ -23,7 +23,7 @@ test "episodes, acknowledgements, silences and ids carry on after a restart" {
   caller.desk.manager = restore(three_alerts())
   for alert in ["disk", "fan", "pump"] { caller.fire(alert, 80s) }
   caller.clear("disk", 120s)
-  expect caller.desk.silence("link", 120s, 130s) == SilenceId(2)
+  expect caller.desk.silence("link", 120s, 130s, 120s) == SilenceId(2)
   expect caller.heard_by(200s) == [
     "110 lee: escalated fan #2 level 1 since 10",
     "120 ann: resolved disk #1 since 120",
@@ -90,7 +90,7 @@ test "two saved names that are read as one person get one copy of each notice" {
 test "a newcomer under a mute has been told, if a name that's read as theirs was" {
   var caller = Caller()
   caller.fire("disk", 0s)
-  caller.desk.silence("disk", 10s, 1000s)
+  caller.desk.silence("disk", 10s, 1000s, 0s)
   caller.change([Rule { ..rota(), notify: ["lee"] }], 20s)
   expect caller.heard_by(20s).size == 1 and caller.desk.next_due() == 1000s
   caller.restart_with_ann_as_lee()

@@ -141,7 +141,7 @@ test "retiring can't go back in time, and takes every alert if it has no matcher
 test "a retired alert's resolution waits for a silence, and keeps its mark" {
   var caller = announced()
   caller.restarts_after_each_call = each(false, true)
-  caller.desk.silence("host=a", 40s, 60s)
+  caller.desk.silence("host=a", 40s, 60s, 30s)
   expect caller.retire("host=a", 50s) == 1
   caller.clear(a_disk, 55s)
   expect caller.heard_by(1h) == ["60 ann: resolved a_disk #1 since 50 retired"]

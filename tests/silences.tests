@@ -10,13 +10,13 @@ fn announced_then_silenced() -> Desk {
   var desk = Desk([Rule { name: "all", pending: 10m, notify: ["ann"], escalations }])
   desk.fire("disk", 0m)
   expect desk.advance(10m) == ["ann: announced disk #1"]
-  desk.silence("disk", 10m, 1h)
+  desk.silence("disk", 10m, 1h, 10m)
   desk
 }
 
 test "a silence covers its start, and not its end" {
   var desk = plain_desk()
-  desk.silence("site=oslo", 10m, 20m)
+  desk.silence("site=oslo", 10m, 20m, 0m)
   desk.fire("disk site=oslo", 10m - 1us)
   expect desk.advance(10m - 1us) == ["ann: announced disk #1"]
   desk.fire("fan site=oslo", 10m)
@@ -28,7 +28,7 @@ test "a silence covers its start, and not its end" {
 
 test "a silenced alert is left out of its group, and doesn't hurry it" {
   var desk = Desk([Rule { name: "all", group_wait: 1m, notify: ["ann"] }])
-  desk.silence("disk", 0m, 1h)
+  desk.silence("disk", 0m, 1h, 0m)
   desk.fire("disk", 0m)
   desk.fire("fan", 5m)
   expect desk.advance(5m) == []
@@ -37,7 +37,7 @@ test "a silenced alert is left out of its group, and doesn't hurry it" {
 
 test "an alert that comes and goes under a silence is never mentioned" {
   var desk = plain_desk()
-  desk.silence("", 0m, 1h)
+  desk.silence("", 0m, 1h, 0m)
   desk.fire("disk", 1m)
   expect desk.advance(1m) == []
   desk.clear("disk", 2m)
@@ -46,7 +46,7 @@ test "an alert that comes and goes under a silence is never mentioned" {
 
 test "a resolution waits for every silence to end" {
   var desk = announced_then_silenced()
-  desk.silence("", 1h, 2h)
+  desk.silence("", 1h, 2h, 10m)
   desk.clear("disk", 15m)
   expect desk.advance(15m) == [] and desk.advance(1h) == []
   expect desk.next_due() == 2h
@@ -73,8 +73,8 @@ test "an escalation waits for the silence to end" {
 
 test "a silence can be lifted early, once" {
   var desk = plain_desk()
-  disks = desk.silence("disk", 0m, 1h)
-  desk.silence("fan", 0m, 1h)
+  disks = desk.silence("disk", 0m, 1h, 0m)
+  desk.silence("fan", 0m, 1h, 0m)
   for alert in ["disk", "fan"] { desk.fire(alert, 5m) }
   expect desk.advance(5m) == []
   expect desk.manager.lift(disks, at(5m)) and not desk.manager.lift(disks, at(5m))
@@ -84,11 +84,11 @@ test "a silence can be lifted early, once" {
 
 test "a silence outlasts other calls, and the end or lifting of other silences" {
   var desk = plain_desk()
-  ended = desk.silence("disk", 0m, 5m)
-  lifted = desk.silence("disk", 0m, 9h)
-  desk.silence("disk", 30m, 1h)
+  ended = desk.silence("disk", 0m, 5m, 0m)
+  lifted = desk.silence("disk", 0m, 9h, 0m)
+  desk.silence("disk", 30m, 1h, 0m)
   expect desk.advance(5m) == []
-  desk.silence("fan", 5m, 9h)
+  desk.silence("fan", 5m, 9h, 5m)
   expect not desk.manager.lift(ended, at(5m)) and desk.manager.lift(lifted, at(5m))
   expect desk.advance(10m) == []
   desk.fire("disk", 30m)
@@ -99,13 +99,13 @@ test "a silence outlasts other calls, and the end or lifting of other silences" 
 test "a silence that could mute nothing is refused" {
   var desk = plain_desk()
   _ = desk.advance(10m)
-  expect desk.silence("disk", 20m, 20m) fails EmptySilence {}
-  expect desk.silence("disk", 0m, 10m) fails EmptySilence {}
+  expect desk.silence("disk", 20m, 20m, 10m) fails EmptySilence {}
+  expect desk.silence("disk", 0m, 10m, 10m) fails EmptySilence {}
 }
 
 test "a silence that muted nothing still leaves the list when it ends" {
   var desk = plain_desk()
-  desk.silence("disk", 0m, 1h)
+  desk.silence("disk", 0m, 1h, 0m)
   expect desk.advance(1h) == [] and desk.manager.silences.is_empty()
 }
 
@@ -143,7 +143,7 @@ test "silencing and lifting refuse a time that goes back, ahead of any other err
 test "a late caller who adds a silence isn't asked to advance to an earlier time" {
   var desk = plain_desk()
   desk.fire("disk", 0m)
-  _ = desk.manager.silence([], at(2h), at(3h), at(1h))
+  desk.silence("", 2h, 3h, 1h)
   expect desk.manager.now == at(1h) and desk.next_due() == 1h
 }
 
@@ -151,7 +151,7 @@ test "lifting a silence that has ended, or is unknown, only moves the time on" {
   var desk = plain_desk()
   expect not desk.manager.lift(SilenceId(1), at(5m))
   expect desk.manager.now == at(5m) and desk.next_due() is none
-  id = desk.silence("disk", 5m, 1h)
+  id = desk.silence("disk", 5m, 1h, 5m)
   expect not desk.manager.lift(SilenceId(2), at(10m)) and desk.next_due() == 1h
   time = each(1h, 2h)
   expect not desk.manager.lift(id, at(time))
