@@ -70,6 +70,7 @@ test "a break of the group's wait ends an acknowledgement, even one given during
   var sooner = copy caller
   sooner.fire(disk, each(79s, 80s - 1us))
   expect sooner.heard_by(1000s) == []
+  expect caller.heard_by(each(79s, 80s)) == []
   caller.fire(disk, 80s)
   expect caller.heard_by(180s) == ["180 lee: escalated disk #1 level 1 since 80"]
 }
@@ -78,6 +79,7 @@ test "an unacknowledged episode keeps its times through a long break" {
   var caller = announced()
   caller.desk.silence("host=a", 40s, 100s, 30s)
   caller.clear(disk, 50s)
+  expect caller.heard_by(each(79s, 80s)) == []
   caller.fire(disk, 80s)
   expect caller.heard_by(180s) == ["130 lee: escalated disk #1 level 1 since 80"]
 }
@@ -113,6 +115,7 @@ test "a break is measured by the rule in force when the alert fires" {
   longer.fire(disk, 95s)
   expect longer.heard_by(1000s) == []
   caller.change([Rule { ..rota(), group_wait: 10s }], 55s)
+  expect caller.heard_by(each(59s, 60s)) == []
   caller.fire(disk, 60s)
   expect caller.heard_by(160s) == ["160 lee: escalated disk #1 level 1 since 60"]
 }

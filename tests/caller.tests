@@ -1,7 +1,8 @@
-// A caller who advances whenever asked, and logs who heard what. Its times are in seconds.
+// A caller who advances whenever asked, after the other calls of that time, and logs who heard
+// what. The log's times are in seconds.
 
 import alerts { Escalation, Inhibition, Manager, Notice, Rule, SilenceId }
-import ./helpers { Desk, at }
+import ./helpers { Desk, at, headline }
 
 // Tells ann, escalates to lee after 100, and then reminds every 200.
 pub fn rota() -> Rule<Text> {
@@ -17,43 +18,48 @@ pub type Caller { pub desk: Desk, pub restarts_after_each_call: Bool = false, lo
 
 pub fn Caller.new(take rule: Rule<Text> = rota()) -> Caller { Caller { desk: Desk([rule]) } }
 
+// Every call on the manager goes through here.
+fn Caller.call<T: Owned, E>(edit self, act: fn(edit Desk) -> T fails E) -> T fails E {
+  answer = act(edit @desk)
+  if @restarts_after_each_call { @restart() }
+  answer
+}
+
+// Advances now, whether or not it was asked to.
 pub fn Caller.advance(edit self, time: Duration) {
-  for notification in @desk.manager.advance(at(time)) {
+  for notification in @call((edit desk) => desk.manager.advance(at(time))) {
     @log.push(
       "{time / 1s} {notification.recipient}: {notification.notices.map(describe).join(", ")}"
     )
   }
-
-  if @restarts_after_each_call { @restart() }
 }
 
 pub fn Caller.save(self) -> List<u8> { @desk.manager.save(name => name) }
 
 pub fn restore(data: [u8]) -> Manager<Text> { Manager<Text>.restore(data, name => name) }
 
-pub fn Caller.restart(edit self) { @desk.manager = restore(@save()) }
+pub fn Caller.restart(edit self) {
+  @desk.manager = restore(@save()) catch e { panic("its own save was refused: {e}") }
+}
 
+// Makes each advance that it's asked for before `time`.
 fn Caller.wait_until(edit self, time: Duration) {
-  while @desk.next_due() is some(due) and due <= time { @advance(due) }
+  while @desk.next_due() is some(due) and due < time { @advance(due) }
 }
 
 pub fn Caller.fire(edit self, alert: Str, time: Duration) {
   @wait_until(time)
-  @desk.fire(alert, time)
-  if @restarts_after_each_call { @restart() }
+  @call((edit desk) => desk.fire(alert, time))
 }
 
 pub fn Caller.clear(edit self, alert: Str, time: Duration) {
   @wait_until(time)
-  @desk.clear(alert, time)
-  if @restarts_after_each_call { @restart() }
+  @call((edit desk) => desk.clear(alert, time))
 }
 
 pub fn Caller.retire(edit self, alerts: Str, time: Duration) -> Int {
   @wait_until(time)
-  count = @desk.retire(alerts, time)
-  if @restarts_after_each_call { @restart() }
-  count
+  @call((edit desk) => desk.retire(alerts, time))
 }
 
 pub fn Caller.silence(
@@ -64,37 +70,33 @@ pub fn Caller.silence(
   time: Duration,
 ) -> ignorable SilenceId {
   @wait_until(time)
-  id = @desk.silence(alerts, starts, ends, time)
-  if @restarts_after_each_call { @restart() }
-  id
+  @call((edit desk) => desk.silence(alerts, starts, ends, time))
 }
 
 pub fn Caller.lift(edit self, id: SilenceId, time: Duration) -> Bool {
   @wait_until(time)
-  was_lifted = @desk.manager.lift(id, at(time))
-  if @restarts_after_each_call { @restart() }
-  was_lifted
+  @call((edit desk) => desk.manager.lift(id, at(time)))
 }
 
 pub fn Caller.change(
   edit self,
-  take rules: List<Rule<Text>>,
+  rules: List<Rule<Text>>,
   time: Duration,
-  take inhibitions: List<Inhibition> = [],
+  inhibitions: List<Inhibition> = [],
 ) {
   @wait_until(time)
-  @desk.manager.replace_rules(rules, inhibitions, at(time))
+  @call((edit desk) => desk.manager.replace_rules(rules, inhibitions, at(time)))
 }
 
 // Returns what was heard since the last time that this was asked, up to and including `time`.
 pub fn Caller.heard_by(edit self, time: Duration) -> List<Text> {
-  @wait_until(time)
+  @wait_until(time + 1us)
   replace(edit @log, [])
 }
 
 // As in "reminded disk #1 level 1 since 0 flapping".
 fn describe(notice: Notice) -> Text {
-  var text = "{notice.event.name} {notice.labels.get("name") else "?"} #{Int(notice.episode)}"
+  var text = headline(notice)
   if notice.level > 0 { text.add(" level {notice.level}") }
   text.add(" since {(notice.since - at(0s)) / 1s}")
   if notice.is_flapping { text.add(" flapping") }

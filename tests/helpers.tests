@@ -1,6 +1,8 @@
 // Lets a test write times as the time since the start, and labels and notifications as text.
 
-import alerts { EpisodeId, Inhibition, Labels, Manager, Matcher, Notification, Rule, SilenceId }
+import alerts {
+  EpisodeId, Inhibition, Labels, Manager, Matcher, Notice, Notification, Rule, SilenceId,
+}
 
 pub fn at(elapsed: Duration) -> Moment { Moment.epoch() + elapsed }
 
@@ -58,9 +60,10 @@ pub fn Desk.advance(edit self, time: Duration) -> List<Text> {
 pub fn Desk.next_due(self) -> Duration? { (try @manager.next_due) - at(0s) }
 
 fn describe(notification: Notification<Text>) -> Text {
-  notices = notification.notices.map(notice => {
-    "{notice.event.name} {notice.labels.get("name") else "?"} #{Int(notice.episode)}"
-  })
+  "{notification.recipient}: {notification.notices.map(headline).join(", ")}"
+}
 
-  "{notification.recipient}: {notices.join(", ")}"
+// As in "announced disk #1".
+pub fn headline(notice: Notice) -> Text {
+  "{notice.event.name} {notice.labels.get("name") else "?"} #{Int(notice.episode)}"
 }
