@@ -1,8 +1,8 @@
-// When an acknowledgement ends. A call on `caller.desk` has no advance before it.
+// When an acknowledgement ends.
 
 import alerts { Flap, Inhibition, Rule }
 import ./caller { Caller, rota }
-import ./helpers { Desk, matching }
+import ./helpers { matching }
 
 const disk = "disk host=a"
 const power = "power host=b"
@@ -11,8 +11,7 @@ fn grouped() -> Rule<Text> { Rule { ..rota(), group_wait: 30s } }
 
 // Returns a caller who has announced the disk at 30. It's tried with and without restarts.
 fn announced(take rule: Rule<Text> = grouped()) -> Caller {
-  var caller = Caller()
-  caller.desk = Desk([rule], [Inhibition { source: matching("power"), target: matching("disk") }])
+  var caller = Caller(rule, [Inhibition { source: matching("power"), target: matching("disk") }])
   caller.restarts_after_each_call = each(false, true)
   caller.fire(disk, 0s)
   expect caller.heard_by(31s) == ["30 ann: announced disk #1 since 0"]
@@ -21,13 +20,13 @@ fn announced(take rule: Rule<Text> = grouped()) -> Caller {
 
 fn acknowledged(take rule: Rule<Text> = grouped()) -> Caller {
   var caller = announced(rule)
-  expect caller.desk.acknowledge(1)
+  expect caller.acknowledge(1, 31s)
   caller
 }
 
 test "a replacement's fault escalates, and can be acknowledged again" {
   var caller = acknowledged()
-  caller.desk.silence("host=a", 40s, 3600s, 30s)
+  caller.silence("host=a", 40s, 3600s, 30s)
   expect caller.retire("host=a", 50s) == 1
   caller.fire(disk, 3000s)
   expect caller.heard_by(3810s) == [
@@ -36,7 +35,7 @@ test "a replacement's fault escalates, and can be acknowledged again" {
     "3800 lee: reminded disk #1 level 1 since 3000",
   ]
 
-  expect caller.desk.acknowledge(1)
+  expect caller.acknowledge(1, 3810s)
   caller.clear(disk, 5000s)
   expect caller.heard_by(9h) == [
     "5030 ann: resolved disk #1 level 1 since 5000",
@@ -49,7 +48,7 @@ test "a fault that comes back under a long inhibition escalates when that lifts"
   caller.fire(power, 40s)
   caller.clear(disk, 50s)
   expect caller.heard_by(71s) == ["70 ann: announced power #2 since 40"]
-  expect caller.desk.acknowledge(2)
+  expect caller.acknowledge(2, 71s)
   caller.fire(disk, 80_000s)
   caller.clear(power, 86_400s)
   expect caller.heard_by(86_400s) == [
@@ -61,11 +60,11 @@ test "a fault that comes back under a long inhibition escalates when that lifts"
 test "a break of the group's wait ends an acknowledgement, even one given during it" {
   var caller = announced()
   is_given_in_break = each(false, true)
-  if not is_given_in_break { expect caller.desk.acknowledge(1) }
-  caller.desk.silence("host=a", 40s, 100s, 30s)
+  if not is_given_in_break { expect caller.acknowledge(1, 31s) }
+  caller.silence("host=a", 40s, 100s, 30s)
   caller.clear(disk, 50s)
   caller.advance(60s)
-  if is_given_in_break { expect caller.desk.acknowledge(1) }
+  if is_given_in_break { expect caller.acknowledge(1, 60s) }
 
   var sooner = copy caller
   sooner.fire(disk, each(79s, 80s - 1us))
@@ -77,7 +76,7 @@ test "a break of the group's wait ends an acknowledgement, even one given during
 
 test "an unacknowledged episode keeps its times through a long break" {
   var caller = announced()
-  caller.desk.silence("host=a", 40s, 100s, 30s)
+  caller.silence("host=a", 40s, 100s, 30s)
   caller.clear(disk, 50s)
   expect caller.heard_by(each(79s, 80s)) == []
   caller.fire(disk, 80s)
@@ -89,16 +88,17 @@ test "newcomers are handed an episode when its acknowledgement ends" {
   caller.change([Rule { ..grouped(), notify: ["cy"] }], 40s)
   expect caller.retire("host=a", 50s) == 1
   caller.restart()
-  caller.desk.fire(disk, 50s)
+  caller.fire(disk, 50s)
   expect caller.heard_by(150s)
     == ["50 cy: handed_over disk #1 since 50", "150 lee: escalated disk #1 level 1 since 50"]
 }
 
 test "a late caller's long break ends an acknowledgement, and the episode keeps its level" {
   var caller = announced()
-  expect caller.heard_by(130s).size == 1 and caller.desk.acknowledge(1)
-  for time in [140s, 490s] { caller.desk.clear(disk, time) }
-  for time in [500s, 600s] { caller.desk.fire(disk, time) }
+  expect caller.heard_by(130s).size == 1 and caller.acknowledge(1, 130s)
+  caller.fall_behind(until: 600s)
+  for time in [140s, 490s] { caller.clear(disk, time) }
+  for time in [500s, 600s] { caller.fire(disk, time) }
   expect caller.heard_by(700s) == [
     "700 ann: reminded disk #1 level 1 since 500",
     "700 lee: reminded disk #1 level 1 since 500",
@@ -107,7 +107,7 @@ test "a late caller's long break ends an acknowledgement, and the episode keeps 
 
 test "a break is measured by the rule in force when the alert fires" {
   var caller = acknowledged()
-  caller.desk.silence("host=a", 40s, 100s, 30s)
+  caller.silence("host=a", 40s, 100s, 30s)
   caller.clear(disk, 50s)
 
   var longer = copy caller
@@ -122,18 +122,21 @@ test "a break is measured by the rule in force when the alert fires" {
 
 test "a flapping alert's break begins when its calm is over" {
   var caller = acknowledged(Rule { ..grouped(), flap: Flap { clears: 1, window: 1h, calm: 300s } })
-  caller.desk.clear(disk, 50s)
+  caller.clear(disk, 50s)
 
   var sooner = copy caller
-  sooner.desk.fire(disk, each(349s, 379s))
+  back = each(349s, 379s)
+  sooner.fall_behind(until: back)
+  sooner.fire(disk, back)
   expect sooner.heard_by(1h) == []
-  caller.desk.fire(disk, 380s)
+  caller.fall_behind(until: 380s)
+  caller.fire(disk, 380s)
   expect caller.heard_by(480s) == ["480 lee: escalated disk #1 level 1 since 380"]
 }
 
 test "a fault that comes back goes unheard with no escalation, reminder or newcomer" {
   var caller = acknowledged(Rule { ..grouped(), escalations: [], remind_every: none })
   expect caller.retire("host=a", 50s) == 1
-  caller.desk.fire(disk, 50s)
-  expect caller.heard_by(9h) == [] and caller.desk.next_due() is none
+  caller.fire(disk, 50s)
+  expect caller.heard_by(9h) == [] and caller.next_due() is none
 }

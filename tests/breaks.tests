@@ -19,7 +19,7 @@ fn Caller.alternate(edit self, times: [Duration]) {
 // Returns all that was heard, once `next_due` is none.
 fn Caller.finish(edit self) -> List<Text> {
   heard = @heard_by(24h)
-  expect @desk.next_due() is none
+  expect @next_due() is none
   heard
 }
 
@@ -37,7 +37,7 @@ test "a fault that dips for a second in every 25 is announced when its wait has 
 test "a wait that ran out during a short break is due as soon as the alert is back" {
   var caller = waiting()
   caller.alternate([0s, 29s, 35s])
-  expect caller.desk.next_due() == 35s
+  expect caller.next_due() == 35s
   expect caller.finish() == ["35 ann: announced disk #1 since 35"]
 }
 
@@ -60,12 +60,8 @@ test "short breaks don't add up to a long one, whether or not the caller advance
   heard = prompt.finish()
   expect heard == ["50 ann: announced disk #1 since 50"]
 
-  for (fires, clears) in [(0s, 5s), (25s, 26s)] {
-    late.desk.fire("disk", fires)
-    late.desk.clear("disk", clears)
-  }
-
-  late.desk.fire("disk", 50s)
+  late.fall_behind(until: 50s)
+  late.alternate([0s, 5s, 25s, 26s, 50s])
   expect late.heard_by(50s) == heard
 }
 
@@ -93,15 +89,14 @@ test "a flapping alert's break begins when its calm ends" {
   expected = "{heard} ann: announced disk #1 since {back / 1s}"
   expect prompt.finish() == [expected]
 
-  late.desk.fire("disk", 0s)
-  late.desk.clear("disk", 5s)
-  late.desk.fire("disk", back)
+  late.fall_behind(until: back)
+  late.alternate([0s, 5s, back])
   expect late.finish() == [expected]
 }
 
 test "the wait runs on through a short break under a silence" {
   var caller = waiting()
-  caller.desk.silence("disk", 0s, 115s, 0s)
+  caller.silence("disk", 0s, 115s, 0s)
   caller.alternate([0s, 100s, 110s])
   expect caller.finish() == ["115 ann: announced disk #1 since 110"]
 }
@@ -166,7 +161,7 @@ test "no run of short breaks puts off an announcement" {
   group_wait = pending + 1 + rng.below(30)
   muted_until = rng.below(2) * rng.below(90)
   var caller = waiting(group_wait * 1s, pending * 1s)
-  if muted_until > 0 { caller.desk.silence("disk", 0s, muted_until * 1s, 0s) }
+  if muted_until > 0 { caller.silence("disk", 0s, muted_until * 1s, 0s) }
 
   var counts_at = List<Int>(), time = 0
   while time < 300 {

@@ -14,9 +14,25 @@ pub fn rota() -> Rule<Text> {
   }
 }
 
-pub type Caller { pub desk: Desk, pub restarts_after_each_call: Bool = false, log: List<Text> = [] }
+pub type Caller {
+  desk: Desk,
+  pub restarts_after_each_call: Bool = false,
+  late_until: Duration? = none,
+  log: List<Text> = [],
+}
 
-pub fn Caller.new(take rule: Rule<Text> = rota()) -> Caller { Caller { desk: Desk([rule]) } }
+pub fn Caller.new(
+  take rule: Rule<Text> = rota(),
+  take inhibitions: List<Inhibition> = [],
+) -> Caller {
+  Caller { desk: Desk([rule], inhibitions) }
+}
+
+pub fn Caller.of(take manager: Manager<Text>) -> Caller { Caller { desk: Desk { manager } } }
+
+pub fn Caller.now(self) -> Duration { @desk.manager.now - at(0s) }
+
+pub fn Caller.next_due(self) -> Duration? { @desk.next_due() }
 
 // Every call on the manager goes through here.
 fn Caller.call<T: Owned, E>(edit self, act: fn(edit Desk) -> T fails E) -> T fails E {
@@ -42,9 +58,23 @@ pub fn Caller.restart(edit self) {
   @desk.manager = restore(@save()) catch e { panic("its own save was refused: {e}") }
 }
 
-// Makes each advance that it's asked for before `time`.
+// Restarts, and reads one saved name as another.
+pub fn Caller.restart_reading(edit self, leaver: Str, successor: Text) {
+  @desk.manager =
+    Manager<Text>.restore(@save(), name => if name == leaver { successor } else { name })
+}
+
+// Puts off until then any advance that it's asked for sooner. Its other calls go on.
+pub fn Caller.fall_behind(edit self, until: Duration) { @late_until = until }
+
+fn Caller.next_advance(self) -> Duration? {
+  due = try @next_due()
+  max(due, @late_until else due)
+}
+
+// Makes each advance that comes before `time`.
 fn Caller.wait_until(edit self, time: Duration) {
-  while @desk.next_due() is some(due) and due < time { @advance(due) }
+  while @next_advance() is some(next) and next < time { @advance(next) }
 }
 
 pub fn Caller.fire(edit self, alert: Str, time: Duration) {
@@ -60,6 +90,11 @@ pub fn Caller.clear(edit self, alert: Str, time: Duration) {
 pub fn Caller.retire(edit self, alerts: Str, time: Duration) -> Int {
   @wait_until(time)
   @call((edit desk) => desk.retire(alerts, time))
+}
+
+pub fn Caller.acknowledge(edit self, episode: Int, time: Duration) -> Bool {
+  @wait_until(time)
+  @call((edit desk) => desk.acknowledge(episode))
 }
 
 pub fn Caller.silence(

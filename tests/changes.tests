@@ -17,7 +17,8 @@ test "a pending period keeps its start, and ends no earlier than the change" {
 test "an alert that came to count by the old rules needs no new pending period" {
   var caller = Caller(Rule { ..plain(), pending: 60s })
   caller.fire("disk", 0s)
-  caller.desk.manager.replace_rules([Rule { ..plain(), pending: 1h }], [], at(70s))
+  caller.fall_behind(until: 70s)
+  caller.change([Rule { ..plain(), pending: 1h }], 70s)
   expect caller.heard_by(2h) == ["70 ann: announced disk #1 since 60"]
 }
 
@@ -60,7 +61,8 @@ test "a break takes the new length, unless it was already long" {
   var caller = Caller(Rule { ..plain(), group_wait: 30s })
   caller.fire("disk", 0s)
   caller.clear("disk", 10s)
-  caller.desk.manager.replace_rules([Rule { ..plain(), group_wait }], [], at(changed))
+  caller.fall_behind(until: changed)
+  caller.change([Rule { ..plain(), group_wait }], changed)
   caller.fire("disk", 50s)
   expect caller.heard_by(1h) == ["{heard} ann: announced disk #1 since 50"]
 }
@@ -75,7 +77,7 @@ test "an escalation that's overdue by the new rule goes out at the change" {
 
 test "an escalation that a silence holds back takes the new length too" {
   var caller = Caller()
-  caller.desk.silence("disk", 50s, 200s, 0s)
+  caller.silence("disk", 50s, 200s, 0s)
   caller.fire("disk", 0s)
   caller.change(
     [Rule { ..rota(), escalations: [Escalation { after: 300s, notify: ["lee"] }] }],
@@ -104,7 +106,7 @@ test "rules that would drop an alert are refused until it has been resolved" {
   var caller = Caller()
   caller.fire("disk", 0s)
   expect caller.change([only_fan], 40s) fails NoRule { labels: labels("disk") }
-  expect caller.desk.manager.now == at(0s)
+  expect caller.now() == 0s
   caller.clear("disk", 110s)
   caller.change([only_fan], 120s)
   expect caller.fire("disk", 130s) fails NoRule { labels: labels("disk") }
@@ -165,6 +167,6 @@ test "the same rules again change nothing, not even which alert gets which id" {
   expect caller.heard_by(10s).size == 2
   if each(false, true) { caller.change([rule], 50s) }
   _ = caller.heard_by(50s)
-  for alert in ["fan", "disk"] { caller.desk.fire(alert, 60s) }
+  for alert in ["fan", "disk"] { caller.fire(alert, 60s) }
   expect caller.heard_by(1h) == ["65 ann: announced disk #2 since 65, announced fan #3 since 65"]
 }

@@ -40,7 +40,7 @@ test "a newcomer is handed the episode, and whoever left gets only its resolutio
 
 test "an acknowledged episode isn't handed over" {
   var caller = announced()
-  expect caller.heard_by(30s) == [] and caller.desk.acknowledge(1)
+  expect caller.heard_by(30s) == [] and caller.acknowledge(1, 30s)
   caller.change([rota_of("bo")], 40s)
   caller.clear("disk", 310s)
   expect caller.heard_by(1h) == ["310 ann: resolved disk #1 since 310"]
@@ -49,7 +49,7 @@ test "an acknowledged episode isn't handed over" {
 // Returns a caller for whom bo replaced ann at 40, under a silence.
 fn replaced_under_silence(ends: Duration) -> Caller {
   var caller = announced()
-  caller.desk.silence("disk", 30s, ends, 0s)
+  caller.silence("disk", 30s, ends, 0s)
   caller.change([rota_of("bo")], 40s)
   caller
 }

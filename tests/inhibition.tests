@@ -108,15 +108,14 @@ test "a cleared alert completes a circle for as long as its resolution is held" 
 // Returns what's heard up to `end`, while a disk fires and three hosts' power alerts take turns to
 // fire for 20 s each. The caller advances whenever asked, after the other calls of that second.
 fn behind_blips(take rule: Rule<Text>, end: Int, take equal: List<Text> = []) -> List<Text> {
-  var caller = Caller()
-  caller.desk = Desk([rule], [mutes("kind=power", "disk", equal)])
-  caller.desk.fire("disk host=a", 0s)
+  var caller = Caller(rule, [mutes("kind=power", "disk", equal)])
+  caller.fire("disk host=a", 0s)
   sources = ["b", "c", "d"].map(host => "{host}_power host={host} kind=power")
   var heard = List<Text>()
   for second in 0..=end {
     if second % 20 == 0 {
-      caller.desk.clear(sources[(second / 20 + 2) % 3], second * 1s)
-      caller.desk.fire(sources[second / 20 % 3], second * 1s)
+      caller.clear(sources[(second / 20 + 2) % 3], second * 1s)
+      caller.fire(sources[second / 20 % 3], second * 1s)
     }
 
     heard += caller.heard_by(second * 1s)

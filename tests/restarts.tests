@@ -8,9 +8,9 @@ import ./helpers { Desk, at }
 // Returns what's saved at 50, when disk is acknowledged, fan isn't, and pump is silenced.
 fn three_alerts() -> List<u8> {
   var caller = Caller()
-  expect caller.desk.silence("pump", 0s, 200s, 0s) == SilenceId(1)
+  expect caller.silence("pump", 0s, 200s, 0s) == SilenceId(1)
   caller.fire("disk", 0s)
-  expect caller.heard_by(0s) == ["0 ann: announced disk #1 since 0"] and caller.desk.acknowledge(1)
+  expect caller.heard_by(0s) == ["0 ann: announced disk #1 since 0"] and caller.acknowledge(1, 0s)
   caller.fire("fan", 10s)
   caller.fire("pump", 20s)
   expect caller.heard_by(50s) == ["10 ann: announced fan #2 since 10"]
@@ -19,11 +19,10 @@ fn three_alerts() -> List<u8> {
 }
 
 test "episodes, acknowledgements, silences and ids carry on after a restart" {
-  var caller = Caller()
-  caller.desk.manager = restore(three_alerts())
+  var caller = Caller.of(restore(three_alerts()))
   for alert in ["disk", "fan", "pump"] { caller.fire(alert, 80s) }
   caller.clear("disk", 120s)
-  expect caller.desk.silence("link", 120s, 130s, 120s) == SilenceId(2)
+  expect caller.silence("link", 120s, 130s, 120s) == SilenceId(2)
   expect caller.heard_by(200s) == [
     "110 lee: escalated fan #2 level 1 since 10",
     "120 ann: resolved disk #1 since 120",
@@ -72,15 +71,11 @@ test "a recipient who can't be read back is named" {
   expect Manager<Int>.restore(three_alerts(), text => text.to_int()) fails :unknown_recipient("ann")
 }
 
-fn Caller.restart_with_ann_as_lee(edit self) {
-  @desk.manager = Manager<Text>.restore(@save(), name => if name == "ann" { "lee" } else { name })
-}
-
 test "two saved names that are read as one person get one copy of each notice" {
   var caller = Caller(Rule { ..rota(), group_wait: 30s })
   caller.fire("disk", 0s)
   expect caller.heard_by(130s).size == 2
-  caller.restart_with_ann_as_lee()
+  caller.restart_reading("ann", "lee")
   caller.clear("disk", 340s)
   expect caller.heard_by(1h)
     == ["330 lee: reminded disk #1 level 1 since 0", "370 lee: resolved disk #1 level 1 since 340"]
@@ -90,10 +85,10 @@ test "two saved names that are read as one person get one copy of each notice" {
 test "a newcomer under a mute has been told, if a name that's read as theirs was" {
   var caller = Caller()
   caller.fire("disk", 0s)
-  caller.desk.silence("disk", 10s, 1000s, 0s)
+  caller.silence("disk", 10s, 1000s, 0s)
   caller.change([Rule { ..rota(), notify: ["lee"] }], 20s)
-  expect caller.heard_by(20s).size == 1 and caller.desk.next_due() == 1000s
-  caller.restart_with_ann_as_lee()
+  expect caller.heard_by(20s).size == 1 and caller.next_due() == 1000s
+  caller.restart_reading("ann", "lee")
   caller.clear("disk", 500s)
   expect caller.heard_by(1h) == ["1000 lee: resolved disk #1 since 500"]
 }
@@ -107,19 +102,18 @@ test "a restart doesn't change which alert gets which id" {
   caller.advance(50s)
   if each(false, true) { caller.restart() }
   _ = caller.heard_by(50s)
-  for alert in ["fan", "disk"] { caller.desk.fire(alert, 60s) }
+  for alert in ["fan", "disk"] { caller.fire(alert, 60s) }
   expect caller.heard_by(60s) == ["60 ann: announced disk #2 since 60, announced fan #3 since 60"]
 }
 
 test "a manager can be restored at the end of time, and before 1970" {
   time = each(Duration.from_seconds(Int.max_value()), -1h - 1us)
-  var caller = Caller()
-  caller.desk.manager = Manager.new([Rule { ..rota(), pending: 1m }], at(time))
-  caller.desk.fire("disk", time)
+  var caller = Caller.of(Manager.new([Rule { ..rota(), pending: 1m }], at(time)))
+  caller.fire("disk", time)
   caller.advance(time)
-  (data, due) = (caller.save(), caller.desk.next_due())
+  (data, due) = (caller.save(), caller.next_due())
   caller.restart()
-  expect caller.save() == data and caller.desk.next_due() == due
+  expect caller.save() == data and caller.next_due() == due
 }
 
 // The first version that could save wrote this at 50, under the rota with a pending period of 10, a
@@ -134,8 +128,7 @@ const first_save = """
   """
 
 test "what an earlier version saved carries on" {
-  var caller = Caller()
-  caller.desk.manager = restore(codec.from_base64(first_save) else panic("it's base64"))
+  var caller = Caller.of(restore(codec.from_base64(first_save) else panic("it's base64")))
   expect caller.heard_by(140s) == [
     "75 ann: resolved pump #3 since 45, announced link #4 since 60",
     "133 ann: resolved fan #2 since 103",

@@ -1,8 +1,8 @@
-// Retiring the alerts of equipment that's gone. A call on `caller.desk` has no advance before it.
+// Retiring the alerts of equipment that's gone.
 
 import alerts { Flap, Inhibition, Rule, TimeWentBack }
 import ./caller { Caller, rota }
-import ./helpers { Desk, at, matching }
+import ./helpers { at, matching }
 
 const a_disk = "a_disk host=a kind=disk"
 const a_fan = "a_fan host=a kind=fan"
@@ -31,7 +31,7 @@ fn flapping() -> Caller {
 
 test "a retired host's alerts are resolved at once, and other hosts' go on" {
   var caller = Caller(grouped())
-  for alert in [a_disk, a_fan, b_disk] { caller.desk.fire(alert, 0s) }
+  for alert in [a_disk, a_fan, b_disk] { caller.fire(alert, 0s) }
   expect caller.retire("host=a", 150s) == 2
   expect caller.retire("host=a", 160s) == 0
 
@@ -55,8 +55,8 @@ test "retiring ends a pending period, and the wait for an announcement" {
   expect caller.retire("host=a", 20s) == 2
 
   // An advance forgets both alerts, so it's tried without one too.
-  if each(true, false) { caller.advance(20s) }
-  caller.desk.fire(a_disk, 25s)
+  if each(false, true) { caller.fall_behind(until: 25s) }
+  caller.fire(a_disk, 25s)
   expect caller.heard_by(100s) == ["65 ann: announced a_disk #1 since 35"]
 }
 
@@ -74,7 +74,7 @@ test "retiring ends a flap, and leaves no clear to count toward another" {
 
 test "a retired alert's resolution takes its group's news with it, and only it is marked" {
   var caller = Caller(grouped())
-  for alert in [a_disk, a_fan] { caller.desk.fire(alert, 0s) }
+  for alert in [a_disk, a_fan] { caller.fire(alert, 0s) }
   caller.clear(a_fan, 40s)
   caller.fire(b_disk, 45s)
   expect caller.retire("host=a", 50s) == 1
@@ -87,9 +87,8 @@ test "a retired alert's resolution takes its group's news with it, and only it i
 
 test "a retired alert inhibits nothing" {
   inhibition = Inhibition { source: matching("kind=power"), target: matching("kind=disk") }
-  var caller = Caller()
-  caller.desk = Desk([grouped()], [inhibition])
-  for alert in [a_power, b_disk] { caller.desk.fire(alert, 0s) }
+  var caller = Caller(grouped(), [inhibition])
+  for alert in [a_power, b_disk] { caller.fire(alert, 0s) }
   expect caller.retire("host=a", 50s) == 1
   expect caller.heard_by(100s) == [
     "30 ann: announced a_power #1 since 0",
@@ -102,21 +101,19 @@ test "an alert stays retired until it's reported as firing" {
   expect caller.retire("host=a", 50s) == 1
   match each("a restart", "a clear", "a new rule", "retiring again") {
     "a restart" => caller.restart()
-    "a clear" => caller.desk.clear(a_disk, 50s)
-    "a new rule" => {
-      caller.desk.manager.replace_rules([Rule { ..grouped(), flap, notify: ["bo"] }], [], at(50s))
-    }
-    else => expect caller.desk.retire("host=a", 50s) == 0
+    "a clear" => caller.clear(a_disk, 50s)
+    "a new rule" => caller.change([Rule { ..grouped(), flap, notify: ["bo"] }], 50s)
+    else => expect caller.retire("host=a", 50s) == 0
   }
 
   expect caller.heard_by(1h) == ["50 ann: resolved a_disk #1 since 50 retired"]
-  expect caller.desk.next_due() is none
+  expect caller.next_due() is none
 }
 
 test "an episode goes on if its retired alert fires before the resolution has gone out" {
   var caller = announced()
   expect caller.retire("host=a", 50s) == 1
-  caller.desk.fire(a_disk, 50s)
+  caller.fire(a_disk, 50s)
   caller.clear(a_disk, 140s)
   expect caller.heard_by(1h) == [
     "130 lee: escalated a_disk #1 level 1 since 50",
@@ -141,7 +138,7 @@ test "retiring can't go back in time, and takes every alert if it has no matcher
 test "a retired alert's resolution waits for a silence, and keeps its mark" {
   var caller = announced()
   caller.restarts_after_each_call = each(false, true)
-  caller.desk.silence("host=a", 40s, 60s, 30s)
+  caller.silence("host=a", 40s, 60s, 30s)
   expect caller.retire("host=a", 50s) == 1
   caller.clear(a_disk, 55s)
   expect caller.heard_by(1h) == ["60 ann: resolved a_disk #1 since 50 retired"]
@@ -158,9 +155,8 @@ test "a retired alert's resolution waits for an inhibition" {
 }
 
 test "the rest of its circle doesn't hold back a retired alert's resolution" {
-  var caller = Caller()
-  caller.desk = Desk([grouped()], [Inhibition { source: [], target: [] }])
-  for alert in [a_disk, b_disk] { caller.desk.fire(alert, 0s) }
+  var caller = Caller(grouped(), [Inhibition { source: [], target: [] }])
+  for alert in [a_disk, b_disk] { caller.fire(alert, 0s) }
   expect caller.retire("host=a", 50s) == 1
   expect caller.heard_by(100s) == [
     "30 ann: announced a_disk #1 since 0, announced b_disk #2 since 0",
@@ -170,12 +166,13 @@ test "the rest of its circle doesn't hold back a retired alert's resolution" {
 
 test "an alert whose calm has run out isn't retired, even if the caller hasn't advanced" {
   var caller = flapping()
-  expect caller.desk.acknowledge(1)
+  expect caller.acknowledge(1, 50s)
   (time, count, heard) = each(
     (349s, 1, "349 ann: resolved a_disk #1 since 349 retired"),
     (350s, 0, "380 ann: resolved a_disk #1 since 350"),
   )
-  expect caller.desk.retire("host=a", time) == count
+  caller.fall_behind(until: time)
+  expect caller.retire("host=a", time) == count
   expect caller.heard_by(1h) == [heard]
 }
 
@@ -192,5 +189,5 @@ test "an alert that had already cleared keeps its clears and its wait" {
 test "retiring nothing only moves the time on" {
   var caller = announced()
   expect caller.retire("host=c", 50s) == 0
-  expect caller.desk.manager.now == at(50s) and caller.desk.next_due() == 130s
+  expect caller.now() == 50s and caller.next_due() == 130s
 }

@@ -120,8 +120,8 @@ fn long_silenced() -> Caller {
 
 test "what a silence held back is due when it's lifted, and no earlier" {
   var caller = long_silenced()
-  expect caller.lift(SilenceId(1), 3600s) and caller.desk.next_due() == 3600s
-  expect not caller.lift(SilenceId(1), 3650s) and caller.desk.manager.now == at(3650s)
+  expect caller.lift(SilenceId(1), 3600s) and caller.next_due() == 3600s
+  expect not caller.lift(SilenceId(1), 3650s) and caller.now() == 3650s
   expect caller.heard_by(3700s)
     == ["3600 ann: announced disk #1 since 0", "3700 lee: escalated disk #1 level 1 since 0"]
 }
@@ -129,7 +129,7 @@ test "what a silence held back is due when it's lifted, and no earlier" {
 test "a silence that has ended by the time of the call is refused" {
   var caller = long_silenced()
   expect caller.silence("host=a", 1000s, each(2000s, 3600s), 3600s) fails EmptySilence {}
-  expect caller.desk.manager.now == at(30s)
+  expect caller.now() == 30s
 }
 
 test "silencing and lifting refuse a time that goes back, ahead of any other error" {
