@@ -1,25 +1,15 @@
 // When an acknowledgement ends.
 
 import alerts { Flap, Inhibition, Rule }
-import ./caller { Caller, rota }
+import ./caller { Caller, announced, grouped, rota }
 import ./helpers { matching }
 
 const disk = "disk host=a"
 const power = "power host=b"
 
-fn grouped() -> Rule<Text> { Rule { ..rota(), group_wait: 30s } }
-
-// Returns a caller who has announced the disk at 30. It's tried with and without restarts.
-fn announced(take rule: Rule<Text> = grouped()) -> Caller {
-  var caller = Caller(rule, [Inhibition { source: matching("power"), target: matching("disk") }])
-  caller.restarts_after_each_call = each(false, true)
-  caller.fire(disk, 0s)
-  expect caller.heard_by(31s) == ["30 ann: announced disk #1 since 0"]
-  caller
-}
-
-fn acknowledged(take rule: Rule<Text> = grouped()) -> Caller {
-  var caller = announced(rule)
+// Returns a caller whose disk was announced at 30, and then acknowledged.
+fn acknowledged(rule: Rule<Text> = grouped(), take inhibitions: List<Inhibition> = []) -> Caller {
+  var caller = announced(disk, rule, inhibitions)
   expect caller.acknowledge(1, 31s)
   caller
 }
@@ -44,7 +34,8 @@ test "a replacement's fault escalates, and can be acknowledged again" {
 }
 
 test "a fault that comes back under a long inhibition escalates when that lifts" {
-  var caller = acknowledged()
+  inhibition = Inhibition { source: matching("power"), target: matching("disk") }
+  var caller = acknowledged(inhibitions: [inhibition])
   caller.fire(power, 40s)
   caller.clear(disk, 50s)
   expect caller.heard_by(71s) == ["70 ann: announced power #2 since 40"]
@@ -58,7 +49,7 @@ test "a fault that comes back under a long inhibition escalates when that lifts"
 }
 
 test "a break of the group's wait ends an acknowledgement, even one given during it" {
-  var caller = announced()
+  var caller = announced(disk)
   is_given_in_break = each(false, true)
   if not is_given_in_break { expect caller.acknowledge(1, 31s) }
   caller.silence("host=a", 40s, 100s, 30s)
@@ -75,7 +66,7 @@ test "a break of the group's wait ends an acknowledgement, even one given during
 }
 
 test "an unacknowledged episode keeps its times through a long break" {
-  var caller = announced()
+  var caller = announced(disk)
   caller.silence("host=a", 40s, 100s, 30s)
   caller.clear(disk, 50s)
   expect caller.heard_by(each(79s, 80s)) == []
@@ -94,7 +85,7 @@ test "newcomers are handed an episode when its acknowledgement ends" {
 }
 
 test "a late caller's long break ends an acknowledgement, and the episode keeps its level" {
-  var caller = announced()
+  var caller = announced(disk)
   expect caller.heard_by(130s).size == 1 and caller.acknowledge(1, 130s)
   caller.fall_behind(until: 600s)
   for time in [140s, 490s] { caller.clear(disk, time) }

@@ -2,7 +2,7 @@
 // what. The log's times are in seconds.
 
 import alerts { Escalation, Inhibition, Manager, Notice, Rule, SilenceId }
-import ./helpers { Desk, at, headline }
+import ./helpers { Desk, at, headline, labels, name_of }
 
 // Tells ann, escalates to lee after 100, and then reminds every 200.
 pub fn rota() -> Rule<Text> {
@@ -13,6 +13,9 @@ pub fn rota() -> Rule<Text> {
     remind_every: 200s,
   }
 }
+
+// The rota, with a group wait of 30.
+pub fn grouped() -> Rule<Text> { Rule { ..rota(), group_wait: 30s } }
 
 pub type Caller {
   desk: Desk,
@@ -29,6 +32,25 @@ pub fn Caller.new(
 }
 
 pub fn Caller.of(take manager: Manager<Text>) -> Caller { Caller { desk: Desk { manager } } }
+
+// Returns a caller whose alert fired at 0, and has just been announced to ann. The test is run both
+// with and without a restart after each call.
+pub fn announced(
+  alert: Str,
+  rule: Rule<Text> = grouped(),
+  take inhibitions: List<Inhibition> = [],
+) -> Caller {
+  var caller = Caller(rule, inhibitions)
+  caller.restarts_after_each_call = each(false, true)
+  caller.fire(alert, 0s)
+  time = rule.pending + rule.group_wait
+  expect caller.heard_by(time)
+    == ["{time / 1s} ann: announced {name_of(labels(alert))} #1 since {rule.pending / 1s}"]
+  caller
+}
+
+// Returns its desk, for a test that makes each advance itself from here on.
+pub fn Caller.by_hand(take self) -> Desk { @desk }
 
 pub fn Caller.now(self) -> Duration { @desk.manager.now - at(0s) }
 

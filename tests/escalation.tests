@@ -1,22 +1,20 @@
 import alerts { Escalation, Interval, Rule }
+import ./caller { announced }
 import ./helpers { Desk, at }
 
-// Returns a desk that has announced "disk" to ann at 1m.
-fn announced(remind_every: Interval? = none) -> Desk {
+// Returns a desk that has announced "disk" to ann at 1m, and has two escalations ahead.
+fn on_ladder(remind_every: Interval? = none) -> Desk {
   escalations: List<Escalation<Text>> = [
     Escalation { after: 10m, notify: ["bo"] },
     Escalation { after: 20m, notify: ["ann", "cy"] },
   ]
 
-  var desk =
-    Desk([Rule { name: "all", group_wait: 1m, notify: ["ann"], escalations, remind_every }])
-  desk.fire("disk", 0m)
-  expect desk.advance(1m) == ["ann: announced disk #1"]
-  desk
+  rule = Rule<Text> { name: "all", group_wait: 1m, notify: ["ann"], escalations, remind_every }
+  announced("disk", rule).by_hand()
 }
 
 test "an alert goes up each step, and all who heard of it get one resolution" {
-  var desk = announced()
+  var desk = on_ladder()
   expect desk.next_due() == 11m and desk.advance(11m - 1us) == []
   expect desk.advance(11m) == ["bo: escalated disk #1"]
   expect desk.next_due() == 31m
@@ -28,7 +26,7 @@ test "an alert goes up each step, and all who heard of it get one resolution" {
 }
 
 test "an acknowledgement stops an escalation that is already due, but not the resolution" {
-  var desk = announced(remind_every: 1h)
+  var desk = on_ladder(remind_every: 1h)
   expect desk.advance(11m) == ["bo: escalated disk #1"]
   desk.fire("disk", 35m)
   expect desk.acknowledge(1)
@@ -38,7 +36,7 @@ test "an acknowledgement stops an escalation that is already due, but not the re
 }
 
 test "after the last step everyone is reminded" {
-  var desk = announced(remind_every: 1h)
+  var desk = on_ladder(remind_every: 1h)
   for time in [11m, 31m] { _ = desk.advance(time) }
   for time in [91m, 151m] {
     expect desk.next_due() == time
@@ -48,13 +46,13 @@ test "after the last step everyone is reminded" {
 }
 
 test "a late call moves up one step, and that step gets its full time to answer" {
-  var desk = announced()
+  var desk = on_ladder()
   expect desk.advance(5h) == ["bo: escalated disk #1"]
   expect desk.advance(5h) == [] and desk.next_due() == 5h + 20m
 }
 
 test "a stale acknowledgement doesn't stop the next episode" {
-  var desk = announced()
+  var desk = on_ladder()
   desk.clear("disk", 2m)
   expect desk.advance(3m) == ["ann: resolved disk #1"]
   desk.fire("disk", 4m)
@@ -65,7 +63,7 @@ test "a stale acknowledgement doesn't stop the next episode" {
 }
 
 test "acknowledging a message leaves the rest of its group to escalate" {
-  var desk = announced()
+  var desk = on_ladder()
   for alert in ["fan", "link"] { desk.fire(alert, 1m) }
   [message] = desk.manager.advance(at(2m)) else panic("expected one notification")
   expect desk.manager.acknowledge(message.episodes()) == 2
@@ -73,7 +71,7 @@ test "acknowledging a message leaves the rest of its group to escalate" {
 }
 
 test "a cleared alert doesn't escalate while its resolution waits" {
-  var desk = announced()
+  var desk = on_ladder()
   desk.clear("disk", 10m + 30s)
   expect desk.advance(11m) == []
   expect desk.advance(12m) == ["ann: resolved disk #1"]
@@ -88,7 +86,7 @@ test "a reminder isn't repeated at the end of time" {
 }
 
 test "nothing is due for an acknowledged alert" {
-  var desk = announced(remind_every: 1h)
+  var desk = on_ladder(remind_every: 1h)
   expect desk.acknowledge(1)
   desk.fire("fan", 2m)
   desk.clear("fan", 2m)
@@ -97,7 +95,7 @@ test "nothing is due for an acknowledged alert" {
 }
 
 test "an acknowledgement outlasts a clear that's shorter than the group's wait" {
-  var desk = announced(remind_every: 1h)
+  var desk = on_ladder(remind_every: 1h)
   expect desk.acknowledge(1)
   desk.clear("disk", 5m)
   expect desk.advance(5m) == []

@@ -1,20 +1,12 @@
 // Who hears of an open episode once its rule names other people.
 
 import alerts { Escalation, Rule }
-import ./caller { Caller, rota }
+import ./caller { Caller, announced, rota }
 
 fn rota_of(person: Str) -> Rule<Text> { Rule { ..rota(), notify: [person] } }
 
-// Returns a caller who has announced "disk" to ann at 0.
-fn announced(take rule: Rule<Text> = rota()) -> Caller {
-  var caller = Caller(rule)
-  caller.fire("disk", 0s)
-  expect caller.heard_by(0s) == ["0 ann: announced disk #1 since 0"]
-  caller
-}
-
 test "a newcomer is handed the episode, and whoever left gets only its resolution" {
-  var caller = announced()
+  var caller = announced("disk", rota())
   caller.change([rota_of("bo")], 40s)
   match each("nothing", "the same rule", "a restart") {
     "the same rule" => caller.change([rota_of("bo")], 50s)
@@ -39,7 +31,7 @@ test "a newcomer is handed the episode, and whoever left gets only its resolutio
 }
 
 test "an acknowledged episode isn't handed over" {
-  var caller = announced()
+  var caller = announced("disk", rota())
   expect caller.heard_by(30s) == [] and caller.acknowledge(1, 30s)
   caller.change([rota_of("bo")], 40s)
   caller.clear("disk", 310s)
@@ -48,7 +40,7 @@ test "an acknowledged episode isn't handed over" {
 
 // Returns a caller for whom bo replaced ann at 40, under a silence.
 fn replaced_under_silence(ends: Duration) -> Caller {
-  var caller = announced()
+  var caller = announced("disk", rota())
   caller.silence("disk", 30s, ends, 0s)
   caller.change([rota_of("bo")], 40s)
   caller
@@ -74,7 +66,7 @@ test "a newcomer never hears of an alert that cleared before the handover" {
 }
 
 test "newcomers get a reminder that's due in place of a handover, and then the resolution" {
-  var caller = announced(Rule { ..rota(), escalations: [] })
+  var caller = announced("disk", Rule { ..rota(), escalations: [] })
   caller.change([Rule { ..rota_of("bo"), escalations: [], remind_every: 30s }], 40s)
   caller.clear("disk", 50s)
   expect caller.heard_by(1h) == [
@@ -85,7 +77,7 @@ test "newcomers get a reminder that's due in place of a handover, and then the r
 }
 
 test "only the steps so far have newcomers, and nobody who was told is one" {
-  var caller = announced()
+  var caller = announced("disk", rota())
   expect caller.heard_by(100s).size == 1
   escalations: List<Escalation<Text>> = [
     Escalation { after: 100s, notify: ["cy", "ann"] },
@@ -97,7 +89,7 @@ test "only the steps so far have newcomers, and nobody who was told is one" {
 }
 
 test "a handover takes its group's waiting news, and is due when its alert fires again" {
-  var caller = announced()
+  var caller = announced("disk", rota())
   caller.change([Rule { ..rota(), group_wait: 30s }], 5s)
   caller.clear("disk", 10s)
   caller.fire("fan", 15s)

@@ -16,6 +16,8 @@ pub fn labels(text: Str) -> Labels {
   Labels.of(pairs) catch e { panic("{e}") }
 }
 
+pub fn name_of(alert: Labels) -> Text { alert.get("name") else "?" }
+
 pub fn matching(text: Str) -> List<Matcher> {
   labels(text).all.map(label => Matcher.equals(label.name, label.value))
 }
@@ -65,5 +67,5 @@ fn describe(notification: Notification<Text>) -> Text {
 
 // As in "announced disk #1".
 pub fn headline(notice: Notice) -> Text {
-  "{notice.event.name} {notice.labels.get("name") else "?"} #{Int(notice.episode)}"
+  "{notice.event.name} {name_of(notice.labels)} #{Int(notice.episode)}"
 }

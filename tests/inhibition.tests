@@ -1,5 +1,5 @@
 import alerts { Flap, Inhibition, Rule }
-import ./caller { Caller, rota }
+import ./caller { Caller, grouped }
 import ./helpers { Desk, matching }
 
 fn mutes(source: Str, target: Str, take equal: List<Text> = []) -> Inhibition {
@@ -125,11 +125,11 @@ fn behind_blips(take rule: Rule<Text>, end: Int, take equal: List<Text> = []) ->
 }
 
 test "sources that take turns to blip hide a steady fault, and are never announced" {
-  expect behind_blips(Rule { ..rota(), group_wait: 30s }, 3600) == []
+  expect behind_blips(grouped(), 3600) == []
 }
 
 test "each of README.md's settings has somebody hear of the blips, or of the fault behind them" {
-  rule = Rule { ..rota(), group_wait: 30s }
+  rule = grouped()
   expect behind_blips(Rule { ..rule, flap: Flap { clears: 3, window: 1800s, calm: 600s } }, 150)
     == ["150 ann: announced b_power #1 since 120 flapping, announced c_power #2 since 140"]
   expect behind_blips(Rule { ..rule, group_wait: 19s }, 19)

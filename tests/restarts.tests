@@ -2,7 +2,7 @@
 
 import alerts { Flap, Manager, Rule, SilenceId, TimeWentBack }
 import codec
-import ./caller { Caller, restore, rota }
+import ./caller { Caller, grouped, restore, rota }
 import ./helpers { Desk, at }
 
 // Returns what's saved at 50, when disk is acknowledged, fan isn't, and pump is silenced.
@@ -72,7 +72,7 @@ test "a recipient who can't be read back is named" {
 }
 
 test "two saved names that are read as one person get one copy of each notice" {
-  var caller = Caller(Rule { ..rota(), group_wait: 30s })
+  var caller = Caller(grouped())
   caller.fire("disk", 0s)
   expect caller.heard_by(130s).size == 2
   caller.restart_reading("ann", "lee")

@@ -1,7 +1,7 @@
 // Retiring the alerts of equipment that's gone.
 
 import alerts { Flap, Inhibition, Rule, TimeWentBack }
-import ./caller { Caller, rota }
+import ./caller { Caller, announced, grouped }
 import ./helpers { at, matching }
 
 const a_disk = "a_disk host=a kind=disk"
@@ -10,19 +10,9 @@ const a_power = "a_power host=a kind=power"
 const b_disk = "b_disk host=b kind=disk"
 const flap = Flap { clears: 2, window: 1000s, calm: 300s }
 
-fn grouped() -> Rule<Text> { Rule { ..rota(), group_wait: 30s } }
-
-// Returns a caller who has announced a's disk at 30.
-fn announced(take rule: Rule<Text> = grouped()) -> Caller {
-  var caller = Caller(rule)
-  caller.fire(a_disk, 0s)
-  expect caller.heard_by(30s) == ["30 ann: announced a_disk #1 since 0"]
-  caller
-}
-
-// As above, and the disk has been flapping since it cleared at 50.
+// Returns a caller who announced a's disk at 30. It has been flapping since it cleared at 50.
 fn flapping() -> Caller {
-  var caller = announced(Rule { ..grouped(), flap })
+  var caller = announced(a_disk, Rule { ..grouped(), flap })
   caller.clear(a_disk, 40s)
   caller.fire(a_disk, 45s)
   caller.clear(a_disk, 50s)
@@ -97,7 +87,7 @@ test "a retired alert inhibits nothing" {
 }
 
 test "an alert stays retired until it's reported as firing" {
-  var caller = announced()
+  var caller = announced(a_disk)
   expect caller.retire("host=a", 50s) == 1
   match each("a restart", "a clear", "a new rule", "retiring again") {
     "a restart" => caller.restart()
@@ -111,7 +101,7 @@ test "an alert stays retired until it's reported as firing" {
 }
 
 test "an episode goes on if its retired alert fires before the resolution has gone out" {
-  var caller = announced()
+  var caller = announced(a_disk)
   expect caller.retire("host=a", 50s) == 1
   caller.fire(a_disk, 50s)
   caller.clear(a_disk, 140s)
@@ -123,7 +113,7 @@ test "an episode goes on if its retired alert fires before the resolution has go
 }
 
 test "retiring can't go back in time, and takes every alert if it has no matchers" {
-  var caller = announced()
+  var caller = announced(a_disk)
   caller.advance(50s)
   expect caller.retire("host=a", 49s) fails TimeWentBack { latest: at(50s) }
   expect caller.retire("host=c", 50s) == 0
@@ -136,8 +126,7 @@ test "retiring can't go back in time, and takes every alert if it has no matcher
 }
 
 test "a retired alert's resolution waits for a silence, and keeps its mark" {
-  var caller = announced()
-  caller.restarts_after_each_call = each(false, true)
+  var caller = announced(a_disk)
   caller.silence("host=a", 40s, 60s, 30s)
   expect caller.retire("host=a", 50s) == 1
   caller.clear(a_disk, 55s)
@@ -146,7 +135,7 @@ test "a retired alert's resolution waits for a silence, and keeps its mark" {
 
 test "a retired alert's resolution waits for an inhibition" {
   inhibition = Inhibition { source: matching("kind=power"), target: matching("kind=disk") }
-  var caller = announced()
+  var caller = announced(a_disk)
   caller.change([grouped()], 35s, [inhibition])
   caller.fire(a_power, 40s)
   expect caller.retire("kind=disk", 50s) == 1
@@ -187,7 +176,7 @@ test "an alert that had already cleared keeps its clears and its wait" {
 }
 
 test "retiring nothing only moves the time on" {
-  var caller = announced()
+  var caller = announced(a_disk)
   expect caller.retire("host=c", 50s) == 0
   expect caller.now() == 50s and caller.next_due() == 130s
 }

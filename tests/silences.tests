@@ -1,5 +1,5 @@
 import alerts { EmptySilence, Escalation, Rule, SilenceId, TimeWentBack }
-import ./caller { Caller, rota }
+import ./caller { Caller, announced, grouped }
 import ./helpers { Desk, at }
 
 fn plain_desk() -> Desk { Desk([Rule { name: "all", notify: ["ann"] }]) }
@@ -7,9 +7,8 @@ fn plain_desk() -> Desk { Desk([Rule { name: "all", notify: ["ann"] }]) }
 // Returns a desk that announced "disk" at 10m, and then silenced it until 1h.
 fn announced_then_silenced() -> Desk {
   escalations: List<Escalation<Text>> = [Escalation { after: 20m, notify: ["bo"] }]
-  var desk = Desk([Rule { name: "all", pending: 10m, notify: ["ann"], escalations }])
-  desk.fire("disk", 0m)
-  expect desk.advance(10m) == ["ann: announced disk #1"]
+  rule = Rule<Text> { name: "all", pending: 10m, notify: ["ann"], escalations }
+  var desk = announced("disk", rule).by_hand()
   desk.silence("disk", 10m, 1h, 10m)
   desk
 }
@@ -111,7 +110,7 @@ test "a silence that muted nothing still leaves the list when it ends" {
 
 // Returns a caller whose disk has fired since 0, under silence 1, which ends at 10,000.
 fn long_silenced() -> Caller {
-  var caller = Caller(Rule { ..rota(), group_wait: 30s })
+  var caller = Caller(grouped())
   caller.restarts_after_each_call = each(false, true)
   caller.silence("host=a", 0s, 10_000s, 0s)
   caller.fire("disk host=a", 0s)
