@@ -289,90 +289,82 @@ fn Run.finish(edit self) {
   expect @believed.is_empty() and @manager.next_due is none
 }
 
-test "a manager agrees with the model" (setup: Setup, steps: List<Step>) {
+fn compare_with_model(setup: Setup, steps: [Step]) {
   var run = Run(setup)
   for step in steps { run.step(step) }
   run.finish()
 }
 
+test "a manager agrees with the model" (setup: Setup, steps: List<Step>) {
+  compare_with_model(setup, steps)
+}
+
 // Generated runs are short, and seldom get as far as a flap or a circle.
 test "a manager agrees with the model over long runs" {
-  var rng = random.new(each(0..200))
-  var run = Run(draw_setup(edit rng))
-  names = draw_names(edit rng)
-  for _ in 0..400 { run.step(draw_step(edit rng, names)) }
-  run.finish()
+  (setup, steps) = draw_long_run(each(0..200))
+  compare_with_model(setup, steps)
 }
 
 test "a manager agrees with the model over long runs whose rules change" {
-  var rng = random.new(each(0..200))
-  var setup = draw_setup(edit rng)
-  var run = Run(setup)
-  names = draw_names(edit rng)
-  for _ in 0..400 {
-    if rng.below(12) == 0 {
-      setup = draw_change(edit rng, setup)
-      run.step(:change(setup))
-    }
-
-    run.step(draw_step(edit rng, names))
-  }
-
-  run.finish()
+  (setup, steps) = draw_long_run(each(0..200), change_odds: 12)
+  compare_with_model(setup, steps)
 }
 
 test "a manager agrees with the model over long runs in which saved names become one person" {
-  var rng = random.new(each(0..200))
-  var setup = draw_setup(edit rng)
-  var run = Run(setup)
-  names = draw_names(edit rng)
-  for _ in 0..400 {
-    if rng.below(12) == 0 {
-      setup = draw_change(edit rng, setup)
-      run.step(:change(setup))
-    }
-
-    run.step(draw_step(edit rng, names))
-    if rng.below(12) == 0 {
-      leaver = pick(edit rng, Person.all)
-      run.step(:merge(Merger { leaver, successor: pick(edit rng, Person.all) }))
-    }
-  }
-
-  run.finish()
+  (setup, steps) = draw_long_run(each(0..200), change_odds: 12, merge_odds: 12)
+  compare_with_model(setup, steps)
 }
 
-// Takes a step in both runs, and then saves and restores the second one's manager.
-fn step_and_restart(edit original: Run, edit restored: Run, step: Step) {
-  original.step(step)
-  restored.step(step)
-  restored.manager = Manager<Person>.restore(restored.manager.save(it => it.name), Person.from_name)
-  expect restored.sent == original.sent
-  expect restored.manager.next_due == original.manager.next_due
-  expect restored.manager.silences == original.manager.silences
+// Takes each step in two runs, and saves and restores the second one's manager after it.
+fn compare_with_restarts(setup: Setup, steps: [Step]) {
+  var original = Run(setup), restored = Run(setup)
+  for step in steps {
+    original.step(step)
+    restored.step(step)
+    data = restored.manager.save(it => it.name)
+    restored.manager = Manager<Person>.restore(data, Person.from_name)
+    expect restored.sent == original.sent
+    expect restored.manager.next_due == original.manager.next_due
+    expect restored.manager.silences == original.manager.silences
+  }
+
+  restored.finish()
 }
 
 test "a restored manager sends just what the original does" (setup: Setup, steps: List<Step>) {
-  var original = Run(setup), restored = Run(setup)
-  for step in steps { step_and_restart(edit original, edit restored, step) }
-  restored.finish()
+  compare_with_restarts(setup, steps)
 }
 
 test "a restored manager sends just what the original does over long runs" {
-  var rng = random.new(each(0..100))
-  var setup = draw_setup(edit rng)
-  var original = Run(setup), restored = Run(setup)
+  (setup, steps) = draw_long_run(each(0..100), change_odds: 30)
+  compare_with_restarts(setup, steps)
+}
+
+// Returns a setup and 400 ordinary steps. One in `change_odds` of those comes after a change of
+// rules, and one in `merge_odds` before two names become one person.
+fn draw_long_run(
+  seed: Int,
+  change_odds: Int? = none,
+  merge_odds: Int? = none,
+) -> (Setup, List<Step>) {
+  var rng = random.new(seed), steps = List<Step>()
+  first_setup = draw_setup(edit rng)
   names = draw_names(edit rng)
+  var setup = first_setup
   for _ in 0..400 {
-    if rng.below(30) == 0 {
+    if change_odds is some(odds) and rng.below(odds) == 0 {
       setup = draw_change(edit rng, setup)
-      step_and_restart(edit original, edit restored, :change(setup))
+      steps.push(:change(setup))
     }
 
-    step_and_restart(edit original, edit restored, draw_step(edit rng, names))
+    steps.push(draw_step(edit rng, names))
+    if merge_odds is some(odds) and rng.below(odds) == 0 {
+      leaver = pick(edit rng, Person.all)
+      steps.push(:merge(Merger { leaver, successor: pick(edit rng, Person.all) }))
+    }
   }
 
-  restored.finish()
+  (first_setup, steps)
 }
 
 // With few alerts, each of them changes often enough to flap.
