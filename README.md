@@ -1,6 +1,7 @@
 # alerts
 A Stet package that turns a noisy stream of firing and clearing reports into the notifications that people should receive. It reads no clock and sends nothing. You give it rules, reports and the time, and deliver what comes back.
 
+## A first program
 Add it to your project with `stet add PATH/TO/THIS/FOLDER ops/alerts`.
 
 ```stet

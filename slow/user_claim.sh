@@ -2,14 +2,7 @@
 # Releases a program whose own claim rests on the package's, which proves those again for its type.
 # It takes over a minute on an empty cache. Run it from the top of the package.
 set -eu
-
-package=$PWD
-work=$(mktemp -d)
-trap 'rm -rf "$work"' EXIT
-cd "$work"
-stet new user tool empty > /dev/null
-cd user
-stet add "$package" ops/alerts > /dev/null
+. test/user_project.sh
 
 cat > src/main.stet <<'END'
 import ops/alerts { Inhibition, Labels, Manager, Rule }

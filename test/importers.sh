@@ -2,14 +2,7 @@
 # Releases programs that import the package, as its users would. The package's own proofs and tests
 # can't show that, since a user's release proves some things again, for their own types.
 set -eu
-
-package=$PWD
-work=$(mktemp -d)
-trap 'rm -rf "$work"' EXIT
-cd "$work"
-stet new user tool empty > /dev/null
-cd user
-stet add "$package" ops/alerts > /dev/null
+. test/user_project.sh
 
 # Releases the program that's on standard input, and checks that it prints $2.
 ships() {
@@ -20,10 +13,8 @@ ships() {
   [ "$printed" = "$2" ] || { echo "It printed: $printed"; exit 1; }
 }
 
-# Prints README.md's first block in the language $1.
-readme_block() { sed "1,/^\`\`\`$1\$/d" "$package/README.md" | sed '/^```$/,$d'; }
-
-readme_block stet | ships "README.md's example" "$(readme_block text)"
+heading="A first program"
+readme_block "$heading" stet | ships "README.md's example" "$(readme_block "$heading" text)"
 
 # Prints a program that makes every call but `save` and `restore`, with `Who` as its recipient. $1
 # defines `Who`, and $2 is one of them.

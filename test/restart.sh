@@ -1,25 +1,13 @@
 #!/bin/sh
 # Releases programs that save a manager, and restores it in other processes.
 set -eu
-
-package=$PWD
-work=$(mktemp -d)
-trap 'rm -rf "$work"' EXIT
-cd "$work"
-stet new user tool empty > /dev/null
-cd user
-stet add "$package" ops/alerts > /dev/null
-
-# Prints the first block in the language $1 under README.md's "Restarting".
-readme_block() {
-  sed '1,/^## Restarting$/d' "$package/README.md" | sed "1,/^\`\`\`$1\$/d" | sed '/^```$/,$d'
-}
+. test/user_project.sh
 
 echo "README.md's restart"
-readme_block stet > src/main.stet
+readme_block Restarting stet > src/main.stet
 stet needs src/main.stet --fix
 stet release
-readme_block console > expected
+readme_block Restarting console > expected
 grep '^\$ pager ' expected | while read -r _ _ arguments; do
   echo "\$ pager $arguments"
   out/main $arguments
