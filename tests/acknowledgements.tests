@@ -131,3 +131,12 @@ test "a fault that comes back goes unheard with no escalation, reminder or newco
   caller.fire(disk, 50s)
   expect caller.heard_by(9h) == [] and caller.next_due() is none
 }
+
+test "with no group wait, even a break of no length ends an acknowledgement" {
+  alert = "host=a kind=disk"
+  var caller = announced(alert, rota())
+  expect caller.acknowledge(1, 10s)
+  caller.clear(alert, 50s)
+  caller.fire(alert, 50s)
+  expect caller.heard_by(150s) == ["150 lee: escalated disk #1 level 1 since 50"]
+}

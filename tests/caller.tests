@@ -1,8 +1,8 @@
 // A caller who advances whenever asked, after the other calls of that time, and logs who heard
 // what. The log's times are in seconds.
 
-import alerts { Escalation, Inhibition, Manager, Notice, Rule, SilenceId }
-import ./helpers { Desk, at, headline, labels, name_of }
+import alerts { Escalation, Inhibition, Manager, Matcher, Notice, Rule, SilenceId }
+import ./helpers { Desk, at, headline, labels, matching, name_of }
 
 // Tells ann, escalates to lee after 100, and then reminds every 200.
 pub fn rota() -> Rule<Text> {
@@ -110,8 +110,12 @@ pub fn Caller.clear(edit self, alert: Str, time: Duration) {
 }
 
 pub fn Caller.retire(edit self, alerts: Str, time: Duration) -> Int {
+  @retire_by(matching(alerts), time)
+}
+
+pub fn Caller.retire_by(edit self, matchers: [Matcher], time: Duration) -> Int {
   @wait_until(time)
-  @call((edit desk) => desk.retire(alerts, time))
+  @call((edit desk) => desk.manager.retire(matchers, at(time)))
 }
 
 pub fn Caller.acknowledge(edit self, episode: Int, time: Duration) -> Bool {

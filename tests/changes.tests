@@ -1,7 +1,7 @@
 // What new rules do to the alerts, waits and episodes that are under way.
 
 import alerts { Escalation, Flap, Inhibition, NoRule, Rule, TimeWentBack }
-import ./caller { Caller, rota }
+import ./caller { Caller, announced, grouped, rota }
 import ./helpers { Desk, at, labels, matching }
 
 fn plain() -> Rule<Text> { Rule { name: "all", notify: ["ann"] } }
@@ -98,6 +98,24 @@ test "an episode keeps its level when its rule loses an escalation" {
     "300 ann: reminded disk #1 level 1 since 0",
     "310 ann: resolved disk #1 level 1 since 310",
     "310 lee: resolved disk #1 level 1 since 310",
+  ]
+}
+
+test "an episode goes on from its level when a later rule has more escalations again" {
+  var caller = announced("host=a kind=disk")
+  caller.change([Rule { ..grouped(), escalations: [] }], 150s)
+  escalations: List<Escalation<Text>> = [
+    Escalation { after: 100s, notify: ["lee"] },
+    Escalation { after: 150s, notify: ["cy"] },
+  ]
+
+  caller.change([Rule { ..grouped(), escalations }], 200s)
+  expect caller.heard_by(480s) == [
+    "130 lee: escalated disk #1 level 1 since 0",
+    "280 cy: escalated disk #1 level 2 since 0",
+    "480 ann: reminded disk #1 level 2 since 0",
+    "480 lee: reminded disk #1 level 2 since 0",
+    "480 cy: reminded disk #1 level 2 since 0",
   ]
 }
 

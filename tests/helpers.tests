@@ -16,7 +16,8 @@ pub fn labels(text: Str) -> Labels {
   Labels.of(pairs) catch e { panic("{e}") }
 }
 
-pub fn name_of(alert: Labels) -> Text { alert.get("name") else "?" }
+// What the logs call an alert.
+pub fn name_of(alert: Labels) -> Text { alert.get("name") else alert.get("kind") else "?" }
 
 pub fn matching(text: Str) -> List<Matcher> {
   labels(text).all.map(label => Matcher.equals(label.name, label.value))
@@ -34,10 +35,6 @@ pub fn Desk.fire(edit self, alert: Str, time: Duration) {
 
 pub fn Desk.clear(edit self, alert: Str, time: Duration) {
   @manager.report(labels(alert), :clear, at(time))
-}
-
-pub fn Desk.retire(edit self, alerts: Str, time: Duration) -> Int {
-  @manager.retire(matching(alerts), at(time))
 }
 
 pub fn Desk.acknowledge(edit self, episode: Int) -> Bool {

@@ -93,6 +93,23 @@ test "a newcomer under a mute has been told, if a name that's read as theirs was
   expect caller.heard_by(1h) == ["1000 lee: resolved disk #1 since 500"]
 }
 
+test "two newcomers who are read as one person get one handover" {
+  disk = "host=a kind=disk"
+  rule = Rule { ..grouped(), notify: ["cy"], escalations: [] }
+  var caller = Caller(rule)
+  caller.fire(disk, 0s)
+  caller.silence("host=a", 40s, 100s, 40s)
+  caller.change([Rule { ..rule, notify: ["ann", "lee"] }], 50s)
+  expect caller.heard_by(60s) == ["30 cy: announced disk #1 since 0"]
+  caller.restart_reading("ann", "lee")
+  caller.clear(disk, 110s)
+  expect caller.heard_by(140s) == [
+    "100 lee: handed_over disk #1 since 0",
+    "140 cy: resolved disk #1 since 110",
+    "140 lee: resolved disk #1 since 110",
+  ]
+}
+
 // At 50 disk is idle, and an advance would forget it, which would put it after fan.
 test "a restart doesn't change which alert gets which id" {
   var caller = Caller(Rule { ..rota(), flap: Flap { clears: 2, window: 20s, calm: 1m } })

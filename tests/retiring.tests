@@ -1,8 +1,8 @@
 // Retiring the alerts of equipment that's gone.
 
-import alerts { Flap, Inhibition, Rule, TimeWentBack }
+import alerts { Flap, Inhibition, Matcher, NoRule, Rule, TimeWentBack }
 import ./caller { Caller, announced, grouped }
-import ./helpers { at, matching }
+import ./helpers { at, labels, matching }
 
 const a_disk = "a_disk host=a kind=disk"
 const a_fan = "a_fan host=a kind=fan"
@@ -179,4 +179,31 @@ test "retiring nothing only moves the time on" {
   var caller = announced(a_disk)
   expect caller.retire("host=c", 50s) == 0
   expect caller.now() == 50s and caller.next_due() == 130s
+}
+
+test "retiring by none_of takes an alert without the label, unless it has to be present" {
+  var caller = Caller(grouped())
+  for alert in ["host=a kind=disk", "kind=power"] { caller.fire(alert, 0s) }
+  expect caller.heard_by(30s) == ["30 ann: announced disk #1 since 0, announced power #2 since 0"]
+  other_hosts = Matcher { label: "host", condition: :none_of(["a", "b"]) }
+
+  var careful = copy caller
+  expect caller.retire_by([other_hosts], 50s) == 1
+  expect caller.heard_by(130s)
+    == ["50 ann: resolved power #2 since 50 retired", "130 lee: escalated disk #1 level 1 since 0"]
+  expect careful.retire_by([other_hosts, Matcher { label: "host", condition: :present }], 50s) == 0
+  expect careful.heard_by(130s)
+    == ["130 lee: escalated disk #1 level 1 since 0, escalated power #2 level 1 since 0"]
+}
+
+test "new rules have to match a retired alert until its resolution has gone out" {
+  disk = "host=a kind=disk"
+  only_b = Rule { ..grouped(), matchers: matching("host=b") }
+  var caller = announced(disk)
+  silence = caller.silence("host=a", 40s, 9000s, 40s)
+  expect caller.retire("host=a", 50s) == 1
+  expect caller.change([only_b], 60s) fails NoRule { labels: labels(disk) }
+  expect caller.lift(silence, 70s)
+  caller.change([only_b], 80s)
+  expect caller.heard_by(80s) == ["70 ann: resolved disk #1 since 50 retired"]
 }
