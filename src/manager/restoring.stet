@@ -1,0 +1,65 @@
+// The workings of `restore`.
+
+part of alerts
+
+// Returns the saved manager, except that it asks for an advance at once.
+fn Manager.from_saved(state: Saved, parse: fn(Str) -> R?) -> Manager<R> fails BadSave {
+  if not state.has_sound_ids() or state.silences.any(each => each.ends <= each.starts) {
+    fail :inconsistent
+  }
+
+  rules = state.rules.map(rule => rule.map_people(text => read_recipient(text, parse)))
+  var alerts = Map<Labels, Alert<R>>()
+  for labels, alert in state.alerts {
+    invariant every key, kept in alerts {
+      kept.labels == key
+        and kept.follows(rules)
+        and kept.role.is_of(key, state.inhibitions)
+        and kept.signal.is_sound(state.now)
+    }
+
+    position = rules.find_where(rule => labels.matches(rule.matchers)) else fail :inconsistent
+    role = Role.new(labels, state.inhibitions)
+    alerts[labels] = Alert.restore(
+      alert,
+      labels,
+      rules[position],
+      position,
+      role,
+      state.now,
+      text => read_recipient(text, parse),
+    ) else fail :inconsistent
+  }
+
+  Manager {
+    rules,
+    inhibitions: state.inhibitions,
+    alerts,
+    episode_count: state.episode_count,
+    silence_count: state.silence_count,
+    silences: state.silences,
+    now: state.now,
+    next_due: state.now,
+  }
+}
+
+// Whether `due` could be its `next_due`, and nothing would be late.
+fn Manager.can_rest_until(self, due: Moment?) -> Bool {
+  claim if result and due is some(at) { at >= @now }
+  claim every at: Moment {
+    if result and @now <= at and is_before(at, due) {
+      is_quiet(@alerts, @rules, @inhibitions, @silences, at)
+    }
+  }
+
+  if due is some(at) and at <= @now { return at == @now }
+  if @alerts.any((_, alert) => alert.signal.is_behind(@now)) or @find_ready().has(true) {
+    return false
+  }
+
+  @find_next_due() is not some(first) or (due is some(at) and at <= first)
+}
+
+fn read_recipient<R: Owned>(text: Str, parse: fn(Str) -> R?) -> R fails BadSave {
+  parse(text) else fail :unknown_recipient(text)
+}
