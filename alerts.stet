@@ -1,5 +1,8 @@
 // Turns a noisy stream of firing and clearing reports into the notifications that people should
 // receive. It reads no clock and sends nothing: the caller passes the time and delivers the result.
+//
+// The everyday calls come first. Most of this file is their claims, so to read just the calls, run
+// `stet doc alerts.stet --code`.
 
 pub module
 
@@ -76,31 +79,43 @@ pub type Manager<R: Owned + Copy + Equal> {
   // it, though that call may return nothing. Any other call may bring it forward, as far as `now`.
   pub readonly next_due: Moment? = none,
 }
-  claim every key, alert in @alerts { alert.labels == key }
-  claim every _, alert in @alerts { alert.follows(@rules) }
-  claim every key, alert in @alerts { alert.role.is_of(key, @inhibitions) }
+  claim every pub method {
+    if fails { identical(self, old self) }
+  }
+  // Rules. Only `replace_rules` changes them.
   claim every pub method except [replace_rules] {
     identical(@rules, old @rules) and @inhibitions == old @inhibitions
   }
-  claim every _, alert in @alerts { alert.signal.is_sound(@now) }
+  // Time. A caller who waits for `next_due` misses nothing, and is never asked to go back.
   claim if @next_due is some(due) { due >= @now }
-  // A caller who waits for `next_due` misses nothing.
   claim every at: Moment {
     if @now <= at and is_before(at, @next_due) {
       is_quiet(@alerts, @rules, @inhibitions, @silences, at)
     }
   }
-  claim every pub method {
-    if fails { identical(self, old self) }
-  }
-  claim every pub method except [advance] {
-    every key: Labels { @open_episode(key) == (old self).open_episode(key) }
-  }
-  claim every pub method except [advance] { @episode_count == old @episode_count }
   // A call that isn't given the time asks for no advance, since `now` may be long past.
   claim every pub method except [report, retire, silence, lift, advance, replace_rules] {
     @now == old @now and @next_due == old @next_due
   }
+  // Alerts. Each is kept under its own labels and rule, and only these calls change one.
+  claim every key, alert in @alerts { alert.labels == key }
+  claim every _, alert in @alerts { alert.follows(@rules) }
+  claim every key, alert in @alerts { alert.role.is_of(key, @inhibitions) }
+  claim every _, alert in @alerts { alert.signal.is_sound(@now) }
+  claim every pub method except [report, retire, advance, acknowledge, replace_rules] {
+    identical(@alerts, old @alerts)
+  }
+  // No other call retires an alert, ends its retirement or brings it back once it's forgotten.
+  claim every pub method except [report, retire] {
+    every key, _ in @alerts {
+      (old @alerts).has(key) and retired_at(@alerts, key) == retired_at(old @alerts, key)
+    }
+  }
+  // Episodes. Only `advance` opens or closes one, and only two other calls change one at all.
+  claim every pub method except [advance] {
+    every key: Labels { @open_episode(key) == (old self).open_episode(key) }
+  }
+  claim every pub method except [advance] { @episode_count == old @episode_count }
   claim every pub method except [report, advance, acknowledge] {
     every key: Labels { episode_of(@alerts, key) == episode_of(old @alerts, key) }
   }
@@ -112,16 +127,7 @@ pub type Manager<R: Owned + Copy + Equal> {
       }
     }
   }
-  claim every pub method except [report, retire, advance, acknowledge, replace_rules] {
-    identical(@alerts, old @alerts)
-  }
-  // No other call retires an alert, ends its retirement or brings it back once it's forgotten.
-  claim every pub method except [report, retire] {
-    every key, _ in @alerts {
-      (old @alerts).has(key) and retired_at(@alerts, key) == retired_at(old @alerts, key)
-    }
-  }
-  // A silence stays, as it was given, until it ends or is lifted, and only `silence` adds one.
+  // Silences. One stays, as it was given, until it ends or is lifted, and only `silence` adds one.
   claim every pub method except [lift] {
     every each in old @silences { @silences.has(each) or each.ends <= @now }
   }
@@ -134,11 +140,6 @@ pub type Manager<R: Owned + Copy + Equal> {
     every j, b in @silences { i == j or a.id != b.id }
   }
 
-// Returns the episode that has been announced for these labels and not yet resolved.
-pub fn Manager.open_episode(self, labels: Labels) -> EpisodeId? {
-  (try (try @alerts.get(labels)).episode).id
-}
-
 // An alert follows the first of the rules that matches it.
 pub fn Manager.new(
   take rules: List<Rule<R>>,
@@ -148,45 +149,6 @@ pub fn Manager.new(
   claim identical(result, Manager { rules: old rules, inhibitions: old inhibitions, now })
 
   Manager { rules, inhibitions, now }
-}
-
-// Returns the whole manager as bytes for `restore`, with each recipient as the text that `write`
-// gives.
-pub fn Manager.save<R: Owned + Copy + Equal, E>(self, write: fn(R) -> Text fails E) -> List<u8>
-    fails E {
-  var alerts = Map<Labels, SavedAlert>()
-  for labels, alert in @alerts { alerts[labels] = alert.save(write) }
-
-  Saved {
-    rules: @rules.map(rule => rule.map_people(write)),
-    inhibitions: @inhibitions,
-    alerts,
-    episode_count: @episode_count,
-    silence_count: @silence_count,
-    silences: @silences,
-    now: @now,
-    next_due: @next_due,
-  }.encode()
-}
-
-// Returns the manager that was saved, at its saved time. `parse` has to undo the `write` that
-// `save` was given, but may read several names as one person, who has been told if any of them was.
-pub fn Manager.restore(data: [u8], parse: fn(Str) -> R?) -> Manager<R> fails BadSave {
-  state = Saved.decode(data) else fail :unreadable
-  var manager = Manager<R>.from_saved(state, parse)
-
-  // It asks for the very advances that the original would. An extra one could forget an idle alert
-  // sooner, which can swap the ids of later episodes.
-  if manager.can_rest_until(state.next_due) {
-    manager.next_due = state.next_due
-    return manager
-  }
-
-  // If `parse` has made a newcomer one with somebody who was told, other times can fall due. So the
-  // save only contradicts itself if its time is wrong for its own names too.
-  as_saved = Manager<Text>.from_saved(state, name => name)
-  if not as_saved.can_rest_until(state.next_due) { fail :inconsistent }
-  manager
 }
 
 // Records that an alert is firing or clear. It stays so until the opposite is reported, and saying
@@ -320,221 +282,6 @@ pub fn Manager.report(edit self, labels: Labels, report: Report, now: Moment)
   proof deadline_is_kept(alert, was, @rules[alert.group.rule], now)
   if alert.signal.phase != phase { @next_due = now }
   prove @next_due == now or identical(@alerts, admitted)
-}
-
-// Clears the alerts that `matchers` accept and that are reported as firing or count as firing, and
-// returns how many there were. With no matchers, that's every such alert. Their resolutions are
-// marked `is_retired` and don't wait for their groups, though they do wait for a mute.
-pub fn Manager.retire(edit self, matchers: [Matcher], now: Moment) -> Int fails TimeWentBack {
-  claim fails == (now < old @now)
-  claim if succeeds { @now == now }
-  claim if succeeds {
-    result == (old @alerts).values().count(was => is_retiring(was, matchers, now))
-  }
-
-  claim if succeeds and result > 0 { @next_due == now }
-
-  // Nothing that was under way outlasts a retirement, and every other alert is just as it was.
-  claim @alerts.keys() == (old @alerts).keys()
-  claim if succeeds {
-    every key, was in old @alerts {
-      if is_retiring(was, matchers, now) {
-        retired_at(@alerts, key) == now and is_blank(@alerts, key)
-      } else {
-        identical(@alerts.get(key), was)
-      }
-    }
-  }
-
-  if now < @now { fail TimeWentBack { latest: @now } }
-  @move_to(now)
-
-  var count = 0
-  for position in 0..@alerts.size {
-    invariant every at in 0..@alerts.size {
-      (each, was) = (@alerts.value_at(at), (old @alerts).value_at(at))
-      if at < position and is_retiring(was, matchers, now) {
-        each.is_retired_at(now)
-      } else {
-        identical(each, was)
-      }
-    }
-
-    edit alert = @alerts.value_at(position)
-    if alert.labels.matches(matchers) and alert.signal.is_active(now) {
-      alert.retire(now)
-      count += 1
-    }
-  }
-
-  if count > 0 { @next_due = now }
-  count
-}
-
-// Stops each of these episodes from escalating, until its alert fires again after being retired or
-// after a break of `group_wait` or longer. Their resolutions still go out. Returns how many of them
-// are open, since an acknowledgement can arrive after the resolution.
-pub fn Manager.acknowledge(edit self, episodes: [EpisodeId]) -> Int {
-  claim have_same_signals(@alerts, old @alerts)
-  claim every key, alert in @alerts {
-    before = episode_of(old @alerts, key)
-    if before is some(was) and episodes.has(was.id) {
-      alert.episode == Episode { ..was, is_acknowledged: true }
-    } else {
-      alert.episode == before
-    }
-  }
-
-  ids = Set.of(episodes)
-  var open = 0
-  for position in 0..@alerts.size {
-    invariant every at in 0..position {
-      @alerts.value_at(at).episode is not some(each) or each.is_acknowledged or not ids.has(each.id)
-    }
-
-    edit alert = @alerts.value_at(position)
-    if alert.episode is some(episode) and ids.has(episode.id) {
-      alert.acknowledge()
-      open += 1
-    }
-  }
-
-  proof stays_quiet_throughout(old @alerts, @alerts, @rules, @inhibitions, @silences)
-  open
-}
-
-// Mutes the alerts that `matchers` accept, including later ones, from `starts` until just before
-// `ends`. With no matchers, it mutes every alert.
-pub fn Manager.silence(
-  edit self,
-  take matchers: List<Matcher>,
-  starts: Moment,
-  ends: Moment,
-  now: Moment,
-) -> SilenceId fails TimeWentBack | EmptySilence {
-  claim fails == (now < old @now or ends <= starts or ends <= now)
-  claim (fails TimeWentBack) == (now < old @now)
-  claim if succeeds { @now == now and @next_due is some(due) and due >= now }
-  claim if succeeds {
-    @silences == old @silences + [Silence { id: result, matchers: old matchers, starts, ends }]
-  }
-
-  if now < @now { fail TimeWentBack { latest: @now } }
-  if ends <= max(starts, now) { fail EmptySilence {} }
-  @move_to(now)
-  @silence_count += 1
-  id = SilenceId(@silence_count)
-  @silences.push(Silence { id, matchers, starts, ends })
-  @next_due = upcoming(@next_due, ends, now)
-  id
-}
-
-// Ends a silence early. If it's unknown, or has ended or been lifted by `now`, this returns false
-// and only moves the time on.
-pub fn Manager.lift(edit self, id: SilenceId, now: Moment) -> Bool fails TimeWentBack {
-  claim fails == (now < old @now)
-  claim if succeeds { @now == now }
-  claim if succeeds {
-    result == (old @silences).any(each => each.id == id and now < each.ends)
-  }
-
-  claim if succeeds {
-    every each in old @silences { @silences.has(each) == (each.id != id or not result) }
-  }
-
-  claim if succeeds {
-    @next_due == if result { now } else { (old @next_due).map(due => max(due, now)) }
-  }
-
-  if now < @now { fail TimeWentBack { latest: @now } }
-  @move_to(now)
-  position = @silences.find_where(each => each.id == id and now < each.ends) else return false
-  _ = @silences.remove(position)
-  @next_due = now
-  true
-}
-
-// Replaces all of the rules and inhibitions at `now`. It's refused if no new rule matches an alert
-// that's reported as firing, counts as firing or has an open episode.
-pub fn Manager.replace_rules(
-  edit self,
-  take rules: List<Rule<R>>,
-  take inhibitions: List<Inhibition>,
-  now: Moment,
-) fails TimeWentBack | NoRule {
-  // It's refused just when it would go back in time, or drop an alert that matters.
-  claim fails
-    == (now < old @now or any key: Labels {
-      is_live(old @alerts, key, now) and not (old rules).any(rule => key.matches(rule.matchers))
-    })
-
-  claim if succeeds {
-    @now == now and @rules == old rules and @inhibitions == old inhibitions
-  }
-
-  // Just the alerts that a new rule matches are kept, and what's under way keeps its start.
-  claim if succeeds {
-    every key: Labels {
-      @alerts.has(key)
-        == ((old @alerts).has(key) and @rules.any(rule => key.matches(rule.matchers)))
-    }
-  }
-
-  claim if succeeds {
-    every key, alert in @alerts {
-      (old @alerts).get(key) is some(was) and alert.carries_on(was, now)
-    }
-  }
-
-  // The same ones again only move the time on.
-  claim if succeeds and old rules == old @rules and old inhibitions == old @inhibitions {
-    identical(self, Manager {
-      ..old self,
-      now,
-      next_due: (old @next_due).map(due => max(due, now)),
-    })
-  }
-
-  if now < @now { fail TimeWentBack { latest: @now } }
-
-  // An extra advance could forget an idle alert sooner, which can swap the ids of later episodes.
-  if rules == @rules and inhibitions == @inhibitions {
-    @move_to(now)
-    return
-  }
-
-  var alerts = Map<Labels, Alert<R>>()
-  for labels, alert in @alerts {
-    invariant every key, kept in alerts {
-      kept.labels == key
-        and kept.follows(rules)
-        and kept.role.is_of(key, inhibitions)
-        and kept.signal.is_sound(now)
-    }
-
-    invariant every key, kept in alerts {
-      @alerts.get(key) is some(was) and kept.carries_on(was, now) and kept.episode == was.episode
-    }
-
-    invariant every key, _ in @alerts {
-      _rest.has(key)
-        or if rules.any(rule => key.matches(rule.matchers)) {
-          alerts.has(key)
-        } else {
-          not is_live(@alerts, key, now)
-        }
-    }
-
-    if rules.find_where(rule => labels.matches(rule.matchers)) is some(position) {
-      var moved = copy alert
-      moved.follow(rules[position], position, Role.new(labels, inhibitions), now)
-      alerts[labels] = moved
-    } else if alert.needs_rule(now) {
-      fail NoRule { labels }
-    }
-  }
-
-  self = Manager { ..self, rules, inhibitions, alerts, now, next_due: now }
 }
 
 // Returns the notifications that are due, and counts them as delivered. Before `next_due` it
@@ -694,4 +441,263 @@ pub fn Manager.advance(edit self, now: Moment) -> List<Notification<R>> fails Ti
   @forget_idle()
   @next_due = @find_next_due()
   notifications
+}
+
+// Stops each of these episodes from escalating, until its alert fires again after being retired or
+// after a break of `group_wait` or longer. Their resolutions still go out. Returns how many of them
+// are open, since an acknowledgement can arrive after the resolution.
+pub fn Manager.acknowledge(edit self, episodes: [EpisodeId]) -> Int {
+  claim have_same_signals(@alerts, old @alerts)
+  claim every key, alert in @alerts {
+    before = episode_of(old @alerts, key)
+    if before is some(was) and episodes.has(was.id) {
+      alert.episode == Episode { ..was, is_acknowledged: true }
+    } else {
+      alert.episode == before
+    }
+  }
+
+  ids = Set.of(episodes)
+  var open = 0
+  for position in 0..@alerts.size {
+    invariant every at in 0..position {
+      @alerts.value_at(at).episode is not some(each) or each.is_acknowledged or not ids.has(each.id)
+    }
+
+    edit alert = @alerts.value_at(position)
+    if alert.episode is some(episode) and ids.has(episode.id) {
+      alert.acknowledge()
+      open += 1
+    }
+  }
+
+  proof stays_quiet_throughout(old @alerts, @alerts, @rules, @inhibitions, @silences)
+  open
+}
+
+// Returns the episode that has been announced for these labels and not yet resolved.
+pub fn Manager.open_episode(self, labels: Labels) -> EpisodeId? {
+  (try (try @alerts.get(labels)).episode).id
+}
+
+// Mutes the alerts that `matchers` accept, including later ones, from `starts` until just before
+// `ends`. With no matchers, it mutes every alert.
+pub fn Manager.silence(
+  edit self,
+  take matchers: List<Matcher>,
+  starts: Moment,
+  ends: Moment,
+  now: Moment,
+) -> SilenceId fails TimeWentBack | EmptySilence {
+  claim fails == (now < old @now or ends <= starts or ends <= now)
+  claim (fails TimeWentBack) == (now < old @now)
+  claim if succeeds { @now == now and @next_due is some(due) and due >= now }
+  claim if succeeds {
+    @silences == old @silences + [Silence { id: result, matchers: old matchers, starts, ends }]
+  }
+
+  if now < @now { fail TimeWentBack { latest: @now } }
+  if ends <= max(starts, now) { fail EmptySilence {} }
+  @move_to(now)
+  @silence_count += 1
+  id = SilenceId(@silence_count)
+  @silences.push(Silence { id, matchers, starts, ends })
+  @next_due = upcoming(@next_due, ends, now)
+  id
+}
+
+// Ends a silence early. If it's unknown, or has ended or been lifted by `now`, this returns false
+// and only moves the time on.
+pub fn Manager.lift(edit self, id: SilenceId, now: Moment) -> Bool fails TimeWentBack {
+  claim fails == (now < old @now)
+  claim if succeeds { @now == now }
+  claim if succeeds {
+    result == (old @silences).any(each => each.id == id and now < each.ends)
+  }
+
+  claim if succeeds {
+    every each in old @silences { @silences.has(each) == (each.id != id or not result) }
+  }
+
+  claim if succeeds {
+    @next_due == if result { now } else { (old @next_due).map(due => max(due, now)) }
+  }
+
+  if now < @now { fail TimeWentBack { latest: @now } }
+  @move_to(now)
+  position = @silences.find_where(each => each.id == id and now < each.ends) else return false
+  _ = @silences.remove(position)
+  @next_due = now
+  true
+}
+
+// Clears the alerts that `matchers` accept and that are reported as firing or count as firing, and
+// returns how many there were. With no matchers, that's every such alert. Their resolutions are
+// marked `is_retired` and don't wait for their groups, though they do wait for a mute.
+pub fn Manager.retire(edit self, matchers: [Matcher], now: Moment) -> Int fails TimeWentBack {
+  claim fails == (now < old @now)
+  claim if succeeds { @now == now }
+  claim if succeeds {
+    result == (old @alerts).values().count(was => is_retiring(was, matchers, now))
+  }
+
+  claim if succeeds and result > 0 { @next_due == now }
+
+  // Nothing that was under way outlasts a retirement, and every other alert is just as it was.
+  claim @alerts.keys() == (old @alerts).keys()
+  claim if succeeds {
+    every key, was in old @alerts {
+      if is_retiring(was, matchers, now) {
+        retired_at(@alerts, key) == now and is_blank(@alerts, key)
+      } else {
+        identical(@alerts.get(key), was)
+      }
+    }
+  }
+
+  if now < @now { fail TimeWentBack { latest: @now } }
+  @move_to(now)
+
+  var count = 0
+  for position in 0..@alerts.size {
+    invariant every at in 0..@alerts.size {
+      (each, was) = (@alerts.value_at(at), (old @alerts).value_at(at))
+      if at < position and is_retiring(was, matchers, now) {
+        each.is_retired_at(now)
+      } else {
+        identical(each, was)
+      }
+    }
+
+    edit alert = @alerts.value_at(position)
+    if alert.labels.matches(matchers) and alert.signal.is_active(now) {
+      alert.retire(now)
+      count += 1
+    }
+  }
+
+  if count > 0 { @next_due = now }
+  count
+}
+
+// Replaces all of the rules and inhibitions at `now`. It's refused if no new rule matches an alert
+// that's reported as firing, counts as firing or has an open episode.
+pub fn Manager.replace_rules(
+  edit self,
+  take rules: List<Rule<R>>,
+  take inhibitions: List<Inhibition>,
+  now: Moment,
+) fails TimeWentBack | NoRule {
+  // It's refused just when it would go back in time, or drop an alert that matters.
+  claim fails
+    == (now < old @now or any key: Labels {
+      is_live(old @alerts, key, now) and not (old rules).any(rule => key.matches(rule.matchers))
+    })
+
+  claim if succeeds {
+    @now == now and @rules == old rules and @inhibitions == old inhibitions
+  }
+
+  // Just the alerts that a new rule matches are kept, and what's under way keeps its start.
+  claim if succeeds {
+    every key: Labels {
+      @alerts.has(key)
+        == ((old @alerts).has(key) and @rules.any(rule => key.matches(rule.matchers)))
+    }
+  }
+
+  claim if succeeds {
+    every key, alert in @alerts {
+      (old @alerts).get(key) is some(was) and alert.carries_on(was, now)
+    }
+  }
+
+  // The same ones again only move the time on.
+  claim if succeeds and old rules == old @rules and old inhibitions == old @inhibitions {
+    identical(self, Manager {
+      ..old self,
+      now,
+      next_due: (old @next_due).map(due => max(due, now)),
+    })
+  }
+
+  if now < @now { fail TimeWentBack { latest: @now } }
+
+  // An extra advance could forget an idle alert sooner, which can swap the ids of later episodes.
+  if rules == @rules and inhibitions == @inhibitions {
+    @move_to(now)
+    return
+  }
+
+  var alerts = Map<Labels, Alert<R>>()
+  for labels, alert in @alerts {
+    invariant every key, kept in alerts {
+      kept.labels == key
+        and kept.follows(rules)
+        and kept.role.is_of(key, inhibitions)
+        and kept.signal.is_sound(now)
+    }
+
+    invariant every key, kept in alerts {
+      @alerts.get(key) is some(was) and kept.carries_on(was, now) and kept.episode == was.episode
+    }
+
+    invariant every key, _ in @alerts {
+      _rest.has(key)
+        or if rules.any(rule => key.matches(rule.matchers)) {
+          alerts.has(key)
+        } else {
+          not is_live(@alerts, key, now)
+        }
+    }
+
+    if rules.find_where(rule => labels.matches(rule.matchers)) is some(position) {
+      var moved = copy alert
+      moved.follow(rules[position], position, Role.new(labels, inhibitions), now)
+      alerts[labels] = moved
+    } else if alert.needs_rule(now) {
+      fail NoRule { labels }
+    }
+  }
+
+  self = Manager { ..self, rules, inhibitions, alerts, now, next_due: now }
+}
+
+// Returns the whole manager as bytes for `restore`, with each recipient as the text that `write`
+// gives.
+pub fn Manager.save<R: Owned + Copy + Equal, E>(self, write: fn(R) -> Text fails E) -> List<u8>
+    fails E {
+  var alerts = Map<Labels, SavedAlert>()
+  for labels, alert in @alerts { alerts[labels] = alert.save(write) }
+
+  Saved {
+    rules: @rules.map(rule => rule.map_people(write)),
+    inhibitions: @inhibitions,
+    alerts,
+    episode_count: @episode_count,
+    silence_count: @silence_count,
+    silences: @silences,
+    now: @now,
+    next_due: @next_due,
+  }.encode()
+}
+
+// Returns the manager that was saved, at its saved time. `parse` has to undo the `write` that
+// `save` was given, but may read several names as one person, who has been told if any of them was.
+pub fn Manager.restore(data: [u8], parse: fn(Str) -> R?) -> Manager<R> fails BadSave {
+  state = Saved.decode(data) else fail :unreadable
+  var manager = Manager<R>.from_saved(state, parse)
+
+  // It asks for the very advances that the original would. An extra one could forget an idle alert
+  // sooner, which can swap the ids of later episodes.
+  if manager.can_rest_until(state.next_due) {
+    manager.next_due = state.next_due
+    return manager
+  }
+
+  // If `parse` has made a newcomer one with somebody who was told, other times can fall due. So the
+  // save only contradicts itself if its time is wrong for its own names too.
+  as_saved = Manager<Text>.from_saved(state, name => name)
+  if not as_saved.can_rest_until(state.next_due) { fail :inconsistent }
+  manager
 }
