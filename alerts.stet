@@ -9,11 +9,10 @@ pub module
 part src/manager/advancing, src/manager/keeping, src/manager/restoring, src/manager/terms
 part src/proofs/manager
 
-import ./src/alert {
-  Alert, Bulletin, Episode, Group, SavedAlert, deadline_is_kept, groups_tell_sharing, is_before,
-  knows_of, share_group, upcoming,
-}
+import ./src/alert { Alert, Bulletin, Episode, SavedAlert, deadline_is_kept, knows_of }
 import ./src/circles { Path }
+import ./src/deadline { is_before, upcoming }
+import ./src/group { Group, groups_tell_sharing, share_group }
 import ./src/inhibition { Member, Role, find_inhibited, has_chain, is_chain, roles_tell_inhibition }
 import ./src/labels
 import ./src/notification { address, are_headed, copies, is_delivered, mentions }

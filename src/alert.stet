@@ -1,7 +1,9 @@
 // One alert, and what people have been told of it.
 
+import ./deadline { is_before, upcoming }
+import ./group { Group }
 import ./inhibition { Role }
-import ./labels { Labels, parts_tell_agreement }
+import ./labels { Labels }
 import ./rules { Delay, Rule }
 import ./signal { SavedSignal, Signal }
 import ./wait { Wait, next_wait, wait_after }
@@ -103,41 +105,6 @@ pub spec fn Bulletin.is_addressed<R: Owned + Copy + Equal>(
 
 pub spec fn knows_of<R: Owned + Copy + Equal>(episode: Episode<R>?, person: R) -> Bool {
   episode is some(open) and open.told.has(person)
-}
-
-// The alerts that share notifications. `rule` is a position in the manager's list.
-pub data Group { rule: Size, labels: Labels }
-
-pub spec fn Group.is_for<R: Owned>(self, labels: Labels, rules: [Rule<R>]) -> Bool {
-  opaque
-
-  rules.find_where(rule => labels.matches(rule.matchers)) == @rule
-    and @labels.is_part_of(labels, rules[@rule].group_by)
-}
-
-// Whether two alerts follow the same rule, and agree on all of its `group_by` labels.
-pub spec fn share_group<R: Owned>(a: Labels, b: Labels, rules: [Rule<R>]) -> Bool {
-  opaque
-
-  rules.find_where(rule => a.matches(rule.matchers)) is some(position)
-    and rules.find_where(rule => b.matches(rule.matchers)) == position
-    and a.agrees_with(b, rules[position].group_by)
-}
-
-pub proof fn groups_tell_sharing<R: Owned>(
-  a: Labels,
-  a_group: Group,
-  b: Labels,
-  b_group: Group,
-  rules: [Rule<R>],
-) {
-  require a_group.is_for(a, rules), b_group.is_for(b, rules)
-
-  claim (a_group == b_group) == share_group(a, b, rules)
-
-  if a_group.rule == b_group.rule {
-    parts_tell_agreement(a, a_group.labels, b, b_group.labels, rules[a_group.rule].group_by)
-  }
 }
 
 pub type Alert<R: Owned> {
@@ -513,11 +480,6 @@ pub spec fn Alert.is_unchanged(self, rule: Rule<R>, now: Moment, later: Moment) 
     and (@is_due(rule, now) or not @is_due(rule, later))
 }
 
-// A deadline of none never comes.
-pub spec fn is_before(at: Moment, deadline: Moment?) -> Bool {
-  deadline is not some(due) or at < due
-}
-
 // Returns the first time after `now` at which this alert may need attention.
 pub fn Alert.next_due(self, rule: Rule<R>, now: Moment) -> Moment? {
   claim if @signal.is_caught_up(now) and @is_wait_current() {
@@ -538,12 +500,6 @@ pub fn Alert.next_due(self, rule: Rule<R>, now: Moment) -> Moment? {
   episode = @episode else return due
   if episode.is_acknowledged { return due }
   upcoming(due, rule.patience(episode.level).map(patience => episode.told_at + patience), now)
-}
-
-// Returns `candidate` if it's after `now` and before `due`, and otherwise `due`.
-pub fn upcoming(due: Moment?, candidate: Moment?, now: Moment) -> Moment? {
-  at = candidate else return due
-  if at <= now { due } else { min(at, due else at) }
 }
 
 // Returns the news, and records that it was told. A new episode takes `unused_id`.

@@ -1,6 +1,7 @@
 // Puts notices into messages, one for each group and recipient.
 
-import ./alert { Bulletin, EpisodeId, Group, Notice }
+import ./alert { Bulletin, EpisodeId, Notice }
+import ./group { Group }
 import ./labels { Labels }
 import ./rules { Rule }
 
