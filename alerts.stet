@@ -9,12 +9,14 @@ pub module
 part src/manager/advancing, src/manager/keeping, src/manager/restoring, src/manager/terms
 part src/proofs/manager
 
-import ./src/alert { Alert, Bulletin, Episode, SavedAlert, deadline_is_kept, knows_of }
+import ./src/alert { Alert, SavedAlert, deadline_is_kept }
 import ./src/circles { Path }
 import ./src/deadline { is_before, upcoming }
+import ./src/episode { Episode, knows_of }
 import ./src/group { Group, groups_tell_sharing, share_group }
 import ./src/inhibition { Member, Role, find_inhibited, has_chain, is_chain, roles_tell_inhibition }
 import ./src/labels
+import ./src/notice { Bulletin }
 import ./src/notification { address, are_headed, copies, is_delivered, mentions }
 import ./src/rules
 import ./src/saved { Saved }
@@ -32,9 +34,9 @@ pub type Escalation<R: Owned> = rules.Escalation<R>
 pub type Flap = rules.Flap
 pub type Rule<R: Owned> = rules.Rule<R>
 pub type Inhibition = inhibition.Inhibition
-pub type EpisodeId = alert.EpisodeId
-pub type Event = alert.Event
-pub type Notice = alert.Notice
+pub type EpisodeId = episode.EpisodeId
+pub type Event = episode.Event
+pub type Notice = notice.Notice
 pub type Notification<R: Owned> = notification.Notification<R>
 pub type SilenceId = silence.SilenceId
 pub type Silence = silence.Silence

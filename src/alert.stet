@@ -1,111 +1,14 @@
 // One alert, and what people have been told of it.
 
 import ./deadline { is_before, upcoming }
+import ./episode { Episode, EpisodeId, Event, add_people, is_audience, knows_of, names_newcomer }
 import ./group { Group }
 import ./inhibition { Role }
 import ./labels { Labels }
+import ./notice { Bulletin, Notice }
 import ./rules { Delay, Rule }
 import ./signal { SavedSignal, Signal }
 import ./wait { Wait, next_wait, wait_after }
-
-// An episode runs from an alert's announcement to its resolution. A manager never reuses an id.
-pub type EpisodeId = distinct Int
-
-pub type Event = announced | escalated | reminded | resolved | handed_over
-
-// What a notification says of one alert.
-pub data Notice {
-  labels: Labels,
-  episode: EpisodeId,
-  event: Event,
-  // How many escalations the episode has been through, which may be more than a new rule has.
-  level: Size,
-  // When the alert began to count as firing or, for a resolution, as clear.
-  since: Moment,
-  is_flapping: Bool,
-  // Whether it's the resolution of a retired alert, whose fault may never have been mended.
-  is_retired: Bool = false,
-}
-
-// Whether its notice at `level` goes to this person. `was_told` is whether they knew of the
-// episode.
-pub spec fn Event.is_for<R: Owned + Copy + Equal>(
-  self,
-  person: R,
-  was_told: Bool,
-  level: Int,
-  rule: Rule<R>,
-) -> Bool {
-  opaque
-
-  is_newcomer = rule.names(person, level) and not was_told
-  match self {
-    :announced | :reminded => rule.names(person, level)
-    :escalated => rule.tells(person, level) or is_newcomer
-    :handed_over => is_newcomer
-    :resolved => was_told
-  }
-}
-
-pub data Episode<R: Owned> {
-  id: EpisodeId,
-  level: Size = 0,
-  // When the wait for its next escalation or reminder began.
-  told_at: Moment,
-  is_acknowledged: Bool = false,
-  // Everyone who has heard of it, each of them once.
-  told: List<R> = [],
-}
-
-pub fn Episode.map_people<R: Owned, S: Owned, E>(self, convert: fn(R) -> S fails E) -> Episode<S>
-    fails E {
-  Episode {
-    id: @id,
-    level: @level,
-    told_at: @told_at,
-    is_acknowledged: @is_acknowledged,
-    told: @told.map(convert),
-  }
-}
-
-// Whether there's somebody in the list, and nobody is there twice.
-pub spec fn is_audience<R: Owned + Copy + Equal>(people: [R]) -> Bool {
-  opaque
-
-  people.size > 0 and every person: R { people.count_of(person) <= 1 }
-}
-
-// Whether the rule names someone for the steps up to `level` who isn't among those told.
-pub spec fn names_newcomer<R: Owned + Copy + Equal>(rule: Rule<R>, level: Int, told: [R]) -> Bool {
-  opaque
-
-  any person: R { rule.names(person, level) and not told.has(person) }
-}
-
-// A notice that has yet to be put into its recipients' messages.
-pub data Bulletin<R: Owned> { group: Group, notice: Notice, recipients: List<R> }
-
-// Whether it has just those whom its notice is for, once each. `before` is the episode until now.
-pub spec fn Bulletin.is_addressed<R: Owned + Copy + Equal>(
-  self,
-  before: Episode<R>?,
-  rule: Rule<R>,
-) -> Bool {
-  opaque
-
-  every person: R {
-    @recipients.count_of(person)
-      == if @notice.event.is_for(person, knows_of(before, person), @notice.level, rule) {
-        1
-      } else {
-        0
-      }
-  }
-}
-
-pub spec fn knows_of<R: Owned + Copy + Equal>(episode: Episode<R>?, person: R) -> Bool {
-  episode is some(open) and open.told.has(person)
-}
 
 pub type Alert<R: Owned> {
   pub readonly labels: Labels,
@@ -219,19 +122,6 @@ pub fn Alert.restore<R: Owned + Copy + Equal, E>(
     episode,
     has_newcomers,
   }
-}
-
-// Whether somebody was told of it, and nobody is listed twice.
-fn Episode.has_audience<R: Owned + Copy + Equal>(self) -> Bool {
-  claim result == is_audience(@told)
-
-  not @told.is_empty() and @told.all(person => @told.count(other => other == person) <= 1)
-}
-
-fn Episode.without_repeats<R: Owned + Copy + Equal>(self) -> Episode<R> {
-  var told = List<R>()
-  add_people(edit told, @told)
-  Episode { ..self, told }
 }
 
 // Whether a report at `now` has done to the wait of `was` just what a change then should.
@@ -585,51 +475,6 @@ pub fn Alert.tell<R: Owned + Copy + Equal>(
   @wait = none
   @has_newcomers = false
   Bulletin { group: @group, notice, recipients }
-}
-
-// Returns who hears of an event that leaves the episode at its present level.
-fn Episode.recipients<R: Owned + Copy + Equal>(self, event: Event, rule: Rule<R>) -> List<R> {
-  claim if event is not :resolved or is_audience(@told) {
-    every person: R {
-      result.count_of(person)
-        == if event.is_for(person, @told.has(person), @level, rule) { 1 } else { 0 }
-    }
-  }
-
-  match event {
-    :announced | :reminded => rule.audience_so_far(@level)
-    :escalated => {
-      var people = rule.audience(@level, @level)
-      add_people(edit people, @newcomers(rule))
-      people
-    }
-    :handed_over => @newcomers(rule)
-    :resolved => @told
-  }
-}
-
-// Returns those whom the rule names for the episode's steps so far, and who haven't been told of
-// it.
-fn Episode.newcomers<R: Owned + Copy + Equal>(self, rule: Rule<R>) -> List<R> {
-  claim result.is_empty() == not names_newcomer(rule, @level, @told)
-  claim every person: R {
-    result.count_of(person)
-      == if rule.names(person, @level) and not @told.has(person) { 1 } else { 0 }
-  }
-
-  var people = rule.audience_so_far(@level)
-  people.retain(person => not @told.has(person))
-  people
-}
-
-fn add_people<R: Owned + Copy + Equal>(edit people: List<R>, more: [R]) {
-  claim people.size >= old people.size and (people.size > 0 or more.is_empty())
-  claim every person: R {
-    people.count_of(person)
-      == max((old people).count_of(person), if more.has(person) { 1 } else { 0 })
-  }
-
-  for added in more { people.push_unique(added) }
 }
 
 // Whether forgetting this alert would make no difference.

@@ -1,8 +1,9 @@
 // Puts notices into messages, one for each group and recipient.
 
-import ./alert { Bulletin, EpisodeId, Notice }
+import ./episode { EpisodeId }
 import ./group { Group }
 import ./labels { Labels }
+import ./notice { Bulletin, Notice }
 import ./rules { Rule }
 
 // One message for the caller to deliver.
