@@ -14,10 +14,11 @@ import ./src/circles { Path }
 import ./src/deadline { is_before, upcoming }
 import ./src/episode { Episode, knows_of }
 import ./src/group { Group, groups_tell_sharing, share_group }
-import ./src/inhibition { Member, Role, find_inhibited, has_chain, is_chain, roles_tell_inhibition }
+import ./src/inhibition { Member, find_inhibited, has_chain, is_chain, roles_tell_inhibition }
 import ./src/labels
 import ./src/notice { Bulletin }
 import ./src/notification { address, are_headed, copies, is_delivered, mentions }
+import ./src/placement { Placement }
 import ./src/rules
 import ./src/saved { Saved }
 import ./src/silence
@@ -99,10 +100,7 @@ pub type Manager<R: Owned + Copy + Equal> {
     @now == old @now and @next_due == old @next_due
   }
   // Alerts. Each is kept under its own labels and rule, and only these calls change one.
-  claim every key, alert in @alerts { alert.labels == key }
-  claim every _, alert in @alerts { alert.follows(@rules) }
-  claim every key, alert in @alerts { alert.role.is_of(key, @inhibitions) }
-  claim every _, alert in @alerts { alert.signal.is_sound(@now) }
+  claim every key, alert in @alerts { alert.is_well_kept(key, @rules, @inhibitions, @now) }
   claim every pub method except [report, retire, advance, acknowledge, replace_rules] {
     identical(@alerts, old @alerts)
   }
@@ -632,13 +630,7 @@ pub fn Manager.replace_rules(
 
   var alerts = Map<Labels, Alert<R>>()
   for labels, alert in @alerts {
-    invariant every key, kept in alerts {
-      kept.labels == key
-        and kept.follows(rules)
-        and kept.role.is_of(key, inhibitions)
-        and kept.signal.is_sound(now)
-    }
-
+    invariant every key, kept in alerts { kept.is_well_kept(key, rules, inhibitions, now) }
     invariant every key, kept in alerts {
       @alerts.get(key) is some(was) and kept.carries_on(was, now) and kept.episode == was.episode
     }
@@ -652,9 +644,9 @@ pub fn Manager.replace_rules(
         }
     }
 
-    if rules.find_where(rule => labels.matches(rule.matchers)) is some(position) {
+    if Placement.find(labels, rules, inhibitions) is some(placement) {
       var moved = copy alert
-      moved.follow(rules[position], position, Role.new(labels, inhibitions), now)
+      moved.follow(placement, now)
       alerts[labels] = moved
     } else if alert.needs_rule(now) {
       fail NoRule { labels }

@@ -3,9 +3,10 @@
 import ./deadline { is_before, upcoming }
 import ./episode { Episode, EpisodeId, Event, add_people, is_audience, knows_of, names_newcomer }
 import ./group { Group }
-import ./inhibition { Role }
+import ./inhibition { Inhibition, Role }
 import ./labels { Labels }
 import ./notice { Bulletin, Notice }
+import ./placement { Placement }
 import ./rules { Delay, Rule }
 import ./signal { SavedSignal, Signal }
 import ./wait { Wait, next_wait, wait_after }
@@ -25,6 +26,17 @@ pub type Alert<R: Owned> {
 }
   claim @episode is none or @signal.phase is not :pending
   claim @episode is none or @wait is none
+
+// Whether it's fit to be kept under `key`, by a manager with these rules and inhibitions at `now`.
+pub spec fn Alert.is_well_kept<R: Owned + Copy + Equal>(
+  self,
+  key: Labels,
+  rules: [Rule<R>],
+  inhibitions: [Inhibition],
+  now: Moment,
+) -> Bool {
+  @labels == key and @follows(rules) and @role.is_of(key, inhibitions) and @signal.is_sound(now)
+}
 
 // Whether the alert is timed, grouped and addressed by the first of the rules that matches it.
 pub spec fn Alert.follows<R: Owned + Copy + Equal>(self, rules: [Rule<R>]) -> Bool {
@@ -57,14 +69,8 @@ pub spec fn Alert.wait_at(self, now: Moment) -> Wait? {
   wait_after(@wait, @signal.will_fire(now), @signal.since_at(now), now, @group_wait)
 }
 
-pub fn Alert.new(
-  labels: Labels,
-  rule: Rule<R>,
-  rule_position: Size,
-  take role: Role,
-  now: Moment,
-) -> Alert<R> {
-  group = Group { rule: rule_position, labels: labels.only(rule.group_by) }
+pub fn Alert.new(labels: Labels, take placement: Placement<R>, now: Moment) -> Alert<R> {
+  Placement { rule, group, role } = take placement
   signal = Signal.new(rule.pending, rule.flap, now)
   Alert { labels, group, role, signal, group_wait: rule.group_wait }
 }
@@ -85,21 +91,19 @@ pub fn Alert.save<R: Owned, E>(self, write: fn(R) -> Text fails E) -> SavedAlert
 pub fn Alert.restore<R: Owned + Copy + Equal, E>(
   saved: SavedAlert,
   labels: Labels,
-  rule: Rule<R>,
-  rule_position: Size,
-  take role: Role,
+  take placement: Placement<R>,
   now: Moment,
   parse: fn(Text) -> R fails E,
 ) -> Alert<R>? fails E {
   claim if succeeds and result is some(alert) {
     alert.labels == labels
-      and identical(alert.role, old role)
-      and alert.group.rule == rule_position
-      and alert.group.labels.is_part_of(labels, rule.group_by)
-      and alert.is_under(rule)
+      and identical(alert.role, old placement.role)
+      and alert.group == old placement.group
+      and alert.is_under(old placement.rule)
       and alert.signal.is_sound(now)
   }
 
+  rule = placement.rule
   signal = try Signal.restore(saved.signal, rule.pending, rule.flap, now)
   wait = saved.wait
   episode = saved.episode.map(it => it.map_people(parse).without_repeats())
@@ -115,13 +119,7 @@ pub fn Alert.restore<R: Owned + Copy + Equal, E>(
 
   if not is_possible { return none }
   has_newcomers = episode is some(open) and not open.newcomers(rule).is_empty()
-  Alert {
-    ..Alert.new(labels, rule, rule_position, role, now),
-    signal,
-    wait,
-    episode,
-    has_newcomers,
-  }
+  Alert { ..Alert.new(labels, placement, now), signal, wait, episode, has_newcomers }
 }
 
 // Whether a report at `now` has done to the wait of `was` just what a change then should.
@@ -211,16 +209,13 @@ pub spec fn Alert.carries_on(self, was: Alert<R>, now: Moment) -> Bool {
 }
 
 // Goes over to another rule at `now`. The time until then runs by the old one.
-pub fn Alert.follow<R: Owned + Copy + Equal>(
-  edit self,
-  rule: Rule<R>,
-  rule_position: Size,
-  take role: Role,
-  now: Moment,
-) {
-  claim @labels == old @labels and identical(@episode, old @episode) and identical(@role, old role)
-  claim @group.rule == rule_position and @group.labels.is_part_of(@labels, rule.group_by)
-  claim if old @episode is not some(episode) or is_audience(episode.told) { @is_under(rule) }
+pub fn Alert.follow<R: Owned + Copy + Equal>(edit self, take placement: Placement<R>, now: Moment) {
+  claim @labels == old @labels and identical(@episode, old @episode)
+  claim @group == old placement.group and identical(@role, old placement.role)
+  claim if old @episode is not some(episode) or is_audience(episode.told) {
+    @is_under(old placement.rule)
+  }
+
   claim if (old @signal).is_sound(now) and (old self).is_wait_current() {
     @signal.is_sound(now) and @carries_on(old self, now)
   }
@@ -229,7 +224,8 @@ pub fn Alert.follow<R: Owned + Copy + Equal>(
 
   // A longer wait mustn't make a short break out of one that was already long.
   if @wait is some(wait) and wait.has_lapsed(@group_wait, now) { @wait = none }
-  @group = Group { rule: rule_position, labels: @labels.only(rule.group_by) }
+  Placement { rule, group, role } = take placement
+  @group = group
   @role = role
   @group_wait = rule.group_wait
   @signal.retime(rule.pending, rule.flap, now)

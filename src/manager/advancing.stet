@@ -278,9 +278,7 @@ fn Manager.tell(edit self, is_ready: [Bool]) -> List<Bulletin<R>> {
       is_settled(@alerts.value_at(at), (old @alerts).value_at(at), is_ready[at], @rules, @now)
     }
 
-    invariant every key, alert in @alerts { alert.labels == key }
-    invariant every _, alert in @alerts { alert.follows(@rules) and alert.signal.is_sound(@now) }
-    invariant every key, alert in @alerts { alert.role.is_of(key, @inhibitions) }
+    invariant every key, alert in @alerts { alert.is_well_kept(key, @rules, @inhibitions, @now) }
     invariant every at in position..@alerts.size {
       identical(@alerts.value_at(at), (old @alerts).value_at(at))
     }

@@ -25,9 +25,14 @@ fn Manager.admit(edit self, labels: Labels, report: Report) fails NoRule {
   }
 
   if @alerts.has(labels) { return }
-  rule = @rules.find_where(each => labels.matches(each.matchers)) else fail NoRule { labels }
-  if report is :firing {
-    @alerts[labels] = Alert.new(labels, @rules[rule], rule, Role.new(labels, @inhibitions), @now)
-    proof stays_quiet_throughout(old @alerts, @alerts, @rules, @inhibitions, @silences)
+  match report {
+    :firing => {
+      placement = Placement.find(labels, @rules, @inhibitions) else fail NoRule { labels }
+      @alerts[labels] = Alert.new(labels, placement, @now)
+      proof stays_quiet_throughout(old @alerts, @alerts, @rules, @inhibitions, @silences)
+    }
+
+    // There's nothing to keep, so this saves the cost of a group and a role.
+    :clear => if not @rules.any(rule => labels.matches(rule.matchers)) { fail NoRule { labels } }
   }
 }

@@ -12,20 +12,14 @@ fn Manager.from_saved(state: Saved, parse: fn(Str) -> R?) -> Manager<R> fails Ba
   var alerts = Map<Labels, Alert<R>>()
   for labels, alert in state.alerts {
     invariant every key, kept in alerts {
-      kept.labels == key
-        and kept.follows(rules)
-        and kept.role.is_of(key, state.inhibitions)
-        and kept.signal.is_sound(state.now)
+      kept.is_well_kept(key, rules, state.inhibitions, state.now)
     }
 
-    position = rules.find_where(rule => labels.matches(rule.matchers)) else fail :inconsistent
-    role = Role.new(labels, state.inhibitions)
+    placement = Placement.find(labels, rules, state.inhibitions) else fail :inconsistent
     alerts[labels] = Alert.restore(
       alert,
       labels,
-      rules[position],
-      position,
-      role,
+      placement,
       state.now,
       text => read_recipient(text, parse),
     ) else fail :inconsistent
