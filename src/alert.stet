@@ -9,7 +9,7 @@ import ./notice { Bulletin, Notice }
 import ./placement { Placement }
 import ./rules { Delay, Rule }
 import ./signal { SavedSignal, Signal }
-import ./wait { Wait, next_wait, wait_after }
+import ./wait { Wait, is_long_break, next_wait, wait_after }
 
 pub type Alert<R: Owned> {
   pub readonly labels: Labels,
@@ -150,17 +150,18 @@ pub fn Alert.fire(edit self, now: Moment) {
   claim if was.is_sound(now) and (old self).is_wait_current() { @continues_wait(old self, now) }
 
   @catch_up(now)
-
-  // An acknowledgement was of the last fault, though a new one shares its episode.
-  is_new_fault =
-    @signal.phase is :retired or (@signal.phase is :clear and now - @signal.since >= @group_wait)
-  if is_new_fault and edit @episode is some(episode) and episode.is_acknowledged {
-    episode.is_acknowledged = false
-    episode.told_at = now
-  }
-
+  if @is_last_fault_over(now) and edit @episode is some(episode) { episode.begin_new_fault(now) }
   @signal.fire(@episode is not none, now)
   @update_wait()
+}
+
+// Whether it would be a new fault if the alert fired at `now`. Its signal has to be caught up.
+fn Alert.is_last_fault_over(self, now: Moment) -> Bool {
+  match @signal.phase {
+    :retired => true
+    :clear => is_long_break(@signal.since, now, @group_wait)
+    :pending | :firing | :flapping(_) => false
+  }
 }
 
 pub fn Alert.clear(edit self, now: Moment) {

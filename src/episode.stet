@@ -18,6 +18,15 @@ pub data Episode<R: Owned> {
   told: List<R> = [],
 }
 
+// An acknowledgement was of the last fault, though a new one shares its episode. An unacknowledged
+// episode keeps its times.
+pub fn Episode.begin_new_fault(edit self, now: Moment) {
+  if @is_acknowledged {
+    @is_acknowledged = false
+    @told_at = now
+  }
+}
+
 // Returns who hears of an event that leaves the episode at its present level.
 pub fn Episode.recipients<R: Owned + Copy + Equal>(self, event: Event, rule: Rule<R>) -> List<R> {
   claim if event is not :resolved or is_audience(@told) {

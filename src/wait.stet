@@ -5,9 +5,14 @@ import ./rules { Delay }
 // `break_began` is when the alert stopped counting as firing, or none while it counts.
 pub data Wait { began: Moment, break_began: Moment? = none }
 
+// Whether a break that began at `began` makes a new fault of an alert that's back at `now`.
+pub fn is_long_break(began: Moment, now: Moment, group_wait: Delay) -> Bool {
+  now - began >= group_wait
+}
+
 // Whether a break has gone on for so long by `now` that the next wait begins afresh.
 pub fn Wait.has_lapsed(self, group_wait: Delay, now: Moment) -> Bool {
-  @break_began is some(stopped) and now - stopped >= group_wait
+  @break_began is some(stopped) and is_long_break(stopped, now, group_wait)
 }
 
 // Returns what becomes of a wait, once its alert has counted as firing, or has not, since `since`.
