@@ -105,21 +105,29 @@ pub fn Alert.restore<R: Owned + Copy + Equal, E>(
 
   rule = placement.rule
   signal = try Signal.restore(saved.signal, rule.pending, rule.flap, now)
-  wait = saved.wait
   episode = saved.episode.map(it => it.map_people(parse).without_repeats())
-  is_possible = if saved.episode is some(open) {
-    wait is none and signal.phase is not :pending and open.told_at <= now and open.has_audience()
-  } else if wait is some(it) {
-    (it.break_began is none) == signal.is_firing()
-      and signal.phase is not :retired
-      and it.began <= (it.break_began else signal.since) <= signal.since
-  } else {
-    not signal.is_firing()
-  }
-
-  if not is_possible { return none }
+  if not saved.has_sound_episode(signal, now) or not saved.has_sound_wait(signal) { return none }
   has_newcomers = episode is some(open) and not open.newcomers(rule).is_empty()
-  Alert { ..Alert.new(labels, placement, now), signal, wait, episode, has_newcomers }
+  Alert { ..Alert.new(labels, placement, now), signal, wait: saved.wait, episode, has_newcomers }
+}
+
+// An episode has been told to somebody by `now`, and its alert waits out no pending period.
+fn SavedAlert.has_sound_episode(self, signal: Signal, now: Moment) -> Bool {
+  episode = @episode else return true
+  episode.has_audience() and episode.told_at <= now and signal.phase is not :pending
+}
+
+// Whether the wait for its announcement, or the lack of one, fits its signal and its episode.
+fn SavedAlert.has_sound_wait(self, signal: Signal) -> Bool {
+  // Announcing or retiring an alert ends its wait.
+  if @episode is not none or signal.phase is :retired { return @wait is none }
+
+  // Any other has a wait while it counts as firing, and that's in a break while it doesn't.
+  wait = @wait else return not signal.is_firing()
+  if (wait.break_began is none) != signal.is_firing() { return false }
+
+  // The wait began before its break, and neither began after the signal's latest change.
+  wait.began <= (wait.break_began else signal.since) <= signal.since
 }
 
 // Whether a report at `now` has done to the wait of `was` just what a change then should.

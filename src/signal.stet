@@ -37,14 +37,24 @@ pub fn Signal.restore(saved: SavedSignal, pending: Delay, flap: Flap?, now: Mome
   }
 
   SavedSignal { phase, since, clears } = saved
-  is_possible = since <= now
-    and clears.size <= (flap?.clears else 0)
-    and (phase is not :retired or clears.is_empty())
-    and clears.is_sorted()
-    and clears.all(at => at <= now)
-    and (phase is not :flapping(hold)
-      or (since <= hold.changed_at <= now and flap?.calm == hold.calm))
-  if is_possible { Signal { pending, flap, phase, since, clears } } else { none }
+  if since > now or not saved.has_sound_clears(flap, now) or not saved.has_sound_hold(flap, now) {
+    return none
+  }
+
+  Signal { pending, flap, phase, since, clears }
+}
+
+// Clears are recorded in order as they happen, and no more of them than it takes to flap. Retiring
+// forgets them all.
+fn SavedSignal.has_sound_clears(self, flap: Flap?, now: Moment) -> Bool {
+  most = if @phase is :retired { 0 } else { flap?.clears else 0 }
+  @clears.size <= most and @clears.is_sorted() and @clears.all(at => at <= now)
+}
+
+// Only an alert that counts as firing starts to flap, and it's held for its own rule's calm.
+fn SavedSignal.has_sound_hold(self, flap: Flap?, now: Moment) -> Bool {
+  :flapping(hold) = @phase else return true
+  @since <= hold.changed_at <= now and flap?.calm == hold.calm
 }
 
 pub fn Signal.is_firing(self) -> Bool { @phase is :firing | :flapping(_) }
