@@ -682,15 +682,13 @@ pub fn Manager.restore(data: [u8], parse: fn(Str) -> R?) -> Manager<R> fails Bad
   var manager = Manager<R>.from_saved(state, parse)
 
   // It asks for the very advances that the original would. An extra one could forget an idle alert
-  // sooner, which can swap the ids of later episodes.
+  // sooner, which can swap the ids of later episodes. Only if `parse` has made two names one can a
+  // sound save's time be too late.
   if manager.can_rest_until(state.next_due) {
     manager.next_due = state.next_due
-    return manager
+  } else if not has_sound_next_due(state) {
+    fail :inconsistent
   }
 
-  // If `parse` has made a newcomer one with somebody who was told, other times can fall due. So the
-  // save only contradicts itself if its time is wrong for its own names too.
-  as_saved = Manager<Text>.from_saved(state, name => name)
-  if not as_saved.can_rest_until(state.next_due) { fail :inconsistent }
   manager
 }

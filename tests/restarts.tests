@@ -81,7 +81,8 @@ test "two saved names that are read as one person get one copy of each notice" {
     == ["330 lee: reminded disk #1 level 1 since 0", "370 lee: resolved disk #1 level 1 since 340"]
 }
 
-// While lee waits for a handover, the saved manager asks for no advance before 1000.
+// While lee waits for a handover, the saved manager asks for no advance before 1000. This is the
+// save for which `restore` builds a second manager.
 test "a newcomer under a mute has been told, if a name that's read as theirs was" {
   var caller = Caller()
   caller.fire("disk", 0s)

@@ -54,6 +54,17 @@ fn Manager.can_rest_until(self, due: Moment?) -> Bool {
   @find_next_due() is not some(first) or (due is some(at) and at <= first)
 }
 
+// Whether the save's `next_due` is right for the names that it was saved with. This builds a second
+// manager, so `restore` only asks when that time is too late for the people whom `parse` gave.
+//
+// One kind of sound save is like that. Say that ann was told, the rule now names lee, and a silence
+// holds back lee's handover. The saved manager rests until the silence ends, since an alert that
+// has news already asks for no call at its next escalation. If `parse` reads "ann" as lee, there's
+// no handover, and the restored manager does ask for that call. It's then left to advance at once.
+fn has_sound_next_due(state: Saved) -> Bool fails BadSave {
+  Manager<Text>.from_saved(state, name => name).can_rest_until(state.next_due)
+}
+
 fn read_recipient<R: Owned>(text: Str, parse: fn(Str) -> R?) -> R fails BadSave {
   parse(text) else fail :unknown_recipient(text)
 }
