@@ -252,7 +252,7 @@ pub fn Manager.report(edit self, labels: Labels, report: Report, now: Moment)
     before = episode_of(old @alerts, labels)
     is_new_fault = report is :firing and is_fault_over(old @alerts, labels, now)
     if is_new_fault and before is some(was) and was.is_acknowledged {
-      episode_of(@alerts, labels) == Episode { ..was, is_acknowledged: false, told_at: now }
+      episode_of(@alerts, labels) == Episode { ..was, is_acknowledged: false, timer_began: now }
     } else {
       episode_of(@alerts, labels) == before
     }
@@ -313,13 +313,13 @@ pub fn Manager.advance(edit self, now: Moment) -> List<Notification<R>> fails Ti
 
   // Nor is anything left out: an alert's news goes out exactly when its group is ready.
   claim if succeeds {
-    every key: Labels { is_told(result, key) == (old self).is_ready(key, now) }
+    every key: Labels { mentions_alert(result, key) == (old self).is_ready(key, now) }
   }
 
   // In particular, only a silence or a firing source ever holds back news that's due.
   claim if succeeds {
     every key, alert in old @alerts {
-      if alert.is_due(@rules[alert.group.rule], now) and not is_told(result, key) {
+      if alert.is_due(@rules[alert.group.rule], now) and not mentions_alert(result, key) {
         (old @silences).any(each => each.mutes(key, now)) or any source: Labels {
           is_firing(old @alerts, source, now) and aims_at(@inhibitions, source, key)
         }
@@ -343,7 +343,9 @@ pub fn Manager.advance(edit self, now: Moment) -> List<Notification<R>> fails Ti
   // A notice says just what is owed, by its alert's signal, episode and rule.
   claim if succeeds {
     every notice: Notice {
-      if mentions(result, notice) { has_told(@alerts, old @alerts, @rules, notice, now) }
+      if mentions(result, notice) {
+        was_owed_and_recorded(@alerts, old @alerts, @rules, notice, now)
+      }
     }
   }
 
@@ -400,7 +402,7 @@ pub fn Manager.advance(edit self, now: Moment) -> List<Notification<R>> fails Ti
       every at: Moment {
         at < now
           or wait_of(@alerts, key, at)
-            == if is_told(result, key) { none } else { wait_of(old @alerts, key, at) }
+            == if mentions_alert(result, key) { none } else { wait_of(old @alerts, key, at) }
       }
     }
   }
@@ -425,7 +427,7 @@ pub fn Manager.advance(edit self, now: Moment) -> List<Notification<R>> fails Ti
   // No episode opens, moves on or closes without a notice.
   claim if succeeds {
     every key: Labels {
-      episode_of(@alerts, key) == episode_of(old @alerts, key) or is_told(result, key)
+      episode_of(@alerts, key) == episode_of(old @alerts, key) or mentions_alert(result, key)
     }
   }
 
@@ -646,7 +648,7 @@ pub fn Manager.replace_rules(
 
     if Placement.find(labels, rules, inhibitions) is some(placement) {
       var moved = copy alert
-      moved.follow(placement, now)
+      moved.move_under(placement, now)
       alerts[labels] = moved
     } else if alert.needs_rule(now) {
       fail NoRule { labels }

@@ -139,7 +139,7 @@ fn Saved.contradict(edit self, how: Contradiction) {
     :silence_id_to_come => @silence_count = 1
     :empty_silence => @silences[1].starts = second(200)
     :no_rule => @rules.clear()
-    :told_in_future => episode.told_at = second(51)
+    :told_in_future => episode.timer_began = second(51)
     :nobody_told => episode.told.clear()
     :told_twice => episode.told.push("ann")
     :announced_while_pending => fan.signal.phase = :pending

@@ -114,7 +114,7 @@ pub fn Alert.restore<R: Owned + Copy + Equal, E>(
 // An episode has been told to somebody by `now`, and its alert waits out no pending period.
 fn SavedAlert.has_sound_episode(self, signal: Signal, now: Moment) -> Bool {
   episode = @episode else return true
-  episode.has_audience() and episode.told_at <= now and signal.phase is not :pending
+  episode.has_audience() and episode.timer_began <= now and signal.phase is not :pending
 }
 
 // Whether the wait for its announcement, or the lack of one, fits its signal and its episode.
@@ -218,7 +218,11 @@ pub spec fn Alert.carries_on(self, was: Alert<R>, now: Moment) -> Bool {
 }
 
 // Goes over to another rule at `now`. The time until then runs by the old one.
-pub fn Alert.follow<R: Owned + Copy + Equal>(edit self, take placement: Placement<R>, now: Moment) {
+pub fn Alert.move_under<R: Owned + Copy + Equal>(
+  edit self,
+  take placement: Placement<R>,
+  now: Moment,
+) {
   claim @labels == old @labels and identical(@episode, old @episode)
   claim @group == old placement.group and identical(@role, old placement.role)
   claim if old @episode is not some(episode) or is_audience(episode.told) {
@@ -265,7 +269,7 @@ pub fn Alert.acknowledge(edit self) {
 pub spec fn Alert.owes(self, rule: Rule<R>, now: Moment) -> Event? {
   is_firing = @signal.will_fire(now)
   episode = @episode else return if is_firing { :announced } else { none }
-  waited = now - episode.told_at
+  waited = now - episode.timer_began
   handover: Event? = if @has_newcomers { :handed_over } else { none }
   if not is_firing {
     :resolved
@@ -313,7 +317,7 @@ pub proof fn deadline_is_kept<R: Owned + Copy + Equal>(
 }
 
 // Whether the notice says what is owed, and `after` records that it went out at `now`.
-pub spec fn Alert.is_told_by<R: Owned + Copy + Equal>(
+pub spec fn Alert.owed_and_recorded<R: Owned + Copy + Equal>(
   self,
   notice: Notice,
   after: Episode<R>?,
@@ -333,7 +337,8 @@ pub spec fn Alert.is_told_by<R: Owned + Copy + Equal>(
       after is some(episode)
         and episode.id == notice.episode
         and episode.level == notice.level
-        and episode.told_at == if notice.event is :handed_over { @episode?.told_at } else { now }
+        and episode.timer_began
+          == if notice.event is :handed_over { @episode?.timer_began } else { now }
         and not episode.is_acknowledged
         and every person: R {
           was_told = knows_of(@episode, person)
@@ -350,7 +355,7 @@ pub fn Alert.news(self, rule: Rule<R>, now: Moment) -> Event? {
   episode = @episode else return if @signal.is_firing() { :announced } else { none }
   if not @signal.is_firing() { return :resolved }
   if episode.is_acknowledged { return none }
-  if rule.patience(episode.level) is some(patience) and now - episode.told_at >= patience {
+  if rule.patience(episode.level) is some(patience) and now - episode.timer_began >= patience {
     return if episode.level < rule.escalations.size { :escalated } else { :reminded }
   }
 
@@ -394,7 +399,7 @@ pub fn Alert.next_due(self, rule: Rule<R>, now: Moment) -> Moment? {
   if @wait?.break_began is some(stopped) { return upcoming(due, stopped + rule.group_wait, now) }
   episode = @episode else return due
   if episode.is_acknowledged { return due }
-  upcoming(due, rule.patience(episode.level).map(patience => episode.told_at + patience), now)
+  upcoming(due, rule.patience(episode.level).map(patience => episode.timer_began + patience), now)
 }
 
 // Returns the news, and records that it was told. A new episode takes `unused_id`.
@@ -418,7 +423,7 @@ pub fn Alert.tell<R: Owned + Copy + Equal>(
     (result is not none)
         == (not was.is_acknowledged
           and (old @has_newcomers
-            or (rule.patience(was.level) is some(wait) and now - was.told_at >= wait)))
+            or (rule.patience(was.level) is some(wait) and now - was.timer_began >= wait)))
       and episode.id == was.id
       and episode.is_acknowledged == was.is_acknowledged
   }
@@ -426,7 +431,7 @@ pub fn Alert.tell<R: Owned + Copy + Equal>(
   claim if @signal.is_caught_up(now)
       and (old self).knows_people(rule)
       and result is some(bulletin) {
-    (old self).is_told_by(bulletin.notice, @episode, rule, now)
+    (old self).owed_and_recorded(bulletin.notice, @episode, rule, now)
       and bulletin.is_addressed(old @episode, rule)
       and bulletin.recipients.size > 0
       and bulletin.group == @group
@@ -447,8 +452,8 @@ pub fn Alert.tell<R: Owned + Copy + Equal>(
   })
 
   event = try @news(rule, now)
-  var episode = @episode.take() else Episode<R> { id: unused_id, told_at: now }
-  if event is not :handed_over { episode.told_at = now }
+  var episode = @episode.take() else Episode<R> { id: unused_id, timer_began: now }
+  if event is not :handed_over { episode.timer_began = now }
   if event is :escalated { episode.level += 1 }
   recipients = episode.recipients(event, rule)
   notice = Notice {

@@ -1,9 +1,11 @@
 // An episode runs from an alert's announcement to its resolution. This keeps who has heard of one,
 // and decides who hears what next.
 
+import bytes { Bytes }
 import ./rules { Rule }
 
-// A manager never reuses an id.
+// A manager gives no id out twice, but one that's restored gives out again those that were newer
+// than its save.
 pub type EpisodeId = distinct Int
 
 pub type Event = announced | escalated | reminded | resolved | handed_over
@@ -11,19 +13,23 @@ pub type Event = announced | escalated | reminded | resolved | handed_over
 pub data Episode<R: Owned> {
   id: EpisodeId,
   level: Size = 0,
-  // When the wait for its next escalation or reminder began.
-  told_at: Moment,
+  // When the wait for its next escalation or reminder began. An announcement, an escalation, a
+  // reminder or the end of an acknowledgement begins it.
+  timer_began: Moment,
   is_acknowledged: Bool = false,
   // Everyone who has heard of it, each of them once.
   told: List<R> = [],
 }
+
+// Saves have always had the field under this name.
+pub Episode<R: Owned + Bytes<For>> is Bytes { timer_began as "told_at" }
 
 // An acknowledgement was of the last fault, though a new one shares its episode. An unacknowledged
 // episode keeps its times.
 pub fn Episode.begin_new_fault(edit self, now: Moment) {
   if @is_acknowledged {
     @is_acknowledged = false
-    @told_at = now
+    @timer_began = now
   }
 }
 
@@ -80,7 +86,7 @@ pub fn Episode.map_people<R: Owned, S: Owned, E>(self, convert: fn(R) -> S fails
   Episode {
     id: @id,
     level: @level,
-    told_at: @told_at,
+    timer_began: @timer_began,
     is_acknowledged: @is_acknowledged,
     told: @told.map(convert),
   }

@@ -1,6 +1,7 @@
 import ./labels { Labels, Matcher }
 
-// A manager never reuses an id.
+// A manager gives no id out twice, but one that's restored gives out again those that were newer
+// than its save.
 pub type SilenceId = distinct Int
 
 // Mutes the alerts that `matchers` accept, from `starts` until just before `ends`.

@@ -70,7 +70,7 @@ type Track {
   // Who has heard of its episode. It's empty between episodes.
   informed: Set<Person> = Set(),
   level: Int = 0,
-  told_at: Int = 0,
+  timer_began: Int = 0,
   is_acknowledged: Bool = false,
 }
 
@@ -190,7 +190,7 @@ fn Track.settle(edit self, now: Int) {
   is_back = is_firing and not @is_firing
   if is_back and @is_acknowledged and (@is_retired or now >= @since + @policy.group_wait) {
     @is_acknowledged = false
-    @told_at = now
+    @timer_began = now
   }
 
   if is_firing != @is_firing { @since = now }
@@ -237,8 +237,8 @@ fn Track.news(self, now: Int) -> Text? {
   if not @is_firing { return "resolved" }
   if @is_acknowledged { return none }
   if @policy.ladder.get(@level) is some(rung) {
-    if now >= @told_at + rung.wait { return "escalated" }
-  } else if @policy.reminder > 0 and now >= @told_at + @policy.reminder {
+    if now >= @timer_began + rung.wait { return "escalated" }
+  } else if @policy.reminder > 0 and now >= @timer_began + @policy.reminder {
     return "reminded"
   }
 
@@ -303,7 +303,7 @@ pub fn Model.advance(edit self) -> Set<Told> {
     }
 
     track.informed.add_all(people)
-    if event != "handed_over" { track.told_at = @now }
+    if event != "handed_over" { track.timer_began = @now }
     if event == "resolved" {
       track.level = 0
       track.informed.clear()

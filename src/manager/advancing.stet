@@ -37,16 +37,19 @@ fn Manager.announce(edit self) -> List<Notification<R>> {
     every at: Moment {
       at < @now
         or wait_of(@alerts, key, at)
-          == if is_told(result, key) { none } else { wait_of(old @alerts, key, at) }
+          == if mentions_alert(result, key) { none } else { wait_of(old @alerts, key, at) }
     }
   }
 
   claim are_headed(result, @rules)
   claim @episode_count >= old @episode_count
   claim have_new_ids(result, old @episode_count, @episode_count)
-  claim every key: Labels { is_told(result, key) == (old self).is_ready(key, @now) }
   claim every key: Labels {
-    episode_of(@alerts, key) == episode_of(old @alerts, key) or is_told(result, key)
+    mentions_alert(result, key) == (old self).is_ready(key, @now)
+  }
+
+  claim every key: Labels {
+    episode_of(@alerts, key) == episode_of(old @alerts, key) or mentions_alert(result, key)
   }
 
   claim every notice: Notice {
@@ -56,7 +59,7 @@ fn Manager.announce(edit self) -> List<Notification<R>> {
   claim every notice: Notice {
     if mentions(result, notice) {
       @bears_out(old self, notice)
-        and has_told(@alerts, old @alerts, @rules, notice, @now)
+        and was_owed_and_recorded(@alerts, old @alerts, @rules, notice, @now)
         and not is_muted(old @alerts, @inhibitions, @silences, notice.labels, @now)
         and @rule_for(notice.labels) is some(rule)
         and reaches(result, notice, old @alerts, rule)
@@ -87,7 +90,7 @@ fn Manager.announce(edit self) -> List<Notification<R>> {
   }
 
   prove every key: Labels {
-    is_told(notifications, key) == bulletins.any(each => each.notice.labels == key)
+    mentions_alert(notifications, key) == bulletins.any(each => each.notice.labels == key)
   }
 
   notifications
@@ -253,7 +256,10 @@ fn Manager.tell(edit self, is_ready: [Bool]) -> List<Bulletin<R>> {
     if is_ready[at] { result.any(each => each.notice.labels == @alerts.key_at(at)) }
   }
 
-  claim every each in result { has_told(@alerts, old @alerts, @rules, each.notice, @now) }
+  claim every each in result {
+    was_owed_and_recorded(@alerts, old @alerts, @rules, each.notice, @now)
+  }
+
   claim every each in result { each.group.is_for(each.notice.labels, @rules) }
   claim every each in result { is_addressed(each, old @alerts, @rules) }
   claim every i, a in result {
@@ -295,7 +301,10 @@ fn Manager.tell(edit self, is_ready: [Bool]) -> List<Bulletin<R>> {
       }
     }
 
-    invariant every each in bulletins { has_told(@alerts, old @alerts, @rules, each.notice, @now) }
+    invariant every each in bulletins {
+      was_owed_and_recorded(@alerts, old @alerts, @rules, each.notice, @now)
+    }
+
     invariant are_numbered(bulletins, old @episode_count, @episode_count)
     invariant every each in bulletins { @bears_out(old self, each.notice) }
     invariant every each in bulletins {

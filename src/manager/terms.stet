@@ -203,7 +203,7 @@ spec fn Manager.bears_out(self, was: Manager<R>, notice: Notice) -> Bool {
 }
 
 // Whether a notice says what its alert was owed in `was`, and its episode has moved on by that.
-spec fn has_told<R: Owned + Copy + Equal>(
+spec fn was_owed_and_recorded<R: Owned + Copy + Equal>(
   alerts: Alerts<R>,
   was: Alerts<R>,
   rules: [Rule<R>],
@@ -212,7 +212,7 @@ spec fn has_told<R: Owned + Copy + Equal>(
 ) -> Bool {
   was.get(notice.labels) is some(alert)
     and rules.get(alert.group.rule) is some(rule)
-    and alert.is_told_by(notice, episode_of(alerts, notice.labels), rule, now)
+    and alert.owed_and_recorded(notice, episode_of(alerts, notice.labels), rule, now)
 }
 
 // Whether each person whom the notice is for gets one copy, and nobody hears more of its alert.
@@ -268,7 +268,8 @@ spec fn have_same_signals<R: Owned + Copy + Equal>(alerts: Alerts<R>, was: Alert
   }
 }
 
-spec fn is_told<R: Owned>(notifications: [Notification<R>], labels: Labels) -> Bool {
+// Whether any of the notifications has a notice of this alert.
+spec fn mentions_alert<R: Owned>(notifications: [Notification<R>], labels: Labels) -> Bool {
   opaque
 
   any notice: Notice { notice.labels == labels and mentions(notifications, notice) }

@@ -326,7 +326,7 @@ proof fn delivers<R: Owned + Copy + Equal>(
   spec notice = bulletin.notice
 
   require is_addressed(bulletin, was, rules), is_delivered(notifications, bulletin)
-  require has_told(alerts, was, rules, notice, now)
+  require was_owed_and_recorded(alerts, was, rules, notice, now)
   require was.get(notice.labels) is some(alert) and alert.group.rule == bulletin.group.rule
 
   claim reaches(notifications, notice, was, rules[bulletin.group.rule])
