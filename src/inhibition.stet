@@ -3,9 +3,7 @@
 
 part proofs/inhibition
 
-import ./circles {
-  Path, are_circles, find_circles, goes_on, leads_to, never_climbs, stays, takes_edge,
-}
+import ./circles { Path, are_circles, find_circles, goes_on, leads_to, never_climbs }
 import ./labels { Labels, Matcher, parts_tell_agreement }
 
 // While an alert that `source` accepts is firing, it mutes those that `target` accepts and that
