@@ -261,7 +261,7 @@ pub fn Manager.report(edit self, labels: Labels, report: Report, now: Moment)
   if now < @now { fail TimeWentBack { latest: @now } }
   @admit(labels, report)
   @move_to(now)
-  spec admitted = @alerts
+  spec admitted = self
   edit alert = @alerts.get(labels) else return
   prove (old self).rule_for(labels) is some(rule)
     and alert.signal.pending == rule.pending
@@ -280,7 +280,10 @@ pub fn Manager.report(edit self, labels: Labels, report: Report, now: Moment)
   prove alert.continues_wait(was, now)
   proof deadline_is_kept(alert, was, @rules[alert.group.rule], now)
   if alert.signal.phase != phase { @next_due = now }
-  prove @next_due == now or identical(@alerts, admitted)
+  prove @next_due == now or identical(@alerts, admitted.alerts)
+
+  // Without this, the claim that `next_due` is never late takes a long search.
+  proof stays_due(admitted, @alerts, @next_due)
 }
 
 // Returns the notifications that are due, and counts them as delivered. Before `next_due` it
@@ -384,6 +387,9 @@ pub fn Manager.advance(edit self, now: Moment) -> List<Notification<R>> fails Ti
         is_muted(old @alerts, @inhibitions, old @silences, key, now)
       }
     }
+  } by {
+    // Without this, the claim takes a long search.
+    retired_is_ready(old self, now)
   }
 
   // Advancing doesn't change when an alert counts as firing or as flapping, or since when, and

@@ -156,6 +156,7 @@ pub fn Alert.fire(edit self, now: Moment) {
   }
 
   claim if was.is_sound(now) and (old self).is_wait_current() { @continues_wait(old self, now) }
+  claim if @signal.phase == was.phase and (old self).is_wait_current() { identical(self, old self) }
 
   @catch_up(now)
   if @is_last_fault_over(now) and edit @episode is some(episode) { episode.begin_new_fault(now) }

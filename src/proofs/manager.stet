@@ -293,6 +293,32 @@ proof fn urgent_is_ready<R: Owned + Copy + Equal>(manager: Manager<R>, now: Mome
   }
 }
 
+// A retired alert's resolution goes out unless it's muted, and that's all there is to say of it.
+proof fn retired_is_ready<R: Owned + Copy + Equal>(manager: Manager<R>, now: Moment) {
+  spec alerts = manager.alerts
+
+  claim every key: Labels {
+    if retired_at(alerts, key) is not none {
+      manager.is_ready(key, now)
+        == (manager.open_episode(key) is not none
+          and not is_muted(alerts, manager.inhibitions, manager.silences, key, now))
+    }
+  }
+
+  urgent_is_ready(manager, now)
+}
+
+// `next_due` isn't late if the next advance is asked for at once, or if nothing has changed.
+proof fn stays_due<R: Owned + Copy + Equal>(manager: Manager<R>, alerts: Alerts<R>, due: Moment?) {
+  require due == manager.now or (due == manager.next_due and identical(alerts, manager.alerts))
+
+  claim every at: Moment {
+    if manager.now <= at and is_before(at, due) {
+      is_quiet(alerts, manager.rules, manager.inhibitions, manager.silences, at)
+    }
+  }
+}
+
 // What `have_new_ids` says, of notices that have yet to be addressed.
 spec fn are_numbered<R: Owned>(bulletins: [Bulletin<R>], last: Int, count: Int) -> Bool {
   last <= count and every i, a in bulletins {
