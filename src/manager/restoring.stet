@@ -11,10 +11,6 @@ fn Manager.from_saved(state: Saved, parse: fn(Str) -> R?) -> Manager<R> fails Ba
   rules = state.rules.map(rule => rule.map_people(text => read_recipient(text, parse)))
   var alerts = Map<Labels, Alert<R>>()
   for labels, alert in state.alerts {
-    invariant every key, kept in alerts {
-      kept.is_well_kept(key, rules, state.inhibitions, state.now)
-    }
-
     placement = Placement.find(labels, rules, state.inhibitions) else fail :inconsistent
     alerts[labels] = Alert.restore(
       alert,

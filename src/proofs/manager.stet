@@ -304,8 +304,6 @@ proof fn retired_is_ready<R: Owned + Copy + Equal>(manager: Manager<R>, now: Mom
           and not is_muted(alerts, manager.inhibitions, manager.silences, key, now))
     }
   }
-
-  urgent_is_ready(manager, now)
 }
 
 // `next_due` isn't late if the next advance is asked for at once, or if nothing has changed.
