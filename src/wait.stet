@@ -5,7 +5,7 @@ import ./rules { Delay }
 // `break_began` is when the alert stopped counting as firing, or none while it counts.
 pub data Wait { began: Moment, break_began: Moment? = none }
 
-// Whether a break that began at `began` makes a new fault of an alert that's back at `now`.
+// Whether a break has become long by `now`, and so ends a wait or an acknowledgement.
 pub fn is_long_break(began: Moment, now: Moment, group_wait: Delay) -> Bool {
   now - began >= group_wait
 }
