@@ -64,7 +64,7 @@ An alert is **muted** while it's silenced or inhibited, and nobody hears of it u
 | Call | What it does |
 |-|-|
 | `Manager.new(rules, now, inhibitions)` | Makes a manager. The inhibitions are optional. |
-| `report(labels, :firing or :clear, now)` | Records an alert's state, which lasts until you report the opposite. Repeating it changes nothing. It fails with `NoRule` if no rule matches. |
+| `report(labels, :firing or :clear, now)` | Records an alert's state, which lasts until you report the opposite. Repeating it is harmless. It fails with `NoRule` if no rule matches. |
 | `advance(now)` | Returns the notifications that are due, one for each group and recipient. It counts them as delivered, so retrying is up to you. |
 | `next_due` | Says when to call `advance` next, or is none. Read it again after every call. It may be early, but is never late. |
 | `acknowledge(episodes)` | Stops those episodes from escalating. Their ids come from notices, or from `open_episode(labels)`. |
